@@ -84,6 +84,8 @@ pub fn Family.home_of(self, id: Id) -> Size {
 
 // The positions of the households in which `id` is or could be a parent, earliest first.
 pub fn Family.headed_by(self, id: Id) -> List<Size> {
+  claim every at in result { at < @households.size and @households[at].parents.has(id) }
+
   var found = List<Size>()
   for at, household in @households {
     if household.parents.has(id) { found.push(at) }
@@ -99,8 +101,18 @@ pub fn Family.partners_of(self, id: Id) -> List<Id> {
   @headed_by(id).flat_map(at => @households[at].parents.filter(other => other != id))
 }
 
+// Whether every parent and child in `earlier` is still in the same household.
+pub spec fn Family.has_ties_of(self, earlier: Family) -> Bool {
+  earlier.households.size <= @households.size and every at, household in earlier.households {
+    every id in household.parents { @households[at].parents.has(id) }
+      and every id in household.children { @households[at].children.has(id) }
+  }
+}
+
 pub fn Family.add_child(edit self, take child: Person, at: Size) {
   require at < @households.size
+  claim if succeeds { @people == old @people + [child] and @has_ties_of(old self) }
+  claim if succeeds { @households[at].children.has(old @people.size) }
 
   household = @households[at]
   if @people.size == seats { fail Refusal.no_seat }
@@ -117,6 +129,8 @@ pub fn Family.add_child(edit self, take child: Person, at: Size) {
 // The newcomer marries whoever heads the household, and becomes a parent of all of its children.
 pub fn Family.add_parent(edit self, take parent: Person, at: Size) {
   require at < @households.size
+  claim if succeeds { @people == old @people + [parent] and @has_ties_of(old self) }
+  claim if succeeds { @households[at].parents.has(old @people.size) }
 
   household = @households[at]
   if @people.size == seats { fail Refusal.no_seat }

@@ -1,4 +1,38 @@
-import ./family { Age, Person }
+import ./cards { Card, Role, Spot, attach, placements }
+import ./family { Age, Family, Id, Person, Sex }
 
 pub fn woman(name: Str, age: Age) -> Person { Person { name, sex: :female, age } }
 pub fn man(name: Str, age: Age) -> Person { Person { name, sex: :male, age } }
+
+pub fn id_of(tree: Family, name: Str) -> Id {
+  tree.people.find_where(person => person.name == name) else panic("nobody is called {name}")
+}
+
+// Adds `guest` as the `role` of the person called `anchor`.
+pub fn join(edit tree: Family, guest: Person, role: Role, anchor: Str, marriage: Size = 0) {
+  tree = attach(tree, Card { role, guest }, Spot { anchor: id_of(tree, anchor), marriage })
+}
+
+// Ada, who is 27, with her mother Mom and her father Dad.
+pub fn trio() -> Family {
+  var tree = Family(woman("Ada", 27))
+  join(edit tree, woman("Mom", 49), :parent, "Ada")
+  join(edit tree, man("Dad", 51), :parent, "Ada")
+  tree
+}
+
+// A card to try, and which of its legal spots to use.
+pub data Growth { role: Role, sex: Sex, age: u8, is_twins: Bool, choice: u8 }
+
+// Builds a family from generated steps. Those that fit nowhere are skipped.
+pub fn grow(steps: [Growth]) -> Family {
+  var tree = trio()
+  for step in steps {
+    guest = Person { name: "P{tree.people.size}", sex: step.sex, age: Int(step.age) % 100 }
+    twin = if step.is_twins and step.role == :child { some(guest) } else { none }
+    options = placements(tree, Card { role: step.role, guest, twin })
+    if not options.is_empty() { tree = options[Int(step.choice) % options.size].grown }
+  }
+
+  tree
+}

@@ -1,0 +1,61 @@
+import ./family { you }
+import ./helpers { Growth, grow, id_of, join, man, trio, woman }
+
+fn anchors(tree: Family, card: Card) -> List<Text> {
+  placements(tree, card).map(placement => tree.people[placement.spot.anchor].name)
+}
+
+test "a card fits only the people whose ages and ties allow it" {
+  expect anchors(trio(), Card { role: :child, guest: man("Bo", 5) }) == ["Ada"]
+  expect anchors(trio(), Card { role: :child, guest: man("Bo", 9) }) == ["Ada", "Mom", "Dad"]
+  expect anchors(trio(), Card { role: :parent, guest: man("Bo", 68) }) == ["Mom"]
+  expect anchors(trio(), Card { role: :sibling, guest: man("Bo", 30) }) == ["Ada", "Mom"]
+  expect anchors(trio(), Card { role: :spouse, guest: man("Bo", 40) }) == ["Ada"]
+  expect anchors(trio(), Card { role: :second_spouse, guest: man("Bo", 40) }) == ["Mom", "Dad"]
+}
+
+test "a second husband needs a first marriage, and nobody marries three times" {
+  var tree = trio()
+  expect join(edit tree, man("Bo", 40), :second_spouse, "Ada") fails :not_married_yet
+  expect join(edit tree, man("Bo", 40), :spouse, "Mom") fails :already_married
+  join(edit tree, man("Bo", 40), :second_spouse, "Mom")
+  expect join(edit tree, man("Cy", 40), :second_spouse, "Mom") fails :married_twice
+}
+
+test "a child of someone who married twice can come from either marriage" {
+  var tree = trio()
+  join(edit tree, man("Bo", 40), :second_spouse, "Mom")
+  join(edit tree, man("Cy", 12), :child, "Mom")
+  join(edit tree, man("Di", 12), :child, "Mom", marriage: 1)
+  expect tree.parents_of(id_of(tree, "Cy")) == [1, 2]
+  expect tree.parents_of(id_of(tree, "Di")) == [1, 3]
+  expect join(edit tree, man("Ed", 12), :child, "Dad", marriage: 1) fails :no_such_spot
+}
+
+test "a mother can't be given to someone who has one" {
+  var tree = trio()
+  join(edit tree, woman("Gran", 75), :parent, "Mom")
+  expect join(edit tree, woman("Nan", 75), :parent, "Mom") fails :has_that_parent
+  join(edit tree, man("Gramps", 75), :parent, "Mom")
+  expect tree.are_partners(3, 4)
+}
+
+test "twins come together or not at all" {
+  twins = Card { role: :child, guest: man("Bo", 9), twin: woman("Bea", 9) }
+  var tree = attach(trio(), twins, Spot { anchor: 1 })
+  expect tree.are_full_siblings(3, 4) and tree.are_full_siblings(you, 4)
+  expect attach(tree, twins, Spot { anchor: 1 }) fails :too_many_children
+}
+
+test "a spot outside the family is refused" {
+  card = Card { role: :child, guest: man("Bo", 9) }
+  expect attach(trio(), card, Spot { anchor: 3 }) fails :no_such_spot
+}
+
+test "everyone has one home and at most two marriages" (steps: List<Growth>) {
+  tree = grow(steps)
+  for id in 0..tree.people.size {
+    expect tree.households.count(household => household.children.has(id)) == 1
+    expect 1 <= tree.headed_by(id).size <= 2
+  }
+}
