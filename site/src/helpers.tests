@@ -36,3 +36,22 @@ pub fn grow(steps: [Growth]) -> Family {
 
   tree
 }
+
+// A full portrait with a little of everything. Each comment says what the person is to Ada.
+pub fn clan() -> Family {
+  var tree = trio()
+  join(edit tree, woman("Aunt", 60), :sibling, "Mom")      // aunt
+  join(edit tree, woman("Coz", 30), :child, "Aunt")        // first cousin
+  join(edit tree, man("Tot", 12), :child, "Coz")           // first cousin once removed
+  join(edit tree, woman("Gran", 78), :parent, "Mom")       // grandmother
+  join(edit tree, man("Elder", 99), :parent, "Gran")       // great-grandfather
+  join(edit tree, man("Step", 65), :second_spouse, "Mom")  // stepfather
+  join(edit tree, man("Half", 15), :child, "Step")         // half brother
+  join(edit tree, woman("Twin", 15), :child, "Step")       // half sister
+  join(edit tree, woman("Sis", 31), :sibling, "Ada")       // sister
+  join(edit tree, woman("Nia", 13), :child, "Sis")         // niece
+  join(edit tree, woman("Ona", 12), :child, "Sis")         // niece
+  join(edit tree, man("Bro", 11), :sibling, "Ada")         // brother, and younger than both nieces
+  join(edit tree, man("Unc", 40), :sibling, "Dad")         // uncle
+  tree
+}
