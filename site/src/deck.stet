@@ -1,0 +1,89 @@
+// Makes up the people on the cards. A deal's number decides all of them.
+import random { Rng }
+import ./cards { Card, Role }
+import ./family { Age, Person, Sex }
+
+// A run of similar cards. Their ages are drawn from `youngest` to `oldest`.
+data Run { role: Role, count: Int, youngest: Age, oldest: Age, are_twins: Bool = false }
+
+const runs: List<Run> = [
+  Run { role: :child, count: 9, youngest: 1, oldest: 12 },
+  Run { role: :child, count: 9, youngest: 13, oldest: 31 },
+  Run { role: :child, count: 2, youngest: 32, oldest: 48 },
+  Run { role: :child, count: 4, youngest: 2, oldest: 19, are_twins: true },
+  Run { role: :sibling, count: 5, youngest: 9, oldest: 33 },
+  Run { role: :sibling, count: 8, youngest: 34, oldest: 68 },
+  Run { role: :parent, count: 7, youngest: 69, oldest: 79 },
+  Run { role: :parent, count: 2, youngest: 95, oldest: 99 },
+  Run { role: :spouse, count: 5, youngest: 28, oldest: 60 },
+  Run { role: :second_spouse, count: 5, youngest: 38, oldest: 68 },
+]
+
+const womens_names = """
+  Ada Alma Amara Anika Bea Carmen Cleo Dalia Dot Edith Elena Esme Farah Flo Gita Greta Hana Hazel
+  Ida Imani Ines Iris Jade June Keiko Lena Lucia Mabel Maeve Mei Mina Nadia Nell Noor Olga Opal
+  Pearl Pia Priya Rosa Ruth Sana Tess Thea Uma Vera Willa Yara Yuki Zora
+  """
+
+const mens_names = """
+  Abe Amir Arlo Basil Boris Bruno Cal Cyrus Dev Diego Eli Emeka Ezra Felix Finn Gus Hank Hugo Idris
+  Ivan Jin Jonas Jude Kenji Kofi Lars Leo Luca Malik Milo Nico Ned Omar Oscar Otto Pablo Piet Ravi
+  Rex Rufus Sami Saul Sven Tariq Theo Tomas Vik Walt Yusuf Zeke
+  """
+
+// Hands out people, and never gives the same name twice.
+pub type Dealer { rng: Rng, women: List<Text>, men: List<Text> }
+
+// Nobody gets `taken_name`. Leaving it out changes nothing else in the deal.
+pub fn Dealer.new(deal: Int, taken_name: Str) -> Dealer {
+  var rng = random.new(deal)
+  women = shuffled_names(edit rng, womens_names, taken_name)
+  men = shuffled_names(edit rng, mens_names, taken_name)
+  Dealer { rng, women, men }
+}
+
+fn shuffled_names(edit rng: Rng, all: Str, taken_name: Str) -> List<Text> {
+  var names = List<Text>()
+  for name in all.words() { names.push(name) }
+  rng.shuffle(edit names)
+  names.filter(name => name != taken_name)
+}
+
+pub fn Dealer.person(edit self, sex: Sex, age: Age) -> Person {
+  name = if sex == :female { @women.pop() } else { @men.pop() }
+  Person { name: name else panic("there are enough names"), sex, age, style: u32.wrap(@rng.next()) }
+}
+
+pub fn Dealer.shuffled<T>(edit self, take items: List<T>) -> List<T> {
+  var mixed = items
+  @rng.shuffle(edit mixed)
+  mixed
+}
+
+// Makes the whole deck. The sexes take turns, so that neither runs out of names.
+pub fn Dealer.deck(edit self) -> List<Card> {
+  var deck = List<Card>()
+  for run in runs {
+    for _ in 0..run.count {
+      sex = Sex.all[deck.size % 2]
+      age = @rng.between(run.youngest, run.oldest)
+      guest = @person(sex, age)
+      twin = if run.are_twins { some(@person(Sex.all[@rng.below(2)], age)) } else { none }
+      deck.push(Card { role: run.role, guest, twin })
+    }
+  }
+
+  @shuffled(deck)
+}
+
+test "no two people in a deck share a name, or have the player's" (deal: u32) {
+  var dealer = Dealer(deal, "Rosa")
+  names = dealer.deck().flat_map(card => card.guests()).map(guest => guest.name)
+  expect names.size == 60 and Set.of(names).size == 60 and not names.has("Rosa")
+}
+
+test "a deal's cards don't depend on who is playing" (deal: u32) {
+  var rosas = Dealer(deal, "Rosa"), others = Dealer(deal, "Xavier")
+  expect rosas.deck().map(card => (card.role, card.guest.sex, card.guest.age))
+    == others.deck().map(card => (card.role, card.guest.sex, card.guest.age))
+}
