@@ -10,6 +10,9 @@ pub data Card { role: Role, guest: Person, twin: Person? = none }
 // `marriage` is 0 for the first and 1 for the second. For any other card it's 0.
 pub data Spot { anchor: Id, marriage: Size = 0 }
 
+// One pick from a pack, by the card's position. With no spot, the card is discarded.
+pub data Move { card: Size, spot: Spot? = none }
+
 // Why a card doesn't suit the person that it was offered to, whatever their ages are.
 pub type Mismatch =
   | no_such_spot
