@@ -1,0 +1,73 @@
+import ./cards { placements }
+import ./family { seats }
+import ./helpers { woman }
+
+fn new_game(deal: Int) -> Game { Game(deal, woman("Ada", founders_age)) }
+
+// Makes some legal move, chosen by a generated number.
+fn any_move(player: Player, choice: u8) -> Move {
+  card = Int(choice) % player.pack.size
+  options = placements(player.tree, player.pack[card])
+  Move { card, spot: options.get(Int(choice) / 8 % (options.size + 1))?.spot }
+}
+
+test "everyone starts with their parents, a pack and three goals of their own" (deal: u32) {
+  game = new_game(deal)
+  for player in game.players {
+    expect player.tree.people.map(it => Int(it.age)) == [27, 49, 51]
+  }
+
+  expect game.players.all(player => player.pack.size == 6)
+  expect Set.of(game.players.flat_map(player => player.goals)).size == 9
+}
+
+test "packs go left in the first and third rounds, and right in the second" {
+  var game = new_game(7)
+  for turn in 0..turns {
+    passed = copy game.players[human].pack[1..]
+    game.play(Move { card: 0 })
+    if turn % 6 < 5 { expect game.players[[1, 2, 1][turn / 6]].pack == passed }
+  }
+
+  expect game.is_over() and game.players.all(player => player.pack.is_empty())
+  expect game.play(Move { card: 0 }) fails :game_over
+}
+
+test "a move with no such card or spot is refused" {
+  var game = new_game(7)
+  expect game.play(Move { card: 6 }) fails :no_such_card
+  expect game.play(Move { card: 0, spot: Spot { anchor: 9 } }) fails :no_such_spot
+  expect game == new_game(7)
+}
+
+test "every card is picked once, and only those that were seated join" (
+  deal: u32,
+  choices: [u8; 18],
+) {
+  set_time_limit(120s)
+  var game = new_game(deal)
+  var picked = Set<Text>()
+  for choice in choices {
+    before = copy game.players
+    game.play(any_move(game.players[human], choice))
+    for at, player in game.players {
+      pick = player.last_pick else panic("everyone has picked")
+      expect before[at].pack.has(pick.card)
+      picked.add(pick.card.guest.name)
+      joined = if pick.is_seated { pick.card.guests() } else { [] }
+      expect player.tree.people == before[at].tree.people + joined
+      expect player.goals == before[at].goals
+    }
+  }
+
+  expect picked.size == 54
+}
+
+test "the highest total wins, and a tie is shared" {
+  var game = new_game(7)
+  expect game.winners() == [0, 1, 2]
+  while not game.is_over() { game.play(Move { card: 0 }) }
+  totals = game.players.map(player => player.score().total())
+  expect totals[0] == 0 and totals[1] != totals[2]
+  expect game.winners() == [if totals[1] > totals[2] { 1 } else { 2 }]
+}
