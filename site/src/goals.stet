@@ -4,21 +4,21 @@ import ./kinship { Blood }
 
 pub table Goal | title: Str          | wording: Str                          | need: Int | reward: Int {
   cousins      | "Cousin Club"       | "Four first cousins"                  | 4         | 7
-  young_uncle  | "Little Uncle"      | "An uncle younger than his niece"     | 1         | 10
+  young_uncle  | "Little Uncle"      | "An uncle younger than his niece"     | 1         | 13
   aunts        | "Aunt Hill"         | "Three aunts"                         | 3         | 8
-  halves       | "Better Halves"     | "Three half siblings"                 | 3         | 6
+  halves       | "Better Halves"     | "Three half siblings"                 | 3         | 5
   grandparents | "Spoiled Rotten"    | "Three grandparents"                  | 3         | 9
   children     | "The Kids' Table"   | "Five children under 13"              | 5         | 7
   married      | "Plus-Ones"         | "Eight people who have married"       | 8         | 9
   remarried    | "Second Time Lucky" | "Three people who have married twice" | 3         | 9
   elders       | "The Old Guard"     | "Four people aged 65 or over"         | 4         | 9
-  nieces       | "The Fun One"       | "Three nieces or nephews"             | 3         | 8
-  removed      | "Who Is That?"      | "Two cousins once removed"            | 2         | 8
-  siblings     | "Full House"        | "Three full siblings"                 | 3         | 9
-  twins        | "Seeing Double"     | "Four twins"                          | 4         | 7
-  teenagers    | "Not Smiling"       | "Four teenagers"                      | 4         | 7
-  in_laws      | "The Outlaws"       | "Five people who aren't blood kin"    | 5         | 9
-  forebear     | "Living History"    | "A great-grandparent"                 | 1         | 8
+  nieces       | "The Fun One"       | "Three nieces or nephews"             | 3         | 10
+  removed      | "Who Is That?"      | "Two cousins once removed"            | 2         | 11
+  siblings     | "Full House"        | "Three full siblings"                 | 3         | 7
+  twins        | "Seeing Double"     | "Four twins"                          | 4         | 5
+  teenagers    | "Not Smiling"       | "Four teenagers"                      | 4         | 9
+  in_laws      | "The Outlaws"       | "Five people who aren't blood kin"    | 5         | 8
+  forebear     | "Living History"    | "A great-grandparent"                 | 1         | 9
 }
 
 // Whether one person is of the kind that the goal asks for. `tie` is their blood tie to you. A half
