@@ -52,7 +52,7 @@ fn move_to_best_place(
   var best = copy rows[row]
   var least = if others.size < best.size { untidiness(rows, households) } else { Int.max_value() }
   for at in reverse 0..=others.size {
-    for facing in [chain, chain.reversed()] {
+    for facing in [copy chain, chain.reversed()] {
       rows[row] = others[..at] + [facing] + others[at..]
       cost = untidiness(rows, households)
       if cost < least { (best, least) = (copy rows[row], cost) }
