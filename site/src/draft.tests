@@ -1,5 +1,4 @@
 import ./cards { placements }
-import ./family { seats }
 import ./helpers { woman }
 
 fn new_game(deal: Int) -> Game { Game(deal, woman("Ada", founders_age)) }

@@ -1,0 +1,33 @@
+.chart {
+  display: block;
+  width: 100%;
+  height: 100%;
+  text-anchor: middle;
+  user-select: none;
+}
+
+.descent, .marriage {
+  fill: none;
+  stroke: var(--twig);
+  stroke-width: 2;
+  stroke-linecap: round;
+}
+
+.marriage { stroke: var(--gold); stroke-width: 2.5; }
+.rings { fill: var(--paper); fill-opacity: 0.6; stroke: var(--gold); stroke-width: 2; }
+
+.mat { fill: #e9dcc0; }
+.frame { fill: none; stroke: var(--twig); stroke-width: 2.5; }
+.founder .mat { fill: #f6d98a; }
+.founder .frame { stroke: var(--gold); stroke-width: 4.5; }
+
+.name { fill: var(--ink); font-family: var(--font-heading); font-weight: 700; }
+.label { fill: var(--faded-ink); font-family: var(--font-heading); font-style: italic; }
+
+@media (prefers-reduced-motion: no-preference) {
+  .person, .rings { transition: transform 0.4s; }
+  .descent, .marriage { transition: d 0.4s; animation: fade-in 0.7s; }
+  .portrait { animation: arrive 0.55s cubic-bezier(0.3, 1.6, 0.5, 1); }
+}
+
+@keyframes arrive { from { transform: scale(0.2); opacity: 0; } }
