@@ -77,7 +77,7 @@ fn has_spot(tree: Family, card: Card, spot: Spot) -> Bool {
   spot.anchor < tree.people.size and spot.marriage < ways_to_attach(tree, card, spot.anchor)
 }
 
-fn ways_to_attach(tree: Family, card: Card, anchor: Id) -> Size {
+pub fn ways_to_attach(tree: Family, card: Card, anchor: Id) -> Size {
   if card.role == :child { tree.headed_by(anchor).size } else { 1 }
 }
 

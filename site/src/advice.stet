@@ -1,0 +1,102 @@
+// What the page tells a player about a card: what each spot is worth, and why the others won't do.
+import ./cards { Card, Mismatch, Placement, Spot, attach, placements }
+import ./draft { Player }
+import ./family {
+  Family, Id, Refusal, generation_gap, marrying_age, most_children, peer_span, widest_gap,
+}
+import ./goals { Progress }
+import ./labels { labels }
+import ./scoring { score }
+
+// `gain` includes the reward for any goal that this completes, and `advances` has the goals that it
+// brings closer, as they would then stand.
+pub data Offer { spot: Spot, relation: Text, gain: Int, advances: List<Progress> }
+
+pub fn offers(player: Player, card: Card) -> List<Offer> {
+  placements(player.tree, card).map(placement => offer(player, placement))
+}
+
+fn offer(player: Player, placement: Placement) -> Offer {
+  (before, after) = (player.score(), score(placement.grown, player.goals))
+  var advances = List<Progress>()
+  for at, progress in after.goals {
+    if progress.steps() > before.goals[at].steps() { advances.push(progress) }
+  }
+
+  Offer {
+    spot: placement.spot,
+    relation: relation(labels(placement.grown)[player.tree.people.size..]),
+    gain: after.total() - before.total(),
+    advances,
+  }
+}
+
+// As in "half sister (+4, Better Halves 2 of 3)".
+pub fn Offer.summary(self) -> Text {
+  goals = @advances.map(it => ", {it.goal.title} {it.steps()} of {it.goal.need}")
+  "{@relation} (+{@gain}{goals.join("")})"
+}
+
+pub fn names_on(card: Card) -> Text { card.guests().map(guest => guest.name).join(" and ") }
+
+fn relation(guest_labels: [Text]) -> Text {
+  if guest_labels is [a, b] and a == b { "{a}, twice over" } else { guest_labels.join(" and ") }
+}
+
+// What became of the player's last card, as in "Rosa joined as first cousin."
+pub fn last_pick_news(player: Player) -> Text? {
+  pick = try player.last_pick
+  if not pick.is_seated { return "{names_on(pick.card)} stayed home." }
+  first_guest = player.tree.people.size - pick.card.guests().size
+  "{names_on(pick.card)} joined as {relation(labels(player.tree)[first_guest..])}."
+}
+
+// What would happen if the card were attached to `anchor`, or why it can't be.
+pub fn outlook(player: Player, card: Card, anchor: Id) -> Text {
+  here = offers(player, card).filter(it => it.spot.anchor == anchor)
+  if here.is_empty() { return obstacles(player.tree, card, anchor) }
+  "{names_on(card)} would be your {here.map(it => it.summary()).join(" or your ")}."
+}
+
+// A child can be refused by each of two marriages for a different reason.
+fn obstacles(tree: Family, card: Card, anchor: Id) -> Text {
+  var reasons = List<Text>()
+  for marriage in 0..cards.ways_to_attach(tree, card, anchor) {
+    _ = attach(tree, card, Spot { anchor, marriage }) catch e {
+      reason = match e {
+        Refusal(refusal) => explain_refusal(refusal)
+        Mismatch(mismatch) => explain_mismatch(mismatch, card, tree.people[anchor].name)
+      }
+
+      if not reasons.has(reason) { reasons.push(reason) }
+    }
+  }
+
+  reasons.join(" ")
+}
+
+fn explain_refusal(refusal: Refusal) -> Text {
+  match refusal {
+    :no_seat => "There aren't enough seats left."
+    :parent_too_young(parent, child) =>
+      "{parent} would have to be at least {generation_gap} years older than {child}."
+    :parent_too_old(parent, child) => "{parent} is more than {widest_gap} years older than {child}."
+    :too_young_to_marry(name) => "{name} is under {marrying_age}, and too young to marry."
+    :partners_too_far_apart(a, b) =>
+      "{a} and {b} would be partners, but are over {peer_span} years apart."
+    :siblings_too_far_apart(a, b) =>
+      "{a} and {b} would be siblings, but are over {peer_span} years apart."
+    :too_many_parents => "Nobody has more than two parents."
+    :too_many_children => "That would make more than {most_children} children in one household."
+  }
+}
+
+fn explain_mismatch(mismatch: Mismatch, card: Card, name: Str) -> Text {
+  match mismatch {
+    :no_such_spot => "There's no such place in the family."
+    :has_that_parent => "{name} already has a {card.title()}."
+    :already_married => "{name} is already married."
+    :not_married_yet => "{name} needs a first marriage before a second."
+    :married_twice => "{name} has already married twice."
+  }
+}

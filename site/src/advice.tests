@@ -1,0 +1,53 @@
+import ./cards { Role }
+import ./draft { Pick }
+import ./family { Person }
+import ./helpers { id_of, join, man, trio, woman }
+
+fn blended() -> Player {
+  var tree = trio()
+  join(edit tree, man("Step", 66), :second_spouse, "Mom")
+  join(edit tree, woman("Gran", 70), :parent, "Mom")
+  Player { tree, goals: [:halves, :forebear] }
+}
+
+fn told(role: Role, guest: Person, anchor: Str) -> Text {
+  outlook(blended(), Card { role, guest }, id_of(blended().tree, anchor))
+}
+
+test "an offer gives the relation, the points and any goal that it advances" {
+  expect told(:child, man("Bo", 20), "Mom")
+    == "Bo would be your brother (+1) or your half brother (+4, Better Halves 1 of 3)."
+  expect told(:parent, man("Bo", 95), "Gran")
+    == "Bo would be your great-grandfather (+10, Living History 1 of 1)."
+}
+
+test "a goal that's already met isn't offered again" {
+  var player = blended()
+  join(edit player.tree, man("Elder", 95), :parent, "Gran")
+  expect outlook(player, Card { role: :parent, guest: woman("Bea", 95) }, 4)
+    == "Bea would be your great-grandmother (+1)."
+}
+
+test "a refusal names the people and the rule" {
+  expect told(:child, man("Bo", 10), "Ada")
+    == "Ada would have to be at least 18 years older than Bo."
+  expect told(:child, man("Bo", 19), "Gran") == "Gran is more than 50 years older than Bo."
+  expect told(:parent, woman("Bea", 70), "Mom") == "Mom already has a mother."
+  expect told(:spouse, man("Bo", 48), "Ada")
+    == "Ada and Bo would be partners, but are over 20 years apart."
+  expect told(:second_spouse, man("Bo", 70), "Gran")
+    == "Gran needs a first marriage before a second."
+  expect told(:child, man("Bo", 5), "Mom")
+    == "Ada and Bo would be siblings, but are over 20 years apart. Step is more than 50 years older than Bo."
+}
+
+test "twins are announced together" {
+  card = Card { role: :child, guest: man("Bo", 20), twin: man("Cy", 20) }
+  var player = blended()
+  expect last_pick_news(player) is none
+  player.last_pick = Pick { card, is_seated: false }
+  expect last_pick_news(player) == "Bo and Cy stayed home."
+  player.tree = attach(player.tree, card, Spot { anchor: 3 })
+  player.last_pick = Pick { card, is_seated: true }
+  expect last_pick_news(player) == "Bo and Cy joined as half brother, twice over."
+}
