@@ -9,7 +9,11 @@ import ./scoring { Score, score }
 pub const player_count = 3
 pub const rounds = 3
 pub const pack_size = 6
-pub const turns = rounds * pack_size
+
+// A pack's last card is thrown away, so that every pick is a choice.
+pub const picks_a_round = pack_size - 1
+pub const turns = rounds * picks_a_round
+
 pub const goals_each = 3
 pub const founders_age = 27
 
@@ -55,8 +59,8 @@ fn with_parents(take founder: Family, edit dealer: Dealer) -> Family {
 pub fn Game.is_over(self) -> Bool { @turn >= turns }
 
 // Rounds and picks are counted from 1.
-pub fn Game.round(self) -> Int { @turn / pack_size + 1 }
-pub fn Game.pick(self) -> Int { @turn % pack_size + 1 }
+pub fn Game.round(self) -> Int { @turn / picks_a_round + 1 }
+pub fn Game.pick(self) -> Int { @turn % picks_a_round + 1 }
 
 // Who gets `player`'s pack next. Packs go left, then right, then left again.
 pub fn Game.next_after(self, player: Int) -> Int {

@@ -25,10 +25,10 @@ test "packs go left in the first and third rounds, and right in the second" {
   for turn in 0..turns {
     passed = copy game.players[human].pack[1..]
     game.play(Move { card: 0 })
-    if turn % 6 < 5 { expect game.players[[1, 2, 1][turn / 6]].pack == passed }
+    if turn % 5 < 4 { expect game.players[[1, 2, 1][turn / 5]].pack == passed }
   }
 
-  expect game.is_over() and game.players.all(player => player.pack.is_empty())
+  expect game.is_over() and game.players.all(player => player.pack.size == 1)
   expect game.play(Move { card: 0 }) fails :game_over
 }
 
@@ -39,9 +39,9 @@ test "a move with no such card or spot is refused" {
   expect game == new_game(7)
 }
 
-test "every card is picked once, and only those that were seated join" (
+test "no card is picked twice, and only those that were seated join" (
   deal: u32,
-  choices: [u8; 18],
+  choices: [u8; 15],
 ) {
   set_time_limit(120s)
   var game = new_game(deal)
@@ -59,14 +59,24 @@ test "every card is picked once, and only those that were seated join" (
     }
   }
 
-  expect picked.size == 54
+  expect picked.size == 45
+}
+
+fn discarding_all(deal: Int) -> Game {
+  var game = new_game(deal)
+  while not game.is_over() { game.play(Move { card: 0 }) }
+  game
 }
 
 test "the highest total wins, and a tie is shared" {
-  var game = new_game(7)
-  expect game.winners() == [0, 1, 2]
-  while not game.is_over() { game.play(Move { card: 0 }) }
-  totals = game.players.map(player => player.score().total())
+  expect new_game(7).winners() == [0, 1, 2]
+
+  tied = discarding_all(7)
+  expect tied.players.map(player => player.score().total()) == [0, 44, 44]
+  expect tied.winners() == [1, 2]
+
+  won = discarding_all(3)
+  totals = won.players.map(player => player.score().total())
   expect totals[0] == 0 and totals[1] != totals[2]
-  expect game.winners() == [if totals[1] > totals[2] { 1 } else { 2 }]
+  expect won.winners() == [if totals[1] > totals[2] { 1 } else { 2 }]
 }

@@ -8,12 +8,12 @@ const pack: List<Card> = [
 ]
 
 test "rivals with different goals take different cards from one pack" {
-  expect choose(trio(), [:grandparents], pack, 18).card == 0
-  expect choose(trio(), [:children], pack, 18) == Move { card: 2, spot: Spot { anchor: you } }
+  expect choose(trio(), [:grandparents], pack, 15).card == 0
+  expect choose(trio(), [:children], pack, 15) == Move { card: 2, spot: Spot { anchor: you } }
 }
 
 test "a rival lays the groundwork for a goal that no card advances yet" {
-  expect choose(trio(), [:forebear], pack, 18).card == 0
+  expect choose(trio(), [:forebear], pack, 15).card == 0
 }
 
 test "a rival would rather advance a goal than score more points" {
@@ -21,12 +21,12 @@ test "a rival would rather advance a goal than score more points" {
   join(edit tree, woman("Aunt", 40), :sibling, "Mom")
 
   // Tot would be a cousin, for 3 points, and Gran scores only 1.
-  expect choose(tree, [:elders], pack, 18).card == 0
-  expect choose(tree, [:twins], pack, 18) == Move { card: 2, spot: Spot { anchor: 3 } }
+  expect choose(tree, [:elders], pack, 15).card == 0
+  expect choose(tree, [:twins], pack, 15) == Move { card: 2, spot: Spot { anchor: 3 } }
 }
 
 test "a rival saves a seat early on, and fills it at the end" {
-  expect choose(trio(), [:twins], pack[..1], 18).spot is none
+  expect choose(trio(), [:twins], pack[..1], 15).spot is none
   expect choose(trio(), [:twins], pack[..1], 13).spot is not none
 }
 
