@@ -16,8 +16,9 @@
   --font-heading: "Iowan Old Style", "Palatino Linotype", Palatino, Georgia, "Liberation Serif", serif;
 }
 
-body {
-  background: radial-gradient(ellipse at 40% 30%, #2c554a, var(--baize) 75%) fixed var(--baize);
+.studio {
+  min-height: 100dvh;
+  background: radial-gradient(ellipse at 40% 30%, #2c554a, var(--baize) 75%);
 }
 
 .paper {

@@ -1,6 +1,90 @@
-import test_tabs { css, open_tab }
+import test_tabs { css }
+import ./sitting { card, pack, person, play, prompt, start }
 
-test "a family starts as you and your parents" with test_tabs {
-  tab = open_tab("/")
+with test_tabs
+
+test "a family starts as you and your parents, with a pack to pick from" {
+  tab = start()
+  expect tab.texts(css(".person .name")) == ["Ada, 27", "Tess, 49", "Leo, 51"]
   expect tab.texts(css(".person .label")) == ["you", "mother", "father"]
+  expect pack(tab) == ["Thea", "Kenji", "Jonas", "Rufus", "Eli", "Pablo"]
+  expect tab.texts(css("#hand .age")) == ["41", "40", "52", "79", "37", "22"]
+  expect tab.texts(css("#hand .role"))[..2]
+    == ["Somebody's second wife", "Somebody's second husband"]
+  expect tab.texts(css("#hand .worth")) == ["+1", "+1", "No place", "★ +1", "+2", "+1"]
+}
+
+test "a card shows where it fits and for how much, and then joins the tree" {
+  tab = start()
+  tab.click(card("Eli"))
+  expect prompt(tab) == "Whose brother is Eli? Choose someone with a green ring."
+  expect tab.texts(css(".gain")) == ["+2", "+2"]
+  tab.hover(person("Leo"))
+  expect prompt(tab) == "Eli would be your uncle (+2)."
+  tab.click(person("Leo"))
+  expect tab.texts(css(".person .label")) == ["you", "mother", "father", "uncle"]
+  expect prompt(tab) == "Eli joined as uncle. Pick a card from this pack."
+  expect pack(tab).size == 5 and tab.count(css(".gain")) == 0
+}
+
+test "choosing someone whom the card doesn't fit says why, and keeps the card" {
+  tab = start()
+  tab.click(card("Pablo"))
+  expect tab.texts(css(".open .name")) == ["Ada, 27"]
+  tab.click(person("Tess"))
+  expect prompt(tab) == "Tess and Pablo would be siblings, but are over 20 years apart."
+  expect pack(tab).size == 6 and tab.attribute(card("Pablo"), "aria-pressed") == "true"
+}
+
+test "a card that fits nowhere can be discarded" {
+  tab = start()
+  tab.click(card("Jonas"))
+  expect prompt(tab) == "There's no place for Jonas. Choose anyone to see why, or discard."
+  tab.click("Discard")
+  expect prompt(tab) == "Jonas stayed home. Pick a card from this pack."
+  expect tab.count(css(".person")) == 3 and pack(tab).size == 5
+}
+
+test "a card is put down by a second click or by Escape, and then nobody can be chosen" {
+  tab = start()
+  tab.click(card("Eli"))
+  tab.click(card("Eli"))
+  tab.click(person("Leo"))
+  tab.click(card("Eli"))
+  tab.press("escape")
+  tab.click(person("Leo"))
+  expect pack(tab).size == 6 and not tab.is_visible("Discard")
+}
+
+test "a double click plays one card" {
+  tab = start()
+  tab.click(card("Eli"))
+  tab.double_click(person("Leo"))
+  expect pack(tab).size == 5 and tab.count(css(".person")) == 4
+}
+
+test "a card can be played from the keyboard" {
+  tab = start()
+  tab.press_in(card("Rufus"), "enter")
+  tab.focus(person("Tess"))
+  expect prompt(tab) == "Rufus would be your grandfather (+1, Spoiled Rotten 1 of 3)."
+  tab.press("enter")
+  expect tab.count(css(".person")) == 4 and tab.is_focused(css("#hand"))
+}
+
+test "a child of someone who married twice needs a marriage, and the question can be canceled" {
+  tab = start()
+  play(tab, 6)
+  expect tab.texts(css("#hand .worth")).last() == "★ up to +4"
+  tab.click(card("Vik"))
+  tab.click(person("Tess"))
+  expect tab.texts(css(".couple span")) == [
+    "Your brother (+1, Not Smiling 3 of 4)",
+    "Your half brother (+4, Not Smiling 3 of 4, Better Halves 1 of 3)",
+  ]
+  tab.click("Cancel")
+  expect tab.count(css(".person")) == 9
+  tab.click(person("Tess"))
+  tab.click("Tess and Kenji")
+  expect tab.texts(css(".person .label")).last() == "half brother"
 }

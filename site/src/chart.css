@@ -24,6 +24,19 @@
 .name { fill: var(--ink); font-family: var(--font-heading); font-weight: 700; }
 .label { fill: var(--faded-ink); font-family: var(--font-heading); font-style: italic; }
 
+.target { fill: transparent; }
+.person { outline: none; }
+.open { cursor: pointer; }
+.closed { cursor: not-allowed; }
+.closed .portrait { filter: grayscale(0.9) contrast(0.45) brightness(1.38); }
+.closed:focus-visible .frame { stroke: black; stroke-width: 5; }
+
+.halo { fill: none; stroke: var(--leaf); stroke-width: 2.5; stroke-dasharray: 6 4.47; }
+.open:is(:hover, :focus-visible) .halo { stroke-width: 5; stroke-dasharray: none; }
+.gain rect { fill: var(--leaf); stroke: var(--paper); stroke-width: 2; }
+.gain text { fill: white; font-size: 16px; font-weight: 700; }
+.starred rect { fill: var(--wine); }
+
 @media (prefers-reduced-motion: no-preference) {
   .person, .rings { transition: transform 0.4s; }
   .descent, .marriage { transition: d 0.4s; animation: fade-in 0.7s; }

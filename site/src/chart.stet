@@ -13,7 +13,12 @@ const radius = 34
 // How far below the middle of a face its labels end.
 const label_depth = 86
 
-pub view Chart(tree: Family, title: Str) {
+// Whether the card in hand can be attached to a person, and the most that it would gain there.
+pub type Mark = open(gain: Int, advances_a_goal: Bool) | closed
+
+// While a card is in hand, `marks` has an entry for each person, and they can be chosen.
+// `on.point` hears who is under the pointer or has the focus.
+pub view Chart(tree: Family, title: Str, marks: [Mark] = [], on.choose: Id, on.point: Id?) {
   live grid = lay_out(tree)
   live names = labels(tree)
   live looks = family_looks(tree)
@@ -35,14 +40,29 @@ pub view Chart(tree: Family, title: Str) {
     }
     for id, person in tree.people key id {
       (x, y) = center(id, @grid)
+      mark = marks.get(id)
       <g
         class="person"
         class.founder={id == you}
+        class.open={mark is some(:open(_, _))}
+        class.closed={mark is some(:closed)}
         style.transform="translate({x}px, {y}px)"
-        role="img"
+        role={if mark is none { "img" } else { "button" }}
+        tabindex={if mark is none { none } else { some(0) }}
         aria-label="{person.name}, {person.age}, {@names[id]}"
+        on.click={on.choose(id)}
+        on.keydown.enter.prevent={on.choose(id)}
+        on.keydown.space.prevent={on.choose(id)}
+        on.pointerenter={on.point(id)}
+        on.pointerleave={on.point(none)}
+        on.focus={on.point(id)}
+        on.blur={on.point(none)}
       >
+        <rect class="target" x="-52" y="-44" width="104" height="124"/>
         <Portrait person={person} look={@looks[id]} label={@names[id]}/>
+        if mark is some(:open(gain, advances_a_goal)) {
+          <Gain points={gain} is_starred={advances_a_goal}/>
+        }
       </g>
     }
   </svg>
@@ -62,6 +82,16 @@ view Portrait(person: Person, look: Look, label: Str) {
         {line}
       </text>
     }
+  </g>
+}
+
+view Gain(points: Int, is_starred: Bool) {
+  <circle class="halo" r={radius + 6}/>
+  <g class="gain" class.starred={is_starred} transform="translate(30 -30)">
+    <rect x="-24" y="-13" width="48" height="26" rx="13"/>
+    <text y="6">
+      if is_starred { "★" } "+{points}"
+    </text>
   </g>
 }
 

@@ -1,0 +1,27 @@
+/* The pack comes first for the Tab key, but is shown below the album. */
+.board {
+  display: grid;
+  grid-template: "album" minmax(0, 1fr) "pack" auto / minmax(0, 1fr);
+  gap: 1rem;
+  min-height: 0;
+}
+
+.pack { grid-area: pack; }
+.album { grid-area: album; display: flex; flex-direction: column; overflow: hidden; }
+.tree { flex: 1; min-height: 0; }
+
+.prompt {
+  display: flex;
+  align-items: center;
+  justify-content: center;
+  gap: 1rem;
+  min-height: 2.9rem;
+  padding: 0.3rem 1rem;
+  background: #efe3c8;
+}
+
+.prompt p { flex: 1; margin: 0; font: 1.1rem/1.2 var(--font-heading); }
+
+.couple { display: grid; gap: 0.1rem; height: auto; padding: 0.7rem 1rem; white-space: normal; }
+.couple strong { font: 700 1.15rem var(--font-heading); }
+.couple span { font-weight: 400; }

@@ -1,0 +1,110 @@
+// The main part of the draft: the tree, the pack, and the line between them that says what to do.
+import widgets/dialog
+import ./advice { Offer, last_pick_news, names_on, offers, outlook }
+import ./cards { Card, Move, Spot }
+import ./chart { Chart, Mark }
+import ./draft { Game, human }
+import ./family { Family, Id }
+import ./hand { Hand }
+
+pub view Board(game: Game, on.move: Move) {
+  var picked: Card? = none
+  var pointed: Id? = none
+
+  // This is set while the player is asked which of this person's marriages a child comes from.
+  var twice_married: Id? = none
+
+  live player = game.players[human]
+  live held = @player.pack.first_where(card => card == @picked)
+  live options = @held.map(card => offers(@player, card)) else List<Offer>()
+  live marks = if @held is none { List<Mark>() } else { marks_for(@player.tree, @options) }
+
+  fn hold(card: Card?) {
+    @picked = if card == @held { none } else { card }
+    @pointed = none
+    @twice_married = none
+  }
+
+  fn play(spot: Spot?) {
+    card = @player.pack.find(@held else return) else return
+    hold(none)
+    on.move(Move { card, spot })
+    Window.focus("hand")
+  }
+
+  fn choose(id: Id) {
+    match @options.filter(it => it.spot.anchor == id) {
+      [] => @pointed = id
+      [only] => play(only.spot)
+      else => @twice_married = id
+    }
+  }
+
+  <div class="board" on.keydown.escape={hold(none)}>
+    <div class="pack"><Hand player={@player} held={@held} on.hold={hold(value)}/></div>
+    <div class="album paper">
+      <div class="tree">
+        <Chart
+          tree={@player.tree}
+          title="Your family tree"
+          marks={@marks}
+          on.choose={choose(value)}
+          on.point={@pointed = value}
+        />
+      </div>
+      <div class="prompt">
+        <p role="status">{prompt(game, @held, @pointed)}</p>
+        if @held is not none {
+          <button class="small" on.click={play(none)}>"Discard"</button>
+        }
+      </div>
+    </div>
+    if @twice_married is some(id) {
+      <WhichMarriage
+        tree={@player.tree}
+        options={@options.filter(it => it.spot.anchor == id)}
+        on.answer={if value is none { @twice_married = none } else { play(value) }}
+      />
+    }
+  </div>
+}
+
+fn marks_for(tree: Family, options: [Offer]) -> List<Mark> {
+  List.filled_by(tree.people.size, id => {
+    here = options.filter(it => it.spot.anchor == id)
+    gain = here.map(it => it.gain).max() else return Mark.closed
+    Mark.open(gain, here.any(it => not it.advances.is_empty()))
+  })
+}
+
+fn prompt(game: Game, held: Card?, pointed: Id?) -> Text {
+  player = game.players[human]
+  card = held else {
+    news = last_pick_news(player) else return "Pick one card to keep. The rest are passed on."
+    return "{news} Pick a card from this pack."
+  }
+
+  if pointed is some(id) { return outlook(player, card, id) }
+  if offers(player, card).is_empty() {
+    return "There's no place for {names_on(card)}. Choose anyone to see why, or discard."
+  }
+
+  verb = if card.twin is none { "is" } else { "are" }
+  "Whose {card.title()} {verb} {names_on(card)}? Choose someone with a green ring."
+}
+
+view WhichMarriage(tree: Family, options: [Offer], on.answer: Spot?) {
+  <dialog.Dialog class="stack" aria-label="From which marriage?" on.close={on.answer(none)}>
+    <h2>"From which marriage?"</h2>
+    for option in options key option.spot.marriage {
+      anchor = option.spot.anchor
+      partner = tree.partners_of(anchor)[option.spot.marriage]
+      couple = "{tree.people[anchor].name} and {tree.people[partner].name}"
+      <button class="couple" aria-label={couple} on.click={on.answer(option.spot)}>
+        <strong>{couple}</strong>
+        <span>"Your {option.summary()}"</span>
+      </button>
+    }
+    <button class="ghost" on.click={on.answer(none)}>"Cancel"</button>
+  </dialog.Dialog>
+}
