@@ -1,11 +1,30 @@
 import ./board { Board }
-import ./draft { Game, founders_age }
+import ./draft { Game, founders_age, human, picks_a_round, rounds }
 import ./family { Person }
+import ./standing { Standing }
 
 var game = Game(3, Person { name: "Ada", sex: :female, age: founders_age })
 
 view Page() {
-  <main class="light studio" style.display="grid" style.height="100dvh" style.padding="1rem">
-    <Board game={@game} on.move={@game.play(value)}/>
-  </main>
+  <div class="light studio">
+    <header class="masthead">
+      <h1>"Room in the Family Photo"</h1>
+      <p id="turn">{turn_in_words(@game)}</p>
+    </header>
+    <main class="draft">
+      <Board game={@game} on.move={@game.play(value)}/>
+      <Standing game={@game}/>
+    </main>
+  </div>
+}
+
+fn turn_in_words(game: Game) -> Text {
+  next = game.players[game.next_after(human)].name()
+  passing = if game.pick() < picks_a_round {
+    "Passing to {next}"
+  } else {
+    "The other card is thrown away"
+  }
+
+  "Round {game.round()} of {rounds} · Pick {game.pick()} of {picks_a_round} · {passing}"
 }

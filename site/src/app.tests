@@ -88,3 +88,53 @@ test "a child of someone who married twice needs a marriage, and the question ca
   tab.click("Tess and Kenji")
   expect tab.texts(css(".person .label")).last() == "half brother"
 }
+
+test "the score, the seats and the goals follow the tree" {
+  tab = start()
+  expect tab.texts(css("#total, #seats")) == ["0 points", "13 seats left"]
+  expect tab.texts(css(".goals .steps")) == ["0 of 4", "0 of 3", "0 of 3"]
+  play(tab, 10)
+
+  // Three grandparents, two siblings and a stepfather score 6, two half siblings 8, an aunt 2 and a
+  // cousin 3. The grandparents' goal adds 9.
+  expect tab.texts(css("#total, #seats")) == ["28 points", "3 seats left"]
+  expect tab.count(css(".chair.taken")) == 13 and tab.count(css(".chair")) == 16
+  expect tab.texts(css(".goals .steps")) == ["3 of 4", "2 of 3", "3 of 3"]
+  expect tab.texts(css(".goals .reward")) == ["+9", "+5", "✓ +9"]
+  expect tab.texts(css(".goals .counted"))
+    == ["Rex, Anika, Vik", "Vik, Elena", "Rufus, June, Tomas"]
+  expect tab.count(css(".meter .filled")) == 8
+}
+
+test "the pack goes to the rival that the page names" {
+  tab = start()
+  expect tab.texts(css("#turn")) == ["Round 1 of 3 · Pick 1 of 5 · Passing to Flo"]
+  play(tab, 2)
+  expect tab.texts(css(".rival .news"))[0] == "Thea joined as stepmother."
+  play(tab, 4, from: 2)
+  expect tab.texts(css("#turn")) == ["Round 1 of 3 · Pick 5 of 5 · The other card is thrown away"]
+  play(tab, 5, from: 4)
+  expect tab.texts(css("#turn")) == ["Round 2 of 3 · Pick 1 of 5 · Passing to Theo"]
+}
+
+test "the rivals' goals, and the points for them, stay secret" {
+  tab = start()
+  play(tab, 10)
+
+  // Theo has met The Outlaws by now, which is worth 8 more.
+  expect tab.texts(css(".rival .tally"))
+    == ["Flo 25 points showing, 2 seats left", "Theo 15 points showing, 2 seats left"]
+  expect tab.texts(css(".goals .title")) == ["Not Smiling", "Better Halves", "Spoiled Rotten"]
+}
+
+test "a rival's tree can be looked at, but not played on" {
+  tab = start()
+  play(tab, 1)
+  tab.click(card("Finn"))
+  tab.click("Flo's family")
+  expect tab.texts(css(".person .label")) == ["your rival", "mother", "father", "sister", "brother"]
+  tab.click(person("Greta"))
+  expect pack(tab).size == 5
+  tab.click(card("Finn"))
+  expect tab.texts(css(".person .name"))[0] == "Ada, 27"
+}

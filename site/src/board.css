@@ -8,7 +8,7 @@
 
 .pack { grid-area: pack; }
 .album { grid-area: album; display: flex; flex-direction: column; overflow: hidden; }
-.tree { flex: 1; min-height: 0; }
+.tree { flex: 1; min-height: 0; padding: 0; }
 
 .prompt {
   display: flex;
@@ -25,3 +25,11 @@
 .couple { display: grid; gap: 0.1rem; height: auto; padding: 0.7rem 1rem; white-space: normal; }
 .couple strong { font: 700 1.15rem var(--font-heading); }
 .couple span { font-weight: 400; }
+
+.album :global([role="tablist"]) { flex: none; padding-inline: 1rem; }
+.tree :global(.zoomable-frame) { background: none; }
+
+/* Where there's room beside the tabs, the zoom buttons go there, so that they cover nobody. */
+@media (min-width: 44rem) {
+  .tree :global(.zoomable-buttons) { inset: -2.2rem 0.5rem auto auto; }
+}

@@ -1,5 +1,7 @@
 // The main part of the draft: the tree, the pack, and the line between them that says what to do.
+import extra/zoomable { Zoomable }
 import widgets/dialog
+import widgets/tabs
 import ./advice { Offer, last_pick_news, names_on, offers, outlook }
 import ./cards { Card, Move, Spot }
 import ./chart { Chart, Mark }
@@ -8,6 +10,7 @@ import ./family { Family, Id }
 import ./hand { Hand }
 
 pub view Board(game: Game, on.move: Move) {
+  var shown: Int = human
   var picked: Card? = none
   var pointed: Id? = none
 
@@ -21,8 +24,15 @@ pub view Board(game: Game, on.move: Move) {
 
   fn hold(card: Card?) {
     @picked = if card == @held { none } else { card }
+    @shown = human
     @pointed = none
     @twice_married = none
+  }
+
+  // A card can't be played on a rival's tree, so looking at one puts the card down.
+  fn show(at: Int) {
+    hold(none)
+    @shown = at
   }
 
   fn play(spot: Spot?) {
@@ -43,15 +53,27 @@ pub view Board(game: Game, on.move: Move) {
   <div class="board" on.keydown.escape={hold(none)}>
     <div class="pack"><Hand player={@player} held={@held} on.hold={hold(value)}/></div>
     <div class="album paper">
-      <div class="tree">
-        <Chart
-          tree={@player.tree}
-          title="Your family tree"
-          marks={@marks}
-          on.choose={choose(value)}
-          on.point={@pointed = value}
-        />
-      </div>
+      <tabs.Tabs
+        id="trees"
+        aria-label="Family trees"
+        items={[0, 1, 2]}
+        selected={@shown}
+        on.select={show(value)}
+      >
+        view label(at) { {family_title(game, at)} }
+      </tabs.Tabs>
+      <tabs.Panel id="trees" class="tree">
+        <Zoomable key={@shown} label="The tree" fills={true} most={3.0}>
+          <Chart
+            tree={game.players[@shown].tree}
+            title={family_title(game, @shown)}
+            own_label={own_label(@shown)}
+            marks={@marks}
+            on.choose={choose(value)}
+            on.point={@pointed = value}
+          />
+        </Zoomable>
+      </tabs.Panel>
       <div class="prompt">
         <p role="status">{prompt(game, @held, @pointed)}</p>
         if @held is not none {
@@ -67,6 +89,14 @@ pub view Board(game: Game, on.move: Move) {
       />
     }
   </div>
+}
+
+pub fn family_title(game: Game, at: Int) -> Text {
+  if at == human { "Your family" } else { "{game.players[at].name()}'s family" }
+}
+
+pub fn own_label(at: Int) -> Str {
+  if at == human { "you" } else { "your rival" }
 }
 
 fn marks_for(tree: Family, options: [Offer]) -> List<Mark> {

@@ -127,5 +127,5 @@ view Features(look: Look, mood: Mood) {
 
 // A head and shoulders in an image of their own, for use in HTML.
 pub view Cameo(look: Look) {
-  <svg class="cameo" viewBox="-62 -62 124 140" aria-hidden="true"><Bust look={look}/></svg>
+  <svg class="cameo" viewBox="-66 -60 132 132" aria-hidden="true"><Bust look={look}/></svg>
 }

@@ -28,7 +28,7 @@
 .person { outline: none; }
 .open { cursor: pointer; }
 .closed { cursor: not-allowed; }
-.closed .portrait { filter: grayscale(0.9) contrast(0.45) brightness(1.38); }
+.closed .portrait { filter: grayscale(0.8) contrast(0.55) brightness(1.2) sepia(0.4); }
 .closed:focus-visible .frame { stroke: black; stroke-width: 5; }
 
 .halo { fill: none; stroke: var(--leaf); stroke-width: 2.5; stroke-dasharray: 6 4.47; }

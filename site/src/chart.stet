@@ -18,9 +18,16 @@ pub type Mark = open(gain: Int, advances_a_goal: Bool) | closed
 
 // While a card is in hand, `marks` has an entry for each person, and they can be chosen.
 // `on.point` hears who is under the pointer or has the focus.
-pub view Chart(tree: Family, title: Str, marks: [Mark] = [], on.choose: Id, on.point: Id?) {
+pub view Chart(
+  tree: Family,
+  title: Str,
+  own_label: Str,
+  marks: [Mark] = [],
+  on.choose: Id,
+  on.point: Id?,
+) {
   live grid = lay_out(tree)
-  live names = labels(tree)
+  live names = labels(tree, own_label: own_label)
   live looks = family_looks(tree)
 
   // A small family isn't blown up to fill the page.

@@ -60,7 +60,7 @@
   filter: grayscale(1) sepia(0.6) contrast(1.05);
 }
 
-.picture :global(svg) { flex: none; height: 100%; margin-inline: -0.55rem; }
+.picture :global(svg) { flex: none; height: 100%; margin-inline: -0.7rem; }
 
 .age {
   grid-area: picture;

@@ -2,9 +2,9 @@
 import ./family { Family, Id, Sex, you }
 import ./kinship { Blood, Hop, blood_along, routes_from }
 
-// What each person is to you, by id. Your own label is "you".
-pub fn labels(tree: Family) -> List<Text> {
-  routes_from(tree, you).map(route => if route.is_empty() { "you" } else { label(tree, route) })
+// What each person is to the family's founder, by id. The founder gets `own_label`.
+pub fn labels(tree: Family, own_label: Str = "you") -> List<Text> {
+  routes_from(tree, you).map(route => if route.is_empty() { own_label } else { label(tree, route) })
 }
 
 // Where English has no word for the whole route, this uses the longest stretch that does have one,

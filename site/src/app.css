@@ -1,0 +1,21 @@
+.masthead {
+  display: flex;
+  flex-wrap: wrap;
+  align-items: center;
+  gap: 0.1rem 1.5rem;
+  min-height: 3.2rem;
+  padding: 0.3rem 1rem;
+  color: var(--paper);
+}
+
+.masthead h1 { margin: 0; color: inherit; font: italic 700 1.45rem var(--font-heading); }
+.masthead p { margin: 0; color: #cfe0d2; font-size: 0.9rem; }
+
+.draft {
+  display: grid;
+  grid-template: minmax(0, 1fr) / minmax(0, 1fr) 19.5rem;
+  gap: 1rem;
+  height: calc(100dvh - 3.2rem);
+  min-height: 33rem;
+  padding: 0 1rem 1rem;
+}
