@@ -1,6 +1,7 @@
 import ./board { Board }
 import ./draft { Game, founders_age, human, picks_a_round, rounds }
 import ./family { Person }
+import ./photo { Photo }
 import ./standing { Standing }
 
 var game = Game(3, Person { name: "Ada", sex: :female, age: founders_age })
@@ -11,10 +12,14 @@ view Page() {
       <h1>"Room in the Family Photo"</h1>
       <p id="turn">{turn_in_words(@game)}</p>
     </header>
-    <main class="draft">
-      <Board game={@game} on.move={@game.play(value)}/>
-      <Standing game={@game}/>
-    </main>
+    if @game.is_over() {
+      <main><Photo tree={@game.players[human].tree} own_label="you" shot={0}/></main>
+    } else {
+      <main class="draft">
+        <Board game={@game} on.move={@game.play(value)}/>
+        <Standing game={@game}/>
+      </main>
+    }
   </div>
 }
 

@@ -138,3 +138,21 @@ test "a rival's tree can be looked at, but not played on" {
   tab.click(card("Finn"))
   expect tab.texts(css(".person .name"))[0] == "Ada, 27"
 }
+
+test "the photograph labels everyone with their relationship to you" {
+  tab = start()
+  play(tab, 13)
+  for name in ["Amir", "Ida"] {
+    tab.click(card(name))
+    tab.click("Discard")
+  }
+
+  names = tab.texts(css(".placard .name"))
+  labels = tab.texts(css(".placard .label"))
+  expect List.filled_by(16, at => "{names[at]}: {labels[at]}").sorted() == [
+    "Ada, 27: you", "Anika, 17: sister", "Elena, 11: half sister", "Hazel, 29: first cousin",
+    "June, 76: grandmother", "Kenji, 40: stepfather", "Leo, 51: father", "Maeve, 51: aunt",
+    "Mina, 19: half sister", "Nadia, 12: half sister", "Noor, 27: first cousin", "Rex, 14: brother",
+    "Rufus, 79: grandfather", "Tess, 49: mother", "Tomas, 77: grandfather", "Vik, 13: half brother",
+  ]
+}

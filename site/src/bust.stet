@@ -14,8 +14,11 @@ pub view Bust(look: Look, mood: Mood = :smiling) {
   <g>
     <path d={look.hairdo.behind} fill={look.hair}/>
     <g transform="scale({@build} 1)">
-      <path d="M-56 170V84Q-56 52 -16 45H16Q56 52 56 84V170Z" fill={look.cloth}/>
-      <path d="M-39 92V170M39 92V170" stroke="black" stroke-opacity="0.16" stroke-width="2"/>
+      <path
+        d="M-56 128V84Q-56 52 -16 45H16Q56 52 56 84V128Q56 146 39 146V160H-39V146Q-56 146 -56 128Z"
+        fill={look.cloth}
+      />
+      <path d="M-39 92V146M39 92V146" stroke="black" stroke-opacity="0.16" stroke-width="2"/>
       <path d="M-12 24V46Q0 62 12 46V24Z" fill={look.skin}/>
       <path d="M-12 24V37Q0 46 12 37V24Z" fill="#5a2410" opacity="0.2"/>
       <Trim outfit={look.outfit}/>
@@ -28,7 +31,7 @@ view Trim(outfit: Outfit) {
   match outfit {
     :crew_neck => <path d="M-14 45Q0 65 14 45" fill="none" stroke={linen} stroke-width="4"/>
     :stripes => <path
-      d="M-48 66H48M-56 82H56M-56 98H56M-56 114H56M-56 130H56M-56 146H56"
+      d="M-48 66H48M-56 82H56M-56 98H56M-56 114H56M-56 130H56"
       stroke={linen}
       stroke-width="5"
       opacity="0.7"
@@ -43,9 +46,9 @@ view Trim(outfit: Outfit) {
       stroke-dasharray="0 5.4"
     />
     :cardigan => {
-      <path d="M-18 45H-12Q0 62 12 45H18L8 90V170H-8V90Z" fill={linen}/>
+      <path d="M-18 45H-12Q0 62 12 45H18L8 90V160H-8V90Z" fill={linen}/>
       <path
-        d="M-18 45L-8 90V170M18 45L8 90V170"
+        d="M-18 45L-8 90V160M18 45L8 90V160"
         fill="none"
         stroke="black"
         stroke-opacity="0.2"

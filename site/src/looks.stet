@@ -30,6 +30,8 @@ const clothes: List<Literal> = [
   "#b8433a", "#dd8a3c", "#d9b13f", "#6b8f4e", "#2f7d72", "#4b86b4", "#34487a", "#7b5193", "#d17a92",
 ]
 
+const trousers: List<Literal> = ["#2f3a52", "#44444c", "#4c6484", "#b09a72"]
+
 // Positions in `skins` and `hairs`, from the fairest skin and from the darkest hair.
 data Coloring { skin: Int, hair: Int }
 
@@ -38,6 +40,7 @@ pub data Look {
   skin: Literal,
   hair: Literal,
   cloth: Literal,
+  trousers: Literal,
   hairdo: Hairdo,
   outfit: Outfit,
   whiskers: Whiskers,
@@ -98,6 +101,7 @@ fn dressed(person: Person, coloring: Coloring) -> Look {
     outfit: outfits[rng.below(outfits.size)],
     whiskers: if is_grown_man { Whiskers.all[rng.below(4) % 3] } else { :shaven },
     has_glasses: person.age >= 6 and rng.below(130) < 12 + person.age,
+    trousers: trousers[rng.below(trousers.size)],
   }
 }
 
