@@ -28,4 +28,12 @@
   box-shadow: var(--lifted);
 }
 
+.paper [role="tablist"] { flex: none; padding-inline: 1rem; }
+.paper .zoomable-frame { background: none; }
+
+/* Where there's room beside the tabs, the zoom buttons go there, so that they cover nobody. */
+@media (min-width: 44rem) {
+  .paper .zoomable-buttons { inset: -2.2rem 0.5rem auto auto; }
+}
+
 @keyframes fade-in { from { opacity: 0; } }

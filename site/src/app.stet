@@ -1,7 +1,7 @@
 import ./board { Board }
 import ./draft { Game, founders_age, human, picks_a_round, rounds }
 import ./family { Person }
-import ./photo { Photo }
+import ./results { Results }
 import ./standing { Standing }
 
 var game = Game(3, Person { name: "Ada", sex: :female, age: founders_age })
@@ -13,7 +13,7 @@ view Page() {
       <p id="turn">{turn_in_words(@game)}</p>
     </header>
     if @game.is_over() {
-      <main><Photo tree={@game.players[human].tree} own_label="you" shot={0}/></main>
+      <Results game={@game} on.again={@game = Game(3, @game.players[human].tree.people[0])}/>
     } else {
       <main class="draft">
         <Board game={@game} on.move={@game.play(value)}/>
@@ -24,6 +24,7 @@ view Page() {
 }
 
 fn turn_in_words(game: Game) -> Text {
+  if game.is_over() { return "Everybody say cheese." }
   next = game.players[game.next_after(human)].name()
   passing = if game.pick() < picks_a_round {
     "Passing to {next}"

@@ -1,5 +1,5 @@
 import test_tabs { css }
-import ./sitting { card, pack, person, play, prompt, start }
+import ./sitting { card, discard, finished, pack, person, play, prompt, start }
 
 with test_tabs
 
@@ -140,13 +140,7 @@ test "a rival's tree can be looked at, but not played on" {
 }
 
 test "the photograph labels everyone with their relationship to you" {
-  tab = start()
-  play(tab, 13)
-  for name in ["Amir", "Ida"] {
-    tab.click(card(name))
-    tab.click("Discard")
-  }
-
+  tab = finished()
   names = tab.texts(css(".placard .name"))
   labels = tab.texts(css(".placard .label"))
   expect List.filled_by(16, at => "{names[at]}: {labels[at]}").sorted() == [
@@ -155,4 +149,43 @@ test "the photograph labels everyone with their relationship to you" {
     "Mina, 19: half sister", "Nadia, 12: half sister", "Noor, 27: first cousin", "Rex, 14: brother",
     "Rufus, 79: grandfather", "Tess, 49: mother", "Tomas, 77: grandfather", "Vik, 13: half brother",
   ]
+}
+
+test "the results rank the players, and add up each family's points" {
+  tab = finished()
+  expect tab.texts(css("#verdict")) == ["You win with 53 points!"]
+  expect tab.texts(css("tbody td"))
+    == ["You", "30", "23", "53", "Flo", "28", "9", "37", "Theo", "21", "15", "36"]
+  expect tab.texts(css(".relatives li"))
+    == ["Half sibling × 4 +16", "Cousin × 2 +6", "Aunt or uncle × 1 +2", "Anyone else × 6 +6"]
+  expect tab.texts(css(".goals .reward")) == ["✓ +9", "✓ +5", "✓ +9"]
+}
+
+test "each rival poses too, and their goals are revealed" {
+  tab = finished()
+  tab.click("Theo's family")
+  expect tab.is_visible("Theo and family") and tab.count(css(".placard")) == 16
+  expect tab.texts(css(".placard .label")).has("your rival")
+  expect tab.texts(css(".goals .title")) == ["Who Is That?", "The Kids' Table", "The Outlaws"]
+  expect tab.texts(css(".goals .reward")) == ["+11", "✓ +7", "✓ +8"]
+  tab.click("Tree")
+  expect tab.texts(css(".person .name"))[..3] == ["Theo, 27", "Uma, 49", "Basil, 51"]
+}
+
+test "a player who seats nobody poses among empty chairs, and loses" {
+  tab = start()
+  discard(tab, 15)
+  expect tab.count(css(".seat")) == 16
+  expect tab.texts(css(".placard .label")) == ["mother", "you", "father"]
+  expect tab.texts(css("tbody td"))[8..] == ["You", "0", "0", "0"]
+  winner = tab.texts(css("tbody td"))
+  expect tab.texts(css("#verdict")) == ["{winner[0]} wins with {winner[3]} points!"]
+}
+
+test "another take changes the picture, and not who is in it" {
+  tab = finished()
+  (names, wall) = (tab.texts(css(".placard")), tab.attribute(css("stop:first-child"), "stop-color"))
+  tab.click("Take another")
+  expect tab.texts(css(".placard")) == names
+  expect tab.attribute(css("stop:first-child"), "stop-color") != wall
 }

@@ -25,11 +25,3 @@
 .couple { display: grid; gap: 0.1rem; height: auto; padding: 0.7rem 1rem; white-space: normal; }
 .couple strong { font: 700 1.15rem var(--font-heading); }
 .couple span { font-weight: 400; }
-
-.album :global([role="tablist"]) { flex: none; padding-inline: 1rem; }
-.tree :global(.zoomable-frame) { background: none; }
-
-/* Where there's room beside the tabs, the zoom buttons go there, so that they cover nobody. */
-@media (min-width: 44rem) {
-  .tree :global(.zoomable-buttons) { inset: -2.2rem 0.5rem auto auto; }
-}

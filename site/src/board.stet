@@ -5,7 +5,7 @@ import widgets/tabs
 import ./advice { Offer, last_pick_news, names_on, offers, outlook }
 import ./cards { Card, Move, Spot }
 import ./chart { Chart, Mark }
-import ./draft { Game, human }
+import ./draft { Game, human, turns }
 import ./family { Family, Id }
 import ./hand { Hand }
 
@@ -39,7 +39,7 @@ pub view Board(game: Game, on.move: Move) {
     card = @player.pack.find(@held else return) else return
     hold(none)
     on.move(Move { card, spot })
-    Window.focus("hand")
+    if game.turn + 1 < turns { Window.focus("hand") }
   }
 
   fn choose(id: Id) {

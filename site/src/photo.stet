@@ -90,8 +90,8 @@ view Sitter(look: Look, moment: Instant) {
   live feet = min(240, 196 + 3 * look.age)
 
   <g transform="translate(0 160) scale({@size}) translate(0 -160)">
-    <g transform="rotate({moment.lean} 0 160)" filter="url(#rim-light)">
-      <Bust look={look} mood={moment.mood}/>
+    <g filter="url(#rim-light)">
+      <g transform="rotate({moment.lean} 0 160)"><Bust look={look} mood={moment.mood}/></g>
     </g>
     <path
       d="M-39 148H39Q47 166 41 182L33 {@feet - 12}H8L4 180H-4L-8 {@feet - 12}H-33L-41 182Q-47 166 -39 148Z"

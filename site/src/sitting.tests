@@ -27,11 +27,26 @@ const picks: List<(Text, Text, Text?)> = [
   ("Noor", "Hazel", none),
 ]
 
-// Makes the picks from `from` up to `to`. All thirteen fill the portrait.
+// Makes the picks from `from` up to `to`. All thirteen fill the portrait. People are chosen by
+// the keyboard, since a click in the zoomable tree moves a test to Chromium, which is much slower.
 pub fn play(tab: BrowserTab, to: Size, from: Size = 0) {
   for (name, anchor, couple) in picks[from..to] {
     tab.click(card(name))
-    tab.click(person(anchor))
+    tab.press_in(person(anchor), "enter")
     if couple is some(label) { tab.click(label) }
   }
+}
+
+pub fn discard(tab: BrowserTab, times: Int) {
+  for _ in 0..times {
+    tab.click(css("#hand li:first-child button"))
+    tab.click("Discard")
+  }
+}
+
+pub fn finished() -> BrowserTab {
+  tab = start()
+  play(tab, 13)
+  discard(tab, 2)
+  tab
 }
