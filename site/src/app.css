@@ -10,6 +10,10 @@
 
 .masthead h1 { margin: 0; color: inherit; font: italic 700 1.45rem var(--font-heading); }
 .masthead p { margin: 0; color: #cfe0d2; font-size: 0.9rem; }
+.menu { display: flex; align-items: center; gap: 0.5rem; margin-left: auto; color: #cfe0d2; font-size: 0.85rem; }
+.menu button { background: rgb(255 255 255 / 0.12); color: var(--paper); }
+.menu button:hover { background: rgb(255 255 255 / 0.22); }
+.menu button:focus-visible { outline-color: white; }
 
 .draft {
   display: grid;

@@ -1,26 +1,48 @@
 import ./board { Board }
-import ./draft { Game, founders_age, human, picks_a_round, rounds }
-import ./family { Person }
+import ./draft { Game, human, picks_a_round, rounds }
 import ./results { Results }
+import ./session
 import ./standing { Standing }
+import ./welcome { Welcome }
 
-var game = Game(3, Person { name: "Ada", sex: :female, age: founders_age })
+// The saved game is kept while a new one is being set up, so the player can still go back to it.
+var is_setting_up = false
+
+live shown_game = if @is_setting_up { none } else { session.game }
 
 view Page() {
   <div class="light studio">
-    <header class="masthead">
-      <h1>"Room in the Family Photo"</h1>
-      <p id="turn">{turn_in_words(@game)}</p>
-    </header>
-    if @game.is_over() {
-      <Results game={@game} on.again={@game = Game(3, @game.players[human].tree.people[0])}/>
-    } else {
-      <main class="draft">
-        <Board game={@game} on.move={@game.play(value)}/>
-        <Standing game={@game}/>
+    <Masthead/>
+    match @shown_game {
+      none => <Welcome
+        last={session.record}
+        on.begin={
+          session.begin(value)
+          @is_setting_up = false
+        }
+      />
+      some(game) if game.is_over() => <Results game={game} on.again={@is_setting_up = true}/>
+      some(game) => <main class="draft">
+        <Board game={game} on.move={session.make_move(value)}/>
+        <Standing game={game}/>
       </main>
     }
   </div>
+}
+
+view Masthead() {
+  <header class="masthead">
+    <h1>"Room in the Family Photo"</h1>
+    if @shown_game is some(game) { <p id="turn">{turn_in_words(game)}</p> }
+    <div class="menu">
+      if @shown_game is not none {
+        <span id="deal">"Deal {session.record?.deal else 0}"</span>
+        <button class="small" on.click={@is_setting_up = true}>"New game"</button>
+      } else if session.game is not none {
+        <button class="small" on.click={@is_setting_up = false}>"Back to my game"</button>
+      }
+    </div>
+  </header>
 }
 
 fn turn_in_words(game: Game) -> Text {

@@ -5,7 +5,7 @@ with test_tabs
 
 test "a family starts as you and your parents, with a pack to pick from" {
   tab = start()
-  expect tab.texts(css(".person .name")) == ["Ada, 27", "Tess, 49", "Leo, 51"]
+  expect tab.texts(css(".person .name")) == ["Ada, 27", "Flo, 49", "Leo, 51"]
   expect tab.texts(css(".person .label")) == ["you", "mother", "father"]
   expect pack(tab) == ["Thea", "Kenji", "Jonas", "Rufus", "Eli", "Pablo"]
   expect tab.texts(css("#hand .age")) == ["41", "40", "52", "79", "37", "22"]
@@ -31,8 +31,8 @@ test "choosing someone whom the card doesn't fit says why, and keeps the card" {
   tab = start()
   tab.click(card("Pablo"))
   expect tab.texts(css(".open .name")) == ["Ada, 27"]
-  tab.click(person("Tess"))
-  expect prompt(tab) == "Tess and Pablo would be siblings, but are over 20 years apart."
+  tab.click(person("Flo"))
+  expect prompt(tab) == "Flo and Pablo would be siblings, but are over 20 years apart."
   expect pack(tab).size == 6 and tab.attribute(card("Pablo"), "aria-pressed") == "true"
 }
 
@@ -66,7 +66,7 @@ test "a double click plays one card" {
 test "a card can be played from the keyboard" {
   tab = start()
   tab.press_in(card("Rufus"), "enter")
-  tab.focus(person("Tess"))
+  tab.focus(person("Flo"))
   expect prompt(tab) == "Rufus would be your grandfather (+1, Spoiled Rotten 1 of 3)."
   tab.press("enter")
   expect tab.count(css(".person")) == 4 and tab.is_focused(css("#hand"))
@@ -77,15 +77,15 @@ test "a child of someone who married twice needs a marriage, and the question ca
   play(tab, 6)
   expect tab.texts(css("#hand .worth")).last() == "★ up to +4"
   tab.click(card("Vik"))
-  tab.click(person("Tess"))
+  tab.click(person("Flo"))
   expect tab.texts(css(".couple span")) == [
     "Your brother (+1, Not Smiling 3 of 4)",
     "Your half brother (+4, Not Smiling 3 of 4, Better Halves 1 of 3)",
   ]
   tab.click("Cancel")
   expect tab.count(css(".person")) == 9
-  tab.click(person("Tess"))
-  tab.click("Tess and Kenji")
+  tab.click(person("Flo"))
+  tab.click("Flo and Kenji")
   expect tab.texts(css(".person .label")).last() == "half brother"
 }
 
@@ -108,7 +108,7 @@ test "the score, the seats and the goals follow the tree" {
 
 test "the pack goes to the rival that the page names" {
   tab = start()
-  expect tab.texts(css("#turn")) == ["Round 1 of 3 · Pick 1 of 5 · Passing to Flo"]
+  expect tab.texts(css("#turn")) == ["Round 1 of 3 · Pick 1 of 5 · Passing to Hana"]
   play(tab, 2)
   expect tab.texts(css(".rival .news"))[0] == "Thea joined as stepmother."
   play(tab, 4, from: 2)
@@ -123,7 +123,7 @@ test "the rivals' goals, and the points for them, stay secret" {
 
   // Theo has met The Outlaws by now, which is worth 8 more.
   expect tab.texts(css(".rival .tally"))
-    == ["Flo 25 points showing, 2 seats left", "Theo 15 points showing, 2 seats left"]
+    == ["Hana 25 points showing, 2 seats left", "Theo 15 points showing, 2 seats left"]
   expect tab.texts(css(".goals .title")) == ["Not Smiling", "Better Halves", "Spoiled Rotten"]
 }
 
@@ -131,9 +131,9 @@ test "a rival's tree can be looked at, but not played on" {
   tab = start()
   play(tab, 1)
   tab.click(card("Finn"))
-  tab.click("Flo's family")
+  tab.click("Hana's family")
   expect tab.texts(css(".person .label")) == ["your rival", "mother", "father", "sister", "brother"]
-  tab.click(person("Greta"))
+  tab.click(person("Tess"))
   expect pack(tab).size == 5
   tab.click(card("Finn"))
   expect tab.texts(css(".person .name"))[0] == "Ada, 27"
@@ -144,10 +144,22 @@ test "the photograph labels everyone with their relationship to you" {
   names = tab.texts(css(".placard .name"))
   labels = tab.texts(css(".placard .label"))
   expect List.filled_by(16, at => "{names[at]}: {labels[at]}").sorted() == [
-    "Ada, 27: you", "Anika, 17: sister", "Elena, 11: half sister", "Hazel, 29: first cousin",
-    "June, 76: grandmother", "Kenji, 40: stepfather", "Leo, 51: father", "Maeve, 51: aunt",
-    "Mina, 19: half sister", "Nadia, 12: half sister", "Noor, 27: first cousin", "Rex, 14: brother",
-    "Rufus, 79: grandfather", "Tess, 49: mother", "Tomas, 77: grandfather", "Vik, 13: half brother",
+    "Ada, 27: you",
+    "Anika, 17: sister",
+    "Elena, 11: half sister",
+    "Flo, 49: mother",
+    "Hazel, 29: first cousin",
+    "June, 76: grandmother",
+    "Kenji, 40: stepfather",
+    "Leo, 51: father",
+    "Maeve, 51: aunt",
+    "Mina, 19: half sister",
+    "Nadia, 12: half sister",
+    "Noor, 27: first cousin",
+    "Rex, 14: brother",
+    "Rufus, 79: grandfather",
+    "Tomas, 77: grandfather",
+    "Vik, 13: half brother",
   ]
 }
 
@@ -155,7 +167,7 @@ test "the results rank the players, and add up each family's points" {
   tab = finished()
   expect tab.texts(css("#verdict")) == ["You win with 53 points!"]
   expect tab.texts(css("tbody td"))
-    == ["You", "30", "23", "53", "Flo", "28", "9", "37", "Theo", "21", "15", "36"]
+    == ["You", "30", "23", "53", "Hana", "28", "9", "37", "Theo", "21", "15", "36"]
   expect tab.texts(css(".relatives li"))
     == ["Half sibling × 4 +16", "Cousin × 2 +6", "Aunt or uncle × 1 +2", "Anyone else × 6 +6"]
   expect tab.texts(css(".goals .reward")) == ["✓ +9", "✓ +5", "✓ +9"]
@@ -169,7 +181,7 @@ test "each rival poses too, and their goals are revealed" {
   expect tab.texts(css(".goals .title")) == ["Who Is That?", "The Kids' Table", "The Outlaws"]
   expect tab.texts(css(".goals .reward")) == ["+11", "✓ +7", "✓ +8"]
   tab.click("Tree")
-  expect tab.texts(css(".person .name"))[..3] == ["Theo, 27", "Uma, 49", "Basil, 51"]
+  expect tab.texts(css(".person .name"))[..3] == ["Theo, 27", "Greta, 49", "Basil, 51"]
 }
 
 test "a player who seats nobody poses among empty chairs, and loses" {

@@ -81,7 +81,7 @@ pub view Board(game: Game, on.move: Move) {
         }
       </div>
     </div>
-    if @twice_married is some(id) {
+    if @held is not none and @twice_married is some(id) {
       <WhichMarriage
         tree={@player.tree}
         options={@options.filter(it => it.spot.anchor == id)}
@@ -114,7 +114,7 @@ fn prompt(game: Game, held: Card?, pointed: Id?) -> Text {
     return "{news} Pick a card from this pack."
   }
 
-  if pointed is some(id) { return outlook(player, card, id) }
+  if pointed is some(id) and id < player.tree.people.size { return outlook(player, card, id) }
   if offers(player, card).is_empty() {
     return "There's no place for {names_on(card)}. Choose anyone to see why, or discard."
   }

@@ -1,4 +1,5 @@
 // The cards, and what it means to attach one to somebody in a family.
+import json { Json }
 import ./family { Family, Id, Person }
 
 // How the people on a card are related to the "somebody" that it's attached to.
@@ -9,9 +10,11 @@ pub data Card { role: Role, guest: Person, twin: Person? = none }
 // Where a card goes. A child of someone who has married twice could come from either marriage, and
 // `marriage` is 0 for the first and 1 for the second. For any other card it's 0.
 pub data Spot { anchor: Id, marriage: Size = 0 }
+pub Spot is Json
 
 // One pick from a pack, by the card's position. With no spot, the card is discarded.
 pub data Move { card: Size, spot: Spot? = none }
+pub Move is Json
 
 // Why a card doesn't suit the person that it was offered to, whatever their ages are.
 pub type Mismatch =

@@ -31,10 +31,12 @@ const mens_names = """
   Rex Rufus Sami Saul Sven Tariq Theo Tomas Vik Walt Yusuf Zeke
   """
 
+const spare_name: Text = "Sasha"
+
 // Hands out people, and never gives the same name twice.
 pub type Dealer { rng: Rng, women: List<Text>, men: List<Text> }
 
-// Nobody gets `taken_name`. Leaving it out changes nothing else in the deal.
+// Whoever would have had `taken_name` gets the spare name, and nothing else in the deal changes.
 pub fn Dealer.new(deal: Int, taken_name: Str) -> Dealer {
   var rng = random.new(deal)
   women = shuffled_names(edit rng, womens_names, taken_name)
@@ -46,7 +48,7 @@ fn shuffled_names(edit rng: Rng, all: Str, taken_name: Str) -> List<Text> {
   var names = List<Text>()
   for name in all.words() { names.push(name) }
   rng.shuffle(edit names)
-  names.filter(name => name != taken_name)
+  names.map(name => if name == taken_name { spare_name } else { name })
 }
 
 pub fn Dealer.person(edit self, sex: Sex, age: Age) -> Person {
@@ -84,6 +86,8 @@ test "no two people in a deck share a name, or have the player's" (deal: u32) {
 
 test "a deal's cards don't depend on who is playing" (deal: u32) {
   var rosas = Dealer(deal, "Rosa"), others = Dealer(deal, "Xavier")
-  expect rosas.deck().map(card => (card.role, card.guest.sex, card.guest.age))
-    == others.deck().map(card => (card.role, card.guest.sex, card.guest.age))
+  other_deck = others.deck()
+  for at, card in rosas.deck() {
+    expect card == other_deck[at] or card.guests().any(guest => guest.name == spare_name)
+  }
 }

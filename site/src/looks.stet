@@ -30,7 +30,7 @@ const clothes: List<Literal> = [
   "#b8433a", "#dd8a3c", "#d9b13f", "#6b8f4e", "#2f7d72", "#4b86b4", "#34487a", "#7b5193", "#d17a92",
 ]
 
-const trousers: List<Literal> = ["#2f3a52", "#44444c", "#4c6484", "#b09a72"]
+const trousers: List<Literal> = ["#2f3a52", "#44444c", "#4c6484", "#8793a1"]
 
 // Positions in `skins` and `hairs`, from the fairest skin and from the darkest hair.
 data Coloring { skin: Int, hair: Int }

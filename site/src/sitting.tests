@@ -1,8 +1,14 @@
-// Steps that the page tests share. They all play deal 3 as Ada, whose parents are Tess and Leo, and
+// Steps that the page tests share. They all play deal 3 as Ada, whose parents are Flo and Leo, and
 // whose goals are four teenagers, three half siblings and three grandparents.
 import test_tabs { BrowserTab, css, open_tab }
 
-pub fn start() -> BrowserTab { open_tab("/") }
+pub fn start() -> BrowserTab {
+  tab = open_tab("/")
+  tab.type("Your name", "Ada")
+  tab.type("Deal number", "3")
+  tab.click("Deal the cards")
+  tab
+}
 
 pub fn card(name: Str) -> Text { css("#hand [aria-label^='{name},']") }
 pub fn person(name: Str) -> Text { css(".person[aria-label^='{name},']") }
@@ -12,15 +18,15 @@ pub fn pack(tab: BrowserTab) -> List<Text> { tab.texts(css("#hand .names")) }
 
 // Each pick of a good game: the card, whom it's attached to, and the couple if the page asks.
 const picks: List<(Text, Text, Text?)> = [
-  ("Rufus", "Tess", none),
-  ("Rex", "Tess", none),
+  ("Rufus", "Flo", none),
+  ("Rex", "Flo", none),
   ("Anika", "Ada", none),
-  ("Kenji", "Tess", none),
-  ("June", "Tess", none),
+  ("Kenji", "Flo", none),
+  ("June", "Flo", none),
   ("Tomas", "Leo", none),
-  ("Vik", "Tess", "Tess and Kenji"),
+  ("Vik", "Flo", "Flo and Kenji"),
   ("Elena", "Kenji", none),
-  ("Maeve", "Tess", none),
+  ("Maeve", "Flo", none),
   ("Hazel", "Maeve", none),
   ("Mina", "Kenji", none),
   ("Nadia", "Kenji", none),

@@ -1,0 +1,89 @@
+import test_tabs { css, open_tab }
+import ./sitting { card, finished, pack, person, play, start }
+
+with test_tabs
+
+test "a reload goes on with the same game" {
+  tab = start()
+  play(tab, 7)
+  before = tab.screen()
+  tab.reload()
+  expect tab.screen() == before and tab.texts(css("#total")) == ["19 points"]
+}
+
+test "a second tab follows the first, and drops a card that has been passed on" {
+  first = start()
+  second = open_tab("/")
+  second.click(card("Eli"))
+  play(first, 1)
+  expect pack(second) == pack(first) and not second.is_visible("Discard")
+  play(second, 2, from: 1)
+  expect first.texts(css(".person .label")) == ["you", "mother", "father", "grandfather", "brother"]
+}
+
+test "a saved game that breaks the rules isn't shown" {
+  tab = start()
+
+  // This would make Rufus, who is 79, the father of someone who is 27.
+  moves = `[{"card":3,"spot":{"anchor":0}}]`
+  tab.store(
+    :local,
+    "game",
+    `{"deal":3,"name":"Ada","sex":"female","style":0,"moves":` + moves + "}",
+  )
+  expect tab.is_visible("Deal the cards")
+  tab.store(:local, "game", "not a game")
+  expect tab.is_visible("Deal the cards")
+}
+
+test "the game can be played when nothing can be saved" {
+  tab = open_tab("/")
+  tab.set_storage_full(true)
+  tab.type("Deal number", "3")
+  tab.click("Deal the cards")
+  play(tab, 2)
+  expect tab.count(css(".person")) == 5
+}
+
+test "a new game doesn't replace the old one until it's dealt" {
+  tab = start()
+  play(tab, 2)
+  tab.click("New game")
+  tab.click("Back to my game")
+  expect tab.count(css(".person")) == 5
+  tab.click("New game")
+  tab.click("Deal the cards")
+  expect tab.count(css(".person")) == 3 and tab.texts(css("#deal")) != ["Deal 3"]
+}
+
+test "playing again remembers the name, and the same deal brings the same cards" {
+  tab = finished()
+  tab.click("Play again")
+  expect tab.value("Your name") == "Ada"
+  tab.type("Deal number", " 3 ")
+  tab.click("Deal the cards")
+  expect pack(tab) == ["Thea", "Kenji", "Jonas", "Rufus", "Eli", "Pablo"]
+  expect tab.texts(css("#deal, #total")) == ["Deal 3", "0 points"]
+}
+
+test "a blank name gets a stand-in, and a deal that isn't a number is refused" {
+  tab = open_tab("/")
+  for text in ["three", "0", "1000000"] {
+    tab.type("Deal number", text)
+    tab.click("Deal the cards")
+    expect tab.is_visible("A deal is a number from 1 to 999999. Leave it blank for any deal.")
+  }
+
+  tab.type("Deal number", "")
+  tab.type("Your name", "  ")
+  tab.click("Deal the cards")
+  expect tab.texts(css(".founder .name")) == ["Robin, 27"]
+}
+
+test "the face that's chosen is the one that's played" {
+  tab = open_tab("/")
+  tab.click(css(".face:nth-child(5)"))
+  skin = tab.attribute(css(".face:nth-child(5) ellipse[cx='30']"), "fill")
+  tab.click("Deal the cards")
+  expect skin == "#9c623b" and tab.attribute(css(".founder ellipse[cx='30']"), "fill") == skin
+}
