@@ -23,7 +23,7 @@ view Page() {
       />
       some(game) if game.is_over() => <Results game={game} on.again={@is_setting_up = true}/>
       some(game) => <main class="draft">
-        <Board game={game} on.move={session.make_move(value)}/>
+        <Board game={game}/>
         <Standing game={game}/>
       </main>
     }

@@ -53,7 +53,7 @@ test "a card is put down by a second click or by Escape, and then nobody can be 
   tab.click(card("Eli"))
   tab.press("escape")
   tab.click(person("Leo"))
-  expect pack(tab).size == 6 and not tab.is_visible("Discard")
+  expect pack(tab).size == 6 and tab.is_disabled("Discard")
 }
 
 test "a double click plays one card" {

@@ -14,13 +14,15 @@
   display: flex;
   align-items: center;
   justify-content: center;
-  gap: 1rem;
-  min-height: 2.9rem;
+  gap: 0.4rem;
+  min-height: 3.3rem;
   padding: 0.3rem 1rem;
   background: #efe3c8;
 }
 
 .prompt p { flex: 1; margin: 0; font: 1.1rem/1.2 var(--font-heading); }
+
+.prompt button:not(.primary, .ghost) { background: var(--paper); box-shadow: 0 0 0 1px var(--twig); }
 
 .couple { display: grid; gap: 0.1rem; height: auto; padding: 0.7rem 1rem; white-space: normal; }
 .couple strong { font: 700 1.15rem var(--font-heading); }

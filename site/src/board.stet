@@ -2,6 +2,7 @@
 import extra/zoomable { Zoomable }
 import widgets/dialog
 import widgets/tabs
+import ./session
 import ./advice { Offer, last_pick_news, names_on, offers, outlook }
 import ./cards { Card, Move, Spot }
 import ./chart { Chart, Mark }
@@ -9,7 +10,7 @@ import ./draft { Game, human, turns }
 import ./family { Family, Id }
 import ./hand { Hand }
 
-pub view Board(game: Game, on.move: Move) {
+pub view Board(game: Game) {
   var shown: Int = human
   var picked: Card? = none
   var pointed: Id? = none
@@ -38,8 +39,14 @@ pub view Board(game: Game, on.move: Move) {
   fn play(spot: Spot?) {
     card = @player.pack.find(@held else return) else return
     hold(none)
-    on.move(Move { card, spot })
+    session.make_move(Move { card, spot })
     if game.turn + 1 < turns { Window.focus("hand") }
+  }
+
+  fn take_back() {
+    show(human)
+    session.take_back()
+    Window.focus("hand")
   }
 
   fn choose(id: Id) {
@@ -76,9 +83,13 @@ pub view Board(game: Game, on.move: Move) {
       </tabs.Panel>
       <div class="prompt">
         <p role="status">{prompt(game, @held, @pointed)}</p>
-        if @held is not none {
-          <button class="small" on.click={play(none)}>"Discard"</button>
+        if @player.tree.free_seats() == 0 {
+          <button class="small primary" on.click={session.sit_out()}>"Take the photo"</button>
         }
+        <button class="small ghost" disabled={not session.can_take_back} on.click={take_back()}>
+          "Take back"
+        </button>
+        <button class="small" disabled={@held is none} on.click={play(none)}>"Discard"</button>
       </div>
     </div>
     if @held is not none and @twice_married is some(id) {
@@ -111,6 +122,7 @@ fn prompt(game: Game, held: Card?, pointed: Id?) -> Text {
   player = game.players[human]
   card = held else {
     news = last_pick_news(player) else return "Pick one card to keep. The rest are passed on."
+    if player.tree.free_seats() == 0 { return "{news} Every seat is taken." }
     return "{news} Pick a card from this pack."
   }
 

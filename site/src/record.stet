@@ -2,14 +2,22 @@
 // replaying those, so a damaged record can't produce a tree that breaks the rules.
 import json { Json }
 import ./cards { Move }
-import ./draft { Game, founders_age }
+import ./draft { Game, founders_age, turns }
 import ./family { Person, Sex }
 
 pub type Deal = Int where 1 <= it <= 999_999
 
 pub const longest_name = 14
 
-pub data Record { deal: Deal, name: Text, sex: Sex, style: u32, moves: List<Move> = [] }
+pub data Record {
+  deal: Deal,
+  name: Text,
+  sex: Sex,
+  style: u32,
+  moves: List<Move> = [],
+  can_take_back: Bool = false,
+}
+
 pub Record is Json
 
 // Returns none if the record has a move that the rules refuse.
@@ -20,6 +28,22 @@ pub fn Record.replay(self) -> Game? {
   }
 
   game
+}
+
+pub fn Record.add(edit self, move: Move) {
+  @moves.push(move)
+  @can_take_back = true
+}
+
+// Only the latest pick can be taken back, as the remedy for a slip of the finger.
+pub fn Record.take_back(edit self) {
+  if @can_take_back { @moves.pop() }
+  @can_take_back = false
+}
+
+// Discards a card on each turn that's left, while the rivals play on.
+pub fn Record.sit_out(edit self) {
+  while @moves.size < turns { @add(Move { card: 0 }) }
 }
 
 test "a record with an impossible move isn't replayed" {

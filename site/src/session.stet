@@ -7,12 +7,19 @@ live saved = storage.slot<Record?>("game", none)
 
 pub live record = @saved.value
 pub live game = @record?.replay()
+pub live can_take_back = @record?.can_take_back else false
 
 pub fn begin(take record: Record) { @saved.set(record) }
 
-// A move only makes sense in the game that was on the screen, so it's dropped if another tab has
+pub fn make_move(move: Move) { change(record => record.add(move)) }
+pub fn take_back() { change(record => record.take_back()) }
+pub fn sit_out() { change(record => record.sit_out()) }
+
+// A change only makes sense in the game that was on the screen, so it's dropped if another tab has
 // played in the meantime.
-pub fn make_move(move: Move) {
-  seen = @record
-  @saved.change(it => if it == seen and edit it is some(current) { current.moves.push(move) })
+fn change(make_change: fn(edit Record)) {
+  seen = @record else return
+  var changed = copy seen
+  make_change(edit changed)
+  @saved.change(it => if it == seen { it = copy changed })
 }

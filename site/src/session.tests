@@ -16,7 +16,7 @@ test "a second tab follows the first, and drops a card that has been passed on" 
   second = open_tab("/")
   second.click(card("Eli"))
   play(first, 1)
-  expect pack(second) == pack(first) and not second.is_visible("Discard")
+  expect pack(second) == pack(first) and second.is_disabled("Discard")
   play(second, 2, from: 1)
   expect first.texts(css(".person .label")) == ["you", "mother", "father", "grandfather", "brother"]
 }
@@ -86,4 +86,41 @@ test "the face that's chosen is the one that's played" {
   skin = tab.attribute(css(".face:nth-child(5) ellipse[cx='30']"), "fill")
   tab.click("Deal the cards")
   expect skin == "#9c623b" and tab.attribute(css(".founder ellipse[cx='30']"), "fill") == skin
+}
+
+test "the latest pick can be taken back, and no more than that" {
+  tab = start()
+  expect tab.is_disabled("Take back")
+  play(tab, 1)
+  before = tab.texts(css(".person, #hand, .standing"))
+  play(tab, 2, from: 1)
+  tab.click("Take back")
+  expect tab.texts(css(".person, #hand, .standing")) == before
+  expect tab.is_disabled("Take back")
+}
+
+test "a second tab doesn't give a second take-back" {
+  first = start()
+  play(first, 2)
+  second = open_tab("/")
+  second.click("Take back")
+  expect first.count(css(".person")) == 4 and first.is_disabled("Take back")
+}
+
+test "a full family can go straight to the photograph" {
+  tab = start()
+  play(tab, 12)
+  expect not tab.is_visible("Take the photo")
+  play(tab, 13, from: 12)
+  expect sitting.prompt(tab) == "Noor joined as first cousin. Every seat is taken."
+  expect tab.texts(css("#hand .worth")) == ["No place", "No place", "No place"]
+  tab.click("Take the photo")
+  expect tab.texts(css("#verdict")) == ["You win with 53 points!"]
+}
+
+test "a double click on Discard neither discards twice nor takes the discard back" {
+  tab = start()
+  tab.click(card("Jonas"))
+  tab.double_click("Discard")
+  expect pack(tab).size == 5
 }
