@@ -1,5 +1,6 @@
 import ./board { Board }
 import ./draft { Game, human, picks_a_round, rounds }
+import ./help { Help }
 import ./results { Results }
 import ./session
 import ./standing { Standing }
@@ -31,6 +32,8 @@ view Page() {
 }
 
 view Masthead() {
+  var shows_help = false
+
   <header class="masthead">
     <h1>"Room in the Family Photo"</h1>
     if @shown_game is some(game) { <p id="turn">{turn_in_words(game)}</p> }
@@ -41,8 +44,10 @@ view Masthead() {
       } else if session.game is not none {
         <button class="small" on.click={@is_setting_up = false}>"Back to my game"</button>
       }
+      <button class="small" on.click={@shows_help = true}>"How to play"</button>
     </div>
   </header>
+  if @shows_help { <Help on.close={@shows_help = false}/> }
 }
 
 fn turn_in_words(game: Game) -> Text {

@@ -201,3 +201,14 @@ test "another take changes the picture, and not who is in it" {
   expect tab.texts(css(".placard")) == names
   expect tab.attribute(css("stop:first-child"), "stop-color") != wall
 }
+
+test "the rules state the age gap and the points, and leave the game as it was" {
+  tab = start()
+  tab.click(card("Eli"))
+  tab.click("How to play")
+  expect tab.is_visible("A parent is 18 to 50 years older than each child.")
+  expect tab.texts(css("dialog .key li"))
+    == ["4 Half sibling", "3 Cousin", "2 Aunt or uncle", "2 Niece or nephew", "1 Anyone else"]
+  tab.click("Got it")
+  expect tab.count(css("dialog")) == 0 and tab.attribute(card("Eli"), "aria-pressed") == "true"
+}

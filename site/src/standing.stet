@@ -48,7 +48,7 @@ view Seats(free: Int) {
   </div>
 }
 
-view PointsKey() {
+pub view PointsKey() {
   <ul class="key" aria-label="Points for each relative">
     for kin in Kin.all {
       if kin.points > 0 { <li><b>"{kin.points} "</b>{kin.title}</li> }
