@@ -25,6 +25,8 @@ pub view Photo(tree: Family, own_label: Str, shot: Int) {
   <svg
     id="photo"
     viewBox="{-print_width / 2} {-border} {print_width} {print_height}"
+    width={print_width}
+    height={print_height}
     role="img"
     aria-label="A photograph of {@caption}: {roll_call(tree, @names)}"
     font-family="'Iowan Old Style', 'Palatino Linotype', Palatino, Georgia, 'Liberation Serif', serif"

@@ -4,10 +4,12 @@ import icons { Icon }
 import extra/data_table
 import extra/zoomable { Zoomable }
 import widgets/tabs
+import widgets/toasts
 import ./board { family_title, own_label }
 import ./chart { Chart }
 import ./draft { Game, Player, human }
 import ./photo { Photo }
+import ./print { save_photo }
 import ./scoring { Kin }
 import ./standing { Goals }
 
@@ -17,6 +19,12 @@ pub view Results(game: Game, on.again) {
   var shows_tree = false
 
   live player = game.players[@shown]
+
+  fn save() {
+    if not await save_photo("{@player.name()} and family.png") {
+      toasts.show("This browser couldn't save the picture.", kind: :error)
+    }
+  }
 
   <main class="results">
     <section class="verdict paper">
@@ -63,6 +71,7 @@ pub view Results(game: Game, on.again) {
           <button class="ghost" on.click={@retakes += 1}>
             <Icon name={icons.camera}/>"Take another"
           </button>
+          <button class="ghost" on.click={await save()}><Icon name={icons.download}/>"Save"</button>
         }
       </div>
     </div>
@@ -71,6 +80,7 @@ pub view Results(game: Game, on.again) {
       <Relatives player={@player}/>
       <Goals goals={@player.score().goals} tree={@player.tree}/>
     </section>
+    <toasts.ToastList/>
   </main>
 }
 

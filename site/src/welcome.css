@@ -9,7 +9,7 @@
 }
 
 .sample { rotate: -1.6deg; box-shadow: var(--lifted); }
-.sample :global(svg) { display: block; width: 100%; }
+.sample :global(svg) { display: block; width: 100%; height: auto; }
 
 form { display: grid; gap: 0.9rem; padding: 1.6rem; }
 h2 { margin: 0; color: var(--wine); font: 700 1.9rem/1.1 var(--font-heading); }
