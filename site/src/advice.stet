@@ -4,8 +4,8 @@ import ./draft { Player }
 import ./family {
   Family, Id, Refusal, generation_gap, marrying_age, most_children, peer_span, widest_gap,
 }
-import ./goals { Progress }
-import ./labels { labels }
+import ./goals { Goal, Progress }
+import ./labels { labels, plural }
 import ./scoring { score }
 
 // `gain` includes the reward for any goal that this completes, and `advances` has the goals that it
@@ -40,7 +40,7 @@ pub fn Offer.summary(self) -> Text {
 pub fn names_on(card: Card) -> Text { card.guests().map(guest => guest.name).join(" and ") }
 
 fn relation(guest_labels: [Text]) -> Text {
-  if guest_labels is [a, b] and a == b { "{a}, twice over" } else { guest_labels.join(" and ") }
+  if guest_labels is [a, b] and a == b { plural(a) } else { guest_labels.join(" and ") }
 }
 
 // What became of the player's last card, as in "Rosa joined as first cousin."
@@ -99,4 +99,24 @@ fn explain_mismatch(mismatch: Mismatch, card: Card, name: Str) -> Text {
     :not_married_yet => "{name} needs a first marriage before a second."
     :married_twice => "{name} has already married twice."
   }
+}
+
+// A way to begin on a goal, for a player who has nobody toward it yet.
+pub table hint(goal: Goal) -> Str {
+  :cousins      => "Give your aunts and uncles children."
+  :young_uncle  => "A late baby for a parent's second marriage helps."
+  :aunts        => "Give your parents sisters."
+  :halves       => "Let a parent remarry, and then add children."
+  :grandparents => "Give your parents parents."
+  :children     => "Anyone's children will do."
+  :married      => "Anyone of 21 or over can marry."
+  :remarried    => "A second spouse can remarry too."
+  :elders       => "Add grandparents, and then their siblings."
+  :nieces       => "You'll need a grown-up brother or sister."
+  :removed      => "That's a cousin's child, or a parent's cousin."
+  :siblings     => "Give your parents more children."
+  :twins        => "Any full siblings of the same age count."
+  :teenagers    => "Anyone from 13 to 19 will do."
+  :in_laws      => "Spouses count, and so do their families."
+  :forebear     => "A grandparent has to come first."
 }

@@ -49,5 +49,5 @@ test "twins are announced together" {
   expect last_pick_news(player) == "Bo and Cy stayed home."
   player.tree = attach(player.tree, card, Spot { anchor: 3 })
   player.last_pick = Pick { card, is_seated: true }
-  expect last_pick_news(player) == "Bo and Cy joined as half brother, twice over."
+  expect last_pick_news(player) == "Bo and Cy joined as half brothers."
 }

@@ -93,6 +93,7 @@ test "the score, the seats and the goals follow the tree" {
   tab = start()
   expect tab.texts(css("#total, #seats")) == ["0 points", "13 seats left"]
   expect tab.texts(css(".goals .steps")) == ["0 of 4", "0 of 3", "0 of 3"]
+  expect tab.texts(css(".goals .hint"))[2] == "Give your parents parents."
   play(tab, 10)
 
   // Three grandparents, two siblings and a stepfather score 6, two half siblings 8, an aunt 2 and a

@@ -7,6 +7,18 @@ pub fn labels(tree: Family, own_label: Str = "you") -> List<Text> {
   routes_from(tree, you).map(route => if route.is_empty() { own_label } else { label(tree, route) })
 }
 
+// Only the part after the last possessive changes, as in "first cousin's sisters-in-law".
+pub fn plural(singular: Str) -> Text {
+  (owner, rest) = singular.cut_last('\'')
+  if rest is some(last) { return "{owner}'{plural(last)}" }
+  if singular.contains("cousin") { return singular.replace("cousin", "cousins") }
+  if singular.ends_with("-in-law") {
+    singular.replace("-in-law", "s-in-law")
+  } else {
+    "{singular}s"
+  }
+}
+
 // Where English has no word for the whole route, this uses the longest stretch that does have one,
 // and goes on from the person at its end.
 fn label(tree: Family, route: [Hop]) -> Text {

@@ -57,3 +57,7 @@ test "everyone has a label, and only you are you" (steps: List<Growth>) {
     expect not text.is_blank() and (text == "you") == (id == you)
   }
 }
+
+expect plural("half sister") == "half sisters"
+expect plural("first cousin once removed") == "first cousins once removed"
+expect plural("first cousin's sister-in-law") == "first cousin's sisters-in-law"

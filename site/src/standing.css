@@ -33,7 +33,7 @@ h2 {
 .title, .reward { font: 700 1.08rem/1.2 var(--font-heading); }
 .reward { color: var(--wine); }
 .reward, .steps { text-align: right; }
-.counted { grid-column: 1 / -1; color: var(--faded-ink); font: italic 0.88rem/1.2 var(--font-heading); }
+.counted, .hint { grid-column: 1 / -1; color: var(--faded-ink); font: italic 0.88rem/1.2 var(--font-heading); }
 .meter { grid-column: 1 / -1; display: flex; gap: 3px; margin-top: 0.1rem; }
 .meter i { flex: 1; height: 6px; border-radius: 3px; background: #e2d4b4; transition: background 0.5s; }
 .meter .filled { background: var(--wine); }

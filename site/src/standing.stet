@@ -1,5 +1,5 @@
 // The column beside the board: the player's score, seats and goals, and how the rivals are doing.
-import ./advice { last_pick_news }
+import ./advice { hint, last_pick_news }
 import ./bust { Cameo }
 import ./draft { Game, Player, human }
 import ./family { Family, seats, you }
@@ -23,7 +23,7 @@ pub view Standing(game: Game) {
     </section>
     <section class="paper">
       <h2>"Your secret goals"</h2>
-      <Goals goals={@score.goals} tree={@player.tree}/>
+      <Goals goals={@score.goals} tree={@player.tree} gives_hints={true}/>
     </section>
     <section class="paper">
       <h2>"Across the table"</h2>
@@ -56,7 +56,7 @@ pub view PointsKey() {
   </ul>
 }
 
-pub view Goals(goals: [Progress], tree: Family) {
+pub view Goals(goals: [Progress], tree: Family, gives_hints: Bool = false) {
   <ul class="goals">
     for progress in goals key progress.goal {
       goal = progress.goal
@@ -72,6 +72,8 @@ pub view Goals(goals: [Progress], tree: Family) {
         </span>
         if not progress.counted.is_empty() {
           <span class="counted">{progress.counted.map(id => tree.people[id].name).join(", ")}</span>
+        } else if gives_hints {
+          <span class="hint">{hint(goal)}</span>
         }
       </li>
     }
