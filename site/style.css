@@ -30,6 +30,7 @@
 
 .paper [role="tablist"] { flex: none; padding-inline: 1rem; }
 .paper .zoomable-frame { background: none; }
+.paper .zoomable-buttons { inset: 0.3rem 0.3rem auto auto; }
 
 /* Where there's room beside the tabs, the zoom buttons go there, so that they cover nobody. */
 @media (min-width: 44rem) {

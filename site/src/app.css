@@ -23,3 +23,14 @@
   min-height: 33rem;
   padding: 0 1rem 1rem;
 }
+
+@media (max-width: 60rem) {
+  .draft { grid-template: auto auto / minmax(0, 1fr); height: auto; padding-inline: 0.5rem; }
+}
+
+@media (max-width: 44rem) {
+  .masthead { gap: 0.1rem 0.5rem; padding-inline: 0.6rem; }
+  .masthead h1 { flex: 1 1 6rem; font-size: 1rem; line-height: 1.05; }
+  .masthead p { order: 1; width: 100%; font-size: 0.8rem; }
+  .menu { gap: 0.3rem; font-size: 0.75rem; }
+}

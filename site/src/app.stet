@@ -20,6 +20,7 @@ view Page() {
         on.begin={
           session.begin(value)
           @is_setting_up = false
+          Window.scroll_to("masthead")
         }
       />
       some(game) if game.is_over() => <Results game={game} on.again={@is_setting_up = true}/>
@@ -34,7 +35,7 @@ view Page() {
 view Masthead() {
   var shows_help = false
 
-  <header class="masthead">
+  <header id="masthead" class="masthead">
     <h1>"Room in the Family Photo"</h1>
     if @shown_game is some(game) { <p id="turn">{turn_in_words(game)}</p> }
     <div class="menu">

@@ -24,6 +24,20 @@
 
 .prompt button:not(.primary, .ghost) { background: var(--paper); box-shadow: 0 0 0 1px var(--twig); }
 
+.marriages { gap: 0.7rem; background: var(--paper); color: var(--ink); }
+.marriages h2 { color: var(--wine); font: 700 1.4rem var(--font-heading); }
+.marriages button { width: 100%; }
+.couple:not(:hover) { background: #efe3c8; }
 .couple { display: grid; gap: 0.1rem; height: auto; padding: 0.7rem 1rem; white-space: normal; }
 .couple strong { font: 700 1.15rem var(--font-heading); }
-.couple span { font-weight: 400; }
+.couple span { font-weight: 400; text-wrap: balance; }
+
+/* The board nearly fills a narrow screen, and leaves a glimpse of the score below it. */
+@media (max-width: 60rem) {
+  .board { height: max(36rem, 100svh - 9rem); gap: 0.7rem; }
+}
+
+@media (max-width: 44rem) {
+  .prompt { flex-wrap: wrap; justify-content: end; gap: 0 0.4rem; padding-inline: 0.7rem; }
+  .prompt p { flex-basis: 100%; min-height: 2.4em; font-size: 0.98rem; }
+}

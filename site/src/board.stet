@@ -136,7 +136,11 @@ fn prompt(game: Game, held: Card?, pointed: Id?) -> Text {
 }
 
 view WhichMarriage(tree: Family, options: [Offer], on.answer: Spot?) {
-  <dialog.Dialog class="stack" aria-label="From which marriage?" on.close={on.answer(none)}>
+  <dialog.Dialog
+    class="stack marriages"
+    aria-label="From which marriage?"
+    on.close={on.answer(none)}
+  >
     <h2>"From which marriage?"</h2>
     for option in options key option.spot.marriage {
       anchor = option.spot.anchor

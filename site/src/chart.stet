@@ -83,9 +83,9 @@ view Portrait(person: Person, look: Look, label: Str) {
     <circle class="mat" r={radius}/>
     <g clip-path="url(#oval)"><g transform="translate(0 -1) scale(0.6)"><Bust look={look}/></g></g>
     <circle class="frame" r={radius}/>
-    <text class="name" y="53" font-size={size_to_fit([@caption], 100.0, 15.0)}>{@caption}</text>
+    <text class="name" y="54" font-size={size_to_fit([@caption], 100.0, 18.0)}>{@caption}</text>
     for at, line in @lines key at {
-      <text class="label" y={68 + 13 * at} font-size={size_to_fit(@lines, 114.0, 13.5)}>
+      <text class="label" y={69 + 13 * at} font-size={size_to_fit(@lines, 114.0, 15.0)}>
         {line}
       </text>
     }
@@ -94,7 +94,7 @@ view Portrait(person: Person, look: Look, label: Str) {
 
 view Gain(points: Int, is_starred: Bool) {
   <circle class="halo" r={radius + 6}/>
-  <g class="gain" class.starred={is_starred} transform="translate(30 -30)">
+  <g class="gain" class.starred={is_starred} transform="translate(28 -34)">
     <rect x="-24" y="-13" width="48" height="26" rx="13"/>
     <text y="6">
       if is_starred { "★" } "+{points}"

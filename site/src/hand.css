@@ -1,6 +1,7 @@
 .hand {
   display: grid;
-  grid-template-columns: repeat(6, minmax(0, 9.5rem));
+  grid-auto-columns: minmax(0, 9.5rem);
+  grid-auto-flow: column;
   justify-content: center;
   gap: 0.7rem;
   margin: 0;
@@ -91,8 +92,13 @@
 
 @keyframes deal { from { opacity: 0; transform: translateY(2rem) rotate(4deg); } }
 
-@media (max-width: 44rem) {
-  .hand { grid-template-columns: repeat(3, minmax(0, 1fr)); gap: 0.55rem; }
-  .relative { grid-template-rows: auto 3.3rem auto auto; }
+@media (max-width: 70rem) {
   .role, .names { font-size: 0.88rem; }
+}
+
+@media (max-width: 44rem) {
+  .hand { grid-template-columns: repeat(3, minmax(0, 1fr)); grid-auto-flow: row; gap: 0.5rem; }
+  .relative { grid-template-rows: auto 2.9rem auto auto; }
+  .age { width: 1.6rem; font-size: 0.95rem; line-height: 1.6rem; }
+  .relative[aria-pressed="true"] { translate: 0 -3px; }
 }

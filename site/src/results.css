@@ -35,3 +35,9 @@ section { padding: 0.9rem 1rem; }
   from { opacity: 0.15; filter: sepia(1) brightness(1.8) blur(3px); }
   45% { opacity: 1; filter: sepia(1); }
 }
+
+@media (max-width: 60rem) {
+  .results { grid-template: "gallery" "verdict" "breakdown" / minmax(0, 1fr); height: auto; padding-inline: 0.5rem; }
+  .print { flex: none; height: 78vw; }
+  .tools { gap: 0; padding-inline: 0.4rem; }
+}

@@ -4,10 +4,14 @@ import test_tabs { BrowserTab, css, open_tab }
 
 pub fn start() -> BrowserTab {
   tab = open_tab("/")
+  deal(tab)
+  tab
+}
+
+pub fn deal(tab: BrowserTab) {
   tab.type("Your name", "Ada")
   tab.type("Deal number", "3")
   tab.click("Deal the cards")
-  tab
 }
 
 pub fn card(name: Str) -> Text { css("#hand [aria-label^='{name},']") }

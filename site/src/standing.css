@@ -1,6 +1,6 @@
 .standing { display: flex; flex-direction: column; gap: 0.7rem; min-height: 0; overflow-y: auto; }
-section { padding: 0.7rem 1rem; }
-section:nth-child(2) { flex: 1; }
+section { flex: none; padding: 0.7rem 1rem; }
+section:nth-child(2) { flex-grow: 1; }
 p, ul { margin: 0; padding: 0; list-style: none; }
 
 h2 {

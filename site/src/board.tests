@@ -1,0 +1,39 @@
+// These need a real browser, since they're about the pointer and the size of the screen.
+import test_tabs { css, open_blank_tab, wait }
+import ./sitting { card, discard, pack, person, play, start }
+
+with test_tabs
+
+test "dragging a zoomed tree doesn't play the card, and a click there still does" {
+  set_time_limit(120s)
+  tab = start()
+  tab.click("Zoom in")
+  wait(1s)
+  tab.click(card("Eli"))
+  tab.drag(person("Flo"), person("Leo"))
+  expect pack(tab).size == 6
+  tab.click("Show all")
+  wait(1s)
+  tab.click(person("Flo"))
+  expect pack(tab).size == 5
+}
+
+test "a phone can play by touch, and no screen is wider than it" {
+  set_time_limit(120s)
+  tab = open_blank_tab()
+  tab.add_touch_screen()
+  tab.resize(360, 740)
+  tab.visit("/")
+  expect not tab.overflows_horizontally(css("html"))
+  sitting.deal(tab)
+  expect not tab.overflows_horizontally(css("html"))
+
+  tab.tap(card("Pablo"))
+  tab.tap(person("Flo"))
+  expect sitting.prompt(tab) == "Flo and Pablo would be siblings, but are over 20 years apart."
+  tab.tap(person("Ada"))
+  expect tab.texts(css(".person .label")).last() == "brother"
+
+  discard(tab, 14)
+  expect tab.is_focused(css("#verdict")) and not tab.overflows_horizontally(css("html"))
+}
