@@ -39,7 +39,7 @@ pub type Family { pub readonly people: List<Person>, pub readonly households: Li
   claim every household in @households {
     every parent in household.parents {
       every child in household.children {
-        @people[parent].age >= @people[child].age + generation_gap
+        generation_gap <= @people[parent].age - @people[child].age <= widest_gap
       }
     }
   }
@@ -109,10 +109,29 @@ pub spec fn Family.has_ties_of(self, earlier: Family) -> Bool {
   }
 }
 
+// These two say exactly who is let in, with the numbers written out as the rules give them.
+pub spec fn Family.has_room_for_child(self, child: Person, at: Size) -> Bool {
+  household = @households[at]
+  @people.size < 16
+    and household.children.size < 4
+    and household.parents.all(id => 18 <= @people[id].age - child.age <= 50)
+    and household.children.all(id => -20 <= @people[id].age - child.age <= 20)
+}
+
+pub spec fn Family.has_room_for_parent(self, parent: Person, at: Size) -> Bool {
+  household = @households[at]
+  @people.size < 16
+    and household.parents.size < 2
+    and household.children.all(id => 18 <= parent.age - @people[id].age <= 50)
+    and household.parents.all(id => @people[id].age >= 21 and parent.age >= 21)
+    and household.parents.all(id => -20 <= @people[id].age - parent.age <= 20)
+}
+
 pub fn Family.add_child(edit self, take child: Person, at: Size) {
   require at < @households.size
   claim if succeeds { @people == old @people + [child] and @has_ties_of(old self) }
   claim if succeeds { @households[at].children.has(old @people.size) }
+  claim succeeds == (old self).has_room_for_child(child, at)
 
   household = @households[at]
   if @people.size == seats { fail Refusal.no_seat }
@@ -131,6 +150,7 @@ pub fn Family.add_parent(edit self, take parent: Person, at: Size) {
   require at < @households.size
   claim if succeeds { @people == old @people + [parent] and @has_ties_of(old self) }
   claim if succeeds { @households[at].parents.has(old @people.size) }
+  claim succeeds == (old self).has_room_for_parent(parent, at)
 
   household = @households[at]
   if @people.size == seats { fail Refusal.no_seat }

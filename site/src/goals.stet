@@ -98,8 +98,14 @@ pub fn progress(goal: Goal, tree: Family, ties: [Blood?]) -> Progress {
     every earlier in 0..later { result.counted[earlier] != result.counted[later] }
   }
 
+  // So the reward is paid just when that many different people qualify.
+  spec qualified = range_list(0, ties.size).count(id => qualifies(goal, tree, id, ties[id]))
+  claim result.points() == (if qualified >= goal.need { goal.reward } else { 0 })
+
   var counted = List<Id>()
   for id in 0..tree.people.size {
+    invariant counted.size == range_list(0, id).count(it => qualifies(goal, tree, it, ties[it]))
+
     if qualifies(goal, tree, id, ties[id]) { counted.push(id) }
   }
 
