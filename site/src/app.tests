@@ -213,3 +213,27 @@ test "the rules state the age gap and the points, and leave the game as it was" 
   tab.click("Got it")
   expect tab.count(css("dialog")) == 0 and tab.attribute(card("Eli"), "aria-pressed") == "true"
 }
+
+test "the tree's lines join the people that they should" {
+  tab = start()
+  play(tab, 1)
+
+  // Rufus is right above his daughter Flo, and Ada hangs from between Flo and Leo.
+  places = ["Rufus", "Flo", "Leo", "Ada"].map(name => tab.attribute(person(name), "style") else "")
+  expect places == [
+    "transform: translate(-60px, -173px);",
+    "transform: translate(-60px, -27px);",
+    "transform: translate(60px, -27px);",
+    "transform: translate(0px, 119px);",
+  ]
+  expect tab.attribute(css(".marriage"), "d") == "M-60 -27H60"
+  expect [1, 2].map(at => tab.attribute(css(".descent:nth-of-type({at})"), "d") else "")
+    == ["M0 72H0M0 -21V72M0 72V85", "M-60 -74H-60M-60 -89V-74M-60 -74V-61"]
+}
+
+test "random clicking and reloading breaks nothing" {
+  set_time_limit(120s)
+  tab = start()
+  play(tab, 6)
+  tab.run_random_steps(60)
+}

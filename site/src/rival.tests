@@ -1,5 +1,6 @@
 import ./cards { Spot }
-import ./helpers { clan, join, man, trio, woman }
+import ./deck { Dealer }
+import ./helpers { Growth, clan, grow, join, man, trio, woman }
 
 const pack: List<Card> = [
   Card { role: :parent, guest: woman("Gran", 75) },
@@ -31,3 +32,20 @@ test "a rival saves a seat early on, and fills it at the end" {
 }
 
 expect choose(clan(), [:children], pack, 5) == Move { card: 0 }
+
+test "a rival gets as far toward a goal as the pack allows" (
+  steps: List<Growth>,
+  goal: Goal,
+  deal: u16,
+) {
+  tree = grow(steps)
+  var dealer = Dealer(deal, "")
+  dealt = dealer.deck()[..6]
+  move = choose(tree, [goal], dealt, 10)
+  chosen = if move.spot is some(spot) { cards.attach(tree, dealt[move.card], spot) } else { tree }
+  for card in dealt {
+    for other in placements(tree, card) {
+      expect score(chosen, [goal]).goals[0].steps() >= score(other.grown, [goal]).goals[0].steps()
+    }
+  }
+}
