@@ -13,7 +13,7 @@ It's written in Stet, whose pages are experimental. This one has only been tried
 - There are three rounds, each of five picks from packs of six. Packs go left, right and left, and a pack's last card is thrown away. You can discard the card that you pick, and take back your latest pick until the game ends.
 - A portrait has 16 seats, and starts with you and your parents.
 - A parent is 18 to 50 years older than each child. Partners are 21 or over, and within 20 years of each other. A couple or a single parent has up to four children, within 20 years of each other.
-- Anyone can marry anyone, up to twice. Whoever marries a single parent becomes the children's other parent.
+- Anyone can marry anyone, up to twice. Whoever marries a single parent becomes the children's other parent. A mother card can't go to someone who has a mother, and likewise a father card.
 - A half sibling scores 4, a cousin 3, an aunt, uncle, niece or nephew 2, and any other newcomer 1. Only blood ties count for the higher scores, and half, great and removed ones count in full.
 - Each player has three of the sixteen secret goals. A goal pays once, counts each person once, and counts half relatives unless it says "full". Full siblings of the same age are twins.
 - A rival makes the pick that takes them furthest toward their own goals, and goes by points only in a tie.
@@ -22,7 +22,7 @@ It's written in Stet, whose pages are experimental. This one has only been tried
 ## What's proved
 These hold for every family and every card.
 - Nobody is their own ancestor, every parent is 18 to 50 years older than their children, and no family has more than 16 people.
-- A child or a parent is let into a household exactly when the limits on ages, seats and numbers allow it. Which household a card goes to when someone has married twice, and the limit of two marriages, are only tested.
+- A household takes in a child or a parent exactly when the limits on ages, seats and numbers allow it. A card's own conditions, such as that a second husband needs a first marriage, are only tested, and so is which marriage a child goes to.
 - A card that's played adds its own people and nobody else, and each is what the card says to someone who was already pictured.
 - A goal counts exactly the people in the tree who qualify, each of them once, and pays just when there are enough. Who qualifies for each goal is only tested.
 - Of the moves that a rival weighs, they take one that rates highest for their goals. Listing and rating those moves are only tested.

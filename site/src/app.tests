@@ -237,3 +237,26 @@ test "random clicking and reloading breaks nothing" {
   play(tab, 6)
   tab.run_random_steps(60)
 }
+
+test "someone who married twice is marked with the better of their two marriages" {
+  tab = start()
+  play(tab, 10)
+  tab.click(card("Luca"))
+  expect tab.texts(css(".open .name"))
+    == ["Ada, 27", "Flo, 49", "Leo, 51", "Kenji, 40", "Maeve, 51", "Hazel, 29"]
+  expect tab.texts(css(".gain")) == ["+1", "★+9", "+1", "★+9", "+3", "+3"]
+}
+
+test "people look the same in the photograph as in the tree" {
+  tab = finished()
+  sweater = "path[d^='M-56 128']"
+  posed = [1, 2, 3, 4, 5].map(at => {
+    seat = "#photo > .seat:nth-last-of-type({at})"
+    (tab.texts(css("{seat} .name"))[0], tab.attribute(css("{seat} {sweater}"), "fill"))
+  })
+
+  tab.click("Tree")
+  for (name, color) in posed {
+    expect tab.attribute(css(".person[aria-label^='{name},'] {sweater}"), "fill") == color
+  }
+}

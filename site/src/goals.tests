@@ -63,3 +63,13 @@ test "a goal pays its reward once it's met, and never more" {
   expect Progress { goal: :cousins, counted: [3, 4, 5, 6] }.points() == 7
   expect Progress { goal: :cousins, counted: [3, 4, 5, 6, 7, 8, 9, 10] }.points() == 7
 }
+
+test "a parent's cousin is once removed, and a great-aunt isn't an aunt" {
+  var tree = trio()
+  join(edit tree, woman("Gran", 75), :parent, "Mom")
+  join(edit tree, woman("Great", 72), :sibling, "Gran")
+  join(edit tree, man("Once", 45), :child, "Great")
+  join(edit tree, man("Second", 20), :child, "Once")
+  expect names(:removed, tree) == ["Once"]
+  expect names(:aunts, tree) == [] and names(:cousins, tree) == []
+}

@@ -9,3 +9,11 @@ test "a family scores for each relative, and for the goals that it meets" {
   expect result.goal_points() == 13 + 9
   expect result.total() == 49
 }
+
+test "great, half and removed ties score like plain ones" {
+  expect kin_of(Blood { up: 3, down: 1 }) == :aunt
+  expect kin_of(Blood { up: 2, down: 1, is_half: true }) == :aunt
+  expect kin_of(Blood { up: 1, down: 3, is_half: true }) == :niece
+  expect kin_of(Blood { up: 3, down: 2, is_half: true }) == :cousin
+  expect kin_of(Blood { up: 0, down: 1 }) == :other
+}
