@@ -129,13 +129,18 @@ fn descent(branch: Branch, grid: Layout) -> Text {
   room = row_height - label_depth - radius
   lane_y = parents_y + label_depth + room * (2 * branch.lane + 1) / (2 * lanes)
 
-  var path = "M{x_of(branch.left, grid)} {lane_y}H{x_of(branch.right, grid)}"
+  var ends = branch.household.children.map(child => center(child, grid).0)
+  var stem = ""
   if branch.stem is some(column) {
     // A couple's stem hangs from their rings, and a single parent's from under their label.
     top = parents_y + (if branch.household.parents.size == 2 { 6 } else { label_depth - 2 })
-    path.add("M{x_of(column, grid)} {top}V{lane_y}")
+    x = x_of(column, grid) + (if branch.is_stem_aside { 7 } else { 0 })
+    stem = "M{x} {top}V{lane_y}"
+    ends.push(x)
   }
 
+  ends.sort()
+  var path = "M{ends[0]} {lane_y}H{ends[ends.size - 1]}{stem}"
   for child in branch.household.children {
     path.add("M{center(child, grid).0} {lane_y}V{children_y - radius}")
   }

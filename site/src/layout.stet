@@ -15,6 +15,9 @@ pub data Branch {
   left: Int,
   right: Int,
   lane: Int = 0,
+  // When two branches cross, no order of lanes may keep a stem off the line to the other's child.
+  // The stem is then drawn a little to one side.
+  is_stem_aside: Bool = false,
 }
 
 // `cells` has an entry for each person, by id.
@@ -35,7 +38,7 @@ pub fn lay_out(tree: Family) -> Layout {
   }
 
   columns = (cells.map(cell => cell.column).max() else 0) + 2
-  Layout { cells, branches: in_lanes(branches(tree, cells)), columns, rows: rows.size }
+  Layout { cells, branches: in_lanes(branches(tree, cells), cells), columns, rows: rows.size }
 }
 
 // Lets parents and children draw toward each other, as if on springs, and returns each person's
@@ -125,14 +128,17 @@ fn branches(tree: Family, cells: [Cell]) -> List<Branch> {
   found
 }
 
-// Gives branches that overlap different lanes, so that two families never look like one. Of two
-// that lean the same way, the one in front goes higher, which keeps their lines from crossing.
-fn in_lanes(take unplaced: List<Branch>) -> List<Branch> {
-  var placed = List<Branch>()
-  for branch in unplaced.sorted_by(it => lane_order(it)) {
-    in_the_way = placed.filter(it => it.row == branch.row and overlap(it, branch))
+// Gives branches that overlap different lanes, from the top down, so that two households never look
+// like one.
+fn in_lanes(take unplaced: List<Branch>, cells: [Cell]) -> List<Branch> {
+  var waiting = unplaced, placed = List<Branch>()
+  while not waiting.is_empty() {
+    costs = waiting.map(upper => waiting.sum(lower => cost_of_going_above(upper, lower, cells)))
+    next = waiting.remove(costs.find(costs.sorted()[0]) else panic("the least cost is a cost"))
+    in_the_way = placed.filter(it => it.row == next.row and overlap(it, next))
     lane = in_the_way.map(it => it.lane + 1).max() else 0
-    placed.push(Branch { ..branch, lane })
+    is_stem_aside = in_the_way.any(upper => has_child_at(upper, next.stem, cells))
+    placed.push(Branch { ..next, lane, is_stem_aside })
   }
 
   placed.sorted_by(branch => branch.at)
@@ -140,7 +146,15 @@ fn in_lanes(take unplaced: List<Branch>) -> List<Branch> {
 
 fn overlap(a: Branch, b: Branch) -> Bool { a.left <= b.right and b.left <= a.right }
 
-fn lane_order(branch: Branch) -> (Int, Int) {
-  stem = branch.stem else return (2, 0)
-  if branch.right - stem > stem - branch.left { (0, -stem) } else { (1, stem) }
+// The lower branch's stem may have to cross the upper one. That's far worse right above one of the
+// upper one's children, where the stem would seem to lead to that child.
+fn cost_of_going_above(upper: Branch, lower: Branch, cells: [Cell]) -> Int {
+  stem = lower.stem else return 0
+  if upper.at == lower.at or upper.row != lower.row { return 0 }
+  if has_child_at(upper, stem, cells) { return 100 }
+  if upper.left <= stem <= upper.right { 1 } else { 0 }
+}
+
+fn has_child_at(branch: Branch, column: Int?, cells: [Cell]) -> Bool {
+  branch.household.children.any(id => cells[id].column == column)
 }
