@@ -1,3 +1,4 @@
+import random
 import ./cards { Card, Role, Spot, attach, placements }
 import ./family { Age, Family, Id, Person, Sex }
 
@@ -53,5 +54,30 @@ pub fn clan() -> Family {
   join(edit tree, woman("Ona", 12), :child, "Sis")         // niece
   join(edit tree, man("Bro", 11), :sibling, "Ada")         // brother, and younger than both nieces
   join(edit tree, man("Unc", 40), :sibling, "Dad")         // uncle
+  tree
+}
+
+// A full portrait, decided by `seed`. Most of `grow`'s families are small, and these reach the
+// second marriages, half cousins and distant in-laws that only a large one has.
+pub fn sprawl(seed: u32, size: Int = 16) -> Family {
+  var tree = trio(), rng = random.new(seed)
+  for _ in 0..400 {
+    if tree.people.size >= size { break }
+
+    // Half of the cards go to the latest arrival, which makes for long branches.
+    anchor = if rng.below(2) == 0 { tree.people.size - 1 } else { rng.below(tree.people.size) }
+    role = Role.all[rng.below(Role.all.size)]
+    (least, most) = match role {
+      :parent => (18, 32)
+      :child => (-32, -18)
+      else => (-12, 12)
+    }
+
+    age = Age.of(tree.people[anchor].age + rng.between(least, most)) else continue
+    guest = Person { name: "P{tree.people.size}", sex: Sex.all[rng.below(2)], age }
+    spot = Spot { anchor, marriage: rng.below(2) }
+    tree = attach(tree, Card { role, guest }, spot) catch _ { continue }
+  }
+
   tree
 }

@@ -1,4 +1,4 @@
-import ./helpers { Growth, grow }
+import ./helpers { Growth, grow, sprawl }
 
 // The model works as a genealogist would, from lists of ancestors, and knows nothing of routes.
 
@@ -29,6 +29,13 @@ test "blood ties agree with a search for shared ancestors" (steps: List<Growth>,
   tree = grow(steps)
   start = Int(choice) % tree.people.size
   for id, tie in blood_ties(tree, start) { expect tie == model_tie(tree, start, id) }
+}
+
+test "blood ties agree with that search in a full portrait too" (seed: u32, choice: u8) {
+  tree = sprawl(seed)
+  for start in [0, Int(choice) % tree.people.size] {
+    for id, tie in blood_ties(tree, start) { expect tie == model_tie(tree, start, id) }
+  }
 }
 
 test "a route leads to everyone, and children are one generation down" (steps: List<Growth>) {
