@@ -1,0 +1,59 @@
+import codec
+import sha256
+import ./cards { placements }
+import ./draft { human }
+import ./labels { labels }
+
+// A record keeps none of the cards and none of the rivals' moves. So a change to the deck, the
+// points or the rivals would turn a saved game into another one, or lose it. If a fingerprint here
+// changes, don't update it: saved games have to go on playing as they did.
+
+// Plays the record out in one fixed way, and describes the families that result.
+fn ending(start: Record) -> Text {
+  var game = start.replay() else panic("no move has been made")
+  while not game.is_over() {
+    player = game.players[human]
+    card = game.turn % player.pack.size
+    game.play(Move { card, spot: placements(player.tree, player.pack[card]).last()?.spot })
+  }
+
+  var text = ""
+  for player in game.players {
+    for id, label in labels(player.tree) {
+      person = player.tree.people[id]
+      text.add("{person.name} {person.age} {label}, ")
+    }
+
+    text.add("{player.score().total()} points. ")
+  }
+
+  text
+}
+
+// `fields` is the saved text, apart from the deal.
+fn fingerprint(fields: Str) -> Text {
+  var hash = sha256.Sha256()
+  for deal in 1..=40 {
+    hash.add(ending(json.decode<Record>("\{\"deal\":{deal},{fields}}")))
+  }
+
+  codec.hex(hash.digest()[..8])
+}
+
+test "saved games play out as they always have" {
+  set_time_limit(120s)
+  expect fingerprint(`"name":"Ada","sex":"female","style":0`) == "f5d86ad3a3a27d67"
+}
+
+test "only the latest move can be taken back, and a new move can be taken back again" {
+  start = Record { deal: 3, name: "Ada", sex: :female, style: 0 }
+  var record = copy start
+  record.take_back()
+  expect record == start
+  for card in [1, 2] { record.add(Move { card }) }
+  for _ in 0..2 { record.take_back() }
+  expect record.moves == [Move { card: 1 }]
+  record.add(Move { card: 3 })
+  record.take_back()
+  expect record.moves == [Move { card: 1 }]
+}
