@@ -16,7 +16,9 @@ It's written in Stet, whose pages are experimental. This one has only been tried
 - Anyone can marry anyone, up to twice. Whoever marries a single parent becomes the children's other parent. A mother card can't go to someone who has a mother, and likewise a father card.
 - A half sibling scores 4, a cousin 3, an aunt, uncle, niece or nephew 2, and any other newcomer 1. Only blood ties count for the higher scores, and half, great and removed ones count in full.
 - Each player has three of the sixteen secret goals. A goal pays once, counts each person once, and counts half relatives unless it says "full". Full siblings of the same age are twins.
-- A rival makes the pick that takes them furthest toward their own goals, and goes by points only in a tie.
+- A rival makes the pick that takes them furthest toward their own goals, and goes by points only in a tie. Each person toward a goal is worth their share of its reward, beginning a goal is worth half a share more, and meeting it is worth the reward again. While there's a later pick for every empty seat, keeping a seat counts as one point in a tie.
+- Groundwork begins a goal too, so it counts as progress. It's a relative through whom one more card could count, such as an aunt for a goal of cousins, and for cousins once removed, also an aunt or uncle who needs two. A deck has to be able to hold such cards, and a seat and a pick have to be left for each. Only six goals have groundwork: Cousin Club, Little Uncle, Better Halves, The Fun One, Who Is That? and Living History.
+- A saved game keeps the rivals that it began with. Those of the first edition also counted groundwork that no card could build on.
 - The highest total wins, and a tie is shared. In a rival's photograph, the labels give everyone's relationship to that rival.
 
 ## What's proved
@@ -39,7 +41,7 @@ It's all in site/src.
 | Part | Files |
 |-|-|
 | The tree and its rules | family, cards, kinship, labels |
-| The game | deck, draft, goals, scoring, rival, advice, record |
+| The game | deck, draft, goals, scoring, rival, groundwork, edition, advice, record |
 | Where people go, and how they look | ordering, layout, pose, looks, lettering |
 | The drawings | bust, chart, scenery, photo |
 | The page | app, session, welcome, board, hand, standing, results, help, print |

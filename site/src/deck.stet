@@ -19,6 +19,11 @@ const runs: List<Run> = [
   Run { role: :second_spouse, count: 5, youngest: 38, oldest: 68 },
 ]
 
+// Whether a deck could have such a card, for someone whose age is from `youngest` to `oldest`.
+pub fn could_deal(role: Role, youngest: Int, oldest: Int) -> Bool {
+  runs.any(run => run.role == role and max(run.youngest, youngest) <= min(run.oldest, oldest))
+}
+
 const womens_names = """
   Ada Alma Amara Anika Bea Carmen Cleo Dalia Dot Edith Elena Esme Farah Flo Gita Greta Hana Hazel
   Ida Imani Ines Iris Jade June Keiko Lena Lucia Mabel Maeve Mei Mina Nadia Nell Noor Olga Opal

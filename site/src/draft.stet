@@ -1,6 +1,7 @@
 // The draft: three players pick from their packs at once, and then pass them on.
 import ./cards { Card, Move, Spot, attach }
 import ./deck { Dealer }
+import ./edition { Edition, latest }
 import ./family { Family, Person, Sex, you }
 import ./goals { Goal }
 import ./rival
@@ -27,17 +28,22 @@ pub data Player { tree: Family, goals: List<Goal>, pack: List<Card> = [], last_p
 pub fn Player.name(self) -> Str { @tree.people[you].name }
 pub fn Player.score(self) -> Score { score(@tree, @goals) }
 
-pub type Game { pub readonly players: List<Player>, pub readonly turn: Int, stock: List<Card> }
+pub type Game {
+  pub readonly players: List<Player>,
+  pub readonly turn: Int,
+  stock: List<Card>,
+  edition: Edition,
+}
 
 pub type Foul = game_over | no_such_card
 
-pub fn Game.new(deal: Int, take founder: Person) -> Game {
+pub fn Game.new(deal: Int, take founder: Person, edition: Edition = latest) -> Game {
   var dealer = Dealer(deal, founder.name)
   stock = dealer.deck()
   goals = dealer.shuffled(Goal.all.map(goal => goal))
   founders = [founder, dealer.person(:female, founders_age), dealer.person(:male, founders_age)]
 
-  var game = Game { players: [], turn: 0, stock }
+  var game = Game { players: [], turn: 0, stock, edition }
   for at, person in founders {
     tree = with_parents(Family(person), edit dealer)
     game.players.push(Player { tree, goals: goals[at * goals_each..(at + 1) * goals_each] })
@@ -75,7 +81,7 @@ pub fn Game.play(edit self, move: Move) {
   if @is_over() { fail Foul.game_over }
   var picked: List<Player> = [after_move(@players[human], move)]
   for player in @players[1..] {
-    choice = rival.choose(player.tree, player.goals, player.pack, turns - @turn)
+    choice = rival.choose(player.tree, player.goals, player.pack, turns - @turn, edition: @edition)
     picked.push(after_move(player, choice))
   }
 

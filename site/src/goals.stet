@@ -45,7 +45,7 @@ pub fn qualifies(goal: Goal, tree: Family, id: Id, tie: Blood?) -> Bool {
   }
 }
 
-fn is_cousin_once_removed(blood: Blood) -> Bool {
+pub fn is_cousin_once_removed(blood: Blood) -> Bool {
   min(blood.up, blood.down) >= 2 and (blood.up - blood.down).abs() == 1
 }
 

@@ -3,6 +3,7 @@
 import json { Json }
 import ./cards { Move }
 import ./draft { Game, founders_age, turns }
+import ./edition { Edition }
 import ./family { Person, Sex }
 
 pub type Deal = Int where 1 <= it <= 999_999
@@ -16,13 +17,17 @@ pub data Record {
   style: u32,
   moves: List<Move> = [],
   can_take_back: Bool = false,
+
+  // A game that was saved without this is from the first edition.
+  edition: Edition = :first,
 }
 
 pub Record is Json
 
 // Returns none if the record has a move that the rules refuse.
 pub fn Record.replay(self) -> Game? {
-  var game = Game(@deal, Person { name: @name, sex: @sex, age: founders_age, style: @style })
+  founder = Person { name: @name, sex: @sex, age: founders_age, style: @style }
+  var game = Game(@deal, founder, edition: @edition)
   for move in @moves {
     game.play(move) catch _ { return none }
   }

@@ -6,7 +6,7 @@ import ./labels { labels }
 
 // A record keeps none of the cards and none of the rivals' moves. So a change to the deck, the
 // points or the rivals would turn a saved game into another one, or lose it. If a fingerprint here
-// changes, don't update it: saved games have to go on playing as they did.
+// changes, don't update it. Add an edition, so that saved games go on as they were.
 
 // Plays the record out in one fixed way, and describes the families that result.
 fn ending(start: Record) -> Text {
@@ -43,6 +43,8 @@ fn fingerprint(fields: Str) -> Text {
 test "saved games play out as they always have" {
   set_time_limit(120s)
   expect fingerprint(`"name":"Ada","sex":"female","style":0`) == "f5d86ad3a3a27d67"
+  expect fingerprint(`"name":"Ada","sex":"female","style":0,"edition":"second"`)
+    == "77e40a29cf782e40"
 }
 
 test "only the latest move can be taken back, and a new move can be taken back again" {

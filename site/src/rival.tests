@@ -1,6 +1,6 @@
 import ./cards { Spot }
 import ./deck { Dealer }
-import ./helpers { Growth, clan, grow, join, man, trio, woman }
+import ./helpers { Growth, clan, grow, join, man, sprawl, trio, woman }
 
 const pack: List<Card> = [
   Card { role: :parent, guest: woman("Gran", 75) },
@@ -48,4 +48,88 @@ test "a rival gets as far toward a goal as the pack allows" (
       expect score(chosen, [goal]).goals[0].steps() >= score(other.grown, [goal]).goals[0].steps()
     }
   }
+}
+
+fn sister(age: family.Age) -> Card { Card { role: :sibling, guest: woman("Sis", age) } }
+fn mother(age: family.Age) -> Card { Card { role: :parent, guest: woman("Gran", age) } }
+
+test "a sister of 10 is no groundwork for a little uncle, so a rival takes the teenager" {
+  expect choose(trio(), [:young_uncle, :teenagers, :married], [sister(10), sister(17)], 15)
+    == Move { card: 1, spot: Spot { anchor: you } }
+}
+
+test "a rival passes over a teenager only for a grandmother who could still be given a parent" {
+  goals: List<Goal> = [:forebear, :teenagers, :married]
+  expect choose(trio(), goals, [mother(97), sister(17)], 15).card == 1
+  expect choose(trio(), goals, [mother(75), sister(17)], 15).card == 0
+  expect choose(trio(), goals, [mother(75), sister(17)], 2).card == 0
+  expect choose(trio(), goals, [mother(75), sister(17)], 1).card == 1
+}
+
+test "a rival finishes one goal before edging toward a richer one" {
+  var tree = trio()
+  join(edit tree, woman("Sis", 20), :sibling, "Ada")
+  join(edit tree, man("Bro", 21), :sibling, "Ada")
+
+  // A third sibling is worth a third of 7, and a first grandmother half of 9.
+  expect choose(tree, [:grandparents, :siblings, :twins], [mother(75), sister(17)], 9).card == 1
+}
+
+// How far along a family is, in points, as README.md puts it.
+fn model_headway(tree: Family, goals: [Goal], picks_left: Int) -> F64 {
+  var total = 0.0
+  for it in score(tree, goals).goals {
+    step = F64(it.goal.reward) / F64(it.goal.need)
+    count = it.counted.size
+    total += step * F64(min(count, it.goal.need))
+    if count > 0 or has_groundwork(it.goal, tree, blood_ties(tree, you), picks_left) {
+      total += step / 2.0
+    }
+
+    if count >= it.goal.need { total += F64(it.goal.reward) }
+  }
+
+  total
+}
+
+test "with three goals, a rival gets furthest, and goes by points only in a tie" (
+  seed: u32,
+  size: u8,
+  turn: u8,
+) {
+  tree = sprawl(seed, size: 3 + size % 14)
+  picks_left = Int(turn) % 15
+  var dealer = Dealer(seed, "")
+  goals = dealer.shuffled(Goal.all.map(goal => goal))[..3]
+  dealt = dealer.deck()[..6]
+  move = choose(tree, goals, dealt, picks_left + 1)
+  chosen = if move.spot is some(spot) { cards.attach(tree, dealt[move.card], spot) } else { tree }
+
+  // An empty seat is worth a point, while there's a later pick for each one.
+  saving = if picks_left >= tree.free_seats() { 1 } else { 0 }
+  points = score(chosen, goals).total() + (if move.spot is none { saving } else { 0 })
+  for other in dealt.flat_map(card => placements(tree, card)).map(it => it.grown) + [tree] {
+    lead = model_headway(chosen, goals, picks_left) - model_headway(other, goals, picks_left)
+    expect lead > -0.001
+    expect lead > 0.001 or points >= score(other, goals).total()
+  }
+}
+
+fn steps_taken(tree: Family, goals: [Goal]) -> Int {
+  score(tree, goals).goals.sum(it => it.steps())
+}
+
+test "on the last pick, a rival with three goals takes a real step if there is one" (
+  seed: u32,
+  size: u8,
+) {
+  tree = sprawl(seed, size: 3 + size % 14)
+  var dealer = Dealer(seed, "")
+  goals = dealer.shuffled(Goal.all.map(goal => goal))[..3]
+  dealt = dealer.deck()[..2]
+  move = choose(tree, goals, dealt, 1)
+  chosen = if move.spot is some(spot) { cards.attach(tree, dealt[move.card], spot) } else { tree }
+  before = steps_taken(tree, goals)
+  expect (steps_taken(chosen, goals) > before)
+    == dealt.any(card => placements(tree, card).any(it => steps_taken(it.grown, goals) > before))
 }

@@ -124,3 +124,16 @@ test "a double click on Discard neither discards twice nor takes the discard bac
   tab.double_click("Discard")
   expect pack(tab).size == 5
 }
+
+test "a new game has the latest rivals, and one that was saved earlier keeps its own" {
+  tab = open_tab("/")
+  tab.type("Deal number", "4")
+  tab.click("Deal the cards")
+  sitting.discard(tab, 1)
+  expect tab.texts(css(".rival .news"))[1] == "Noor joined as grandmother."
+  tab.reload()
+  expect tab.texts(css(".rival .news"))[1] == "Noor joined as grandmother."
+
+  tab.store(:local, "game", `{"deal":4,"name":"Ada","sex":"female","style":0,"moves":[{"card":0}]}`)
+  expect tab.texts(css(".rival .news"))[1] == "Elena joined as sister."
+}

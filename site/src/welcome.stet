@@ -3,6 +3,7 @@ import icons { Icon }
 import ./bust { Cameo }
 import ./cards { Move }
 import ./draft { Game, founders_age }
+import ./edition
 import ./family { Family, Person, Sex, you }
 import ./looks { family_looks }
 import ./photo { Photo }
@@ -63,6 +64,7 @@ pub view Welcome(last: Record?, on.begin: Record) {
       name: if @name.is_blank() { "Robin" } else { @name.trim() },
       sex: face.sex,
       style: face.style,
+      edition: edition.latest,
     })
   }
 

@@ -1,0 +1,98 @@
+import ./cards { Card, placements }
+import ./deck { Dealer }
+import ./helpers { join, man, sprawl, trio, woman }
+import ./kinship { blood_ties }
+import ./scoring { score }
+
+fn is_ready(goal: Goal, tree: Family, picks_left: Int = 9) -> Bool {
+  has_groundwork(goal, tree, blood_ties(tree, you), picks_left)
+}
+
+fn trio_and(guest: Person, role: Role, anchor: Str) -> Family {
+  var tree = trio()
+  join(edit tree, guest, role, anchor)
+  tree
+}
+
+expect Goal.all.all(goal => not is_ready(goal, trio()))
+
+test "a grandparent is groundwork only if some card is old enough to be their parent" {
+  expect is_ready(:forebear, trio_and(woman("Gran", 81), :parent, "Mom"))
+  expect not is_ready(:forebear, trio_and(woman("Gran", 82), :parent, "Mom"))
+}
+
+test "a little uncle needs a small brother or a big enough daughter, and not a sister" {
+  expect is_ready(:young_uncle, trio_and(man("Bro", 8), :child, "Mom"))
+  expect not is_ready(:young_uncle, trio_and(man("Bro", 9), :child, "Mom"))
+  expect not is_ready(:young_uncle, trio_and(woman("Sis", 8), :child, "Mom"))
+  expect is_ready(:young_uncle, trio_and(woman("Kid", 8), :child, "Ada"))
+  expect not is_ready(:young_uncle, trio_and(woman("Kid", 7), :child, "Ada"))
+  expect not is_ready(:young_uncle, trio_and(man("Kid", 8), :child, "Ada"))
+}
+
+test "groundwork needs a pick and a seat for each card that's still to come" {
+  var tree = trio_and(woman("Aunt", 37), :sibling, "Mom")
+  expect is_ready(:cousins, tree, picks_left: 1) and not is_ready(:cousins, tree, picks_left: 0)
+  expect is_ready(:removed, tree, picks_left: 2) and not is_ready(:removed, tree, picks_left: 1)
+  expect not is_ready(:removed, trio_and(woman("Aunt", 36), :sibling, "Mom"))
+
+  join(edit tree, man("P4", 30), :spouse, "Ada")
+  for id in 5..16 {
+    expect is_ready(:cousins, tree) and is_ready(:removed, tree) == (id < 15)
+    join(edit tree, man("P{id}", 30), :second_spouse, "P{id - 1}")
+  }
+
+  expect not is_ready(:cousins, tree)
+}
+
+test "a grandmother's first cousin is groundwork, since her child is once removed" {
+  var tree = trio_and(woman("Gran", 70), :parent, "Mom")
+  join(edit tree, woman("Elder", 90), :parent, "Gran")
+  join(edit tree, woman("Olga", 90), :sibling, "Elder")
+  expect not is_ready(:removed, tree)
+  join(edit tree, woman("Far", 70), :child, "Olga")
+  expect is_ready(:removed, tree)
+}
+
+// The model tries every kind of card that turns up in real decks, at every spot.
+const dealt: List<Card> = kinds_dealt()
+
+fn kinds_dealt() -> List<Card> {
+  var kinds = Set<(Role, family.Sex, family.Age)>()
+  for deal in 1..=200 {
+    var dealer = Dealer(deal, "")
+    for card in dealer.deck() { kinds.add((card.role, card.guest.sex, card.guest.age)) }
+  }
+
+  kinds.keys().map(((role, sex, age)) => Card { role, guest: Person { name: "", sex, age } })
+}
+
+test "`could_deal` knows just the cards that turn up" {
+  for role in Role.all {
+    for age in 0..=120 {
+      expect could_deal(role, age, age) == dealt.any(it => it.role == role and it.guest.age == age)
+    }
+  }
+}
+
+fn count(goal: Goal, tree: Family) -> Int { score(tree, [goal]).goals[0].counted.size }
+
+const built_up_to: List<Goal> = [:cousins, :young_uncle, :halves, :nieces, :removed, :forebear]
+
+test "there's groundwork just when a real card could then count" (seed: u32, size: u8) {
+  set_time_limit(120s)
+  tree = sprawl(seed, size: 4 + size % 13)
+  unbegun = built_up_to.filter(goal => count(goal, tree) == 0)
+  var in_reach = Set<Goal>()
+  for card in dealt {
+    for next in placements(tree, card) {
+      for it in score(next.grown, unbegun).goals {
+        if not it.counted.is_empty() { in_reach.add(it.goal) }
+      }
+    }
+  }
+
+  for goal in unbegun {
+    expect is_ready(goal, tree, picks_left: 1) == in_reach.has(goal)
+  }
+}
