@@ -111,8 +111,7 @@ fn add_guest(edit tree: Family, role: Role, guest: Person, spot: Spot) {
       marriages = tree.partners_of(anchor).size
       if marriages == 0 { fail Mismatch.not_married_yet }
       if marriages > 1 { fail Mismatch.married_twice }
-      at = tree.start_over(anchor)
-      tree.add_parent(guest, at)
+      tree.remarry(anchor, guest)
     }
   }
 }

@@ -29,7 +29,19 @@ pub const you: Id = 0
 // or both, so two sisters can share a household before their mother has been drafted.
 pub data Household { parents: List<Id> = [], children: List<Id> = [] }
 
-// Everyone is a child in one household, and a parent or a possible parent in one or two.
+pub spec fn Household.has(self, id: Id) -> Bool { @parents.has(id) or @children.has(id) }
+
+// Whether `id` is in the household with someone who was pictured before them.
+pub spec fn Household.took_in(self, id: Id) -> Bool {
+  @has(id) and (@parents.any(other => other < id) or @children.any(other => other < id))
+}
+
+spec fn is_ascending(ids: [Id]) -> Bool {
+  every later in 0..ids.size {
+    every earlier in 0..later { ids[earlier] < ids[later] }
+  }
+}
+
 pub type Family { pub readonly people: List<Person>, pub readonly households: List<Household> }
   claim 1 <= @people.size <= seats
   claim every household in @households {
@@ -40,6 +52,66 @@ pub type Family { pub readonly people: List<Person>, pub readonly households: Li
     every parent in household.parents {
       every child in household.children {
         generation_gap <= @people[parent].age - @people[child].age <= widest_gap
+      }
+    }
+  }
+  // A household has somebody, with at most two parents and four children, and lists each once.
+  claim every household in @households { household.parents.size + household.children.size >= 1 }
+  claim every household in @households {
+    household.parents.size <= 2 and household.children.size <= 4
+  }
+  claim every household in @households {
+    is_ascending(household.parents) and is_ascending(household.children)
+  }
+  // Partners are adults, and they and siblings are within 20 years of each other.
+  claim every household in @households {
+    every a in household.parents {
+      every b in household.parents {
+        a == b or (@people[a].age >= 21 and @people[a].age - @people[b].age <= 20)
+      }
+    }
+  }
+  claim every household in @households {
+    every a in household.children {
+      every b in household.children { @people[a].age - @people[b].age <= 20 }
+    }
+  }
+  // Everyone is a child in exactly one household, which is their home.
+  claim every id in 0..@people.size {
+    any home in @households { home.children.has(id) }
+  }
+  claim every i, a in @households {
+    every j, b in @households {
+      i == j or every id in a.children { not b.children.has(id) }
+    }
+  }
+  // Everyone is or could be a parent in one household, or else in two, and has married in both.
+  claim every id in 0..@people.size {
+    any own in @households { own.parents.has(id) }
+  }
+  claim every i, a in @households {
+    every j, b in @households {
+      every id in a.parents {
+        if i != j and b.parents.has(id) { a.parents.size == 2 }
+      }
+    }
+  }
+  claim every i, a in @households {
+    every j, b in @households {
+      every k, c in @households {
+        every id in a.parents { not (i < j < k and b.parents.has(id) and c.parents.has(id)) }
+      }
+    }
+  }
+  // Exactly one household ties each newcomer to those who came before. That's why there's just one
+  // route from you to each person, which kinship.stet goes on to prove.
+  claim every id in 1..@people.size {
+    any household in @households { household.took_in(id) }
+  }
+  claim every i, a in @households {
+    every j, b in @households {
+      every id in 0..@people.size {
+        if a.took_in(id) and b.took_in(id) { i == j }
       }
     }
   }
@@ -76,8 +148,22 @@ pub fn Family.are_partners(self, a: Id, b: Id) -> Bool {
   a != b and @households.any(household => household.parents.has(a) and household.parents.has(b))
 }
 
+pub spec fn Family.is_married(self, id: Id) -> Bool {
+  any other in 0..@people.size { @are_partners(id, other) }
+}
+
+pub spec fn Family.has_married_twice(self, id: Id) -> Bool {
+  any a in 0..@people.size {
+    any b in 0..a { @are_partners(id, a) and @are_partners(id, b) }
+  }
+}
+
 // The position of the household that `id` was born into.
 pub fn Family.home_of(self, id: Id) -> Size {
+  require id < @people.size
+  claim never panics
+  claim result < @households.size and @households[result].children.has(id)
+
   @households.find_where(household => household.children.has(id))
     else panic("everyone is given a home as they join")
 }
@@ -85,10 +171,23 @@ pub fn Family.home_of(self, id: Id) -> Size {
 // The positions of the households in which `id` is or could be a parent, earliest first.
 pub fn Family.headed_by(self, id: Id) -> List<Size> {
   claim every at in result { at < @households.size and @households[at].parents.has(id) }
+  claim every at, household in @households {
+    if household.parents.has(id) { result.has(at) }
+  }
+
+  claim is_ascending(result)
+  claim if id < @people.size { 1 <= result.size <= 2 }
 
   var found = List<Size>()
   for at, household in @households {
     if household.parents.has(id) { found.push(at) }
+  }
+
+  prove if found.size > 2 {
+    found[0] < found[1] < found[2]
+      and @households[found[0]].parents.has(id)
+      and @households[found[1]].parents.has(id)
+      and @households[found[2]].parents.has(id)
   }
 
   found
@@ -98,8 +197,34 @@ pub fn Family.parents_of(self, id: Id) -> List<Id> { @households[@home_of(id)].p
 
 // Everyone whom `id` has married, earliest first.
 pub fn Family.partners_of(self, id: Id) -> List<Id> {
-  @headed_by(id).flat_map(at => @households[at].parents.filter(other => other != id))
+  require id < @people.size
+  claim every other: Id { result.has(other) == @are_partners(id, other) }
+  claim result.size <= 2
+  claim (result.size >= 1) == @is_married(id)
+  claim (result.size == 2) == @has_married_twice(id)
+
+  // So a marriage has the same number here as in `headed_by`.
+  claim result.is_empty() or result.size == @headed_by(id).size
+  claim every at, partner in result { @households[@headed_by(id)[at]].parents.has(partner) }
+
+  var partners = List<Id>()
+  own = @headed_by(id)
+  first = @households[own[0]].other_parent(id) else return partners
+  partners.push(first)
+  if own.size == 2 {
+    second = @households[own[1]].other_parent(id) else panic("a second household has a couple")
+    prove first != second by {
+      prove @households[own[0]].took_in(max(id, first))
+        and @households[own[1]].took_in(max(id, second))
+    }
+
+    partners.push(second)
+  }
+
+  partners
 }
+
+fn Household.other_parent(self, id: Id) -> Id? { @parents.first_where(other => other != id) }
 
 // Whether every parent and child in `earlier` is still in the same household.
 pub spec fn Family.has_ties_of(self, earlier: Family) -> Bool {
@@ -164,12 +289,21 @@ pub fn Family.add_parent(edit self, take parent: Person, at: Size) {
   @households.push(Household { children: [id] })
 }
 
-// Gives `id` a new household for a later marriage, and returns its position.
-pub fn Family.start_over(edit self, id: Id) -> Size {
+// `id` starts a second household, with the newcomer.
+pub fn Family.remarry(edit self, id: Id, take spouse: Person) {
   require id < @people.size
+  proved require @is_married(id) and not @has_married_twice(id)
+  claim if succeeds { @people == old @people + [spouse] and @has_ties_of(old self) }
+  claim if succeeds { @are_partners(old @people.size, id) }
 
-  @households.push(Household { parents: [id] })
-  @households.size - 1
+  proof heads_one_household(self, id)
+  if @people.size == seats { fail Refusal.no_seat }
+  check_partners(@people[id], spouse)
+
+  newcomer = @people.size
+  @people.push(spouse)
+  @households.push(Household { parents: [id, newcomer] })
+  @households.push(Household { children: [newcomer] })
 }
 
 fn check_parent(parent: Person, child: Person) {
@@ -188,6 +322,37 @@ fn check_partners(a: Person, b: Person) {
   if a.age < marrying_age { fail Refusal.too_young_to_marry(a.name) }
   if b.age < marrying_age { fail Refusal.too_young_to_marry(b.name) }
   if (a.age - b.age).abs() > peer_span { fail Refusal.partners_too_far_apart(a.name, b.name) }
+}
+
+proof fn heads_one_household(family: Family, id: Id) {
+  require id < family.people.size and not family.has_married_twice(id)
+  claim every i, a in family.households {
+    every j, b in family.households {
+      if a.parents.has(id) and b.parents.has(id) { i == j }
+    }
+  }
+
+  prove every i, a in family.households {
+    every j, b in family.households {
+      if a.parents.has(id) and b.parents.has(id) { i == j }
+    }
+  } by {
+    if i != j { two_households_are_two_marriages(family, id, i, j) }
+  }
+}
+
+proof fn two_households_are_two_marriages(family: Family, id: Id, i: Size, j: Size) {
+  require i != j and i < family.households.size and j < family.households.size
+  require family.households[i].parents.has(id) and family.households[j].parents.has(id)
+  claim family.has_married_twice(id)
+
+  (a, b) = (family.households[i], family.households[j])
+  prove a.parents.size == 2 and b.parents.size == 2
+  first = if a.parents[0] == id { a.parents[1] } else { a.parents[0] }
+  second = if b.parents[0] == id { b.parents[1] } else { b.parents[0] }
+  prove a.took_in(max(id, first)) and b.took_in(max(id, second))
+  prove first != second
+  prove family.are_partners(id, first) and family.are_partners(id, second)
 }
 
 // Whether each person in `line` is a child of the next.

@@ -35,8 +35,9 @@ test "partners are adults who are within 20 years of each other" {
   family.add_parent(man("Bo", 47), own)
   expect family.add_parent(man("Cy", 30), own) fails :too_many_parents
 
-  second = family.start_over(you)
-  family.add_parent(woman("Di", 21), second)
+  expect family.remarry(you, woman("Di", 20)) fails :too_young_to_marry("Di")
+  expect family.remarry(you, woman("Di", 48)) fails :partners_too_far_apart("Ada", "Di")
+  family.remarry(you, woman("Di", 21))
   expect family.partners_of(you) == [1, 2] and not family.are_partners(1, 2)
 }
 
@@ -50,12 +51,10 @@ test "a household has at most four children, within 20 years of each other" {
 
 test "the seventeenth person finds no seat" {
   var family = alone()
-  for id in 0..15 {
-    at = family.start_over(id)
-    family.add_parent(man("Bo", 30), at)
-  }
-
+  family.add_parent(man("Bo", 30), family.headed_by(you)[0])
+  for id in 1..15 { family.remarry(id, man("Bo", 30)) }
   expect family.free_seats() == 0
   expect family.add_child(man("Cy", 1), family.headed_by(you)[0]) fails :no_seat
   expect family.add_parent(man("Cy", 60), family.home_of(you)) fails :no_seat
+  expect family.remarry(you, man("Cy", 30)) fails :no_seat
 }

@@ -3,9 +3,7 @@
 // and a seat and a pick are left for that card.
 import ./cards { Role }
 import ./deck { could_deal }
-import ./family {
-  Family, Id, Person, generation_gap, most_children, peer_span, widest_gap, you,
-}
+import ./family { Family, Id, Person, generation_gap, most_children, peer_span, widest_gap, you }
 import ./goals { Goal, is_cousin_once_removed }
 import ./kinship { Blood }
 
