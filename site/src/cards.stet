@@ -5,7 +5,9 @@ import ./family { Family, Id, Person }
 // How the people on a card are related to the "somebody" that it's attached to.
 pub type Role = parent | child | sibling | spouse | second_spouse
 
+// Twins only come as somebody's children, and are the same age.
 pub data Card { role: Role, guest: Person, twin: Person? = none }
+  where twin is none or (role == :child and twin?.age == guest.age)
 
 // Where a card goes. A child of someone who has married twice could come from either marriage, and
 // `marriage` is 0 for the first and 1 for the second. For any other card it's 0.
@@ -55,9 +57,59 @@ spec fn has_role(tree: Family, id: Id, role: Role, anchor: Id) -> Bool {
   }
 }
 
+// The position of the household that a card joins. A second spouse starts a new one instead.
+spec fn household_for(tree: Family, role: Role, spot: Spot) -> Size {
+  match role {
+    :parent | :sibling => tree.home_of(spot.anchor)
+    else => tree.headed_by(spot.anchor)[spot.marriage]
+  }
+}
+
+// Exactly when the rules let a card be played.
+pub spec fn fits(tree: Family, card: Card, spot: Spot) -> Bool {
+  (anchor, guest) = (spot.anchor, card.guest)
+  if anchor >= tree.people.size or spot.marriage > 1 { return false }
+  if spot.marriage == 1 and not (card.role == :child and tree.has_married_twice(anchor)) {
+    return false
+  }
+
+  at = household_for(tree, card.role, spot)
+  match card.role {
+    :child | :sibling => tree.has_room_for_child(guest, at)
+      and (card.twin is none or (tree.people.size <= 14 and tree.households[at].children.size <= 2))
+    :parent => tree.has_room_for_parent(guest, at) and every id, person in tree.people {
+      not (tree.is_parent(id, anchor) and person.sex == guest.sex)
+    }
+    :spouse => not tree.is_married(anchor) and tree.has_room_for_parent(guest, at)
+    :second_spouse => tree.is_married(anchor)
+      and not tree.has_married_twice(anchor)
+      and tree.has_room_for_second_spouse(guest, anchor)
+  }
+}
+
+// Whether `grown` is `tree` with the card's people in their household. Nobody else joins, leaves or
+// changes, every old tie stays, and the only new ones are within that household.
+pub spec fn is_attached(tree: Family, card: Card, spot: Spot, grown: Family) -> Bool {
+  first = tree.people.size
+  household = tree.households[household_for(tree, card.role, spot)]
+  grown.people == tree.people + card.guests() and match card.role {
+    :child | :sibling => if card.twin is none {
+      grown.adds_ties(tree, household.parents, household.children + [first])
+    } else {
+      grown.adds_ties(tree, household.parents, household.children + [first, first + 1])
+    }
+    :parent | :spouse => grown.adds_ties(tree, household.parents + [first], household.children)
+    :second_spouse => grown.adds_ties(tree, [spot.anchor, first], [])
+  }
+}
+
 // Returns the family with the card's people added to it. It fails with a Mismatch or a
 // family.Refusal.
 pub fn attach(tree: Family, card: Card, spot: Spot) -> Family {
+  claim never panics
+  claim succeeds == fits(tree, card, spot)
+  claim if succeeds { is_attached(tree, card, spot, result) }
+
   // The card's people join, and nobody else joins, leaves or changes.
   claim if succeeds { result.people == tree.people + card.guests() }
 
@@ -69,10 +121,46 @@ pub fn attach(tree: Family, card: Card, spot: Spot) -> Family {
     }
   }
 
+  // Those who were already pictured are to each other just what they were.
+  claim if succeeds {
+    every a in 0..tree.people.size {
+      every b in 0..tree.people.size {
+        result.is_parent(a, b) == tree.is_parent(a, b)
+          and result.are_full_siblings(a, b) == tree.are_full_siblings(a, b)
+          and result.are_partners(a, b) == tree.are_partners(a, b)
+      }
+    }
+  }
+
   if not has_spot(tree, card, spot) { fail Mismatch.no_such_spot }
+  (anchor, guest) = (spot.anchor, card.guest)
   var grown = copy tree
-  add_guest(edit grown, card.role, card.guest, spot)
-  if card.twin is some(twin) { add_guest(edit grown, card.role, twin, spot) }
+  match card.role {
+    :child => {
+      at = tree.headed_by(anchor)[spot.marriage]
+      grown.add_child(guest, at)
+      if card.twin is some(twin) { grown.add_child(twin, at) }
+    }
+    :sibling => grown.add_child(guest, tree.home_of(anchor))
+    :parent => {
+      if tree.parents_of(anchor).any(id => tree.people[id].sex == guest.sex) {
+        fail Mismatch.has_that_parent
+      }
+
+      grown.add_parent(guest, tree.home_of(anchor))
+    }
+    :spouse => {
+      if not tree.partners_of(anchor).is_empty() { fail Mismatch.already_married }
+      grown.add_parent(guest, tree.headed_by(anchor)[0])
+    }
+    :second_spouse => {
+      marriages = tree.partners_of(anchor).size
+      if marriages == 0 { fail Mismatch.not_married_yet }
+      if marriages > 1 { fail Mismatch.married_twice }
+      grown.remarry(anchor, guest)
+    }
+  }
+
   grown
 }
 
@@ -81,39 +169,10 @@ fn has_spot(tree: Family, card: Card, spot: Spot) -> Bool {
 }
 
 pub fn ways_to_attach(tree: Family, card: Card, anchor: Id) -> Size {
+  require anchor < tree.people.size
+  claim result == if card.role == :child and tree.has_married_twice(anchor) { 2 } else { 1 }
+
   if card.role == :child { tree.headed_by(anchor).size } else { 1 }
-}
-
-fn add_guest(edit tree: Family, role: Role, guest: Person, spot: Spot) {
-  require spot.anchor < tree.people.size
-  claim if succeeds {
-    tree.people == old tree.people + [guest] and tree.has_ties_of(old tree)
-  }
-
-  claim if succeeds { has_role(tree, old tree.people.size, role, spot.anchor) }
-
-  anchor = spot.anchor
-  match role {
-    :child => tree.add_child(guest, tree.headed_by(anchor)[spot.marriage])
-    :sibling => tree.add_child(guest, tree.home_of(anchor))
-    :parent => {
-      if tree.parents_of(anchor).any(id => tree.people[id].sex == guest.sex) {
-        fail Mismatch.has_that_parent
-      }
-
-      tree.add_parent(guest, tree.home_of(anchor))
-    }
-    :spouse => {
-      if not tree.partners_of(anchor).is_empty() { fail Mismatch.already_married }
-      tree.add_parent(guest, tree.headed_by(anchor)[0])
-    }
-    :second_spouse => {
-      marriages = tree.partners_of(anchor).size
-      if marriages == 0 { fail Mismatch.not_married_yet }
-      if marriages > 1 { fail Mismatch.married_twice }
-      tree.remarry(anchor, guest)
-    }
-  }
 }
 
 // One way to play a card, with the family that results.
@@ -121,9 +180,32 @@ pub data Placement { spot: Spot, grown: Family }
 
 // Every way in which the card can be played, in the order that people joined.
 pub fn placements(tree: Family, card: Card) -> List<Placement> {
+  claim every it in result {
+    attach(tree, card, it.spot) returns grown and grown == it.grown
+  }
+
+  claim every spot: Spot {
+    if fits(tree, card, spot) {
+      any it in result { it.spot == spot }
+    }
+  }
+
   var found = List<Placement>()
   for anchor in 0..tree.people.size {
+    invariant every spot: Spot {
+      if spot.anchor < anchor and fits(tree, card, spot) {
+        any it in found { it.spot == spot }
+      }
+    }
+
     for marriage in 0..ways_to_attach(tree, card, anchor) {
+      invariant every spot: Spot {
+        is_done = spot.anchor < anchor or (spot.anchor == anchor and spot.marriage < marriage)
+        if is_done and fits(tree, card, spot) {
+          any it in found { it.spot == spot }
+        }
+      }
+
       spot = Spot { anchor, marriage }
       grown = attach(tree, card, spot) catch _ { continue }
       found.push(Placement { spot, grown })

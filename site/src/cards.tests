@@ -47,6 +47,27 @@ test "twins come together or not at all" {
   expect attach(tree, twins, Spot { anchor: 1 }) fails :too_many_children
 }
 
+test "a single parent's spouse becomes a parent of the children, and a second spouse doesn't" {
+  var tree = trio()
+  join(edit tree, man("Kid", 5), :child, "Ada")
+  join(edit tree, man("Bo", 30), :spouse, "Ada")
+  join(edit tree, man("Cy", 30), :second_spouse, "Ada")
+  expect tree.parents_of(3) == [you, 4] and tree.partners_of(you) == [4, 5]
+}
+
+test "twins need two seats" {
+  twins = Card { role: :child, guest: man("Bo", 9), twin: woman("Bea", 9) }
+  var tree = trio()
+  join(edit tree, man("P3", 30), :spouse, "Ada")
+  for id in 4..14 {
+    join(edit tree, man("P{id}", 30), :second_spouse, "P{id - 1}")
+  }
+
+  expect attach(tree, twins, Spot { anchor: you }).free_seats() == 0
+  join(edit tree, man("Last", 30), :second_spouse, "P13")
+  expect attach(tree, twins, Spot { anchor: you }) fails :no_seat
+}
+
 test "a spot outside the family is refused" {
   card = Card { role: :child, guest: man("Bo", 9) }
   expect attach(trio(), card, Spot { anchor: 3 }) fails :no_such_spot

@@ -176,7 +176,9 @@ pub fn Family.headed_by(self, id: Id) -> List<Size> {
   }
 
   claim is_ascending(result)
-  claim if id < @people.size { 1 <= result.size <= 2 }
+  claim if id < @people.size {
+    result.size == if @has_married_twice(id) { 2 } else { 1 }
+  }
 
   var found = List<Size>()
   for at, household in @households {
@@ -188,6 +190,10 @@ pub fn Family.headed_by(self, id: Id) -> List<Size> {
       and @households[found[0]].parents.has(id)
       and @households[found[1]].parents.has(id)
       and @households[found[2]].parents.has(id)
+  }
+
+  proof if found.size == 2 {
+    two_households_are_two_marriages(self, id, found[0], found[1])
   }
 
   found
@@ -226,15 +232,21 @@ pub fn Family.partners_of(self, id: Id) -> List<Id> {
 
 fn Household.other_parent(self, id: Id) -> Id? { @parents.first_where(other => other != id) }
 
-// Whether every parent and child in `earlier` is still in the same household.
-pub spec fn Family.has_ties_of(self, earlier: Family) -> Bool {
-  earlier.households.size <= @households.size and every at, household in earlier.households {
-    every id in household.parents { @households[at].parents.has(id) }
-      and every id in household.children { @households[at].children.has(id) }
+// Whether the ties are exactly those of `earlier`, and those within one household of these people.
+pub spec fn Family.adds_ties(self, earlier: Family, parents: [Id], children: [Id]) -> Bool {
+  every a: Id {
+    every b: Id {
+      is_new_parent = parents.has(a) and children.has(b)
+      are_new_siblings = a != b and children.has(a) and children.has(b)
+      are_new_partners = a != b and parents.has(a) and parents.has(b)
+      @is_parent(a, b) == (earlier.is_parent(a, b) or is_new_parent)
+        and @are_full_siblings(a, b) == (earlier.are_full_siblings(a, b) or are_new_siblings)
+        and @are_partners(a, b) == (earlier.are_partners(a, b) or are_new_partners)
+    }
   }
 }
 
-// These two say exactly who is let in, with the numbers written out as the rules give them.
+// These three say exactly who is let in, with the numbers written out as the rules give them.
 pub spec fn Family.has_room_for_child(self, child: Person, at: Size) -> Bool {
   household = @households[at]
   @people.size < 16
@@ -252,10 +264,23 @@ pub spec fn Family.has_room_for_parent(self, parent: Person, at: Size) -> Bool {
     and household.parents.all(id => -20 <= @people[id].age - parent.age <= 20)
 }
 
+pub spec fn Family.has_room_for_second_spouse(self, spouse: Person, id: Id) -> Bool {
+  @people.size < 16 and spouse.age >= 21 and -20 <= @people[id].age - spouse.age <= 20
+}
+
 pub fn Family.add_child(edit self, take child: Person, at: Size) {
   require at < @households.size
-  claim if succeeds { @people == old @people + [child] and @has_ties_of(old self) }
-  claim if succeeds { @households[at].children.has(old @people.size) }
+  spec before = old @households[at]
+  claim if succeeds { @people == old @people + [child] and at < @households.size }
+  claim if succeeds { @households[at].parents == before.parents }
+  claim if succeeds {
+    @households[at].children == before.children + [old @people.size]
+  }
+
+  claim if succeeds {
+    @adds_ties(old self, before.parents, before.children + [old @people.size])
+  }
+
   claim succeeds == (old self).has_room_for_child(child, at)
 
   household = @households[at]
@@ -273,8 +298,12 @@ pub fn Family.add_child(edit self, take child: Person, at: Size) {
 // The newcomer marries whoever heads the household, and becomes a parent of all of its children.
 pub fn Family.add_parent(edit self, take parent: Person, at: Size) {
   require at < @households.size
-  claim if succeeds { @people == old @people + [parent] and @has_ties_of(old self) }
-  claim if succeeds { @households[at].parents.has(old @people.size) }
+  spec before = old @households[at]
+  claim if succeeds { @people == old @people + [parent] }
+  claim if succeeds {
+    @adds_ties(old self, before.parents + [old @people.size], before.children)
+  }
+
   claim succeeds == (old self).has_room_for_parent(parent, at)
 
   household = @households[at]
@@ -293,8 +322,9 @@ pub fn Family.add_parent(edit self, take parent: Person, at: Size) {
 pub fn Family.remarry(edit self, id: Id, take spouse: Person) {
   require id < @people.size
   proved require @is_married(id) and not @has_married_twice(id)
-  claim if succeeds { @people == old @people + [spouse] and @has_ties_of(old self) }
-  claim if succeeds { @are_partners(old @people.size, id) }
+  claim if succeeds { @people == old @people + [spouse] }
+  claim if succeeds { @adds_ties(old self, [id, old @people.size], []) }
+  claim succeeds == (old self).has_room_for_second_spouse(spouse, id)
 
   proof heads_one_household(self, id)
   if @people.size == seats { fail Refusal.no_seat }
