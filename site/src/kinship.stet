@@ -1,30 +1,156 @@
 // How two people are related. Each newcomer is tied to just one household, so there's only one
 // route between any two people, and its shape says what they are to each other.
-import ./family { Family, Household, Id }
+import ./family { Family, Household, Id, you }
+
+part proofs/routes
 
 // A move within one household: to a parent, to a child, to a full sibling or to a partner.
 pub type Step = up | down | sibling | partner
 
 pub data Hop { step: Step, to: Id }
 
+spec fn is_hop(tree: Family, from: Id, hop: Hop) -> Bool {
+  match hop.step {
+    :up => tree.is_parent(hop.to, from)
+    :down => tree.is_parent(from, hop.to)
+    :sibling => tree.are_full_siblings(from, hop.to)
+    :partner => tree.are_partners(from, hop.to)
+  }
+}
+
+spec fn end_of(route: [Hop]) -> Id {
+  if route.size == 0 { you } else { route[route.size - 1].to }
+}
+
+// Whether each hop from you is what it says, and no two in a row stay within one household.
+spec fn is_route(tree: Family, route: [Hop]) -> Bool {
+  if route.size == 0 { return true }
+  (before, hop) = (route[..route.size - 1], route[route.size - 1])
+  is_route(tree, before)
+    and is_hop(tree, end_of(before), hop)
+    and (before.size == 0
+      or not tree.households.any(
+        it => it.has(end_of(before[..before.size - 1])) and it.has(hop.to)
+      ))
+}
+
+// There's exactly one route from you to each person.
+pub proof fn only_one_route(tree: Family, id: Id, route: [Hop]) {
+  require id < tree.people.size
+  claim (is_route(tree, route) and end_of(route) == id) == (route == route_to(tree, id))
+
+  route_to_is_a_route(tree, id)
+  if is_route(tree, route) { every_route_is_found(tree, route) }
+}
+
 // The route from `start` to each person, by id.
 pub fn routes_from(tree: Family, start: Id) -> List<List<Hop>> {
+  require start < tree.people.size
+  claim result.size == tree.people.size
+  claim if start == you {
+    every id, route in result { route == route_to(tree, id) }
+  }
+
   var routes = List.filled(tree.people.size, List<Hop>())
   var reached: List<Id> = [start], visited = 0
   while visited < reached.size {
+    invariant routes.size == tree.people.size and 0 <= visited <= reached.size
+    invariant reached.has(start) and every id in reached { id < tree.people.size }
+    invariant if start == you {
+      every id in reached { routes[id] == route_to(tree, id) }
+    }
+
+    invariant if start == you {
+      every id in reached { id == you or reached[..visited].has(host(tree, id)) }
+    }
+
+    invariant if start == you { has_guests(tree, reached, reached[..visited]) }
+
     from = reached[visited]
+    spec done = reached[..visited]
     visited += 1
-    for hop in tree.households.flat_map(household => hops_within(household, from)) {
+    onward = hops_from(tree, from)
+    for at, hop in onward {
+      invariant routes.size == tree.people.size and visited <= reached.size
+      invariant reached[..visited] == done + [from]
+      invariant reached.has(start) and every id in reached { id < tree.people.size }
+      invariant if start == you {
+        every id in reached { routes[id] == route_to(tree, id) }
+      }
+
+      invariant if start == you {
+        every id in reached {
+          id == you or done.has(host(tree, id)) or host(tree, id) == from
+        }
+      }
+
+      invariant if start == you { has_guests(tree, reached, done) }
+      invariant every earlier in onward[..at] { reached.has(earlier.to) }
+
       if reached.has(hop.to) { continue }
+      prove if start == you {
+        host(tree, hop.to) == from and hop.step == last_step(tree, hop.to)
+      }
+
       reached.push(hop.to)
       routes[hop.to] = routes[from] + [hop]
+    }
+  }
+
+  prove if start == you {
+    every id in 0..tree.people.size { reached.has(id) }
+  } by {
+    prove every id in 0..tree.people.size { reached.has(id) } by {
+      everyone_is_reached(tree, reached, id)
     }
   }
 
   routes
 }
 
+fn hops_from(tree: Family, from: Id) -> List<Hop> {
+  require from < tree.people.size
+  claim every hop in result { is_onward_or_back(tree, from, hop) }
+  claim every id in 1..tree.people.size {
+    if host(tree, id) == from {
+      any hop in result { hop.to == id }
+    }
+  }
+
+  var found = List<Hop>()
+  for at, household in tree.households {
+    invariant every hop in found { is_onward_or_back(tree, from, hop) }
+    invariant every id in 1..tree.people.size {
+      if host(tree, id) == from and link(tree, id) < at {
+        any hop in found { hop.to == id }
+      }
+    }
+
+    within = hops_within(household, from)
+    prove every hop in within { is_onward_or_back(tree, from, hop) } by {
+      hop_is_onward_or_back(tree, at, from, hop)
+    }
+
+    found.append(within)
+  }
+
+  found
+}
+
 fn hops_within(household: Household, from: Id) -> List<Hop> {
+  proved require every id in household.parents { not household.children.has(id) }
+  claim every hop in result {
+    household.has(from)
+      and household.has(hop.to)
+      and hop.step == step_within(household, from, hop.to)
+  }
+
+  claim every id: Id {
+    if household.has(from) and household.has(id) {
+      any hop in result { hop.to == id }
+    }
+  }
+
   if household.children.has(from) {
     hops(:up, household.parents) + hops(:sibling, household.children)
   } else if household.parents.has(from) {
