@@ -2,6 +2,7 @@
 // route between any two people, and its shape says what they are to each other.
 import ./family { Family, Household, Id, you }
 
+part proofs/blood
 part proofs/routes
 
 // A move within one household: to a parent, to a child, to a full sibling or to a partner.
@@ -169,6 +170,10 @@ pub data Blood { up: Int, down: Int, is_half: Bool = false }
 
 // Returns none if the route passes through a marriage.
 pub fn blood_along(route: [Hop]) -> Blood? {
+  claim every blood: Blood {
+    (result == blood) == spells(route, blood.up, blood.down, blood.is_half)
+  }
+
   if route.any(hop => hop.step == :partner) { return none }
   up = route.count(hop => hop.step == :up)
   down = route.count(hop => hop.step == :down)
@@ -176,9 +181,71 @@ pub fn blood_along(route: [Hop]) -> Blood? {
   Blood { up, down, is_half: up > 0 and down > 0 }
 }
 
+// These say what a blood tie to you is, as a genealogist would, and know nothing of routes.
+
+spec fn is_ancestor(tree: Family, id: Id, generations: Int) -> Bool {
+  decreases max(generations, 0)
+
+  if generations <= 0 { return generations == 0 and id == you }
+  any child in 0..tree.people.size {
+    tree.is_parent(id, child) and is_ancestor(tree, child, generations - 1)
+  }
+}
+
+pub spec fn are_half_siblings(tree: Family, a: Id, b: Id) -> Bool {
+  a != b and not tree.are_full_siblings(a, b) and any parent in 0..tree.people.size {
+    tree.is_parent(parent, a) and tree.is_parent(parent, b)
+  }
+}
+
+// Your kin are you and your ancestors, their sisters and brothers, and all who descend from those.
+pub spec fn is_kin(tree: Family, id: Id, up: Int, down: Int, is_half: Bool) -> Bool {
+  decreases max(down, 0)
+
+  if down <= 0 {
+    return down == 0 and not is_half and is_ancestor(tree, id, up)
+  }
+
+  if down == 1 and up > 0 {
+    return any ancestor in 0..tree.people.size {
+      is_ancestor(tree, ancestor, up - 1)
+        and if is_half {
+          are_half_siblings(tree, ancestor, id)
+        } else {
+          tree.are_full_siblings(ancestor, id)
+        }
+    }
+  }
+
+  any parent in 0..tree.people.size {
+    tree.is_parent(parent, id) and is_kin(tree, parent, up, down - 1, is_half)
+  }
+}
+
+// Whether `id` is your kin in the way that `tie` says, and in no other.
+pub spec fn is_tie(tree: Family, id: Id, tie: Blood?) -> Bool {
+  every blood: Blood {
+    is_kin(tree, id, blood.up, blood.down, blood.is_half) == (tie == blood)
+  }
+}
+
 // The blood tie of each person to `start`, by id.
 pub fn blood_ties(tree: Family, start: Id) -> List<Blood?> {
-  routes_from(tree, start).map(route => blood_along(route))
+  require start < tree.people.size
+  claim result.size == tree.people.size
+  claim if start == you {
+    every id, tie in result { is_tie(tree, id, tie) }
+  }
+
+  routes = routes_from(tree, start)
+  ties = routes.map(route => blood_along(route))
+  prove every id, tie in ties {
+    if start == you { is_tie(tree, id, tie) }
+  } by {
+    route_gives_tie(tree, id, routes[id], tie)
+  }
+
+  ties
 }
 
 // How many generations below its start a route ends. An ancestor's is negative.
