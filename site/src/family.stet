@@ -199,7 +199,13 @@ pub fn Family.headed_by(self, id: Id) -> List<Size> {
   found
 }
 
-pub fn Family.parents_of(self, id: Id) -> List<Id> { @households[@home_of(id)].parents }
+pub fn Family.parents_of(self, id: Id) -> List<Id> {
+  require id < @people.size
+  claim every parent: Id { result.has(parent) == @is_parent(parent, id) }
+  claim result.size <= 2 and every parent in result { parent < @people.size }
+
+  @households[@home_of(id)].parents
+}
 
 // Everyone whom `id` has married, earliest first.
 pub fn Family.partners_of(self, id: Id) -> List<Id> {

@@ -1,6 +1,6 @@
 // The secret goals. Each asks for some number of people of one kind.
-import ./family { Family, Id }
-import ./kinship { Blood }
+import ./family { Family, Id, Person, you }
+import ./kinship { Blood, are_half_siblings, is_kin, is_tie, nearest_kin }
 
 pub table Goal | title: Str          | wording: Str                          | need: Int | reward: Int {
   cousins      | "Cousin Club"       | "Four first cousins"                  | 4         | 7
@@ -21,9 +21,83 @@ pub table Goal | title: Str          | wording: Str                          | n
   forebear     | "Living History"    | "A great-grandparent"                 | 1         | 9
 }
 
+// The next four say what each goal's wording means, in terms of the tree alone.
+
+spec fn is_full_or_half(tree: Family, id: Id, up: Int, down: Int) -> Bool {
+  is_kin(tree, id, up, down, false) or is_kin(tree, id, up, down, true)
+}
+
+spec fn has_older_niece(tree: Family, id: Id) -> Bool {
+  require id < tree.people.size
+
+  any sibling in 0..tree.people.size {
+    (tree.are_full_siblings(id, sibling) or are_half_siblings(tree, id, sibling))
+      and any niece, person in tree.people {
+        tree.is_parent(sibling, niece)
+          and person.sex == :female
+          and person.age > tree.people[id].age
+      }
+  }
+}
+
+pub spec fn is_asked_for(goal: Goal, tree: Family, id: Id) -> Bool {
+  require id < tree.people.size
+
+  Person { sex, age, .. } = tree.people[id]
+  match goal {
+    :cousins => is_full_or_half(tree, id, 2, 2)
+    :young_uncle => sex == :male and has_older_niece(tree, id)
+    :aunts => sex == :female and is_full_or_half(tree, id, 2, 1)
+    :halves => are_half_siblings(tree, you, id)
+    :grandparents => is_kin(tree, id, 2, 0, false)
+    :children => age <= 12
+    :married => tree.is_married(id)
+    :remarried => tree.has_married_twice(id)
+    :elders => age >= 65
+    :nieces => is_full_or_half(tree, id, 1, 2)
+    :removed => any it: Blood {
+      is_kin(tree, id, it.up, it.down, it.is_half)
+        and it.up >= 2
+        and it.down >= 2
+        and (it.up == it.down + 1 or it.down == it.up + 1)
+    }
+    :siblings => tree.are_full_siblings(you, id)
+    :twins => any other, twin in tree.people {
+      tree.are_full_siblings(id, other) and twin.age == age
+    }
+    :teenagers => 13 <= age <= 19
+    :in_laws => every it: Blood { not is_kin(tree, id, it.up, it.down, it.is_half) }
+    :forebear => is_kin(tree, id, 3, 0, false)
+  }
+}
+
+pub spec fn is_achieved(goal: Goal, tree: Family) -> Bool {
+  range_list(0, tree.people.size).count(id => is_asked_for(goal, tree, id)) >= match goal {
+    :young_uncle | :forebear => 1
+    :removed => 2
+    :aunts | :halves | :grandparents | :remarried | :nieces | :siblings => 3
+    :cousins | :elders | :twins | :teenagers => 4
+    :children | :in_laws => 5
+    :married => 8
+  }
+}
+
 // Whether one person is of the kind that the goal asks for. `tie` is their blood tie to you. A half
 // tie counts as well as a full one, unless the goal says otherwise.
 pub fn qualifies(goal: Goal, tree: Family, id: Id, tie: Blood?) -> Bool {
+  require id < tree.people.size
+  claim if is_tie(tree, id, tie) { result == is_asked_for(goal, tree, id) }
+
+  proof if is_tie(tree, id, tie) {
+    nearest_kin(tree, id, tie)
+    prove every up in 0..=3 {
+      every down in 0..=2 {
+        is_kin(tree, id, up, down, false) == (tie == Blood { up, down })
+          and is_kin(tree, id, up, down, true) == (tie == Blood { up, down, is_half: true })
+      }
+    }
+  }
+
   person = tree.people[id]
   match goal {
     :cousins => tie is some(Blood { up: 2, down: 2, .. })
@@ -51,19 +125,48 @@ pub fn is_cousin_once_removed(blood: Blood) -> Bool {
 
 // The niece can be anyone in the tree.
 fn is_younger_than_a_niece(tree: Family, id: Id) -> Bool {
+  require id < tree.people.size
+  claim result == has_older_niece(tree, id)
+
+  siblings_of(tree, id).any(sibling => has_daughter_over(tree, sibling, tree.people[id].age))
+}
+
+fn has_daughter_over(tree: Family, id: Id, age: Int) -> Bool {
+  claim result == any child, person in tree.people {
+    tree.is_parent(id, child) and person.sex == :female and person.age > age
+  }
+
+  children_of(tree, id)
+    .any(child => tree.people[child].sex == :female and tree.people[child].age > age)
+}
+
+// Full ones and half ones. Some may be listed twice.
+fn siblings_of(tree: Family, id: Id) -> List<Id> {
+  require id < tree.people.size
+  claim every other: Id {
+    result.has(other) == (tree.are_full_siblings(id, other) or are_half_siblings(tree, id, other))
+  }
+
   half_or_full = tree.parents_of(id).flat_map(parent => children_of(tree, parent))
-  (full_siblings(tree, id) + half_or_full)
-    .flat_map(sibling => children_of(tree, sibling))
-    .any(
-      child => tree.people[child].sex == :female and tree.people[child].age > tree.people[id].age
-    )
+  prove every other: Id {
+    half_or_full.has(other) == any parent in 0..tree.people.size {
+      tree.is_parent(parent, id) and tree.is_parent(parent, other)
+    }
+  }
+
+  full_siblings(tree, id) + half_or_full.filter(other => other != id)
 }
 
 fn full_siblings(tree: Family, id: Id) -> List<Id> {
+  require id < tree.people.size
+  claim every other: Id { result.has(other) == tree.are_full_siblings(id, other) }
+
   tree.households[tree.home_of(id)].children.filter(other => other != id)
 }
 
 fn children_of(tree: Family, id: Id) -> List<Id> {
+  claim every child: Id { result.has(child) == tree.is_parent(id, child) }
+
   tree.headed_by(id).flat_map(at => tree.households[at].children)
 }
 
@@ -79,32 +182,32 @@ pub fn Progress.points(self) -> Int {
   if @is_met() { @goal.reward } else { 0 }
 }
 
+// Whether the people who are counted are exactly those whom the goal asks for, and nobody is
+// counted twice, even if they qualify in two ways.
+pub spec fn Progress.is_true_of(self, tree: Family) -> Bool {
+  (every id in @counted { id < tree.people.size and is_asked_for(@goal, tree, id) })
+    and (every id in 0..tree.people.size {
+      if is_asked_for(@goal, tree, id) { @counted.has(id) }
+    })
+    and every later in 0..@counted.size {
+      every earlier in 0..later { @counted[earlier] != @counted[later] }
+    }
+}
+
+pub spec fn reward_won(goal: Goal, tree: Family) -> Int {
+  if is_achieved(goal, tree) { goal.reward } else { 0 }
+}
+
 // `ties` has each person's blood tie to you.
 pub fn progress(goal: Goal, tree: Family, ties: [Blood?]) -> Progress {
   require ties.size == tree.people.size
-  claim result.goal == goal
-
-  // Exactly the people in the tree who qualify are counted.
-  claim every id in result.counted {
-    id < tree.people.size and qualifies(goal, tree, id, ties[id])
-  }
-
-  claim every id in 0..tree.people.size {
-    if qualifies(goal, tree, id, ties[id]) { result.counted.has(id) }
-  }
-
-  // Nobody is counted twice, even if they qualify in two ways.
-  claim every later in 0..result.counted.size {
-    every earlier in 0..later { result.counted[earlier] != result.counted[later] }
-  }
-
-  // So the reward is paid just when that many different people qualify.
-  spec qualified = range_list(0, ties.size).count(id => qualifies(goal, tree, id, ties[id]))
-  claim result.points() == (if qualified >= goal.need { goal.reward } else { 0 })
+  proved require every id, tie in ties { is_tie(tree, id, tie) }
+  claim result.goal == goal and result.is_true_of(tree)
+  claim result.is_met() == is_achieved(goal, tree) and result.points() == reward_won(goal, tree)
 
   var counted = List<Id>()
   for id in 0..tree.people.size {
-    invariant counted.size == range_list(0, id).count(it => qualifies(goal, tree, it, ties[it]))
+    invariant counted.size == range_list(0, id).count(it => is_asked_for(goal, tree, it))
 
     if qualifies(goal, tree, id, ties[id]) { counted.push(id) }
   }

@@ -222,6 +222,29 @@ pub spec fn is_kin(tree: Family, id: Id, up: Int, down: Int, is_half: Bool) -> B
   }
 }
 
+// The nearest ties are what their names say.
+pub proof fn nearest_kin(tree: Family, id: Id, tie: Blood?) {
+  require id < tree.people.size and is_tie(tree, id, tie)
+  claim (tie is some(Blood { up: 0, down: 0, .. })) == (id == you)
+  claim (tie is some(Blood { up: 1, down: 0, .. })) == tree.is_parent(id, you)
+  claim (tie is some(Blood { up: 1, down: 1, is_half: false })) == tree.are_full_siblings(you, id)
+  claim (tie is some(Blood { up: 1, down: 1, is_half: true })) == are_half_siblings(tree, you, id)
+  claim if tie is some(it) {
+    is_kin(tree, id, it.up, it.down, it.is_half)
+      and it.up >= 0
+      and it.down >= 0
+      and (it.down > 0 or not it.is_half)
+  }
+
+  prove is_ancestor(tree, you, 0)
+  prove is_kin(tree, id, 0, 0, false) == (tie == Blood { up: 0, down: 0 })
+  prove is_kin(tree, id, 1, 0, false) == (tie == Blood { up: 1, down: 0 })
+  prove is_kin(tree, id, 1, 1, false) == (tie == Blood { up: 1, down: 1 })
+  prove is_kin(tree, id, 1, 1, true) == (tie == Blood { up: 1, down: 1, is_half: true })
+
+  if tie is some(it) { kin_is_read(tree, id, it.up, it.down, it.is_half) }
+}
+
 // Whether `id` is your kin in the way that `tie` says, and in no other.
 pub spec fn is_tie(tree: Family, id: Id, tie: Blood?) -> Bool {
   every blood: Blood {

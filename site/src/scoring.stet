@@ -1,7 +1,7 @@
 // What a family is worth: points for each relative, and a reward for each goal that's met.
-import ./family { Family, you }
-import ./goals { Goal, Progress, progress }
-import ./kinship { Blood, blood_ties }
+import ./family { Family, Id, you }
+import ./goals { Goal, Progress, progress, reward_won }
+import ./kinship { Blood, are_half_siblings, blood_ties, is_kin, is_tie, nearest_kin }
 
 pub table Kin  | title: Str             | points: Int {
   half_sibling | "Half sibling"         | 4
@@ -25,11 +25,51 @@ pub fn kin_of(tie: Blood?) -> Kin {
   }
 }
 
+// What someone scores, as the rules put it.
+spec fn points_for(tree: Family, id: Id) -> Int {
+  if id == you or tree.is_parent(id, you) { return 0 }
+  if are_half_siblings(tree, you, id) { return 4 }
+  if any it: Blood {
+    is_kin(tree, id, it.up, it.down, it.is_half) and it.up >= 2 and it.down >= 2
+  } {
+    return 3
+  }
+
+  if any it: Blood {
+    is_kin(tree, id, it.up, it.down, it.is_half)
+      and it.up >= 1
+      and it.down >= 1
+      and it.up + it.down > 2
+  } {
+    return 2
+  }
+
+  1
+}
+
+pub spec fn worth(tree: Family, goals: [Goal]) -> Int {
+  range_list(0, tree.people.size).sum(id => points_for(tree, id))
+    + goals.sum(goal => reward_won(goal, tree))
+}
+
 // `kin` has an entry for each person, by id.
 pub data Score { kin: List<Kin>, goals: List<Progress> }
 
 pub fn score(tree: Family, goals: [Goal]) -> Score {
+  claim result.kin.size == tree.people.size
+  claim every id, kin in result.kin { kin.points == points_for(tree, id) }
+  claim result.goals.size == goals.size
+  claim every at, it in result.goals {
+    it.goal == goals[at] and it.is_true_of(tree) and it.points() == reward_won(it.goal, tree)
+  }
+
+  claim result.total() == worth(tree, goals)
+
   ties = blood_ties(tree, you)
+  prove every id, tie in ties { kin_of(tie).points == points_for(tree, id) } by {
+    nearest_kin(tree, id, tie)
+  }
+
   Score { kin: ties.map(kin_of), goals: goals.map(goal => progress(goal, tree, ties)) }
 }
 
