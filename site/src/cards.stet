@@ -87,6 +87,11 @@ pub spec fn fits(tree: Family, card: Card, spot: Spot) -> Bool {
   }
 }
 
+// Any card of the pack may be discarded, or played where it fits.
+pub spec fn is_legal(tree: Family, pack: [Card], move: Move) -> Bool {
+  move.card < pack.size and if move.spot is some(spot) { fits(tree, pack[move.card], spot) }
+}
+
 // Whether `grown` is `tree` with the card's people in their household. Nobody else joins, leaves or
 // changes, every old tie stays, and the only new ones are within that household.
 pub spec fn is_attached(tree: Family, card: Card, spot: Spot, grown: Family) -> Bool {
@@ -107,6 +112,7 @@ pub spec fn is_attached(tree: Family, card: Card, spot: Spot, grown: Family) -> 
 // family.Refusal.
 pub fn attach(tree: Family, card: Card, spot: Spot) -> Family {
   claim never panics
+  claim terminates
   claim succeeds == fits(tree, card, spot)
   claim if succeeds { is_attached(tree, card, spot, result) }
 

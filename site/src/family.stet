@@ -43,7 +43,7 @@ spec fn is_ascending(ids: [Id]) -> Bool {
 }
 
 pub type Family { pub readonly people: List<Person>, pub readonly households: List<Household> }
-  claim 1 <= @people.size <= seats
+  claim 1 <= @people.size <= 16 and @households.size <= 2 * @people.size
   claim every household in @households {
     every id in household.parents { id < @people.size }
       and every id in household.children { id < @people.size }

@@ -84,6 +84,12 @@ fn Ages.up_to(self, age: Int) -> Ages { Ages { ..self, oldest: min(@oldest, age)
 
 // The ages at which the household would take in a child, if there's a seat.
 fn ages_for_child(tree: Family, at: Size) -> Ages {
+  require at < tree.households.size
+  claim every child: Person {
+    tree.has_room_for_child(child, at)
+      == (tree.free_seats() > 0 and result.youngest <= child.age <= result.oldest)
+  }
+
   household = tree.households[at]
   if household.children.size >= most_children { return no_age }
   var ages = any_age
@@ -100,6 +106,12 @@ fn ages_for_child(tree: Family, at: Size) -> Ages {
 
 // The ages at which the household would take in its first parent, if there's a seat.
 fn ages_for_parent(tree: Family, at: Size) -> Ages {
+  require at < tree.households.size
+  claim every parent: Person {
+    (tree.households[at].parents.is_empty() and tree.has_room_for_parent(parent, at))
+      == (tree.free_seats() > 0 and result.youngest <= parent.age <= result.oldest)
+  }
+
   household = tree.households[at]
   if not household.parents.is_empty() { return no_age }
   var ages = any_age

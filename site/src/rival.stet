@@ -1,14 +1,15 @@
 // How a rival picks. They see only their own tree, their own goals and the pack in their hand.
-import ./cards { Card, Move, placements }
+import ./cards { Card, Move, Placement, attach, is_legal, placements }
 import ./edition { Edition, first_headway, latest }
 import ./family { Family, you }
 import ./goals { Goal, Progress }
 import ./groundwork { has_groundwork }
 import ./kinship { blood_ties }
-import ./scoring { score }
+import ./scoring { score, worth }
 
-// A move, and how the family would stand after it.
-pub data Candidate { move: Move, headway: Int, points: Int }
+// How the family would stand after a move.
+data Rating { headway: Int, points: Int }
+data Candidate { move: Move, rating: Rating }
 
 // What a family is rated by. `picks_left` is how many come after this one.
 data Aims { goals: [Goal], picks_left: Int, edition: Edition }
@@ -21,38 +22,93 @@ pub fn choose(
   turns_left: Int,
   edition: Edition = latest,
 ) -> Move {
+  require not pack.is_empty() and turns_left >= 1
+  spec aims = Aims { goals, picks_left: turns_left - 1, edition }
+  claim is_legal(tree, pack, result)
+
+  // No move that the rules allow would get further, or as far and with more points.
+  claim every move: Move {
+    if is_legal(tree, pack, move) {
+      is_as_good(rating_of(tree, pack, result, aims), rating_of(tree, pack, move, aims))
+    }
+  }
+
   best(candidates(tree, pack, Aims { goals, picks_left: turns_left - 1, edition })).move
 }
 
 // Progress toward the goals comes first, and points only break a tie.
+spec fn is_as_good(a: Rating, b: Rating) -> Bool {
+  a.headway > b.headway or (a.headway == b.headway and a.points >= b.points)
+}
+
+spec fn rating_of(tree: Family, pack: [Card], move: Move, aims: Aims) -> Rating {
+  require move.card < pack.size
+
+  spot = move.spot else return rate_waiting(tree, aims)
+  grown = attach(tree, pack[move.card], spot) catch _ { return rate_waiting(tree, aims) }
+  rate(grown, aims)
+}
+
 fn best(options: [Candidate]) -> Candidate {
   require not options.is_empty()
   claim options.has(result)
-  claim every other in options { result.headway >= other.headway }
-  claim every other in options {
-    result.headway > other.headway or result.points >= other.points
-  }
+  claim every other in options { is_as_good(result.rating, other.rating) }
 
-  options.max_by(option => (option.headway, option.points)) else panic("there is an option")
+  options.max_by(it => (it.rating.headway, it.rating.points)) else panic("there is an option")
 }
 
 fn candidates(tree: Family, pack: [Card], aims: Aims) -> List<Candidate> {
-  // With a later pick for every seat, a rival would rather wait than seat someone for one point.
-  var waiting = weigh(Move { card: 0 }, tree, aims)
-  if aims.picks_left >= tree.free_seats() { waiting.points += 1 }
+  require not pack.is_empty()
+  claim every it in result { is_rated(tree, pack, it, aims) }
+  claim result.size >= 1 and result[0].move.spot is none
+  claim every move: Move {
+    if is_legal(tree, pack, move) and move.spot is not none {
+      any it in result { it.move == move }
+    }
+  }
 
   // Waiting is listed first, so that it wins a tie.
-  var options: List<Candidate> = [waiting]
-  for index, card in pack {
-    for placement in placements(tree, card) {
-      options.push(weigh(Move { card: index, spot: placement.spot }, placement.grown, aims))
+  var options: List<Candidate> = [
+    Candidate { move: Move { card: 0 }, rating: rate_waiting(tree, aims) },
+  ]
+  for index in 0..pack.size {
+    invariant every it in options { is_rated(tree, pack, it, aims) }
+    invariant every move: Move {
+      if move.card < index and is_legal(tree, pack, move) and move.spot is not none {
+        any it in options { it.move == move }
+      }
     }
+
+    options.append(placements(tree, pack[index]).map(it => weigh(tree, pack, index, it, aims)))
   }
 
   options
 }
 
-fn weigh(move: Move, tree: Family, aims: Aims) -> Candidate {
+spec fn is_rated(tree: Family, pack: [Card], option: Candidate, aims: Aims) -> Bool {
+  opaque
+  is_legal(tree, pack, option.move) and option.rating == rating_of(tree, pack, option.move, aims)
+}
+
+fn weigh(tree: Family, pack: [Card], card: Size, placement: Placement, aims: Aims) -> Candidate {
+  proved require card < pack.size
+    and attach(tree, pack[card], placement.spot) returns grown
+    and grown == placement.grown
+  claim result.move == Move { card, spot: placement.spot } and is_rated(tree, pack, result, aims)
+
+  Candidate { move: Move { card, spot: placement.spot }, rating: rate(placement.grown, aims) }
+}
+
+// With a later pick for every seat, a rival would rather wait than seat someone for one point.
+fn rate_waiting(tree: Family, aims: Aims) -> Rating {
+  var rating = rate(tree, aims)
+  if aims.picks_left >= tree.free_seats() { rating.points += 1 }
+  rating
+}
+
+fn rate(tree: Family, aims: Aims) -> Rating {
+  claim result.points == worth(tree, aims.goals)
+
   standing = score(tree, aims.goals)
   ties = blood_ties(tree, you)
   headway = standing.goals.sum(progress => {
@@ -61,7 +117,7 @@ fn weigh(move: Move, tree: Family, aims: Aims) -> Candidate {
     headway_on(progress, is_begun)
   })
 
-  Candidate { move, headway, points: standing.total() }
+  Rating { headway, points: standing.total() }
 }
 
 // Headway is counted in fractions of a point, which are so small that no half step is rounded.
