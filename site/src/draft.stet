@@ -1,11 +1,11 @@
 // The draft: three players pick from their packs at once, and then pass them on.
-import ./cards { Card, Move, Spot, attach }
+import ./cards { Card, Move, attach, is_attached, is_legal }
 import ./deck { Dealer }
 import ./edition { Edition, latest }
 import ./family { Family, Person, Sex, you }
 import ./goals { Goal }
 import ./rival
-import ./scoring { Score, score }
+import ./scoring { Score, score, worth }
 
 pub const player_count = 3
 pub const rounds = 3
@@ -34,23 +34,29 @@ pub type Game {
   stock: List<Card>,
   edition: Edition,
 }
+  claim @players.size == 3 and 0 <= @turn <= 15
+  claim every player in @players { player.goals.size == 3 }
+  // Each round has five picks from packs of six.
+  claim every player in @players {
+    player.pack.size == if @turn == 15 { 1 } else { 6 - @turn % 5 }
+  }
 
 pub type Foul = game_over | no_such_card
 
 pub fn Game.new(deal: Int, take founder: Person, edition: Edition = latest) -> Game {
   var dealer = Dealer(deal, founder.name)
-  stock = dealer.deck()
+  var stock = dealer.deck()
   goals = dealer.shuffled(Goal.all.map(goal => goal))
   founders = [founder, dealer.person(:female, founders_age), dealer.person(:male, founders_age)]
 
-  var game = Game { players: [], turn: 0, stock, edition }
+  var players = List<Player>()
   for at, person in founders {
     tree = with_parents(Family(person), edit dealer)
-    game.players.push(Player { tree, goals: goals[at * goals_each..(at + 1) * goals_each] })
+    players.push(Player { tree, goals: goals[at * goals_each..(at + 1) * goals_each] })
   }
 
-  game.open_packs()
-  game
+  open_packs(edit players, edit stock)
+  Game { players, turn: 0, stock, edition }
 }
 
 fn with_parents(take founder: Family, edit dealer: Dealer) -> Family {
@@ -73,25 +79,81 @@ pub fn Game.next_after(self, player: Int) -> Int {
   (player + (if @round() % 2 == 1 { 1 } else { player_count - 1 })) % player_count
 }
 
+// Whether `after` has the same goals as `before`, and just what the move makes of their family.
+spec fn has_made(before: Player, move: Move, after: Player) -> Bool {
+  is_legal(before.tree, before.pack, move)
+    and after.goals == before.goals
+    and after.last_pick == Pick { card: before.pack[move.card], is_seated: move.spot is not none }
+    and match move.spot {
+      none => after.tree == before.tree
+      some(spot) => is_attached(before.tree, before.pack[move.card], spot, after.tree)
+    }
+}
+
+spec fn without(pack: [Card], at: Size) -> [Card] {
+  require at < pack.size
+
+  pack[..at] + pack[at + 1..]
+}
+
+// Each rival goes by their own tree, goals and pack, whatever the human does.
+fn Game.move_of(self, at: Size, humans_move: Move) -> Move {
+  require at < player_count and not @is_over()
+
+  if at == human { return humans_move }
+  player = @players[at]
+  rival.choose(player.tree, player.goals, player.pack, turns - @turn, edition: @edition)
+}
+
 // Plays one turn, in which the human makes `move` and each rival makes their own.
 pub fn Game.play(edit self, move: Move) {
+  spec before = old @players
+
   // A move that's refused changes nothing, so the rivals don't get a free turn.
   claim if fails { identical(self, old self) } else { @turn == old @turn + 1 }
-
-  if @is_over() { fail Foul.game_over }
-  var picked: List<Player> = [after_move(@players[human], move)]
-  for player in @players[1..] {
-    choice = rival.choose(player.tree, player.goals, player.pack, turns - @turn, edition: @edition)
-    picked.push(after_move(player, choice))
+  claim succeeds == (old @turn < 15 and is_legal(before[0].tree, before[0].pack, move))
+  claim if succeeds {
+    every at in 0..3 {
+      has_made(before[at], (old self).move_of(at, move), @players[at])
+    }
   }
 
-  @players = picked
-  @pass_packs()
+  // The rest of each pack goes left, right in the second round, and left again in the third.
+  claim if succeeds and @turn != 5 and @turn != 10 {
+    @stock == old @stock and every at in 0..3 {
+      next = (at + (if 5 <= old @turn < 10 { 2 } else { 1 })) % 3
+      @players[next].pack == without(before[at].pack, (old self).move_of(at, move).card)
+    }
+  }
+
+  // A new round's packs come off the stock, so no card is dealt twice.
+  claim if succeeds and (@turn == 5 or @turn == 10) {
+    old @stock == @players[0].pack + @players[1].pack + @players[2].pack + @stock
+  }
+
+  if @is_over() { fail Foul.game_over }
+  var picked = List<Player>()
+  for at, player in @players {
+    invariant picked.size == at
+    invariant every done in 0..at {
+      has_made(@players[done], @move_of(done, move), picked[done])
+        and picked[done].pack == without(@players[done].pack, @move_of(done, move).card)
+    }
+
+    picked.push(after_move(player, @move_of(at, move)))
+  }
+
+  @players = @with_packs_passed(picked)
   @turn += 1
-  if @pick() == 1 and not @is_over() { @open_packs() }
+  if @turn % picks_a_round == 0 and @turn < turns { open_packs(edit @players, edit @stock) }
 }
 
 fn after_move(player: Player, move: Move) -> Player {
+  claim succeeds == is_legal(player.tree, player.pack, move)
+  claim if succeeds {
+    has_made(player, move, result) and result.pack == without(player.pack, move.card)
+  }
+
   card = player.pack.get(move.card) else fail Foul.no_such_card
   var next = copy player
   if move.spot is some(spot) { next.tree = attach(player.tree, card, spot) }
@@ -100,25 +162,51 @@ fn after_move(player: Player, move: Move) -> Player {
   next
 }
 
-fn Game.pass_packs(edit self) {
-  packs = @players.map(player => player.pack)
-  for from, pack in packs { @players[@next_after(from)].pack = pack }
+fn Game.with_packs_passed(self, players: [Player]) -> List<Player> {
+  require players.size == player_count
+  claim result.size == 3
+  claim every at in 0..3 {
+    result[at] == Player { ..players[at], pack: result[at].pack }
+  }
+
+  claim every at in 0..3 { result[@next_after(at)].pack == players[at].pack }
+
+  var passed: List<Player> = players
+  for from in 0..player_count { passed[@next_after(from)].pack = players[from].pack }
+  passed
 }
 
-fn Game.open_packs(edit self) {
-  for edit player in @players {
-    player.pack = @stock[..pack_size]
-    @stock.remove_range(0, pack_size)
+fn open_packs(edit players: List<Player>, edit stock: List<Card>) {
+  require players.size == player_count
+  claim players.size == 3
+  claim every at in 0..3 {
+    players[at] == Player { ..old players[at], pack: old stock[6 * at..6 * at + 6] }
   }
+
+  claim stock == old stock[18..]
+
+  for at in 0..player_count {
+    players[at].pack = stock[at * pack_size..(at + 1) * pack_size]
+  }
+
+  stock.remove_range(0, player_count * pack_size)
 }
 
 // The players who have the highest total. A tie is shared.
 pub fn Game.winners(self) -> List<Int> {
+  claim 1 <= result.size <= 3 and every at in result { 0 <= at < 3 }
+  claim every at, player in @players {
+    result.has(at) == every other in @players {
+      worth(other.tree, other.goals) <= worth(player.tree, player.goals)
+    }
+  }
+
   totals = @players.map(player => player.score().total())
   var found = List<Int>()
   for at, total in totals {
     if totals.all(other => other <= total) { found.push(at) }
   }
 
+  prove found.has(0) or found.has(1) or found.has(2)
   found
 }

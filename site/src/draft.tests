@@ -1,4 +1,4 @@
-import ./cards { placements }
+import ./cards { Spot, placements }
 import ./helpers { woman }
 
 fn new_game(deal: Int) -> Game { Game(deal, woman("Ada", founders_age)) }
