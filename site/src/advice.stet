@@ -1,22 +1,35 @@
 // What the page tells a player about a card: what each spot is worth, and why the others won't do.
-import ./cards { Card, Mismatch, Placement, Spot, attach, placements }
+import ./cards { Card, Mismatch, Placement, Spot, attach, fits, placements }
 import ./draft { Player }
 import ./family {
   Family, Id, Refusal, generation_gap, marrying_age, most_children, peer_span, widest_gap,
 }
 import ./goals { Goal, Progress }
 import ./labels { labels, plural }
-import ./scoring { score }
+import ./scoring { score, worth }
 
 // `gain` includes the reward for any goal that this completes, and `advances` has the goals that it
 // brings closer, as they would then stand.
 pub data Offer { spot: Spot, relation: Text, gain: Int, advances: List<Progress> }
 
 pub fn offers(player: Player, card: Card) -> List<Offer> {
+  // Just the spots that fit are offered, and each for the points that the card would really add.
+  claim every spot: Spot {
+    fits(player.tree, card, spot) == any it in result { it.spot == spot }
+  }
+
+  claim every it in result {
+    attach(player.tree, card, it.spot) returns grown
+      and it.gain == worth(grown, player.goals) - worth(player.tree, player.goals)
+  }
+
   placements(player.tree, card).map(placement => offer(player, placement))
 }
 
 fn offer(player: Player, placement: Placement) -> Offer {
+  claim result.spot == placement.spot
+  claim result.gain == worth(placement.grown, player.goals) - worth(player.tree, player.goals)
+
   (before, after) = (player.score(), score(placement.grown, player.goals))
   var advances = List<Progress>()
   for at, progress in after.goals {

@@ -1,7 +1,8 @@
 import ./cards { Role }
+import ./deck { Dealer }
 import ./draft { Pick }
 import ./family { Person }
-import ./helpers { id_of, join, man, trio, woman }
+import ./helpers { id_of, join, man, sprawl, trio, woman }
 
 fn blended() -> Player {
   var tree = trio()
@@ -50,4 +51,30 @@ test "twins are announced together" {
   player.tree = attach(player.tree, card, Spot { anchor: 3 })
   player.last_pick = Pick { card, is_seated: true }
   expect last_pick_news(player) == "Bo and Cy joined as half brothers."
+}
+
+test "an offer stars just the unmet goals that gain someone, and never costs points" (
+  seed: u32,
+  size: u8,
+) {
+  var dealer = Dealer(seed, "")
+  player = Player { tree: sprawl(seed, size: 3 + size % 13), goals: Goal.all.map(goal => goal) }
+  before = player.score().goals
+  for card in dealer.deck()[..3] {
+    for it in offers(player, card) {
+      after = score(attach(player.tree, card, it.spot), player.goals).goals
+      expect it.gain >= card.guests().size
+      expect it.advances == after.filter(now => {
+        was = before[Int(now.goal)]
+        not was.is_met() and now.counted != was.counted
+      })
+    }
+  }
+}
+
+test "a card that's refused always gets a reason" (seed: u32, size: u8) {
+  var dealer = Dealer(seed, "")
+  player = Player { tree: sprawl(seed, size: 3 + size % 14), goals: [] }
+  card = dealer.deck()[0]
+  for id in 0..player.tree.people.size { expect outlook(player, card, id).ends_with(".") }
 }
