@@ -38,6 +38,9 @@ test "a refusal names the people and the rule" {
     == "Ada and Bo would be partners, but are over 20 years apart."
   expect told(:second_spouse, man("Bo", 70), "Gran")
     == "Gran needs a first marriage before a second."
+  expect told(:spouse, man("Bo", 50), "Dad") == "Dad is already married."
+  expect told(:second_spouse, man("Bo", 50), "Mom") == "Mom has already married twice."
+  expect told(:spouse, man("Bo", 20), "Ada") == "Bo is under 21, and too young to marry."
   expect told(:child, man("Bo", 5), "Mom")
     == "Ada and Bo would be siblings, but are over 20 years apart. Step is more than 50 years older than Bo."
 }

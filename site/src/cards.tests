@@ -80,3 +80,18 @@ test "everyone has one home and at most two marriages" (steps: List<Growth>) {
     expect 1 <= tree.headed_by(id).size <= 2
   }
 }
+
+fn title_of(role: Role, guest: Person) -> Text { Card { role, guest }.title() }
+
+test "a card's title gives its role and its sex" {
+  titles =
+    Role.all.map(role => "{title_of(role, woman("Bea", 30))}, {title_of(role, man("Bo", 30))}")
+  expect titles == [
+    "mother, father",
+    "daughter, son",
+    "sister, brother",
+    "wife, husband",
+    "second wife, second husband",
+  ]
+  expect Card { role: :child, guest: man("Bo", 9), twin: woman("Bea", 9) }.title() == "twins"
+}

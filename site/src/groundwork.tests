@@ -45,6 +45,19 @@ test "groundwork needs a pick and a seat for each card that's still to come" {
   expect not is_ready(:cousins, tree)
 }
 
+test "a half aunt is groundwork for cousins, and a sister isn't" {
+  var tree = trio_and(woman("Gran", 75), :parent, "Mom")
+  join(edit tree, man("Gramps", 75), :parent, "Mom")
+  join(edit tree, man("Pop", 70), :second_spouse, "Gran")
+  join(edit tree, woman("Aunt", 45), :child, "Pop")
+  expect is_ready(:cousins, tree) and is_ready(:removed, tree)
+
+  var elders = Family(woman("Ada", 50))
+  join(edit elders, woman("Sis", 50), :sibling, "Ada")
+  expect is_ready(:nieces, elders)
+  expect not is_ready(:cousins, elders) and not is_ready(:removed, elders)
+}
+
 test "a grandmother's first cousin is groundwork, since her child is once removed" {
   var tree = trio_and(woman("Gran", 70), :parent, "Mom")
   join(edit tree, woman("Elder", 90), :parent, "Gran")

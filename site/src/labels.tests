@@ -102,12 +102,16 @@ test "an older founder has grandchildren, children-in-law and great-nieces" {
   expect add(edit tree, man("Son", 45), :child, "Ada") == "son"
   expect add(edit tree, woman("Dil", 45), :spouse, "Son") == "daughter-in-law"
   expect add(edit tree, man("Sil", 45), :second_spouse, "Son") == "son-in-law"
-  expect add(edit tree, woman("Kid", 20), :child, "Son") == "granddaughter"
+  expect add(edit tree, woman("Kid", 21), :child, "Son") == "granddaughter"
   expect add(edit tree, man("Tot", 1), :child, "Kid") == "great-grandson"
+  expect add(edit tree, man("Hub", 25), :spouse, "Kid") == "granddaughter's husband"
   expect add(edit tree, man("Bro", 70), :sibling, "Ada") == "brother"
   expect add(edit tree, man("Nef", 45), :child, "Bro") == "nephew"
   expect add(edit tree, woman("Nia", 20), :child, "Nef") == "great-niece"
 }
+
+expect blood_word(Blood { up: 4, down: 4 }, :male) == "third cousin"
+expect blood_word(Blood { up: 5, down: 2 }, :male) == "first cousin 3 times removed"
 
 // The reader below follows a label through the tree as a dictionary would, and knows nothing of
 // routes. A meaning is a row of letters: Parent, Child, Full sibling, Half sibling and Married to.

@@ -28,6 +28,7 @@ test "a rival would rather advance a goal than score more points" {
 
 test "a rival saves a seat early on, and fills it at the end" {
   expect choose(trio(), [:twins], pack[..1], 15).spot is none
+  expect choose(trio(), [:twins], pack[..1], 14).spot is none
   expect choose(trio(), [:twins], pack[..1], 13).spot is not none
 }
 

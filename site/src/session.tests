@@ -137,3 +137,17 @@ test "a new game has the latest rivals, and one that was saved earlier keeps its
   tab.store(:local, "game", `{"deal":4,"name":"Ada","sex":"female","style":0,"moves":[{"card":0}]}`)
   expect tab.texts(css(".rival .news"))[1] == "Elena joined as sister."
 }
+
+test "when two tabs play at once, the later move doesn't overwrite the earlier" {
+  tab = start()
+  tab.click(card("Eli"))
+
+  // Another tab has made Rufus a grandfather, and this one hasn't heard yet.
+  moves = `[{"card":3,"spot":{"anchor":1}}]`
+  other =
+    `{"deal":3,"name":"Ada","sex":"female","style":0,"edition":"second","moves":` + moves + "}"
+  tab.store(:local, "game", other, is_heard: false)
+  tab.press_in(person("Leo"), "enter")
+  tab.reload()
+  expect tab.texts(css(".person .label")) == ["you", "mother", "father", "grandfather"]
+}
