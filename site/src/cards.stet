@@ -198,12 +198,6 @@ pub fn placements(tree: Family, card: Card) -> List<Placement> {
 
   var found = List<Placement>()
   for anchor in 0..tree.people.size {
-    invariant every spot: Spot {
-      if spot.anchor < anchor and fits(tree, card, spot) {
-        any it in found { it.spot == spot }
-      }
-    }
-
     for marriage in 0..ways_to_attach(tree, card, anchor) {
       invariant every spot: Spot {
         is_done = spot.anchor < anchor or (spot.anchor == anchor and spot.marriage < marriage)

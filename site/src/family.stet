@@ -383,11 +383,9 @@ proof fn two_households_are_two_marriages(family: Family, id: Id, i: Size, j: Si
   claim family.has_married_twice(id)
 
   (a, b) = (family.households[i], family.households[j])
-  prove a.parents.size == 2 and b.parents.size == 2
   first = if a.parents[0] == id { a.parents[1] } else { a.parents[0] }
   second = if b.parents[0] == id { b.parents[1] } else { b.parents[0] }
   prove a.took_in(max(id, first)) and b.took_in(max(id, second))
-  prove first != second
   prove family.are_partners(id, first) and family.are_partners(id, second)
 }
 

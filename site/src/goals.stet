@@ -88,15 +88,7 @@ pub fn qualifies(goal: Goal, tree: Family, id: Id, tie: Blood?) -> Bool {
   require id < tree.people.size
   claim if is_tie(tree, id, tie) { result == is_asked_for(goal, tree, id) }
 
-  proof if is_tie(tree, id, tie) {
-    nearest_kin(tree, id, tie)
-    prove every up in 0..=3 {
-      every down in 0..=2 {
-        is_kin(tree, id, up, down, false) == (tie == Blood { up, down })
-          and is_kin(tree, id, up, down, true) == (tie == Blood { up, down, is_half: true })
-      }
-    }
-  }
+  proof if is_tie(tree, id, tie) { nearest_kin(tree, id, tie) }
 
   person = tree.people[id]
   match goal {

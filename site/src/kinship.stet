@@ -55,8 +55,6 @@ pub fn routes_from(tree: Family, start: Id) -> List<List<Hop>> {
   var routes = List.filled(tree.people.size, List<Hop>())
   var reached: List<Id> = [start], visited = 0
   while visited < reached.size {
-    invariant routes.size == tree.people.size and 0 <= visited <= reached.size
-    invariant reached.has(start) and every id in reached { id < tree.people.size }
     invariant if start == you {
       every id in reached { routes[id] == route_to(tree, id) }
     }
@@ -72,8 +70,6 @@ pub fn routes_from(tree: Family, start: Id) -> List<List<Hop>> {
     visited += 1
     onward = hops_from(tree, from)
     for at, hop in onward {
-      invariant routes.size == tree.people.size and visited <= reached.size
-      invariant reached[..visited] == done + [from]
       invariant reached.has(start) and every id in reached { id < tree.people.size }
       invariant if start == you {
         every id in reached { routes[id] == route_to(tree, id) }
@@ -89,6 +85,8 @@ pub fn routes_from(tree: Family, start: Id) -> List<List<Hop>> {
       invariant every earlier in onward[..at] { reached.has(earlier.to) }
 
       if reached.has(hop.to) { continue }
+
+      // Those behind `from` were reached with it, so anyone new is one of its guests.
       prove if start == you {
         host(tree, hop.to) == from and hop.step == last_step(tree, hop.to)
       }

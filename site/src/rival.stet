@@ -72,7 +72,6 @@ fn candidates(tree: Family, pack: [Card], aims: Aims) -> List<Candidate> {
     Candidate { move: Move { card: 0 }, rating: rate_waiting(tree, aims) },
   ]
   for index in 0..pack.size {
-    invariant every it in options { is_rated(tree, pack, it, aims) }
     invariant every move: Move {
       if move.card < index and is_legal(tree, pack, move) and move.spot is not none {
         any it in options { it.move == move }

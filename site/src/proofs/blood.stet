@@ -57,8 +57,7 @@ proof fn only_goes_up(tree: Family, id: Id) {
   from = host(tree, id)
   only_goes_up(tree, from)
   if from != you and last_step(tree, id) != :down {
-    prove link(tree, from) != link(tree, id)
-    prove tree.households[link(tree, id)].children.has(from)
+    // This step is taken in the host's one home, so the step before it wasn't.
     prove not tree.households[link(tree, from)].children.has(from)
   }
 }
@@ -120,6 +119,19 @@ proof fn half_sibling_is_read(tree: Family, id: Id, ancestor: Id, up: Int) {
   }
 }
 
+proof fn child_is_read(tree: Family, id: Id, parent: Id, up: Int, down: Int, is_half: Bool) {
+  require id < tree.people.size and parent < tree.people.size and tree.is_parent(parent, id)
+  require reads_as(tree, parent, up, down - 1, is_half) and (down > 1 or up <= 0)
+  claim reads_as(tree, id, up, down, is_half)
+
+  only_goes_up(tree, parent)
+
+  // The route came to the parent through their own home, so it hasn't met their children yet.
+  prove parent == you or last_step(tree, parent) is :down | :sibling
+  prove parent == you or tree.households[link(tree, parent)].children.has(parent)
+  hosts_their_child(tree, parent, id)
+}
+
 proof fn kin_is_read(tree: Family, id: Id, up: Int, down: Int, is_half: Bool) {
   require id < tree.people.size and is_kin(tree, id, up, down, is_half)
   claim reads_as(tree, id, up, down, is_half)
@@ -152,9 +164,7 @@ proof fn kin_is_read(tree: Family, id: Id, up: Int, down: Int, is_half: Bool) {
       }
     } by {
       kin_is_read(tree, parent, up, down - 1, is_half)
-      only_goes_up(tree, parent)
-      prove parent == you or tree.households[link(tree, parent)].children.has(parent)
-      hosts_their_child(tree, parent, id)
+      child_is_read(tree, id, parent, up, down, is_half)
     }
   }
 }
@@ -172,15 +182,11 @@ proof fn reading_is_kin(tree: Family, id: Id, up: Int, down: Int, is_half: Bool)
   only_goes_up(tree, from)
   if last_step(tree, id) != :down {
     reading_is_kin(tree, from, up - 1, 0, false)
-    prove is_ancestor(tree, from, up - 1)
   } else if from != you and last_step(tree, from) == :up {
     ancestor = host(tree, from)
     last_step_is_a_hop(tree, from)
     prove is_hop(tree, ancestor, Hop { step: :up, to: from })
     reading_is_kin(tree, ancestor, up - 1, 0, false)
-    prove link(tree, from) != link(tree, id)
-    prove tree.households[link(tree, from)].children.has(ancestor)
-      and tree.households[link(tree, id)].children.has(id)
     prove are_half_siblings(tree, ancestor, id) and is_ancestor(tree, ancestor, up - 1)
   } else {
     reading_is_kin(tree, from, up, down - 1, is_half)

@@ -60,17 +60,6 @@ proof fn leads_on(tree: Family, at: Size, from: Id, to: Id) {
   prove tree.households[at].took_in(to)
 }
 
-// A household has one host, for everyone else who is in it.
-proof fn shares_host(tree: Family, id: Id, other: Id) {
-  require 0 < id < tree.people.size and tree.households[link(tree, id)].has(other)
-  claim other == host(tree, id)
-    or (0 < other < tree.people.size
-      and link(tree, other) == link(tree, id)
-      and host(tree, other) == host(tree, id))
-
-  if other != host(tree, id) { prove tree.households[link(tree, id)].took_in(other) }
-}
-
 // A hop leads on to a guest, or else stays within the household that took `from` in.
 spec fn is_onward_or_back(tree: Family, from: Id, hop: Hop) -> Bool {
   require from < tree.people.size
@@ -89,11 +78,7 @@ proof fn hop_is_onward_or_back(tree: Family, at: Size, from: Id, hop: Hop) {
   require hop.step == step_within(tree.households[at], from, hop.to)
   claim is_onward_or_back(tree, from, hop)
 
-  if from != you and link(tree, from) == at {
-    shares_host(tree, from, hop.to)
-  } else if from != hop.to {
-    leads_on(tree, at, from, hop.to)
-  }
+  if from != hop.to and (from == you or link(tree, from) != at) { leads_on(tree, at, from, hop.to) }
 }
 
 // Whether `reached` has every guest of the people in `hosts`.
@@ -132,14 +117,10 @@ proof fn route_to_is_a_route(tree: Family, id: Id) {
 
   if id == you { return }
   from = host(tree, id)
-  route = route_to(tree, id)
   route_to_is_a_route(tree, from)
   last_step_is_a_hop(tree, id)
-  prove route[..route.size - 1] == route_to(tree, from)
   if from != you {
-    before = route_to(tree, from)
     route_to_is_a_route(tree, host(tree, from))
-    prove before[..before.size - 1] == route_to(tree, host(tree, from))
     prove every at, it in tree.households {
       if it.has(host(tree, from)) and it.has(id) { it.took_in(id) and at == link(tree, id) }
     }
@@ -163,11 +144,8 @@ proof fn every_route_is_found(tree: Family, route: [Hop]) {
   if from != you {
     route_to_is_a_route(tree, host(tree, from))
     prove before[..before.size - 1] == route_to(tree, host(tree, from))
-    prove link(tree, from) != at
   }
 
   leads_on(tree, at, from, hop.to)
   last_step_is_a_hop(tree, hop.to)
-  prove hop.step == last_step(tree, hop.to)
-  prove route == before + [hop]
 }
