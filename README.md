@@ -22,21 +22,30 @@ It's written in Stet, whose pages are experimental. This one has only been tried
 - The highest total wins, and a tie is shared. In a rival's photograph, the labels give everyone's relationship to that rival.
 
 ## What's proved
-These hold for every family and every card.
-- Nobody is their own ancestor, every parent is 18 to 50 years older than their children, and no family has more than 16 people.
-- A household takes in a child or a parent exactly when the limits on ages, seats and numbers allow it. A card's own conditions, such as that a second husband needs a first marriage, are only tested, and so is which marriage a child goes to.
-- A card that's played adds its own people and nobody else, and each is what the card says to someone who was already pictured.
-- A goal counts exactly the people in the tree who qualify, each of them once, and pays just when there are enough. Who qualifies for each goal is only tested.
-- Of the moves that a rival weighs, they take one that rates highest for their goals. Listing and rating those moves are only tested.
-- A move that's refused leaves the game as it was.
+These hold for every family and every card. Most are about a call that returns, so they don't rule out a panic. Attaching a card is also proved never to panic or hang.
+- Nobody is their own ancestor, every parent is 18 to 50 years older than their children, and no family has more than 16 people. The limits on partners, siblings and the number of children hold too.
+- Everyone has one home, at most two parents and at most two marriages, and there's exactly one route from you to each person.
+- A card is accepted exactly where the rules allow it, and the page is offered just those places, each with the points that it would really add. Which reason a refusal gives, and the ★, are only tested.
+- A card that's played adds its own people and nobody else, and each is what the card says to the person or the marriage that was chosen. Every old tie stays, and the only new ones are within the household that they join.
+- Each person's blood tie to you, or their lack of one, is the one that's found by going from parent to child, and they have no other. The words for it are only tested.
+- The score gives each relative the points above. Each goal counts exactly the people whom it asks for, each of them once, and pays just when there are enough. What each goal asks for is written out a second time in goals.stet, for the proof. That this is what its English says is only tested, and so is the size of its reward.
+- A rival's move is legal, and no legal move rates higher for their goals, or as high with more points. The rating itself, with what counts as groundwork, is only tested.
+- A move is accepted exactly when it's legal and the game isn't over, and one that's refused leaves the game as it was. In a turn, each player's family changes by their own pick alone. Packs have the right sizes, and go left, right and left. The winners are those with the highest total.
 
 ## What's only tested
-- Blood ties are compared, on generated families, with a separate search for shared ancestors. The words for them, and the points, are checked on families worked out by hand.
+- How rivals rate a move is compared with a plain model of the rule above, with three goals at a time. Groundwork is compared with trying every card that turns up in 200 decks, apart from the kind that needs two cards, which is checked by hand.
+- Every label in a generated family is followed back to its owner by a separate dictionary, and the usual words are also checked by hand. Each goal is compared with a separate reading of its wording.
+- Nobody in a deck shares a name, and no two players share a goal.
 - On generated families, nobody overlaps in the tree, partners stand side by side, and everyone has one chair in the photograph. Lines in a tangled tree can still cross.
-- The passing of packs, the winner, the saved game, and what the page shows. The page tests play a whole game, and read back its cards, tree, scores and photographs.
+- Taking a pick back, and the saved game, with two tabs playing at once. For each edition, 40 deals are pinned, so a change to the deck or the rivals that would rewrite saved games fails a test.
+- What the page shows. The page tests play a whole game, and read back its cards, tree, scores and photographs.
+
+## What's checked as it runs
+- A card's twins are children of the same age.
+- A saved game is replayed through the rules, and isn't shown if one of its moves is refused.
 
 ## The code
-It's all in site/src.
+It's all in site/src, and the longer proofs about kinship are in site/src/proofs.
 
 | Part | Files |
 |-|-|

@@ -99,6 +99,17 @@ spec fn without(pack: [Card], at: Size) -> [Card] {
 // Each rival goes by their own tree, goals and pack, whatever the human does.
 fn Game.move_of(self, at: Size, humans_move: Move) -> Move {
   require at < player_count and not @is_over()
+  claim if at == 0 {
+    result == humans_move
+  } else {
+    result == rival.choose(
+      @players[at].tree,
+      @players[at].goals,
+      @players[at].pack,
+      15 - @turn,
+      edition: @edition,
+    )
+  }
 
   if at == human { return humans_move }
   player = @players[at]
