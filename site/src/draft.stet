@@ -213,11 +213,11 @@ pub fn Game.winners(self) -> List<Int> {
   }
 
   totals = @players.map(player => player.score().total())
+  highest = totals.max() else panic("there are three players")
   var found = List<Int>()
   for at, total in totals {
-    if totals.all(other => other <= total) { found.push(at) }
+    if total == highest { found.push(at) }
   }
 
-  prove found.has(0) or found.has(1) or found.has(2)
   found
 }
