@@ -1,10 +1,9 @@
 // How a rival picks. They see only their own tree, their own goals and the pack in their hand.
 import ./cards { Card, Move, Placement, attach, is_legal, placements }
 import ./edition { Edition, first_headway, latest }
-import ./family { Family, you }
+import ./family { Family }
 import ./goals { Goal, Progress }
 import ./groundwork { has_groundwork }
-import ./kinship { blood_ties }
 import ./scoring { score, worth }
 
 // How the family would stand after a move.
@@ -109,7 +108,7 @@ fn rate(tree: Family, aims: Aims) -> Rating {
   claim result.points == worth(tree, aims.goals)
 
   standing = score(tree, aims.goals)
-  ties = blood_ties(tree, you)
+  ties = standing.ties
   headway = standing.goals.sum(progress => {
     if aims.edition == :first { return first_headway(progress, tree, ties) }
     is_begun = progress.steps() > 0 or has_groundwork(progress.goal, tree, ties, aims.picks_left)

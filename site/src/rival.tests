@@ -1,6 +1,8 @@
 import ./cards { Spot }
 import ./deck { Dealer }
+import ./family { you }
 import ./helpers { Growth, clan, grow, join, man, sprawl, trio, woman }
+import ./kinship { blood_ties }
 
 const pack: List<Card> = [
   Card { role: :parent, guest: woman("Gran", 75) },

@@ -52,11 +52,12 @@ pub spec fn worth(tree: Family, goals: [Goal]) -> Int {
     + goals.sum(goal => reward_won(goal, tree))
 }
 
-// `kin` has an entry for each person, by id.
-pub data Score { kin: List<Kin>, goals: List<Progress> }
+// `ties` and `kin` have an entry for each person, by id.
+pub data Score { ties: List<Blood?>, kin: List<Kin>, goals: List<Progress> }
 
 pub fn score(tree: Family, goals: [Goal]) -> Score {
-  claim result.kin.size == tree.people.size
+  claim result.ties.size == tree.people.size and result.kin.size == tree.people.size
+  claim every id, tie in result.ties { is_tie(tree, id, tie) }
   claim every id, kin in result.kin { kin.points == points_for(tree, id) }
   claim result.goals.size == goals.size
   claim every at, it in result.goals {
@@ -70,7 +71,7 @@ pub fn score(tree: Family, goals: [Goal]) -> Score {
     nearest_kin(tree, id, tie)
   }
 
-  Score { kin: ties.map(kin_of), goals: goals.map(goal => progress(goal, tree, ties)) }
+  Score { kin: ties.map(kin_of), goals: goals.map(goal => progress(goal, tree, ties)), ties }
 }
 
 pub fn Score.kin_points(self) -> Int { @kin.sum(kin => kin.points) }
