@@ -3,6 +3,7 @@ import ./deck { Dealer }
 import ./family { you }
 import ./helpers { Growth, clan, grow, join, man, sprawl, trio, woman }
 import ./kinship { blood_ties }
+import ./labels { labels }
 
 const pack: List<Card> = [
   Card { role: :parent, guest: woman("Gran", 75) },
@@ -135,4 +136,36 @@ test "on the last pick, a rival with three goals takes a real step if there is o
   before = steps_taken(tree, goals)
   expect (steps_taken(chosen, goals) > before)
     == dealt.any(card => placements(tree, card).any(it => steps_taken(it.grown, goals) > before))
+}
+
+// Ada has two first cousins, a grown-up sister and a stepfather. In-laws take up the other seats.
+fn crowded(free_seats: Int) -> Family {
+  var tree = trio()
+  join(edit tree, woman("Aunt", 45), :sibling, "Mom")
+  join(edit tree, man("Coz", 10), :child, "Aunt")
+  join(edit tree, man("Kit", 12), :child, "Aunt")
+  join(edit tree, woman("Sis", 28), :sibling, "Ada")
+  join(edit tree, man("Step", 45), :second_spouse, "Mom")
+  join(edit tree, man("P8", 70), :second_spouse, "Dad")
+  for id in 9..16 - free_seats {
+    join(edit tree, man("P{id}", 70), :second_spouse, "P{id - 1}")
+  }
+
+  tree
+}
+
+// What a rival with five picks left makes of somebody's son, or none if they discard him.
+fn use_of_son(age: family.Age, tree: Family, goals: [Goal]) -> Text? {
+  son = Card { role: :child, guest: man("Bo", age) }
+  spot = try choose(tree, goals, [son], 5).spot
+  labels(attach(tree, son, spot) catch _ { panic("a rival's move is legal") }).last()
+}
+
+test "a rival doesn't spend a seat that one goal needs on a goal that can't be met" {
+  expect use_of_son(3, crowded(2), [:cousins, :nieces]) == "first cousin"
+  expect use_of_son(3, crowded(3), [:cousins, :nieces]) == "nephew"
+}
+
+test "a rival doesn't keep the last seat for the first of three nieces" {
+  expect use_of_son(13, crowded(1), [:nieces]) == "half brother"
 }
