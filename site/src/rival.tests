@@ -169,3 +169,41 @@ test "a rival doesn't spend a seat that one goal needs on a goal that can't be m
 test "a rival doesn't keep the last seat for the first of three nieces" {
   expect use_of_son(13, crowded(1), [:nieces]) == "half brother"
 }
+
+// One newcomer can make a couple or a pair of twins, and for any other goal they add one at most.
+fn lacks_seats(progress: Progress, tree: Family) -> Bool {
+  most = if progress.goal is :married | :twins { 2 } else { 1 }
+  progress.goal.need - progress.counted.size > most * tree.free_seats()
+}
+
+test "a goal that there are too few seats for makes no difference to a rival" (
+  seed: u32,
+  size: u8,
+  turn: u8,
+) {
+  tree = sprawl(seed, size: 12 + size % 4)
+  var dealer = Dealer(seed, "")
+  dealt = dealer.deck()[..4]
+  turns_left = 1 + Int(turn) % 6
+  standing = score(tree, dealer.shuffled(Goal.all.map(goal => goal))[..5]).goals
+  open = standing.filter(it => not lacks_seats(it, tree))
+  expect choose(tree, standing.map(it => it.goal), dealt, turns_left)
+    == choose(tree, open.map(it => it.goal), dealt, turns_left)
+}
+
+test "a rival's last pick meets a goal if it can, and otherwise scores the most" (
+  seed: u32,
+  size: u8,
+) {
+  tree = sprawl(seed, size: 3 + size % 13)
+  var dealer = Dealer(seed, "")
+  goals = dealer.shuffled(Goal.all.map(goal => goal))[..3]
+  dealt = dealer.deck()[..2]
+  move = choose(tree, goals, dealt, 1)
+  chosen = if move.spot is some(spot) { attach(tree, dealt[move.card], spot) } else { tree }
+  (before, after) = (score(tree, goals), score(chosen, goals))
+  if after.goal_points() > before.goal_points() { return }
+  for other in dealt.flat_map(card => placements(tree, card)).map(it => score(it.grown, goals)) {
+    expect other.goal_points() == before.goal_points() and other.total() <= after.total()
+  }
+}
