@@ -18,7 +18,8 @@ It's written in Stet, whose pages are experimental. This one has only been tried
 - Each player has three of the sixteen secret goals. A goal pays once, counts each person once, and counts half relatives unless it says "full". Full siblings of the same age are twins.
 - A rival makes the pick that takes them furthest toward their own goals, and goes by points only in a tie. Each person toward a goal is worth their share of its reward, beginning a goal is worth half a share more, and meeting it is worth the reward again. While there's a later pick for every empty seat, keeping a seat counts as one point in a tie.
 - Groundwork begins a goal too, so it counts as progress. It's a relative through whom one more card could count, such as an aunt for a goal of cousins, and for cousins once removed, also an aunt or uncle who needs two. A deck has to be able to hold such cards, and a seat and a pick have to be left for each. Only six goals have groundwork: Cousin Club, Little Uncle, Better Halves, The Fun One, Who Is That? and Living History.
-- A saved game keeps the rivals that it began with. Those of the first edition also counted groundwork that no card could build on.
+- Progress counts only if enough seats and picks are then left to meet the goal, given the best of cards. So a rival ignores a goal that's out of reach, and on the last pick they either meet a goal or go by points.
+- A saved game keeps the rivals that it began with. Those of the first two editions go on with a goal that's out of reach, and those of the first also count groundwork that no card could build on.
 - The highest total wins, and a tie is shared. In a rival's photograph, the labels give everyone's relationship to that rival.
 
 ## What's proved
@@ -29,11 +30,11 @@ These hold for every family and every card. Most are about a call that returns, 
 - A card that's played adds its own people and nobody else, and each is what the card says to the person or the marriage that was chosen. Every old tie stays, and the only new ones are within the household that they join.
 - Each person's blood tie to you, or their lack of one, is the one that's found by going from parent to child, and they have no other. The words for it are only tested.
 - The score gives each relative the points above. Each goal counts exactly the people whom it asks for, each of them once, and pays just when there are enough. What each goal asks for is written out a second time in goals.stet, for the proof. That this is what its English says is only tested, and so is the size of its reward.
-- A rival's move is legal, and no legal move rates higher for their goals, or as high with more points. The rating itself, with what counts as groundwork, is only tested.
+- A rival's move is legal, and no legal move rates higher for their goals, or as high with more points. The rating itself, with what counts as groundwork and what's within reach, is only tested.
 - A move is accepted exactly when it's legal and the game isn't over, and one that's refused leaves the game as it was. In a turn, each player's family changes by their own pick alone. Packs have the right sizes, and go left, right and left. The winners are those with the highest total.
 
 ## What's only tested
-- How rivals rate a move is compared with a plain model of the rule above, with three goals at a time. Groundwork is compared with trying every card that turns up in 200 decks, apart from the kind that needs two cards, which is checked by hand.
+- How rivals rate a move is compared with a plain model of the rule above, with three goals at a time. Groundwork is compared with trying every card that turns up in 200 decks, apart from the kind that needs two cards, which is checked by hand. No card of a deck brings back a goal that was out of reach.
 - Every label in a generated family is followed back to its owner by a separate dictionary, and the usual words are also checked by hand. Each goal is compared with a separate reading of its wording.
 - Nobody in a deck shares a name, and no two players share a goal.
 - On generated families, nobody overlaps in the tree, partners stand side by side, and everyone has one chair in the photograph. Lines in a tangled tree can still cross.
@@ -50,7 +51,7 @@ It's all in site/src, and the longer proofs about kinship are in site/src/proofs
 | Part | Files |
 |-|-|
 | The tree and its rules | family, cards, kinship, labels |
-| The game | deck, draft, goals, scoring, rival, groundwork, edition, advice, record |
+| The game | deck, draft, goals, scoring, rival, groundwork, reach, edition, advice, record |
 | Where people go, and how they look | ordering, layout, pose, looks, lettering |
 | The drawings | bust, chart, scenery, photo |
 | The page | app, session, welcome, board, hand, standing, results, help, print |

@@ -76,7 +76,7 @@ test "no stem seems to lead to another household's child" (steps: List<Growth>) 
 }
 
 test "where two branches have to cross, one stem steps aside" {
-  var game = Game(47, woman("Ada", 27))
+  var game = Game(47, woman("Ada", 27), edition: :second)
   while not game.is_over() { game.play(Move { card: 0 }) }
   layout = lay_out(game.players[1].tree)
   expect not has_stem_on_wrong_child(layout) and layout.branches.count(it => it.is_stem_aside) == 1

@@ -45,6 +45,8 @@ test "saved games play out as they always have" {
   expect fingerprint(`"name":"Ada","sex":"female","style":0`) == "f5d86ad3a3a27d67"
   expect fingerprint(`"name":"Ada","sex":"female","style":0,"edition":"second"`)
     == "77e40a29cf782e40"
+  expect fingerprint(`"name":"Ada","sex":"female","style":0,"edition":"third"`)
+    == "b6e416609c3a79d2"
 }
 
 test "only the latest move can be taken back, and a new move can be taken back again" {

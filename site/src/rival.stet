@@ -4,14 +4,17 @@ import ./edition { Edition, first_headway, latest }
 import ./family { Family }
 import ./goals { Goal, Progress }
 import ./groundwork { has_groundwork }
+import ./kinship { Blood }
+import ./reach { is_within_reach }
 import ./scoring { score, worth }
 
 // How the family would stand after a move.
 data Rating { headway: Int, points: Int }
 data Candidate { move: Move, rating: Rating }
 
-// What a family is rated by. `picks_left` is how many come after this one.
-data Aims { goals: [Goal], picks_left: Int, edition: Edition }
+// What a family is rated by. `picks_left` is how many come after this one. `ceilings` has the most
+// headway that each goal can have, if a move leaves it out of reach.
+data Aims { goals: [Goal], picks_left: Int, edition: Edition, ceilings: List<Int> }
 
 // `turns_left` includes this one.
 pub fn choose(
@@ -22,7 +25,7 @@ pub fn choose(
   edition: Edition = latest,
 ) -> Move {
   require not pack.is_empty() and turns_left >= 1
-  spec aims = Aims { goals, picks_left: turns_left - 1, edition }
+  spec aims = aims_of(tree, goals, turns_left, edition)
   claim is_legal(tree, pack, result)
 
   // No move that the rules allow would get further, or as far and with more points.
@@ -32,7 +35,22 @@ pub fn choose(
     }
   }
 
-  best(candidates(tree, pack, Aims { goals, picks_left: turns_left - 1, edition })).move
+  best(candidates(tree, pack, aims_of(tree, goals, turns_left, edition))).move
+}
+
+// A move that leaves a goal out of reach gains nothing by it. It keeps the steps that were already
+// taken, or else a rival would never fill the last seat that two goals are waiting for.
+fn aims_of(tree: Family, goals: [Goal], turns_left: Int, edition: Edition) -> Aims {
+  claim result.goals == goals and result.picks_left == turns_left - 1 and result.edition == edition
+
+  picks_left = turns_left - 1
+  standing = score(tree, goals)
+  ceilings = standing.goals.map(progress => {
+    if not is_within_reach(progress, tree, turns_left) { return 0 }
+    headway_on(progress, tree, standing.ties, picks_left)
+  })
+
+  Aims { goals, picks_left, edition, ceilings }
 }
 
 // Progress toward the goals comes first, and points only break a tie.
@@ -108,12 +126,23 @@ fn rate(tree: Family, aims: Aims) -> Rating {
   claim result.points == worth(tree, aims.goals)
 
   standing = score(tree, aims.goals)
-  ties = standing.ties
-  headway = standing.goals.sum(progress => {
-    if aims.edition == :first { return first_headway(progress, tree, ties) }
-    is_begun = progress.steps() > 0 or has_groundwork(progress.goal, tree, ties, aims.picks_left)
-    headway_on(progress, is_begun)
-  })
+  var headway = 0
+  for at, progress in standing.goals {
+    headway += match aims.edition {
+      :first => first_headway(progress, tree, standing.ties)
+
+      // These rivals went on with a goal that was out of reach.
+      :second => headway_on(progress, tree, standing.ties, aims.picks_left)
+      :third => {
+        made = headway_on(progress, tree, standing.ties, aims.picks_left)
+        if is_within_reach(progress, tree, aims.picks_left) {
+          made
+        } else {
+          min(made, aims.ceilings[at])
+        }
+      }
+    }
+  }
 
   Rating { headway, points: standing.total() }
 }
@@ -124,10 +153,11 @@ const parts_of_a_point = 240
 claim every goal: Goal { parts_of_a_point % (2 * goal.need) == 0 }
 
 // A step is worth its share of the goal's reward, and beginning a goal, by groundwork or by a first
-// step, is worth half a step more. The reward counts again once it's won, so that a rival finishes
-// one goal before edging toward another.
-fn headway_on(progress: Progress, is_begun: Bool) -> Int {
+// step, is worth half a step more. The reward counts again once it's won, so that a rival leans
+// toward finishing one goal before edging toward another.
+fn headway_on(progress: Progress, tree: Family, ties: [Blood?], picks_left: Int) -> Int {
   goal = progress.goal
+  is_begun = progress.steps() > 0 or has_groundwork(goal, tree, ties, picks_left)
   half_steps = 2 * progress.steps() + (if is_begun { 1 } else { 0 })
   parts_of_a_point / (2 * goal.need) * goal.reward * half_steps
     + parts_of_a_point * progress.points()

@@ -37,7 +37,7 @@ test "a rival saves a seat early on, and fills it at the end" {
 
 expect choose(clan(), [:children], pack, 5) == Move { card: 0 }
 
-test "a rival gets as far toward a goal as the pack allows" (
+test "a rival gets as far toward a goal that can be met as the pack allows" (
   steps: List<Growth>,
   goal: Goal,
   deal: u16,
@@ -49,7 +49,10 @@ test "a rival gets as far toward a goal as the pack allows" (
   chosen = if move.spot is some(spot) { cards.attach(tree, dealt[move.card], spot) } else { tree }
   for card in dealt {
     for other in placements(tree, card) {
-      expect score(chosen, [goal]).goals[0].steps() >= score(other.grown, [goal]).goals[0].steps()
+      progress = score(other.grown, [goal]).goals[0]
+      if is_within_reach(progress, other.grown, 9) {
+        expect score(chosen, [goal]).goals[0].steps() >= progress.steps()
+      }
     }
   }
 }
@@ -67,7 +70,10 @@ test "a rival passes over a teenager only for a grandmother who could still be g
   expect choose(trio(), goals, [mother(97), sister(17)], 15).card == 1
   expect choose(trio(), goals, [mother(75), sister(17)], 15).card == 0
   expect choose(trio(), goals, [mother(75), sister(17)], 2).card == 0
-  expect choose(trio(), goals, [mother(75), sister(17)], 1).card == 1
+  expect choose(trio(), goals, [mother(75), sister(17)], 1, edition: :second).card == 1
+
+  // On the last pick, neither could lead anywhere, and an aunt scores more.
+  expect choose(trio(), goals, [mother(75), sister(17), sister(45)], 1).card == 2
 }
 
 test "a rival finishes one goal before edging toward a richer one" {
@@ -96,6 +102,17 @@ fn model_headway(tree: Family, goals: [Goal], picks_left: Int) -> F64 {
   total
 }
 
+// What a move from `before` to `after` gains. Only a goal that's still within reach can gain, and
+// one that was already out of reach has nothing to lose.
+fn model_gain(before: Family, after: Family, goals: [Goal], picks_left: Int) -> F64 {
+  goals.sum(goal => {
+    gain = model_headway(after, [goal], picks_left) - model_headway(before, [goal], picks_left)
+    was_open = is_within_reach(score(before, [goal]).goals[0], before, picks_left + 1)
+    is_open = is_within_reach(score(after, [goal]).goals[0], after, picks_left)
+    if is_open or (was_open and gain < 0.0) { gain } else { 0.0 }
+  })
+}
+
 test "with three goals, a rival gets furthest, and goes by points only in a tie" (
   seed: u32,
   size: u8,
@@ -113,7 +130,7 @@ test "with three goals, a rival gets furthest, and goes by points only in a tie"
   saving = if picks_left >= tree.free_seats() { 1 } else { 0 }
   points = score(chosen, goals).total() + (if move.spot is none { saving } else { 0 })
   for other in dealt.flat_map(card => placements(tree, card)).map(it => it.grown) + [tree] {
-    lead = model_headway(chosen, goals, picks_left) - model_headway(other, goals, picks_left)
+    lead = model_gain(tree, chosen, goals, picks_left) - model_gain(tree, other, goals, picks_left)
     expect lead > -0.001
     expect lead > 0.001 or points >= score(other, goals).total()
   }
@@ -123,7 +140,7 @@ fn steps_taken(tree: Family, goals: [Goal]) -> Int {
   score(tree, goals).goals.sum(it => it.steps())
 }
 
-test "on the last pick, a rival with three goals takes a real step if there is one" (
+test "on the last pick, a rival of the second edition takes a real step if there is one" (
   seed: u32,
   size: u8,
 ) {
@@ -131,7 +148,7 @@ test "on the last pick, a rival with three goals takes a real step if there is o
   var dealer = Dealer(seed, "")
   goals = dealer.shuffled(Goal.all.map(goal => goal))[..3]
   dealt = dealer.deck()[..2]
-  move = choose(tree, goals, dealt, 1)
+  move = choose(tree, goals, dealt, 1, edition: :second)
   chosen = if move.spot is some(spot) { cards.attach(tree, dealt[move.card], spot) } else { tree }
   before = steps_taken(tree, goals)
   expect (steps_taken(chosen, goals) > before)
@@ -168,6 +185,13 @@ test "a rival doesn't spend a seat that one goal needs on a goal that can't be m
 
 test "a rival doesn't keep the last seat for the first of three nieces" {
   expect use_of_son(13, crowded(1), [:nieces]) == "half brother"
+}
+
+test "a rival meets a goal with the last seat, though a richer one was waiting for it" {
+  var tree = crowded(4)
+  for name in ["Nia", "Ona"] { join(edit tree, woman(name, 5), :child, "Sis") }
+  join(edit tree, man("Lee", 14), :child, "Aunt")
+  expect use_of_son(13, tree, [:cousins, :nieces]) == "first cousin"
 }
 
 // One newcomer can make a couple or a pair of twins, and for any other goal they add one at most.

@@ -133,6 +133,7 @@ test "a new game has the latest rivals, and one that was saved earlier keeps its
   expect tab.texts(css(".rival .news"))[1] == "Noor joined as grandmother."
   tab.reload()
   expect tab.texts(css(".rival .news"))[1] == "Noor joined as grandmother."
+  expect (tab.stored(:local, "game") else "").contains(`"edition":"third"`)
 
   tab.store(:local, "game", `{"deal":4,"name":"Ada","sex":"female","style":0,"moves":[{"card":0}]}`)
   expect tab.texts(css(".rival .news"))[1] == "Elena joined as sister."
