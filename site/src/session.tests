@@ -152,3 +152,22 @@ test "when two tabs play at once, the later move doesn't overwrite the earlier" 
   tab.reload()
   expect tab.texts(css(".person .label")) == ["you", "mother", "father", "grandfather"]
 }
+
+test "a question about marriages doesn't come back in another game" {
+  first = start()
+  play(first, 6)
+  second = open_tab("/")
+  second.click(card("Vik"))
+  second.press_in(person("Flo"), "enter")
+  expect second.is_visible("From which marriage?")
+
+  // The same pack comes round, but this time Flo has married only once.
+  first.click("New game")
+  sitting.deal(first)
+  for name in ["Rufus", "Rex", "Anika", "Kenji", "June", "Tomas"] {
+    first.click(card(name))
+    first.click("Discard")
+  }
+
+  expect pack(second).has("Vik") and second.count(css("dialog")) == 0
+}
