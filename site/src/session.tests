@@ -171,3 +171,21 @@ test "a question about marriages doesn't come back in another game" {
 
   expect pack(second).has("Vik") and second.count(css("dialog")) == 0
 }
+
+test "a card that's held in one tab is put down once another has changed the family" {
+  set_time_limit(120s)
+  first = start()
+  second = open_tab("/")
+  for turn in 1..=7 {
+    play(first, turn, from: turn - 1)
+    second.click(css("#hand li:last-child button"))
+
+    // Taking a pick back and discarding brings the same pack to another family.
+    first.click("Take back")
+    sitting.discard(first, 1)
+    expect second.screen() == first.screen()
+    first.click("Take back")
+    play(first, turn, from: turn - 1)
+    second.reload()
+  }
+}
