@@ -9,22 +9,27 @@ import ./chart { Chart, Mark }
 import ./draft { Game, human, turns }
 import ./family { Family, Id }
 import ./hand { Hand }
+import ./record { Record }
 
 pub view Board(game: Game) {
   var shown: Int = human
+
+  // A card is only held in the game as it stood when it was picked up, since another tab may play.
   var picked: Card? = none
+  var picked_in: Record? = none
   var pointed: Id? = none
 
   // This is set while the player is asked which of this person's marriages a child comes from.
   var twice_married: Id? = none
 
   live player = game.players[human]
-  live held = @player.pack.first_where(card => card == @picked)
+  live held = if @picked_in == session.record { @picked } else { none }
   live options = @held.map(card => offers(@player, card)) else List<Offer>()
   live marks = if @held is none { List<Mark>() } else { marks_for(@player.tree, @options) }
 
   fn hold(card: Card?) {
     @picked = if card == @held { none } else { card }
+    @picked_in = session.record
     @shown = human
     @pointed = none
     @twice_married = none
