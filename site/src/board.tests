@@ -1,5 +1,5 @@
 // These need a real browser, since they're about the pointer and the size of the screen.
-import test_tabs { css, open_blank_tab, wait }
+import test_tabs { BrowserTab, css, open_blank_tab, wait }
 import ./sitting { card, discard, pack, person, play, start }
 
 with test_tabs
@@ -36,4 +36,24 @@ test "a phone can play by touch, and no screen is wider than it" {
 
   discard(tab, 14)
   expect tab.is_focused(css("#verdict")) and not tab.overflows_horizontally(css("html"))
+}
+
+// Whether all of the focused person's face can be seen.
+fn shows_focus(tab: BrowserTab) -> Bool {
+  face = tab.bounding_box(css(".person:focus .frame"))
+  frame = tab.bounding_box(css(".zoomable-frame"))
+  frame.x <= face.x <= frame.x + frame.width - face.width
+    and frame.y <= face.y <= frame.y + frame.height - face.height
+}
+
+test "Tab brings someone into view in a zoomed tree, before Enter plays the card on them" {
+  set_time_limit(120s)
+  tab = start()
+  tab.press_in(card("Eli"), "enter")
+  tab.press_in("Zoom in", "enter")
+  wait(1s)
+  tab.focus(person("Ada"))
+  tab.press("tab")
+  wait(1s)
+  expect tab.is_focused(person("Flo")) and shows_focus(tab)
 }
