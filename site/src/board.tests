@@ -57,3 +57,17 @@ test "Tab brings someone into view in a zoomed tree, before Enter plays the card
   wait(1s)
   expect tab.is_focused(person("Flo")) and shows_focus(tab)
 }
+
+test "everyone in a large tree is in view while they have the focus, on any screen" {
+  set_time_limit(120s)
+  tab = start()
+  tab.resize(each(390, 1280), 800)
+  play(tab, 10)
+  tab.press_in(card("Luca"), "enter")
+  for _ in 0..2 { tab.press_in("Zoom in", "enter") }
+  tab.focus(person("Ada"))
+  for _ in 0..12 {
+    tab.press("tab")
+    expect shows_focus(tab)
+  }
+}
