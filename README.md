@@ -54,6 +54,6 @@ It's all in site/src, and the longer proofs about kinship are in site/src/proofs
 | The game | deck, draft, goals, scoring, rival, groundwork, reach, edition, advice, record |
 | Where people go, and how they look | ordering, layout, pose, looks, lettering |
 | The drawings | bust, chart, scenery, photo |
-| The page | app, session, welcome, board, hand, standing, results, help, print |
+| The page | app, session, welcome, board, lens, hand, standing, results, help, print |
 
 The page uses Stet's look, tabs, dialog, toasts, icons, data_table and zoomable. It leaves out tree_view, which draws an outline in which each item has one parent, and a family needs two. "Take back" is a button and not a toast, which would cover the cards on every turn. To save the photograph, print.stet uses one opt-out, `URL.any_create_object_url`, on the page's own drawing.

@@ -1,5 +1,4 @@
 // The main part of the draft: the tree, the pack, and the line between them that says what to do.
-import extra/zoomable { Zoomable }
 import widgets/dialog
 import widgets/tabs
 import ./session
@@ -9,6 +8,7 @@ import ./chart { Chart, Mark }
 import ./draft { Game, human, turns }
 import ./family { Family, Id }
 import ./hand { Hand }
+import ./lens { Lens }
 import ./record { Record }
 
 pub view Board(game: Game) {
@@ -75,7 +75,7 @@ pub view Board(game: Game) {
         view label(at) { {family_title(game, at)} }
       </tabs.Tabs>
       <tabs.Panel id="trees" class="tree">
-        <Zoomable key={@shown} label="The tree" fills={true} most={3.0}>
+        <Lens key={@shown}>
           <Chart
             tree={game.players[@shown].tree}
             title={family_title(game, @shown)}
@@ -84,7 +84,7 @@ pub view Board(game: Game) {
             on.choose={choose(value)}
             on.point={@pointed = value}
           />
-        </Zoomable>
+        </Lens>
       </tabs.Panel>
       <div class="prompt">
         <p role="status">{prompt(game, @held, @pointed)}</p>

@@ -71,3 +71,15 @@ test "everyone in a large tree is in view while they have the focus, on any scre
     expect shows_focus(tab)
   }
 }
+
+test "pressing on someone in a zoomed tree doesn't move them" {
+  set_time_limit(120s)
+  tab = start()
+  tab.press_in(card("Pablo"), "enter")
+  tab.press_in("Zoom in", "enter")
+  wait(1s)
+  before = tab.bounding_box(person("Flo"))
+  tab.click(person("Flo"))
+  wait(1s)
+  expect tab.is_focused(person("Flo")) and tab.bounding_box(person("Flo")).x == before.x
+}
