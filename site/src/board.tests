@@ -83,3 +83,15 @@ test "pressing on someone in a zoomed tree doesn't move them" {
   wait(1s)
   expect tab.is_focused(person("Flo")) and tab.bounding_box(person("Flo")).x == before.x
 }
+
+test "on a phone, the zoom buttons don't cover a grandmother" {
+  set_time_limit(120s)
+  tab = open_blank_tab()
+  tab.add_touch_screen()
+  tab.resize(360, 740)
+  tab.visit("/")
+  sitting.deal(tab)
+  play(tab, 10)
+  buttons = tab.bounding_box(css(".zoomable-buttons"))
+  expect not buttons.overlaps(tab.bounding_box(css(".person[aria-label^='June,'] .frame")))
+}
