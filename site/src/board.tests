@@ -95,3 +95,23 @@ test "on a phone, the zoom buttons don't cover a grandmother" {
   buttons = tab.bounding_box(css(".zoomable-buttons"))
   expect not buttons.overlaps(tab.bounding_box(css(".person[aria-label^='June,'] .frame")))
 }
+
+fn has_buttons_clear(tab: BrowserTab) -> Bool {
+  buttons = tab.bounding_box(css(".zoomable-buttons"))
+  tab.bounding_boxes(css(".zoomable-frame, [role=tab]")).all(it => not it.overlaps(buttons))
+}
+
+test "the zoom buttons cover no part of a tree, a photograph or a tab, at any width" {
+  set_time_limit(120s)
+  tab = open_blank_tab()
+  if each(true, false) { tab.add_touch_screen() }
+  tab.visit("/")
+  sitting.deal(tab)
+  for picks in [0, 15] {
+    discard(tab, picks)
+    for width in [320, 390, 703, 704, 705, 960, 961, 1280] {
+      tab.resize(width, 740)
+      expect (width, has_buttons_clear(tab)) == (width, true)
+    }
+  }
+}
