@@ -30,11 +30,12 @@
 
 .paper [role="tablist"] { flex: none; padding-inline: 1rem; }
 .paper .zoomable-frame { background: none; }
-.paper .zoomable-buttons { inset: 0.3rem 0.3rem auto auto; }
 
-/* Where there's room beside the tabs, the zoom buttons go there, so that they cover nobody. */
-@media (min-width: 44rem) {
-  .paper .zoomable-buttons { inset: -2.2rem 0.5rem auto auto; }
+/* So that they cover nobody, the zoom buttons go beside the tabs, or else in a strip below them. */
+.paper .zoomable-buttons { inset: -2.2rem 0.5rem auto auto; }
+
+@media (max-width: 44rem) {
+  .paper [role="tablist"] { margin-bottom: 2.4rem; }
 }
 
 @keyframes fade-in { from { opacity: 0; } }

@@ -38,6 +38,8 @@
 }
 
 @media (max-width: 44rem) {
+  /* The zoom buttons' strip takes nothing from the tree. */
+  .board { height: max(38.4rem, 100svh - 6.6rem); }
   .prompt { flex-wrap: wrap; justify-content: end; gap: 0 0.4rem; padding-inline: 0.7rem; }
   .prompt p { flex-basis: 100%; min-height: 2.4em; font-size: 0.98rem; }
 }
