@@ -14,14 +14,32 @@ pub fn in_two_lines(text: Str, longest: Int) -> List<Text> {
   [text]
 }
 
-// The font size at which the lines fit the width, taking a letter to be about half as wide as high.
+// The font size at which the lines fit the width.
 pub fn size_to_fit(lines: [Text], width: F64, largest: F64) -> F64 {
-  letters = lines.map(line => line.char_count()).max() else 0
-  min(largest, width / (0.5 * F64(max(letters, 1))))
+  widest = lines.map(line => width_in_ems(line)).max() else return largest
+  min(largest, width / max(widest, 1.0))
+}
+
+// An estimate, since the font is whichever one the browser has.
+fn width_in_ems(line: Str) -> F64 {
+  var width = 0.0
+  for letter in line.chars {
+    width += match (letter, letter.utf8_size()) {
+      ('M' | 'W', _) => 1.0
+      ('A'..='Z' | 'm' | 'w', _) => 0.75
+      (_, 1) => 0.5
+      (_, 2) => 0.85  // Accented letters, and alphabets such as Greek and Cyrillic.
+      (_, 3) => 1.0  // Scripts with square letters, such as Chinese.
+      else => 1.25  // Emoji.
+    }
+  }
+
+  width
 }
 
 expect in_two_lines("first cousin", 16) == ["first cousin"]
 expect in_two_lines("first cousin once removed", 16) == ["first cousin", "once removed"]
 expect in_two_lines("great-grandmother", 16) == ["great-grandmother"]
 expect size_to_fit(["aunt"], 100.0, 13.0) == 13.0
-expect size_to_fit(["a", "twenty letters, long"], 100.0, 13.0) == 10.0
+expect size_to_fit(["a", "a line of 20 letters"], 100.0, 13.0) == 10.0
+expect size_to_fit(["さくら"], 30.0, 13.0) == 10.0
