@@ -81,3 +81,8 @@ pub fn sprawl(seed: u32, size: Int = 16) -> Family {
 
   tree
 }
+
+// Every other one is a full portrait, in which there's the most to go wrong with a drawing.
+pub fn small_or_full(steps: [Growth], seed: u32) -> Family {
+  if seed % 2 == 0 { grow(steps) } else { sprawl(seed) }
+}

@@ -1,6 +1,6 @@
 import ./cards { Move }
 import ./draft { Game }
-import ./helpers { Growth, grow, join, man, trio, woman }
+import ./helpers { Growth, join, man, small_or_full, trio, woman }
 
 test "an only child stands below the middle of her parents" {
   layout = lay_out(trio())
@@ -14,8 +14,8 @@ test "two sisters share one branch" {
   expect lay_out(tree).branches.map(it => (it.left, it.stem, it.right)) == [(0, some(1), 2)]
 }
 
-test "nobody overlaps or is outside the grid" (steps: List<Growth>) {
-  layout = lay_out(grow(steps))
+test "nobody overlaps or is outside the grid" (steps: List<Growth>, seed: u32) {
+  layout = lay_out(small_or_full(steps, seed))
   for id, cell in layout.cells {
     expect 0 <= cell.column <= layout.columns - 2 and 0 <= cell.row < layout.rows
     for other in layout.cells[..id] {
@@ -24,8 +24,11 @@ test "nobody overlaps or is outside the grid" (steps: List<Growth>) {
   }
 }
 
-test "partners are side by side, and children are in the row below" (steps: List<Growth>) {
-  tree = grow(steps)
+test "partners are side by side, and children are in the row below" (
+  steps: List<Growth>,
+  seed: u32,
+) {
+  tree = small_or_full(steps, seed)
   cells = lay_out(tree).cells
   for a, cell in cells {
     for b, other in cells {
@@ -37,8 +40,8 @@ test "partners are side by side, and children are in the row below" (steps: List
   }
 }
 
-test "two households' lines never run together" (steps: List<Growth>) {
-  all = lay_out(grow(steps)).branches
+test "two households' lines never run together" (steps: List<Growth>, seed: u32) {
+  all = lay_out(small_or_full(steps, seed)).branches
   for at, a in all {
     for b in all[..at] {
       expect a.row != b.row or a.lane != b.lane or a.right < b.left or b.right < a.left
@@ -71,8 +74,8 @@ test "a half brother who stands below your parents doesn't look like their son" 
   expect not has_stem_on_wrong_child(layout) and layout.branches.all(it => not it.is_stem_aside)
 }
 
-test "no stem seems to lead to another household's child" (steps: List<Growth>) {
-  expect not has_stem_on_wrong_child(lay_out(grow(steps)))
+test "no stem seems to lead to another household's child" (steps: List<Growth>, seed: u32) {
+  expect not has_stem_on_wrong_child(lay_out(small_or_full(steps, seed)))
 }
 
 test "where two branches have to cross, one stem steps aside" {

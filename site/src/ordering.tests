@@ -1,4 +1,4 @@
-import ./helpers { Growth, grow, join, man, trio, woman }
+import ./helpers { Growth, join, man, small_or_full, trio, woman }
 
 fn names(tree: Family) -> List<Text> {
   order(tree).map(row => row.flat_map(chain => chain).map(id => tree.people[id].name).join(" "))
@@ -17,8 +17,11 @@ test "each side of the family keeps to its own side" {
   expect names(tree) == ["Gran Gramps", "Aunt Mom Dad Unc", "Kit Ada Coz"]
 }
 
-test "everyone is listed once, and next to each of their partners" (steps: List<Growth>) {
-  tree = grow(steps)
+test "everyone is listed once, and next to each of their partners" (
+  steps: List<Growth>,
+  seed: u32,
+) {
+  tree = small_or_full(steps, seed)
   all = order(tree).flat_map(row => row)
   expect all.flat_map(chain => chain).sorted() == List.filled_by(tree.people.size, id => Id(id))
   for chain in all {
