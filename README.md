@@ -9,6 +9,14 @@ Choose a card, and then someone in your tree who has a green ring. Choosing anyo
 
 It's written in Stet, whose pages are experimental. This one has only been tried in Chromium.
 
+## Open questions
+The spec doesn't settle these. Each says what's built, and then the alternative.
+- **Should a rival always meet a goal when they can?** They weigh it against their other goals, and passed one up 11 times in 2,000 games. Meeting a goal could come first. They also don't count the seats for those who only link a goal's people to the tree, such as the cousin above a cousin once removed, so they can still keep a seat for a goal that can't be met.
+- **May a player see the next pack and then take their pick back?** They can, on every turn but the last, and they see the rivals' picks too. A pick could be confirmed before the packs move instead.
+- **Whose relationships does a rival's photograph show?** It shows everyone's to that rival, since their family isn't related to you. It could have no labels.
+- **Does a game in progress have to outlast a rollback?** Only the player's moves are saved, so it doesn't. A build with two editions shows no game of the third, and one from before editions replays any game with its own rivals, which lost or changed about four games in ten. Saving the rivals' moves would end the need for editions.
+- **May a tree's lines cross?** They do in about 4% of finished families. Untangling them all would mean parting some couples, or drawing someone twice.
+
 ## The rules
 - There are three rounds, each of five picks from packs of six. Packs go left, right and left, and a pack's last card is thrown away. You can discard the card that you pick, and take back your latest pick until the game ends.
 - A portrait has 16 seats, and starts with you and your parents.
@@ -23,7 +31,7 @@ It's written in Stet, whose pages are experimental. This one has only been tried
 - The highest total wins, and a tie is shared. In a rival's photograph, the labels give everyone's relationship to that rival.
 
 ## What's proved
-These hold for every family and every card. Most are about a call that returns, so they don't rule out a panic. Attaching a card is also proved never to panic or hang.
+These hold for every family and every card. Most are about a call that returns, so they don't rule out a panic. Attaching a card is also proved never to panic or hang. They take on trust the three one-line definitions of a parent, a full sibling and a partner in family.stet, which the code shares.
 - Nobody is their own ancestor, every parent is 18 to 50 years older than their children, and no family has more than 16 people. The limits on partners, siblings and the number of children hold too.
 - Everyone has one home, at most two parents and at most two marriages, and there's exactly one route from you to each person.
 - A card is accepted exactly where the rules allow it, and the page is offered just those places, each with the points that it would really add. Which reason a refusal gives, and the ★, are only tested.
@@ -36,10 +44,10 @@ These hold for every family and every card. Most are about a call that returns, 
 ## What's only tested
 - How rivals rate a move is compared with a plain model of the rule above, with three goals at a time. Groundwork is compared with trying every card that turns up in 200 decks, apart from the kind that needs two cards, which is checked by hand. No card of a deck brings back a goal that was out of reach.
 - Every label in a generated family is followed back to its owner by a separate dictionary, and the usual words are also checked by hand. Each goal is compared with a separate reading of its wording.
-- Nobody in a deck shares a name, and no two players share a goal.
-- On generated families, nobody overlaps in the tree, partners stand side by side, and everyone has one chair in the photograph. Lines in a tangled tree can still cross.
-- Taking a pick back, and the saved game, with two tabs playing at once. For each edition, 40 deals are pinned, so a change to the deck or the rivals that would rewrite saved games fails a test.
-- What the page shows. The page tests play a whole game, and read back its cards, tree, scores and photographs.
+- How a game begins: each player has their parents, nobody in a deck shares a name, and no two players share a goal.
+- On generated families, nobody overlaps in the tree, partners stand side by side, and everyone has one chair in the photograph. The player's name fits its place, in the fonts that the tests' browser has.
+- Taking a pick back, and the saved game, with two tabs playing at once. For each edition, 40 deals are pinned, which catches most changes to the deck or the rivals that would rewrite saved games. One that alters only a rare pick can get past them.
+- What the page shows. The page tests play a whole game, and read back its cards, tree, scores and photographs. They also check that a zoomed tree follows the keyboard's focus, and that the zoom buttons cover nobody.
 
 ## What's checked as it runs
 - A card's twins are children of the same age.
