@@ -13,9 +13,9 @@ It's written in Stet, whose pages are experimental. This one has only been tried
 The spec doesn't settle these. Each says what's built, and then the alternative.
 - **Should a rival always meet a goal when they can?** They weigh it against their other goals, and passed one up 11 times in 2,000 games. Meeting a goal could come first. They also don't count the seats for those who only link a goal's people to the tree, such as the cousin above a cousin once removed, so they can still keep a seat for a goal that can't be met.
 - **May a player see the next pack and then take their pick back?** They can, on every turn but the last, and they see the rivals' picks too. A pick could be confirmed before the packs move instead.
-- **Whose relationships does a rival's photograph show?** It shows everyone's to that rival, since their family isn't related to you. It could have no labels.
+- **Whose relationships does a rival's photograph show?** It shows everyone's to that rival, since their family isn't related to you. Only your own photograph could be labeled instead.
 - **Does a game in progress have to outlast a rollback?** Only the player's moves are saved, so it doesn't. A build with two editions shows no game of the third, and one from before editions replays any game with its own rivals, which lost or changed about four games in ten. Saving the rivals' moves would end the need for editions.
-- **May a tree's lines cross?** They do in about 4% of finished families. Untangling them all would mean parting some couples, or drawing someone twice.
+- **May a tree's lines cross?** They do in about 4% of finished families. A wider search for an order might untangle some, but people would move about more from turn to turn.
 
 ## The rules
 - There are three rounds, each of five picks from packs of six. Packs go left, right and left, and a pack's last card is thrown away. You can discard the card that you pick, and take back your latest pick until the game ends.
