@@ -29,8 +29,8 @@ fn width_in_ems(line: Str) -> F64 {
       ('A'..='Z' | 'm' | 'w', _) => 0.75
       (_, 1) => 0.5
       (_, 2) => 0.85  // Accented letters, and alphabets such as Greek and Cyrillic.
-      (_, 3) => 1.0  // Scripts with square letters, such as Chinese.
-      else => 1.25  // Emoji.
+      (_, 3) => 1.0   // Scripts with square letters, such as Chinese.
+      else => 1.25    // Emoji.
     }
   }
 
