@@ -9,26 +9,26 @@ Choose a card, and then someone in your tree who has a green ring. Choosing anyo
 
 It's written in Stet, whose pages are experimental. This one has only been tried in Chromium.
 
-## Open questions
-The spec doesn't settle these. Each says what's built, and then the alternative.
-- **Should a rival always meet a goal when they can?** They weigh it against their other goals, and passed one up 11 times in 2,000 games. Meeting a goal could come first. They also don't count the seats for those who only link a goal's people to the tree, such as the cousin above a cousin once removed, so they can still keep a seat for a goal that can't be met.
-- **May a player see the next pack and then take their pick back?** They can, on every turn but the last, and they see the rivals' picks too. A pick could be confirmed before the packs move instead.
-- **Whose relationships does a rival's photograph show?** It shows everyone's to that rival, since their family isn't related to you. Only your own photograph could be labeled instead.
-- **Does a game in progress have to outlast a rollback?** Only the player's moves are saved, so it doesn't. A build with two editions shows no game of the third, and one from before editions replays any game with its own rivals, which lost or changed about four games in ten. Saving the rivals' moves would end the need for editions.
-- **May a tree's lines cross?** They do in about 4% of finished families. A wider search for an order might untangle some, but people would move about more from turn to turn.
-
 ## The rules
-- There are three rounds, each of five picks from packs of six. Packs go left, right and left, and a pack's last card is thrown away. You can discard the card that you pick, and take back your latest pick until the game ends.
+- There are three rounds, each of five picks from packs of six. Packs go left, right and left, and a pack's last card is thrown away. You can discard the card that you pick, and take back your latest pick until the game ends, even though you've seen the next pack by then.
 - A portrait has 16 seats, and starts with you and your parents.
 - A parent is 18 to 50 years older than each child. Partners are 21 or over, and within 20 years of each other. A couple or a single parent has up to four children, within 20 years of each other.
 - Anyone can marry anyone, up to twice. Whoever marries a single parent becomes the children's other parent. A mother card can't go to someone who has a mother, and likewise a father card.
 - A half sibling scores 4, a cousin 3, an aunt, uncle, niece or nephew 2, and any other newcomer 1. Only blood ties count for the higher scores, and half, great and removed ones count in full.
 - Each player has three of the sixteen secret goals. A goal pays once, counts each person once, and counts half relatives unless it says "full". Full siblings of the same age are twins.
-- A rival makes the pick that takes them furthest toward their own goals, and goes by points only in a tie. Each person toward a goal is worth their share of its reward, beginning a goal is worth half a share more, and meeting it is worth the reward again. While there's a later pick for every empty seat, keeping a seat counts as one point in a tie.
+- A rival makes the pick that takes them furthest toward their own goals, and goes by points only in a tie. Each person toward a goal is worth their share of its reward, beginning a goal is worth half a share more, and meeting it is worth the reward again. While there's a later pick for every empty seat, keeping a seat counts as one point in a tie. So a rival may pass up meeting a goal for more progress on the others.
 - Groundwork begins a goal too, so it counts as progress. It's a relative through whom one more card could count, such as an aunt for a goal of cousins, and for cousins once removed, also an aunt or uncle who needs two. A deck has to be able to hold such cards, and a seat and a pick have to be left for each. Only six goals have groundwork: Cousin Club, Little Uncle, Better Halves, The Fun One, Who Is That? and Living History.
-- Progress counts only if enough seats and picks are then left to meet the goal, given the best of cards. So a rival ignores a goal that's out of reach, and on the last pick they either meet a goal or go by points.
-- A saved game keeps the rivals that it began with. Those of the first two editions go on with a goal that's out of reach, and those of the first also count groundwork that no card could build on.
+- Progress counts only if enough seats and picks are then left to meet the goal, given the best of cards. So a rival ignores a goal that's out of reach, and on the last pick they either meet a goal or go by points. Reach doesn't count the relatives who only link a goal's people to the tree, such as the cousin above a cousin once removed, so a rival can still keep a seat for a goal that can't be met.
+- A game in progress has to outlast an update, but needn't outlast a rollback. A saved game keeps the rivals that it began with. Those of the first two editions go on with a goal that's out of reach, and those of the first also count groundwork that no card could build on.
 - The highest total wins, and a tie is shared. In a rival's photograph, the labels give everyone's relationship to that rival.
+
+## What the page shows
+- A tree's lines lead only to real parents, children, siblings and partners. They may cross, and where two households' lines do, one hops over the other. Only the lines of one household are joined.
+- Every line is seen whole while the tree isn't zoomed in.
+- Each photograph has a list of the people in it, each once, with their name, their age and the relationship on their placard. It goes from the back row to the front, and from left to right. "Take another" moves nobody, so the list is true of every take. It isn't part of the saved picture.
+- On a phone of 390 by 800, each goal's name and count are in sight together with the tree and all six cards.
+- While a card is held, a ★ marks each goal whose count it could raise, wherever it's played. Groundwork gets no ★, and nor does a goal that's met.
+- A goal that nobody counts toward yet has a hint, which never asks for someone who's already in the tree.
 
 ## What's proved
 These hold for every family and every card. Most are about a call that returns, so they don't rule out a panic. Attaching a card is also proved never to panic or hang. They take on trust the three one-line definitions of a parent, a full sibling and a partner in family.stet, which the code shares.
