@@ -1,4 +1,5 @@
 import ./helpers { join, man, trio, woman }
+import ./tracing { Point, Stroke, bundles, strokes }
 
 test "a couple's line runs from their rings to each of their children" {
   var tree = trio()
@@ -14,4 +15,57 @@ test "sisters whose parents aren't pictured have a line with no stem" {
   join(edit tree, woman("Sis", 20), :sibling, "Ada")
   grid = lay_out(tree)
   expect descent(grid.branches[0], grid) == "M-60 -74H60M-60 -74V-61M60 -74V-61"
+}
+
+fn drawn(grid: Layout) -> List<Stroke> {
+  grid.branches.flat_map(branch => strokes(descent(branch, grid)))
+}
+
+// The households that a player finds by following each line to its ends. A line ends at the top of
+// a child's face, and under a single parent's label or halfway between a couple.
+fn households_shown(tree: Family) -> List<Household> {
+  grid = lay_out(tree)
+  everyone = List.filled_by(tree.people.size, id => Id(id))
+  bundles(drawn(grid)).map(bundle => {
+    ends = bundle.flat_map(stroke => [stroke.from, stroke.to])
+    Household {
+      parents: everyone.filter(id => {
+        (x, y) = center(id, grid)
+        [(x, y + 84), (x - 60, y + 6), (x + 60, y + 6)].any(it => {
+          ends.has(Point { x: it.0, y: it.1 })
+        })
+      }),
+      children: everyone.filter(id => {
+        (x, y) = center(id, grid)
+        ends.has(Point { x, y: y - 34 })
+      }),
+    }
+  })
+}
+
+fn ties_shown(tree: Family) -> List<Text> {
+  households_shown(tree).map(household => {
+    [household.parents, household.children]
+      .map(ids => ids.map(id => tree.people[id].name).join(" "))
+      .join(" > ")
+  })
+}
+
+test "a father whose line crosses two brothers' line is his own daughter's father alone" {
+  var tree = trio()
+  join(edit tree, woman("Nell", 38), :second_spouse, "Dad")
+  join(edit tree, man("Pablo", 34), :sibling, "Dad")
+  join(edit tree, man("Tomas", 75), :parent, "Nell")
+  join(edit tree, man("Boris", 75), :parent, "Mom")
+  join(edit tree, man("Jin", 68), :second_spouse, "Mom")
+  expect ties_shown(tree).sorted()
+    == [" > Dad Pablo", "Boris > Mom", "Mom Dad > Ada", "Tomas > Nell"]
+}
+
+test "a line to three children has no hop or gap" {
+  var tree = trio()
+  join(edit tree, woman("Sis", 20), :sibling, "Ada")
+  join(edit tree, man("Bro", 22), :sibling, "Ada")
+  expect ties_shown(tree) == ["Mom Dad > Ada Sis Bro"]
+  expect drawn(lay_out(tree)).all(stroke => not stroke.is_hop)
 }
