@@ -1,4 +1,4 @@
-import ./helpers { join, man, trio, woman }
+import ./helpers { Growth, join, man, small_or_full, sprawl, trio, woman }
 import ./tracing { Point, Stroke, bundles, strokes }
 
 test "a couple's line runs from their rings to each of their children" {
@@ -68,4 +68,36 @@ test "a line to three children has no hop or gap" {
   join(edit tree, man("Bro", 22), :sibling, "Ada")
   expect ties_shown(tree) == ["Mom Dad > Ada Sis Bro"]
   expect drawn(lay_out(tree)).all(stroke => not stroke.is_hop)
+}
+
+test "following the lines leads to each household's own people, and to nobody else" (
+  steps: List<Growth>,
+  seed: u32,
+) {
+  expect_true_lines(small_or_full(steps, seed))
+}
+
+// Few families have three lanes or a stem that steps aside, so this takes many.
+test "the lines are true in 600 full portraits" {
+  set_time_limit(120s)
+  for seed in 0..600 { expect_true_lines(sprawl(u32(seed))) }
+}
+
+fn expect_true_lines(tree: Family) {
+  real = tree.households.filter(it => {
+    not it.children.is_empty() and it.parents.size + it.children.size >= 2
+  })
+
+  expect households_shown(tree).sorted_by(it => it.children) == real.sorted_by(it => it.children)
+
+  // Each hop has one line through its middle, which goes on well past it, and nothing else near.
+  all = drawn(lay_out(tree))
+  for hop in all.filter(it => it.is_hop) {
+    arch = hop.area()
+    near = all.filter(it => it.area().gap(arch) < 5 and not it.meets(hop)).map(it => it.area())
+    expect near is [under]
+      and under.left == under.right
+      and 2 * under.left == arch.left + arch.right
+    expect near[0].top <= arch.top - 5 and near[0].bottom >= arch.bottom + 10
+  }
 }

@@ -30,6 +30,10 @@ pub fn strokes(path: Str) -> List<Stroke> {
   found
 }
 
+pub fn Stroke.meets(self, other: Stroke) -> Bool {
+  [@from, @to].any(end => end == other.from or end == other.to)
+}
+
 pub data Area { left: Int, top: Int, right: Int, bottom: Int }
 
 pub fn Stroke.area(self) -> Area {
@@ -53,7 +57,7 @@ const plain_gap = 10
 // A hop goes on at its own two ends, and passes whatever is under it.
 fn look_joined(a: Stroke, b: Stroke) -> Bool {
   if a.is_hop or b.is_hop {
-    return [a.from, a.to].any(end => end == b.from or end == b.to)
+    return a.meets(b)
   }
 
   a.area().gap(b.area()) < plain_gap
