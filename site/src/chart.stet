@@ -13,6 +13,15 @@ const radius = 34
 // How far below the middle of a face its labels end.
 const label_depth = 86
 
+// How far above the middle of a face the lowest lane runs, and how far apart the lanes are.
+const lane_rise = 47
+const lane_spacing = 22
+
+const hop_radius = 11
+
+// The room above a row's top lane for a hop, or for a stem to step aside.
+const headroom = 14
+
 // Whether the card in hand can be attached to a person, and the most that it would gain there.
 pub type Mark = open(gain: Int, advances_a_goal: Bool) | closed
 
@@ -32,7 +41,7 @@ pub view Chart(
 
   // A small family isn't blown up to fill the page.
   live width = max(@grid.columns * column_width + 20, 400)
-  live height = max(@grid.rows * row_height + 4, 400)
+  live height = max(height_of(@grid.rows, @grid) + 4, 400)
 
   <svg
     class="chart"
@@ -120,30 +129,79 @@ fn center(id: Id, grid: Layout) -> (Int, Int) {
 
 // The middle of the whole tree is at 0, 0.
 fn x_of(column: Int, grid: Layout) -> Int { (2 * column + 2 - grid.columns) * column_width / 2 }
-fn y_of(row: Int, grid: Layout) -> Int { (2 * row - grid.rows) * row_height / 2 + 46 }
+
+fn y_of(row: Int, grid: Layout) -> Int {
+  height_of(row + 1, grid) - height_of(grid.rows, grid) / 2 - row_height + 46
+}
+
+// The height of the first `rows` rows, each with the lanes above it.
+fn height_of(rows: Int, grid: Layout) -> Int {
+  var height = rows * row_height
+  for row in 1..rows {
+    lanes = lanes_above(row, grid)
+    if lanes > 1 { height += (lanes - 1) * lane_spacing + headroom }
+  }
+
+  height
+}
+
+fn lanes_above(row: Int, grid: Layout) -> Int {
+  grid.branches.filter(it => it.row == row).map(it => it.lane + 1).max() else 0
+}
+
+fn lane_y(branch: Branch, grid: Layout) -> Int {
+  lanes_below = lanes_above(branch.row, grid) - 1 - branch.lane
+  y_of(branch.row, grid) - lane_rise - lanes_below * lane_spacing
+}
 
 // The path from a household's parents down to its lane, along it, and down to each child.
 fn descent(branch: Branch, grid: Layout) -> Text {
-  (parents_y, children_y) = (y_of(branch.row - 1, grid), y_of(branch.row, grid))
-  lanes = 1 + (grid.branches.filter(it => it.row == branch.row).map(it => it.lane).max() else 0)
-  room = row_height - label_depth - radius
-  lane_y = parents_y + label_depth + room * (2 * branch.lane + 1) / (2 * lanes)
-
-  var ends = branch.household.children.map(child => center(child, grid).0)
-  var stem = ""
-  if branch.stem is some(column) {
-    // A couple's stem hangs from their rings, and a single parent's from under their label.
-    top = parents_y + (if branch.household.parents.size == 2 { 6 } else { label_depth - 2 })
-    x = x_of(column, grid) + (if branch.is_stem_aside { 7 } else { 0 })
-    stem = "M{x} {top}V{lane_y}"
-    ends.push(x)
-  }
-
-  ends.sort()
-  var path = "M{ends[0]} {lane_y}H{ends[ends.size - 1]}{stem}"
+  y = lane_y(branch, grid)
+  var path = along_lane(branch, grid) + stem(branch, grid)
   for child in branch.household.children {
-    path.add("M{center(child, grid).0} {lane_y}V{children_y - radius}")
+    (x, face_y) = center(child, grid)
+    path.add("M{x} {y}V{face_y - radius}")
   }
 
   path
+}
+
+// The line along a branch's lane hops over each line of another household that's in its way.
+fn along_lane(branch: Branch, grid: Layout) -> Text {
+  var ends = children_xs(branch, grid), in_the_way = List<Int>()
+  if stem_x(branch, grid) is some(x) { ends.push(x) }
+  for other in grid.branches.filter(it => it.row == branch.row) {
+    if other.lane < branch.lane { in_the_way.extend(children_xs(other, grid)) }
+    if other.lane > branch.lane and stem_x(other, grid) is some(x) { in_the_way.push(x) }
+  }
+
+  ends.sort()
+  (left, right, y) = (ends[0], ends[ends.size - 1], lane_y(branch, grid))
+  hops = in_the_way.filter(x => left < x < right).sorted().map(x => {
+    "H{x - hop_radius}A{hop_radius} {hop_radius} 0 0 1 {x + hop_radius} {y}"
+  })
+
+  "M{left} {y}{hops.join("")}H{right}"
+}
+
+// A couple's stem hangs from their rings, and a single parent's from under their label.
+fn stem(branch: Branch, grid: Layout) -> Text {
+  (some(column), some(x)) = (branch.stem, stem_x(branch, grid)) else return ""
+  parents_y = y_of(branch.row - 1, grid)
+  top = parents_y + (if branch.household.parents.size == 2 { 6 } else { label_depth - 2 })
+  step = if branch.is_stem_aside { "V{parents_y + label_depth + 6}H{x}" } else { "" }
+  "M{x_of(column, grid)} {top}{step}V{lane_y(branch, grid)}"
+}
+
+// Where a stem comes down through the lanes. If it steps aside, that's by half a column toward its
+// own children, where no other line comes down.
+fn stem_x(branch: Branch, grid: Layout) -> Int? {
+  column = try branch.stem
+  x = x_of(column, grid)
+  if not branch.is_stem_aside { return x }
+  if branch.left < column { x - column_width / 2 } else { x + column_width / 2 }
+}
+
+fn children_xs(branch: Branch, grid: Layout) -> List<Int> {
+  branch.household.children.map(child => center(child, grid).0)
 }

@@ -16,7 +16,7 @@ pub data Branch {
   right: Int,
   lane: Int = 0,
   // When two branches cross, no order of lanes may keep a stem off the line to the other's child.
-  // The stem is then drawn a little to one side.
+  // The stem then steps to one side, above the lanes.
   is_stem_aside: Bool = false,
 }
 
