@@ -1,6 +1,7 @@
 // These need a real browser, since they're about the pointer and the size of the screen.
-import test_tabs { BrowserTab, css, open_blank_tab, wait }
-import ./sitting { card, discard, pack, person, play, start }
+import test_tabs { BrowserTab, css, open_blank_tab, open_tab, wait }
+import ./record { Record }
+import ./sitting { card, discard, drafted, is_inside, pack, person, play, resume, start }
 
 with test_tabs
 
@@ -40,10 +41,7 @@ test "a phone can play by touch, and no screen is wider than it" {
 
 // Whether all of the focused person's face can be seen.
 fn shows_focus(tab: BrowserTab) -> Bool {
-  face = tab.bounding_box(css(".person:focus .frame"))
-  frame = tab.bounding_box(css(".zoomable-frame"))
-  frame.x <= face.x <= frame.x + frame.width - face.width
-    and frame.y <= face.y <= frame.y + frame.height - face.height
+  is_inside(tab.bounding_box(css(".person:focus .frame")), tab.bounding_box(css(".zoomable-frame")))
 }
 
 test "Tab brings someone into view in a zoomed tree, before Enter plays the card on them" {
@@ -114,4 +112,23 @@ test "the zoom buttons cover no part of a tree, a photograph or a tab, at any wi
       expect (width, has_buttons_clear(tab)) == (width, true)
     }
   }
+}
+
+fn has_whole_lines(tab: BrowserTab) -> Bool {
+  frames = [".zoomable-frame", ".chart"].map(it => tab.bounding_box(css(it)))
+  lines = tab.bounding_boxes(css(".descent, .marriage"))
+  frames.all(frame => lines.all(line => is_inside(line, frame)))
+}
+
+// A stepmother, an uncle, the stepmother's sister, an aunt and a son.
+fn three_pairs_of_siblings() -> Record {
+  drafted(3, [("second wife", 2), ("brother", 2), ("sister", 3), ("sister", 1), ("son", 0)])
+}
+
+test "the lines of three pairs of siblings in the top row aren't cut off" {
+  set_time_limit(120s)
+  tab = open_tab("/")
+  tab.resize(1366, 800)
+  resume(tab, three_pairs_of_siblings())
+  expect tab.count(css(".person")) == 8 and has_whole_lines(tab)
 }

@@ -1,6 +1,10 @@
-// Steps that the page tests share. They all play deal 3 as Ada, whose parents are Flo and Leo, and
+// Steps that the page tests share. Most of them play deal 3 as Ada, whose parents are Flo and Leo, and
 // whose goals are four teenagers, three half siblings and three grandparents.
-import test_tabs { BrowserTab, css, open_tab }
+import json
+import test_tabs { BoundingBox, BrowserTab, css, open_tab }
+import ./cards { Move, Spot, placements }
+import ./family { Id }
+import ./record { Deal, Record }
 
 pub fn start() -> BrowserTab {
   tab = open_tab("/")
@@ -59,4 +63,31 @@ pub fn finished() -> BrowserTab {
   play(tab, 13)
   discard(tab, 2)
   tab
+}
+
+// A game in which Ada plays cards with these titles on these people, in this order. She discards
+// until each one turns up.
+pub fn drafted(deal: Deal, wanted: [(Str, Id)] = []) -> Record {
+  var record = Record { deal, name: "Ada", sex: :female, style: 0, edition: :third }
+  for (title, anchor) in wanted {
+    spot = Spot { anchor }
+    loop {
+      player = (record.replay() else panic("deal {deal} has no {title} for her")).players[0]
+      card = player.pack.find_where(it => {
+        it.title() == title and placements(player.tree, it).any(place => place.spot == spot)
+      })
+
+      record.add(Move { card: card else 0, spot: card.map(_ => spot) })
+      if card is not none { break }
+    }
+  }
+
+  record
+}
+
+pub fn resume(tab: BrowserTab, record: Record) { tab.store(:local, "game", json.encode(record)) }
+
+pub fn is_inside(part: BoundingBox, whole: BoundingBox) -> Bool {
+  whole.x <= part.x <= whole.x + whole.width - part.width
+    and whole.y <= part.y <= whole.y + whole.height - part.height
 }
