@@ -132,3 +132,21 @@ test "the lines of three pairs of siblings in the top row aren't cut off" {
   resume(tab, three_pairs_of_siblings())
   expect tab.count(css(".person")) == 8 and has_whole_lines(tab)
 }
+
+test "every tree's lines are seen whole, in the draft and the results, on a laptop and a phone" {
+  set_time_limit(120s)
+  tab = open_tab("/")
+  tab.set_reduced_motion(true)
+  var record = three_pairs_of_siblings()
+  is_over = each(false, true)
+  if is_over { record.sit_out() }
+  resume(tab, record)
+  if is_over { tab.click("Tree") }
+  for width in [1366, 390] {
+    tab.resize(width, 800)
+    for family in ["Hana's family", "Theo's family", "Your family"] {
+      tab.click(family)
+      expect (width, family, has_whole_lines(tab)) == (width, family, true)
+    }
+  }
+}

@@ -39,13 +39,11 @@ pub view Chart(
   live names = labels(tree, own_label: own_label)
   live looks = family_looks(tree)
 
-  // A small family isn't blown up to fill the page.
-  live width = max(@grid.columns * column_width + 20, 400)
-  live height = max(height_of(@grid.rows, @grid) + 4, 400)
+  (width, height) = picture_size(@grid)
 
   <svg
     class="chart"
-    viewBox="{-@width / 2} {-@height / 2} {@width} {@height}"
+    viewBox="{-width / 2} {-height / 2} {width} {height}"
     role="group"
     aria-label={title}
   >
@@ -121,6 +119,11 @@ view Marriage(household: Household, grid: Layout) {
     <circle cx="-3.5" r="5.5"/>
     <circle cx="3.5" r="5.5"/>
   </g>
+}
+
+// A small family isn't blown up to fill the page.
+fn picture_size(grid: Layout) -> (Int, Int) {
+  (max(grid.columns * column_width + 20, 400), max(height_of(grid.rows, grid) + 4, 400))
 }
 
 fn center(id: Id, grid: Layout) -> (Int, Int) {

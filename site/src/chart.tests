@@ -1,5 +1,5 @@
 import ./helpers { Growth, join, man, small_or_full, sprawl, trio, woman }
-import ./tracing { Point, Stroke, bundles, strokes }
+import ./tracing { Area, Point, Stroke, bundles, strokes }
 
 test "a couple's line runs from their rings to each of their children" {
   var tree = trio()
@@ -63,6 +63,18 @@ test "a father whose line crosses two brothers' line is his own daughter's fathe
     == [" > Dad Pablo", "Boris > Mom", "Mom Dad > Ada", "Tomas > Nell"]
 }
 
+test "three pairs of siblings in the top row each have a whole line of their own" {
+  var tree = trio()
+  join(edit tree, woman("Nell", 38), :second_spouse, "Dad")
+  join(edit tree, man("Pablo", 34), :sibling, "Dad")
+  join(edit tree, woman("Jade", 40), :sibling, "Nell")
+  join(edit tree, woman("Bea", 45), :sibling, "Mom")
+  join(edit tree, man("Max", 4), :child, "Ada")
+  expect ties_shown(tree).sorted()
+    == [" > Dad Pablo", " > Mom Bea", " > Nell Jade", "Ada > Max", "Mom Dad > Ada"]
+  expect_whole_lines(tree)
+}
+
 test "a line to three children has no hop or gap" {
   var tree = trio()
   join(edit tree, woman("Sis", 20), :sibling, "Ada")
@@ -78,10 +90,18 @@ test "following the lines leads to each household's own people, and to nobody el
   expect_true_lines(small_or_full(steps, seed))
 }
 
+test "every line is well inside the picture" (steps: List<Growth>, seed: u32) {
+  expect_whole_lines(small_or_full(steps, seed))
+}
+
 // Few families have three lanes or a stem that steps aside, so this takes many.
-test "the lines are true in 600 full portraits" {
+test "the lines are true and whole in 600 full portraits" {
   set_time_limit(120s)
-  for seed in 0..600 { expect_true_lines(sprawl(u32(seed))) }
+  for seed in 0..600 {
+    tree = sprawl(u32(seed))
+    expect_true_lines(tree)
+    expect_whole_lines(tree)
+  }
 }
 
 fn expect_true_lines(tree: Family) {
@@ -100,5 +120,14 @@ fn expect_true_lines(tree: Family) {
       and under.left == under.right
       and 2 * under.left == arch.left + arch.right
     expect near[0].top <= arch.top - 5 and near[0].bottom >= arch.bottom + 10
+  }
+}
+
+fn expect_whole_lines(tree: Family) {
+  grid = lay_out(tree)
+  (width, height) = picture_size(grid)
+  for stroke in drawn(grid) {
+    Area { left, top, right, bottom } = stroke.area()
+    expect max(-left, right) + 10 <= width / 2 and max(-top, bottom) + 10 <= height / 2
   }
 }
