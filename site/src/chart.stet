@@ -19,7 +19,7 @@ const lane_spacing = 22
 
 const hop_radius = 11
 
-// The room above a row's top lane for a hop, or for a stem to step aside.
+// The room above a row's top lane for a hop, for a stem to step aside, or as the picture's margin.
 const headroom = 14
 
 // Whether the card in hand can be attached to a person, and the most that it would gain there.
@@ -140,9 +140,10 @@ fn y_of(row: Int, grid: Layout) -> Int {
 // The height of the first `rows` rows, each with the lanes above it.
 fn height_of(rows: Int, grid: Layout) -> Int {
   var height = rows * row_height
-  for row in 1..rows {
-    lanes = lanes_above(row, grid)
-    if lanes > 1 { height += (lanes - 1) * lane_spacing + headroom }
+  for row in 0..rows {
+    // One lane fits between two rows as they are, but none fits above the top row.
+    (lanes, that_fit) = (lanes_above(row, grid), if row == 0 { 0 } else { 1 })
+    if lanes > that_fit { height += (lanes - 1) * lane_spacing + headroom }
   }
 
   height

@@ -15,7 +15,7 @@ test "sisters whose parents aren't pictured have a line with no stem" {
   var tree = Family(woman("Ada", 27))
   join(edit tree, woman("Sis", 20), :sibling, "Ada")
   grid = lay_out(tree)
-  expect descent(grid.branches[0], grid) == "M-60 -74H60M-60 -74V-61M60 -74V-61"
+  expect descent(grid.branches[0], grid) == "M-60 -67H60M-60 -67V-54M60 -67V-54"
 }
 
 fn drawn(grid: Layout) -> List<Stroke> {
