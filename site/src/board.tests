@@ -2,6 +2,7 @@
 import test_tabs { BrowserTab, css, open_blank_tab, open_tab, wait }
 import ./record { Record }
 import ./sitting { card, discard, drafted, is_inside, pack, person, play, resume, start }
+import ./tracing { Area, strokes }
 
 with test_tabs
 
@@ -149,4 +150,34 @@ test "every tree's lines are seen whole, in the draft and the results, on a lapt
       expect (width, family, has_whole_lines(tab)) == (width, family, true)
     }
   }
+}
+
+// The badges that touch a line, in the drawing's own units.
+fn badges_on_lines(tab: BrowserTab) -> List<Area> {
+  chart = tab.bounding_box(css(".chart"))
+  scale = tab.bounding_box(css(".founder .mat")).width / 68.0
+  (middle_x, middle_y) = (chart.x + chart.width / 2.0, chart.y + chart.height / 2.0)
+  lines = List.filled_by(tab.count(css(".descent, .marriage")), at => {
+    tab.attribute(css(".chart > path:nth-of-type({at + 1})"), "d") else panic("a path has a shape")
+  })
+
+  badges = tab.bounding_boxes(css(".gain rect")).map(box => Area {
+    left: whole((box.x - middle_x) / scale),
+    top: whole((box.y - middle_y) / scale),
+    right: whole((box.x + box.width - middle_x) / scale),
+    bottom: whole((box.y + box.height - middle_y) / scale),
+  })
+
+  badges.filter(badge => strokes(lines.join("")).any(stroke => stroke.area().gap(badge) < 3))
+}
+
+fn whole(number: F64) -> Int { number.round().to_int() else panic("a box is finite") }
+
+test "a stepfather's badge doesn't join him to the line between a mother and her sister" {
+  set_time_limit(120s)
+  tab = start()
+  tab.set_reduced_motion(true)
+  play(tab, 10)
+  tab.click(card("Luca"))
+  expect badges_on_lines(tab) == []
 }
