@@ -181,3 +181,15 @@ test "a stepfather's badge doesn't join him to the line between a mother and her
   tab.click(card("Luca"))
   expect badges_on_lines(tab) == []
 }
+
+test "no badge touches a line or a hop, whichever card is held" {
+  set_time_limit(120s)
+  tab = open_tab("/")
+  tab.set_reduced_motion(true)
+  crossed = drafted(3, [("second wife", 2), ("brother", 2), ("father", 3), ("father", 1)])
+  resume(tab, each(crossed, three_pairs_of_siblings()))
+  for at in 1..=pack(tab).size {
+    tab.click(css("#hand li:nth-child({at}) button"))
+    if tab.count(css(".gain")) > 0 { expect badges_on_lines(tab) == [] }
+  }
+}
