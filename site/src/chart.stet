@@ -99,9 +99,10 @@ view Portrait(person: Person, look: Look, label: Str) {
   </g>
 }
 
+// The badge stays below the lowest lane, so that it hides no line.
 view Gain(points: Int, is_starred: Bool) {
   <circle class="halo" r={radius + 6}/>
-  <g class="gain" class.starred={is_starred} transform="translate(28 -34)">
+  <g class="gain" class.starred={is_starred} transform="translate(34 -25)">
     <rect x="-24" y="-13" width="48" height="26" rx="13"/>
     <text y="6">
       if is_starred { "★" } "+{points}"
