@@ -1,5 +1,5 @@
-import test_tabs { css }
-import ./sitting { card, discard, finished, pack, person, play, prompt, start }
+import test_tabs { BrowserTab, css, open_tab }
+import ./sitting { card, discard, drafted, finished, pack, person, play, prompt, resume, start }
 
 with test_tabs
 
@@ -259,4 +259,27 @@ test "people look the same in the photograph as in the tree" {
   for (name, color) in posed {
     expect tab.attribute(css(".person[aria-label^='{name},'] {sweater}"), "fill") == color
   }
+}
+
+fn hint_for(tab: BrowserTab, title: Str) -> Text {
+  at = tab.texts(css(".goals .title")).find(title) else panic("{title} isn't a goal")
+  tab.texts(css(".goals li:nth-child({at + 1}) .hint")).join("")
+}
+
+test "Living History's hint doesn't ask for a grandparent once there is one" {
+  tab = open_tab("/")
+  resume(tab, drafted(18))
+  expect hint_for(tab, "Living History") == "A grandparent has to come first."
+  resume(tab, drafted(18, [("mother", 1)]))
+  expect tab.texts(css(".person .name")).last() == "Amara, 75"
+  expect hint_for(tab, "Living History") == "Give Amara a parent."
+}
+
+test "The Fun One's hint doesn't ask for a grown-up sister once there is one" {
+  tab = open_tab("/")
+  resume(tab, drafted(642))
+  expect hint_for(tab, "The Fun One").starts_with("You'll need a grown-up brother or sister")
+  resume(tab, drafted(642, [("sister", 0)]))
+  expect tab.texts(css(".person .name")).last() == "June, 30"
+  expect hint_for(tab, "The Fun One") == "Give June children."
 }
