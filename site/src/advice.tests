@@ -2,7 +2,7 @@ import ./cards { Role }
 import ./deck { Dealer }
 import ./draft { Pick }
 import ./family { Person }
-import ./helpers { id_of, join, man, sprawl, trio, woman }
+import ./helpers { Growth, grow, id_of, join, man, sprawl, trio, woman }
 
 fn blended() -> Player {
   var tree = trio()
@@ -80,4 +80,52 @@ test "a card that's refused always gets a reason" (seed: u32, size: u8) {
   player = Player { tree: sprawl(seed, size: 3 + size % 14), goals: [] }
   card = dealer.deck()[0]
   for id in 0..player.tree.people.size { expect outlook(player, card, id).ends_with(".") }
+}
+
+// Whether the hint's words ask for someone like this. A new hint has to be read here too.
+fn asks_for(words: Str, tree: Family, id: Id, label: Str) -> Bool {
+  age = tree.people[id].age
+  kin = label.strip_prefix("half ") else label
+  is_grandparent = label is "grandmother" | "grandfather"
+  match words {
+    "Give your aunts and uncles children." => kin == "first cousin"
+    "A late baby for a parent's second marriage helps." => tree.parents_of(id) is [a, b]
+      and (tree.partners_of(a).get(1) == b or tree.partners_of(b).get(1) == a)
+    "Give your parents sisters." => kin == "aunt"
+    "Let a parent remarry, and then add children." =>
+      label is "stepmother" | "stepfather" | "half sister" | "half brother"
+    "Give your parents parents." | "Add grandparents, and then their siblings." => is_grandparent
+    "A grandparent has to come first." => is_grandparent
+    "Anyone's children will do." => age < 13
+    "A second spouse can remarry too." => tree.partners_of(id).size == 2
+    "You'll need a grown-up brother or sister." => kin is "sister" | "brother" and age >= 18
+    "That's a cousin's child, or a parent's cousin." =>
+      kin.ends_with("cousin once removed") and not kin.has('\'')
+    "Give your parents more children." => label is "sister" | "brother"
+    "Any full siblings of the same age count." => any other, person in tree.people {
+      tree.are_full_siblings(id, other) and person.age == age
+    }
+    "Anyone from 13 to 19 will do." => 13 <= age <= 19
+    "Spouses count, and so do their families." =>
+      ["wife", "husband", "step", "-in-law"].any(word => label.contains(word))
+    else => panic("who does this ask for? {words}")
+  }
+}
+
+test "no hint asks for someone who's already in the tree" (
+  steps: List<Growth>,
+  seed: u32,
+  size: u8,
+) {
+  var needless = List<Text>()
+  for tree in [grow(steps), sprawl(seed, size: 3 + size % 14)] {
+    for progress in score(tree, Goal.all).goals.filter(it => it.counted.is_empty()) {
+      words = hint(progress.goal)
+      for id, label in labels(tree) {
+        if asks_for(words, tree, id, label) { needless.push("{label}: {words}") }
+      }
+    }
+  }
+
+  expect needless == []
 }
