@@ -73,7 +73,7 @@ pub view Goals(goals: [Progress], tree: Family, gives_hints: Bool = false) {
         if not progress.counted.is_empty() {
           <span class="counted">{progress.counted.map(id => tree.people[id].name).join(", ")}</span>
         } else if gives_hints {
-          <span class="hint">{hint(goal)}</span>
+          <span class="hint">{hint(goal, tree)}</span>
         }
       </li>
     }
