@@ -37,7 +37,8 @@ section { padding: 0.9rem 1rem; }
 }
 
 @media (max-width: 60rem) {
-  .results { grid-template: "gallery" "verdict" "breakdown" / minmax(0, 1fr); height: auto; padding-inline: 0.5rem; }
+  /* Below the photograph's list, the verdict would scroll the photograph away as it took the focus. */
+  .results { grid-template: "verdict" "gallery" "breakdown" / minmax(0, 1fr); height: auto; padding-inline: 0.5rem; }
   .print { flex: none; height: 78vw; }
   .tools { gap: 0; padding-inline: 0.4rem; }
 }

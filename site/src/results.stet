@@ -10,6 +10,7 @@ import ./chart { Chart }
 import ./draft { Game, Player, human }
 import ./photo { Photo }
 import ./print { save_photo }
+import ./roll { Roll }
 import ./scoring { Kin }
 import ./standing { Goals }
 
@@ -60,6 +61,7 @@ pub view Results(game: Game, on.again) {
           }
         </Zoomable>
       </tabs.Panel>
+      if not @shows_tree { <Roll tree={@player.tree} own_label={own_label(@shown)}/> }
       <div class="tools">
         <div class="segmented" role="group" aria-label="Show">
           <button aria-pressed={not @shows_tree} on.click={@shows_tree = false}>
