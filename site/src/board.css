@@ -7,6 +7,7 @@
 }
 
 .pack { grid-area: pack; }
+.aims { grid-area: aims; display: none; }
 .album { grid-area: album; display: flex; flex-direction: column; overflow: hidden; }
 .tree { flex: 1; min-height: 0; padding: 0; }
 
@@ -32,14 +33,20 @@
 .couple strong { font: 700 1.15rem var(--font-heading); }
 .couple span { font-weight: 400; text-wrap: balance; }
 
-/* The board nearly fills a narrow screen, and leaves a glimpse of the score below it. */
+/* The board fills a narrow screen, and has the goals between the album and the pack. */
 @media (max-width: 60rem) {
-  .board { height: max(36rem, 100svh - 9rem); gap: 0.7rem; }
+  .board {
+    grid-template: "album" minmax(0, 1fr) "aims" auto "pack" auto / minmax(0, 1fr);
+    gap: 0.7rem;
+    height: max(39rem, 100svh - 6rem);
+  }
+
+  .aims { display: block; }
 }
 
 @media (max-width: 44rem) {
   /* The zoom buttons' strip takes nothing from the tree. */
-  .board { height: max(38.4rem, 100svh - 6.6rem); }
+  .board { height: max(41rem, 100svh - 5rem); gap: 0.5rem; }
   .prompt { flex-wrap: wrap; justify-content: end; gap: 0 0.4rem; padding-inline: 0.7rem; }
   .prompt p { flex-basis: 100%; min-height: 2.4em; font-size: 0.98rem; }
 }

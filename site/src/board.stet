@@ -10,6 +10,7 @@ import ./family { Family, Id }
 import ./hand { Hand }
 import ./lens { Lens }
 import ./record { Record }
+import ./standing { GoalStrip }
 
 pub view Board(game: Game) {
   var shown: Int = human
@@ -97,6 +98,7 @@ pub view Board(game: Game) {
         <button class="small" disabled={@held is none} on.click={play(none)}>"Discard"</button>
       </div>
     </div>
+    <div class="aims"><GoalStrip goals={@player.score().goals}/></div>
     if @held is not none and @twice_married is some(id) {
       <WhichMarriage
         tree={@player.tree}

@@ -1,5 +1,5 @@
 // These need a real browser, since they're about the pointer and the size of the screen.
-import test_tabs { BrowserTab, css, open_blank_tab, open_tab, wait }
+import test_tabs { BoundingBox, BrowserTab, css, open_blank_tab, open_tab, wait }
 import ./record { Record }
 import ./sitting { card, discard, drafted, is_inside, pack, person, play, resume, start }
 import ./tracing { Area, strokes }
@@ -192,4 +192,43 @@ test "no badge touches a line or a hop, whichever card is held" {
     tab.click(css("#hand li:nth-child({at}) button"))
     if tab.count(css(".gain")) > 0 { expect badges_on_lines(tab) == [] }
   }
+}
+
+fn is_all_in_sight(tab: BrowserTab) -> Bool {
+  screen = BoundingBox { x: 0.0, y: 0.0, width: 390.0, height: 800.0 }
+  parts = tab.bounding_boxes(css(".masthead, .chart, #hand button, .strip strong, .strip span"))
+  parts.size == 8 + pack(tab).size and parts.all(it => is_inside(it, screen))
+}
+
+test "at 390 by 800, the tree, the cards and each goal's name and count are in sight all game" {
+  set_time_limit(120s)
+  tab = open_blank_tab()
+  if each(true, false) { tab.add_touch_screen() }
+  tab.set_reduced_motion(true)
+  tab.resize(390, 800)
+  tab.visit("/")
+  sitting.deal(tab)
+  expect pack(tab).size == 6 and is_all_in_sight(tab)
+  expect tab.texts(css(".strip li"))
+    == ["Not Smiling 0 of 4", "Better Halves 0 of 3", "Spoiled Rotten 0 of 3"]
+  for pick in 0..10 {
+    play(tab, pick + 1, from: pick)
+    expect (pick, is_all_in_sight(tab)) == (pick, true)
+  }
+
+  expect tab.texts(css(".strip li"))
+    == ["Not Smiling 3 of 4", "Better Halves 2 of 3", "Spoiled Rotten ✓ 3 of 3"]
+}
+
+test "the three longest names of goals fit on a phone too" {
+  set_time_limit(120s)
+  tab = open_blank_tab()
+  tab.add_touch_screen()
+  tab.set_reduced_motion(true)
+  tab.resize(390, 800)
+  tab.visit("/")
+  resume(tab, drafted(990158))
+  expect tab.texts(css(".strip strong")).sorted()
+    == ["Second Time Lucky", "Spoiled Rotten", "The Kids' Table"]
+  expect is_all_in_sight(tab)
 }

@@ -40,6 +40,24 @@ h2 {
 .met .filled { background: var(--leaf); }
 .met .reward { color: var(--leaf); }
 
+.strip { display: flex; gap: 0.3rem; }
+
+.strip li {
+  flex: auto;
+  display: grid;
+  margin: 0;
+  padding: 0.2rem 0.3rem;
+  border-radius: 8px;
+  background: var(--paper);
+  color: var(--ink);
+  font-size: 0.8rem;
+  line-height: 1.2;
+  text-align: center;
+}
+
+.strip strong { font: 700 0.88rem/1.2 var(--font-heading); }
+.strip .met { color: var(--leaf); }
+
 .rival { display: grid; grid-template-columns: 2.6rem 1fr; gap: 0 0.6rem; font-size: 0.8rem; line-height: 1.25; }
 .rival + .rival { margin-top: 0.5rem; }
 .rival :global(svg) { grid-row: span 2; width: 2.6rem; height: 2.6rem; border-radius: 50%; background: #e9dcc0; }

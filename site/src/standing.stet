@@ -80,6 +80,18 @@ pub view Goals(goals: [Progress], tree: Family, gives_hints: Bool = false) {
   </ul>
 }
 
+// On a narrow screen the column is out of sight, so the board has this too.
+pub view GoalStrip(goals: [Progress]) {
+  <ul class="strip" aria-label="Your secret goals">
+    for progress in goals key progress.goal {
+      <li class.met={progress.is_met()}>
+        <strong>"{progress.goal.title} "</strong>
+        <span>if progress.is_met() { "✓ " } "{progress.steps()} of {progress.goal.need}"</span>
+      </li>
+    }
+  </ul>
+}
+
 // A rival's goals are secret, so their points here are only those for their relatives.
 view Rival(player: Player) {
   live points = player.score().kin_points().with_noun("point", "points")
