@@ -46,6 +46,12 @@ fn offer(player: Player, placement: Placement) -> Offer {
   }
 }
 
+// The player's goals whose count the card would raise, in one place or another.
+pub fn goals_to_advance(player: Player, card: Card) -> List<Goal> {
+  options = offers(player, card)
+  player.goals.filter(goal => options.any(it => it.advances.any(progress => progress.goal == goal)))
+}
+
 // As in "half sister (+4, Better Halves 2 of 3)".
 pub fn Offer.summary(self) -> Text {
   goals = @advances.map(it => ", {it.goal.title} {it.steps()} of {it.goal.need}")

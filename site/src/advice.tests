@@ -74,6 +74,14 @@ test "an offer stars just the unmet goals that gain someone, and never costs poi
   }
 }
 
+test "a held card shows the goals of all its places, and not those of the best alone" {
+  var player = blended()
+  player.goals = [:cousins, :siblings, :halves]
+  expect goals_to_advance(player, Card { role: :child, guest: man("Bo", 20) })
+    == [:siblings, :halves]
+  expect goals_to_advance(player, Card { role: :child, guest: man("Bo", 110) }) == []
+}
+
 test "a card that's refused always gets a reason" (seed: u32, size: u8) {
   var dealer = Dealer(seed, "")
   player = Player { tree: sprawl(seed, size: 3 + size % 14), goals: [] }

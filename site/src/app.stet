@@ -3,7 +3,6 @@ import ./draft { Game, human, picks_a_round, rounds }
 import ./help { Help }
 import ./results { Results }
 import ./session
-import ./standing { Standing }
 import ./welcome { Welcome }
 
 // The saved game is kept while a new one is being set up, so the player can still go back to it.
@@ -24,10 +23,7 @@ view Page() {
         }
       />
       some(game) if game.is_over() => <Results game={game} on.again={@is_setting_up = true}/>
-      some(game) => <main class="draft">
-        <Board game={game}/>
-        <Standing game={game}/>
-      </main>
+      some(game) => <main class="draft"><Board game={game}/></main>
     }
   </div>
 }

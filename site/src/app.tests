@@ -283,3 +283,24 @@ test "The Fun One's hint doesn't ask for a grown-up sister once there is one" {
   expect tab.texts(css(".person .name")).last() == "June, 30"
   expect hint_for(tab, "The Fun One") == "Give June children."
 }
+
+fn starred(tab: BrowserTab) -> List<Text> { tab.texts(css(".standing li:has(.star) .title")) }
+
+test "a held card stars each goal that it could advance, until it's put down or played" {
+  tab = open_tab("/")
+  resume(tab, drafted(46335))
+  expect tab.texts(css(".goals .title")).sorted() == ["Aunt Hill", "Cousin Club", "The Old Guard"]
+  expect starred(tab) == []
+  sister = css("#hand [aria-label$=\", 66, somebody's sister\"]")
+  tab.click(sister)
+  expect starred(tab).sorted() == ["Aunt Hill", "The Old Guard"]
+
+  // She can't be Ada's sister, and asking why leaves the stars as they are.
+  tab.press_in(person("Ada"), "enter")
+  expect starred(tab).size == 2
+  tab.press("escape")
+  expect starred(tab) == []
+  tab.click(sister)
+  tab.press_in(css(".person[aria-label$=', mother']"), "enter")
+  expect pack(tab).size == 5 and starred(tab) == []
+}

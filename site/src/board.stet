@@ -1,16 +1,17 @@
-// The main part of the draft: the tree, the pack, and the line between them that says what to do.
+// The draft: the tree, the pack, the line between them that says what to do, and the column beside.
 import widgets/dialog
 import widgets/tabs
 import ./session
-import ./advice { Offer, last_pick_news, names_on, offers, outlook }
+import ./advice { Offer, goals_to_advance, last_pick_news, names_on, offers, outlook }
 import ./cards { Card, Move, Spot }
 import ./chart { Chart, Mark }
 import ./draft { Game, human, turns }
 import ./family { Family, Id }
+import ./goals { Goal }
 import ./hand { Hand }
 import ./lens { Lens }
 import ./record { Record }
-import ./standing { GoalStrip }
+import ./standing { GoalStrip, Standing }
 
 pub view Board(game: Game) {
   var shown: Int = human
@@ -27,6 +28,7 @@ pub view Board(game: Game) {
   live held = if @picked_in == session.record { @picked } else { none }
   live options = @held.map(card => offers(@player, card)) else List<Offer>()
   live marks = if @held is none { List<Mark>() } else { marks_for(@player.tree, @options) }
+  live starred = @held.map(card => goals_to_advance(@player, card)) else List<Goal>()
 
   fn hold(card: Card?) {
     @picked = if card == @held { none } else { card }
@@ -98,7 +100,7 @@ pub view Board(game: Game) {
         <button class="small" disabled={@held is none} on.click={play(none)}>"Discard"</button>
       </div>
     </div>
-    <div class="aims"><GoalStrip goals={@player.score().goals}/></div>
+    <div class="aims"><GoalStrip goals={@player.score().goals} starred={@starred}/></div>
     if @held is not none and @twice_married is some(id) {
       <WhichMarriage
         tree={@player.tree}
@@ -107,6 +109,7 @@ pub view Board(game: Game) {
       />
     }
   </div>
+  <Standing game={game} starred={@starred}/>
 }
 
 pub fn family_title(game: Game, at: Int) -> Text {

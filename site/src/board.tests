@@ -232,3 +232,17 @@ test "the three longest names of goals fit on a phone too" {
     == ["Second Time Lucky", "Spoiled Rotten", "The Kids' Table"]
   expect is_all_in_sight(tab)
 }
+
+test "on a phone, a tapped card stars its goals in the strip, and moves nothing" {
+  set_time_limit(120s)
+  tab = open_blank_tab()
+  tab.add_touch_screen()
+  tab.set_reduced_motion(true)
+  tab.resize(390, 800)
+  tab.visit("/")
+  resume(tab, drafted(46335))
+  before = tab.bounding_boxes(css(".strip li"))
+  tab.tap(css("#hand [aria-label$=\", 66, somebody's sister\"]"))
+  expect tab.texts(css(".strip li:has(.star) strong")).sorted() == ["Aunt Hill", "The Old Guard"]
+  expect is_all_in_sight(tab) and tab.bounding_boxes(css(".strip li")) == before
+}

@@ -46,8 +46,8 @@ pub view Help(on.close) {
       <section>
         <h3>"Secret goals"</h3>
         <p>
-          "Everyone has {goals_each} goals, and a ★ marks a card that advances one of yours. A person "
-          "counts once for each goal, and can count for several."
+          "Everyone has {goals_each} goals, and a ★ marks a card that advances one of yours. Pick it "
+          "up to see which. A person counts once for each goal, and can count for several."
         </p>
         <p>
           "Aunts, cousins and the like mean your own, and half ones count. The little uncle and "

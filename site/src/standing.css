@@ -29,9 +29,10 @@ h2 {
 .key b { color: var(--leaf); }
 
 .goals { display: grid; gap: 0.65rem; }
-.goals li { display: grid; grid-template-columns: 1fr auto; gap: 0.1rem 0.5rem; font-size: 0.85rem; line-height: 1.25; }
+.goals li { display: grid; grid-template-columns: auto 1fr auto; gap: 0.1rem 0.5rem; font-size: 0.85rem; line-height: 1.25; }
 .title, .reward { font: 700 1.08rem/1.2 var(--font-heading); }
-.reward { color: var(--wine); }
+.reward { grid-column: 3; color: var(--wine); }
+.wording { grid-column: 1 / 3; }
 .reward, .steps { text-align: right; }
 .counted, .hint { grid-column: 1 / -1; color: var(--faded-ink); font: italic 0.88rem/1.2 var(--font-heading); }
 .meter { grid-column: 1 / -1; display: flex; gap: 3px; margin-top: 0.1rem; }
@@ -43,6 +44,7 @@ h2 {
 .strip { display: flex; gap: 0.3rem; }
 
 .strip li {
+  position: relative;
   flex: auto;
   display: grid;
   margin: 0;
@@ -57,6 +59,11 @@ h2 {
 
 .strip strong { font: 700 0.88rem/1.2 var(--font-heading); }
 .strip .met { color: var(--leaf); }
+.strip .star { position: absolute; inset: auto auto 0.2rem 0.5rem; }
+.strip li:has(.star) { background: var(--wine); color: white; box-shadow: 0 0 0 2px #f3c65a; }
+
+.goals .star { color: var(--wine); font-size: 1rem; line-height: 1.2; }
+.goals li:has(.star) { border-radius: 2px; background: #f8e3a8; box-shadow: 0 0 0 4px #f8e3a8; }
 
 .rival { display: grid; grid-template-columns: 2.6rem 1fr; gap: 0 0.6rem; font-size: 0.8rem; line-height: 1.25; }
 .rival + .rival { margin-top: 0.5rem; }

@@ -3,11 +3,12 @@ import ./advice { hint, last_pick_news }
 import ./bust { Cameo }
 import ./draft { Game, Player, human }
 import ./family { Family, seats, you }
-import ./goals { Progress }
+import ./goals { Goal, Progress }
 import ./looks { family_looks }
 import ./scoring { Kin }
 
-pub view Standing(game: Game) {
+// `starred` has the goals that the card in hand could advance.
+pub view Standing(game: Game, starred: [Goal]) {
   live player = game.players[human]
   live score = @player.score()
 
@@ -23,7 +24,7 @@ pub view Standing(game: Game) {
     </section>
     <section class="paper">
       <h2>"Your secret goals"</h2>
-      <Goals goals={@score.goals} tree={@player.tree} gives_hints={true}/>
+      <Goals goals={@score.goals} tree={@player.tree} gives_hints={true} starred={starred}/>
     </section>
     <section class="paper">
       <h2>"Across the table"</h2>
@@ -56,12 +57,13 @@ pub view PointsKey() {
   </ul>
 }
 
-pub view Goals(goals: [Progress], tree: Family, gives_hints: Bool = false) {
+pub view Goals(goals: [Progress], tree: Family, gives_hints: Bool = false, starred: [Goal] = []) {
   <ul class="goals">
     for progress in goals key progress.goal {
       goal = progress.goal
       <li class.met={progress.is_met()}>
         <strong class="title">{goal.title}</strong>
+        if starred.has(goal) { <Star/> }
         <span class="reward">
           if progress.is_met() { "✓ " } "+{goal.reward}"
         </span>
@@ -81,15 +83,20 @@ pub view Goals(goals: [Progress], tree: Family, gives_hints: Bool = false) {
 }
 
 // On a narrow screen the column is out of sight, so the board has this too.
-pub view GoalStrip(goals: [Progress]) {
+pub view GoalStrip(goals: [Progress], starred: [Goal]) {
   <ul class="strip" aria-label="Your secret goals">
     for progress in goals key progress.goal {
       <li class.met={progress.is_met()}>
         <strong>"{progress.goal.title} "</strong>
         <span>if progress.is_met() { "✓ " } "{progress.steps()} of {progress.goal.need}"</span>
+        if starred.has(progress.goal) { <Star/> }
       </li>
     }
   </ul>
+}
+
+view Star() {
+  <b class="star" role="img" aria-label="This card could advance it">"★"</b>
 }
 
 // A rival's goals are secret, so their points here are only those for their relatives.
