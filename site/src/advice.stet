@@ -5,7 +5,7 @@ import ./family {
   Family, Id, Person, Refusal, generation_gap, marrying_age, most_children, peer_span, widest_gap,
   you,
 }
-import ./goals { Goal, Progress }
+import ./goals { Goal, Progress, steps_taken }
 import ./kinship { Blood, blood_ties }
 import ./labels { labels, plural }
 import ./scoring { score, worth }
@@ -13,6 +13,14 @@ import ./scoring { score, worth }
 // `gain` includes the reward for any goal that this completes, and `advances` has the goals that it
 // brings closer, as they would then stand.
 pub data Offer { spot: Spot, relation: Text, gain: Int, advances: List<Progress> }
+
+// Whether the offer names just those of the player's goals that have a higher count in `grown`.
+spec fn Offer.has_goals_for(self, player: Player, grown: Family) -> Bool {
+  every goal: Goal {
+    (any it in @advances { it.goal == goal })
+      == (player.goals.has(goal) and steps_taken(goal, grown) > steps_taken(goal, player.tree))
+  }
+}
 
 pub fn offers(player: Player, card: Card) -> List<Offer> {
   // Just the spots that fit are offered, and each for the points that the card would really add.
@@ -23,6 +31,7 @@ pub fn offers(player: Player, card: Card) -> List<Offer> {
   claim every it in result {
     attach(player.tree, card, it.spot) returns grown
       and it.gain == worth(grown, player.goals) - worth(player.tree, player.goals)
+      and it.has_goals_for(player, grown)
   }
 
   placements(player.tree, card).map(placement => offer(player, placement))
@@ -31,6 +40,7 @@ pub fn offers(player: Player, card: Card) -> List<Offer> {
 fn offer(player: Player, placement: Placement) -> Offer {
   claim result.spot == placement.spot
   claim result.gain == worth(placement.grown, player.goals) - worth(player.tree, player.goals)
+  claim result.has_goals_for(player, placement.grown)
 
   (before, after) = (player.score(), score(placement.grown, player.goals))
   var advances = List<Progress>()
@@ -48,6 +58,14 @@ fn offer(player: Player, placement: Placement) -> Offer {
 
 // The player's goals whose count the card would raise, in one place or another.
 pub fn goals_to_advance(player: Player, card: Card) -> List<Goal> {
+  claim every goal: Goal {
+    result.has(goal)
+      == (player.goals.has(goal) and any spot: Spot {
+        attach(player.tree, card, spot) returns grown
+          and steps_taken(goal, grown) > steps_taken(goal, player.tree)
+      })
+  }
+
   options = offers(player, card)
   player.goals.filter(goal => options.any(it => it.advances.any(progress => progress.goal == goal)))
 }

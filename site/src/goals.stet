@@ -186,6 +186,11 @@ pub spec fn Progress.is_true_of(self, tree: Family) -> Bool {
     }
 }
 
+// How many of the people whom the goal needs are in the tree.
+pub spec fn steps_taken(goal: Goal, tree: Family) -> Int {
+  min(range_list(0, tree.people.size).count(id => is_asked_for(goal, tree, id)), goal.need)
+}
+
 pub spec fn reward_won(goal: Goal, tree: Family) -> Int {
   if is_achieved(goal, tree) { goal.reward } else { 0 }
 }
@@ -196,6 +201,7 @@ pub fn progress(goal: Goal, tree: Family, ties: [Blood?]) -> Progress {
   proved require every id, tie in ties { is_tie(tree, id, tie) }
   claim result.goal == goal and result.is_true_of(tree)
   claim result.is_met() == is_achieved(goal, tree) and result.points() == reward_won(goal, tree)
+  claim result.steps() == steps_taken(goal, tree)
 
   var counted = List<Id>()
   for id in 0..tree.people.size {

@@ -61,7 +61,9 @@ pub view Results(game: Game, on.again) {
           }
         </Zoomable>
       </tabs.Panel>
-      if not @shows_tree { <Roll tree={@player.tree} own_label={own_label(@shown)}/> }
+      if not @shows_tree {
+        <Roll tree={@player.tree} own_label={own_label(@shown)}/>
+      }
       <div class="tools">
         <div class="segmented" role="group" aria-label="Show">
           <button aria-pressed={not @shows_tree} on.click={@shows_tree = false}>

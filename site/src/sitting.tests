@@ -1,5 +1,5 @@
-// Steps that the page tests share. Most of them play deal 3 as Ada, whose parents are Flo and Leo, and
-// whose goals are four teenagers, three half siblings and three grandparents.
+// Steps that the page tests share. Most of them play deal 3 as Ada, whose parents are Flo and Leo,
+// and whose goals are four teenagers, three half siblings and three grandparents.
 import json
 import test_tabs { BoundingBox, BrowserTab, css, open_tab }
 import ./cards { Move, Spot, placements }

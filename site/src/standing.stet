@@ -88,7 +88,9 @@ pub view GoalStrip(goals: [Progress], starred: [Goal]) {
     for progress in goals key progress.goal {
       <li class.met={progress.is_met()}>
         <strong>"{progress.goal.title} "</strong>
-        <span>if progress.is_met() { "✓ " } "{progress.steps()} of {progress.goal.need}"</span>
+        <span>
+          if progress.is_met() { "✓ " } "{progress.steps()} of {progress.goal.need}"
+        </span>
         if starred.has(progress.goal) { <Star/> }
       </li>
     }

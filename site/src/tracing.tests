@@ -56,9 +56,7 @@ const plain_gap = 10
 
 // A hop goes on at its own two ends, and passes whatever is under it.
 fn look_joined(a: Stroke, b: Stroke) -> Bool {
-  if a.is_hop or b.is_hop {
-    return a.meets(b)
-  }
+  if a.is_hop or b.is_hop { return a.meets(b) }
 
   a.area().gap(b.area()) < plain_gap
 }
