@@ -5,7 +5,7 @@ A card draft for you and two computer rivals. Keep a card such as *somebody's da
     stet test
     stet prove
 
-Choose a card, and then someone in your tree who has a green ring. Choosing anyone else tells you why the card doesn't fit there. A ★ marks whatever advances one of your secret goals. It can be played by mouse, touch or keyboard, and the game is kept across a reload.
+Choose a card, and then someone in your tree who has a green ring. Choosing anyone else tells you why the card doesn't fit there. A ★ marks whatever advances one of your secret goals, and holding a card shows which. It can be played by mouse, touch or keyboard, and the game is kept across a reload.
 
 It's written in Stet, whose pages are experimental. This one has only been tried in Chromium.
 
@@ -24,17 +24,18 @@ It's written in Stet, whose pages are experimental. This one has only been tried
 
 ## What the page shows
 - A tree's lines lead only to real parents, children, siblings and partners. They may cross, and where two households' lines do, one hops over the other. Only the lines of one household are joined.
-- Every line is seen whole while the tree isn't zoomed in.
-- Each photograph has a list of the people in it, each once, with their name, their age and the relationship on their placard. It goes from the back row to the front, and from left to right. "Take another" moves nobody, so the list is true of every take. It isn't part of the saved picture.
+- Every line is seen whole while the tree isn't zoomed in, and no badge of points covers one.
+- Each photograph has a list of the people in it, each once, with their name, their age and the relationship on their placard. It goes from the back row to the front, and from left to right. "Take another" moves nobody, so the list is true of every take. It isn't part of the saved picture. On a narrow screen, the scores come before the photograph and its list.
 - On a phone of 390 by 800, each goal's name and count are in sight together with the tree and all six cards.
-- While a card is held, a ★ marks each goal whose count it could raise, wherever it's played. Groundwork gets no ★, and nor does a goal that's met.
+- While a card is held, a ★ marks each goal whose count it could raise, in one place or another. Groundwork gets no ★, and nor does a goal that's met.
 - A goal that nobody counts toward yet has a hint, which never asks for someone who's already in the tree.
 
 ## What's proved
 These hold for every family and every card. Most are about a call that returns, so they don't rule out a panic. Attaching a card is also proved never to panic or hang. They take on trust the three one-line definitions of a parent, a full sibling and a partner in family.stet, which the code shares.
 - Nobody is their own ancestor, every parent is 18 to 50 years older than their children, and no family has more than 16 people. The limits on partners, siblings and the number of children hold too.
 - Everyone has one home, at most two parents and at most two marriages, and there's exactly one route from you to each person.
-- A card is accepted exactly where the rules allow it, and the page is offered just those places, each with the points that it would really add. Which reason a refusal gives, and the ★, are only tested.
+- A card is accepted exactly where the rules allow it, and the page is offered just those places, each with the points that it would really add. Which reason a refusal gives is only tested.
+- The goals that are found for a held card are exactly those of yours whose count it would raise somewhere, and the same goes for each place. That the page puts its ★ on them is only tested.
 - A card that's played adds its own people and nobody else, and each is what the card says to the person or the marriage that was chosen. Every old tie stays, and the only new ones are within the household that they join.
 - Each person's blood tie to you, or their lack of one, is the one that's found by going from parent to child, and they have no other. The words for it are only tested.
 - The score gives each relative the points above. Each goal counts exactly the people whom it asks for, each of them once, and pays just when there are enough. What each goal asks for is written out a second time in goals.stet, for the proof. That this is what its English says is only tested, and so is the size of its reward.
@@ -46,8 +47,11 @@ These hold for every family and every card. Most are about a call that returns, 
 - Every label in a generated family is followed back to its owner by a separate dictionary, and the usual words are also checked by hand. Each goal is compared with a separate reading of its wording.
 - How a game begins: each player has their parents, nobody in a deck shares a name, and no two players share a goal.
 - On generated families, nobody overlaps in the tree, partners stand side by side, and everyone has one chair in the photograph. The player's name fits its place, in the fonts that the tests' browser has.
+- The tree's lines are followed by what touches what, on generated families and 600 full portraits. They lead to each household's own people, each hop passes one line, and all are inside the picture. In Chromium, a few trees are measured against their frame and their badges.
+- The list with each of one game's three photographs is compared with the placards, as they sit on the screen.
+- Hints are read against generated families, by a separate dictionary of whom each one asks for.
 - Taking a pick back, and the saved game, with two tabs playing at once. For each edition, 40 deals are pinned, which catches most changes to the deck or the rivals that would rewrite saved games. One that alters only a rare pick can get past them.
-- What the page shows. The page tests play a whole game, and read back its cards, tree, scores and photographs. They also check that a zoomed tree follows the keyboard's focus, and that the zoom buttons cover nobody.
+- What the page shows. The page tests play a whole game, and read back its cards, tree, scores and photographs. They also check that a zoomed tree follows the keyboard's focus, that the zoom buttons cover nobody, and that the goals are in sight at 390 by 800.
 
 ## What's checked as it runs
 - A card's twins are children of the same age.
@@ -62,6 +66,6 @@ It's all in site/src, and the longer proofs about kinship are in site/src/proofs
 | The game | deck, draft, goals, scoring, rival, groundwork, reach, edition, advice, record |
 | Where people go, and how they look | ordering, layout, pose, looks, lettering |
 | The drawings | bust, chart, scenery, photo |
-| The page | app, session, welcome, board, lens, hand, standing, results, help, print |
+| The page | app, session, welcome, board, lens, hand, standing, results, roll, help, print |
 
-The page uses Stet's look, tabs, dialog, toasts, icons, data_table and zoomable. It leaves out tree_view, which draws an outline in which each item has one parent, and a family needs two. "Take back" is a button and not a toast, which would cover the cards on every turn. To save the photograph, print.stet uses one opt-out, `URL.any_create_object_url`, on the page's own drawing.
+The page uses Stet's look, tabs, dialog, toasts, icons, data_table and zoomable. It leaves out tree_view, which draws an outline in which each item has one parent, and a family needs two. The photograph's list isn't a data_table, since it has one order and has to wrap like a caption to leave the picture its room. "Take back" is a button and not a toast, which would cover the cards on every turn. To save the photograph, print.stet uses one opt-out, `URL.any_create_object_url`, on the page's own drawing.
