@@ -12,14 +12,17 @@ It's written in Stet, whose pages are experimental. This one has only been tried
 ## The rules
 - There are three rounds, each of five picks from packs of six. Packs go left, right and left, and a pack's last card is thrown away. You can discard the card that you pick, and take back your latest pick until the game ends, even though you've seen the next pack by then.
 - A portrait has 16 seats, and starts with you and your parents.
+- A card that needs more seats than are free can be played by sending home exactly as many people as it lacks seats. Nobody goes home otherwise. They leave first, one at a time, and the card is then attached to someone who stays.
+- These can't go: you and your parents; anyone who is someone else's only link to you; and the first spouse of someone who has remarried, or the second while they have a child together.
+- Whoever goes leaves for good, and their marriage no longer counts, so a "first wife" is a "wife" once the second has gone. Those who stay look as they did, and are related as they were. Points and goals are judged from them alone, so a met goal can be lost, and met again.
 - A parent is 18 to 50 years older than each child. Partners are 21 or over, and within 20 years of each other. A couple or a single parent has up to four children, within 20 years of each other.
 - Anyone can marry anyone, up to twice. Whoever marries a single parent becomes the children's other parent. A mother card can't go to someone who has a mother, and likewise a father card.
 - A half sibling scores 4, a cousin 3, an aunt, uncle, niece or nephew 2, and any other newcomer 1. Only blood ties count for the higher scores, and half, great and removed ones count in full.
 - Each player has three of the sixteen secret goals. A goal pays once, counts each person once, and counts half relatives unless it says "full". Full siblings of the same age are twins.
-- A rival makes the pick that takes them furthest toward their own goals, and goes by points only in a tie. Each person toward a goal is worth their share of its reward, beginning a goal is worth half a share more, and meeting it is worth the reward again. While there's a later pick for every empty seat, keeping a seat counts as one point in a tie. So a rival may pass up meeting a goal for more progress on the others.
-- Groundwork begins a goal too, so it counts as progress. It's a relative through whom one more card could count, such as an aunt for a goal of cousins, and for cousins once removed, also an aunt or uncle who needs two. A deck has to be able to hold such cards, and a seat and a pick have to be left for each. Only six goals have groundwork: Cousin Club, Little Uncle, Better Halves, The Fun One, Who Is That? and Living History.
-- Progress counts only if enough seats and picks are then left to meet the goal, given the best of cards. So a rival ignores a goal that's out of reach, and on the last pick they either meet a goal or go by points. Reach doesn't count the relatives who only link a goal's people to the tree, such as the cousin above a cousin once removed, so a rival can still keep a seat for a goal that can't be met.
-- A game in progress has to outlast an update, but needn't outlast a rollback. A saved game keeps the rivals that it began with. Those of the first two editions go on with a goal that's out of reach, and those of the first also count groundwork that no card could build on.
+- A rival makes the pick that takes them furthest toward their own goals, and goes by points only in a tie. Each person toward a goal is worth their share of its reward, beginning a goal is worth half a share more, and meeting it is worth the reward again. While there's a later pick for every empty seat, keeping a seat counts as one point in a tie. So a rival may pass up meeting a goal for more progress on the others. They make room by the same rules as you, rate that like any other pick, and discard when that's as good.
+- Groundwork begins a goal too, so it counts as progress. It's a relative through whom one more card could count, such as an aunt for a goal of cousins, and for cousins once removed, also an aunt or uncle who needs two. A deck has to be able to hold such cards, and a pick has to be left for each. Only six goals have groundwork: Cousin Club, Little Uncle, Better Halves, The Fun One, Who Is That? and Living History.
+- Progress counts only if enough picks are then left to meet the goal, given the best of cards. So a rival ignores a goal that's out of reach, and on the last pick they either meet a goal or go by points. Reach doesn't count the relatives who only link a goal's people to the tree, such as the cousin above a cousin once removed, so a rival can still go on with a goal that can't be met.
+- A game in progress has to outlast an update, but needn't outlast a rollback. A saved game keeps the rules and the rivals that it began with. In the first three editions nobody goes home, and seats limit reach and groundwork as picks do. Rivals of the first two go on with a goal that's out of reach, and those of the first also count groundwork that no card could build on.
 - The highest total wins, and a tie is shared. In a rival's photograph, the labels give everyone's relationship to that rival.
 
 ## What the page shows
@@ -27,7 +30,11 @@ It's written in Stet, whose pages are experimental. This one has only been tried
 - Every line is seen whole while the tree isn't zoomed in, and no badge of points covers one.
 - Each photograph has a list of the people in it, each once, with their name, their age and the relationship on their placard. It goes from the back row to the front, and from left to right. "Take another" moves nobody, so the list is true of every take. It isn't part of the saved picture. On a narrow screen, the scores come before the photograph and its list.
 - On a phone of 390 by 800, each goal's name and count are in sight together with the tree and all six cards.
-- While a card is held, a ★ marks each goal whose count it could raise, in one place or another. Groundwork gets no ★, and nor does a goal that's met.
+- To make room, you choose the card, then who goes, then where it's attached, and the page says which of those you're choosing. It offers only those whose going can leave the card a place, and says why when anyone else is chosen. Nothing happens until the last choice, and you can back out before it.
+- Every figure is the net change in the total, which may be zero or negative. A card, and each person offered, shows the best that's still possible.
+- A ★ on a card, a person or a goal means that a goal's count could end higher than it is before the pick, given the choices so far. Groundwork gets no ★, and nor does a goal that's met.
+- The page says beforehand when a choice would lose a met goal, with no need to point at anyone.
+- The news of a pick names whoever was sent home, and the results list them apart from the people in the photograph. "Take back" brings them back.
 - A goal that nobody counts toward yet has a hint, which never asks for someone who's already in the tree.
 
 ## What's proved
