@@ -1,5 +1,7 @@
 // A family tree, and the rules that every tree keeps.
 
+part leaving
+
 pub const seats = 16
 
 // A parent is at least a generation older than each of their children, and at most `widest_gap`.

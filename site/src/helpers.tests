@@ -1,6 +1,7 @@
 import random
 import ./cards { Card, Role, Spot, attach, placements }
 import ./family { Age, Family, Id, Person, Sex }
+import ./goals { Goal }
 
 pub fn woman(name: Str, age: Age) -> Person { Person { name, sex: :female, age } }
 pub fn man(name: Str, age: Age) -> Person { Person { name, sex: :male, age } }
@@ -55,6 +56,35 @@ pub fn clan() -> Family {
   join(edit tree, man("Bro", 11), :sibling, "Ada")         // brother, and younger than both nieces
   join(edit tree, man("Unc", 40), :sibling, "Dad")         // uncle
   tree
+}
+
+// A full portrait in which there's every reason to stay. With `full_house_goals`, it scores 34.
+pub fn full_house() -> Family {
+  var tree = trio()
+  join(edit tree, woman("Gran", 75), :parent, "Mom")
+  join(edit tree, woman("Bea", 45), :sibling, "Mom")
+  join(edit tree, man("Carl", 47), :spouse, "Bea")
+  for cousin in [woman("Dot", 12), man("Eli", 10), woman("Fay", 8)] {
+    join(edit tree, cousin, :child, "Bea")
+  }
+
+  join(edit tree, man("Gus", 55), :sibling, "Dad")
+  join(edit tree, man("Hank", 52), :second_spouse, "Mom")
+  join(edit tree, woman("Ivy", 15), :child, "Hank")
+  join(edit tree, man("Jude", 25), :sibling, "Ada")
+  join(edit tree, woman("Kim", 26), :spouse, "Jude")
+  join(edit tree, woman("Lou", 30), :second_spouse, "Jude")
+  join(edit tree, man("Max", 3), :child, "Kim")
+  tree
+}
+
+pub const full_house_goals: List<Goal> = [:cousins, :married, :aunts]
+
+// The family once these people have gone home, in this order.
+pub fn sent_home(tree: Family, names: [Str]) -> Family {
+  var rest = copy tree
+  for name in names { rest = rest.without(id_of(rest, name)) }
+  rest
 }
 
 // A full portrait, decided by `seed`. Most of `grow`'s families are small, and these reach the
