@@ -1,4 +1,5 @@
 // A family tree, and the rules that every tree keeps.
+import ./looks { Coloring, colorings }
 
 part leaving
 
@@ -44,7 +45,14 @@ spec fn is_ascending(ids: [Id]) -> Bool {
   }
 }
 
-pub type Family { pub readonly people: List<Person>, pub readonly households: List<Household> }
+pub type Family {
+  pub readonly people: List<Person>,
+  pub readonly households: List<Household>,
+
+  // The coloring of everyone who stayed when someone last went home, by id. They may take after
+  // people who have gone, so it can't be worked out again.
+  pub readonly settled: List<Coloring> = [],
+}
   claim 1 <= @people.size <= 16 and @households.size <= 2 * @people.size
   claim every household in @households {
     every id in household.parents { id < @people.size }

@@ -60,12 +60,15 @@ pub fn Family.without(self, id: Id) -> Family {
   require id < @people.size
   claim succeeds == @may_go(id)
   claim if succeeds { result.is_without(self, id) }
+  claim if succeeds { colorings(result) == colorings(self)[..id] + colorings(self)[id + 1..] }
 
   if @reason_to_stay(id) is some(reason) { fail reason }
   kept = @households_to_keep(id)
+  shades = colorings(self)
   Family {
     people: @people[..id] + @people[id + 1..],
     households: kept.map(at => @households[at].without(id)),
+    settled: shades[..id] + shades[id + 1..],
   }
 }
 

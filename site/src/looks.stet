@@ -33,7 +33,7 @@ const clothes: List<Literal> = [
 const trousers: List<Literal> = ["#2f3a52", "#44444c", "#4c6484", "#8793a1"]
 
 // Positions in `skins` and `hairs`, from the fairest skin and from the darkest hair.
-data Coloring { skin: Int, hair: Int }
+pub data Coloring { skin: Int, hair: Int }
 
 pub data Look {
   age: Int,
@@ -50,17 +50,21 @@ pub data Look {
 // How someone looks on a card, before they've taken on a family's coloring.
 pub fn card_look(person: Person) -> Look { dressed(person, Coloring { skin: 1, hair: 2 }) }
 
-// Everyone's look, by id. Each person takes after the blood relatives who were there before them,
-// so nobody's look changes when someone else joins.
+// Everyone's look, by id.
 pub fn family_looks(tree: Family) -> List<Look> {
-  var colorings = List<Coloring>(), looks = List<Look>()
-  for id, person in tree.people {
-    coloring = inherited(person, takes_after(tree, id).map(other => colorings[other]))
-    colorings.push(coloring)
-    looks.push(dressed(person, coloring))
+  shades = colorings(tree)
+  List.filled_by(tree.people.size, id => dressed(tree.people[id], shades[id]))
+}
+
+// Each person takes after the blood relatives who were there before them, so nobody's look changes
+// when someone else joins.
+pub fn colorings(tree: Family) -> List<Coloring> {
+  var found = copy tree.settled
+  for id in tree.settled.size..tree.people.size {
+    found.push(inherited(tree.people[id], takes_after(tree, id).map(other => found[other])))
   }
 
-  looks
+  found
 }
 
 fn takes_after(tree: Family, id: Id) -> List<Id> {
