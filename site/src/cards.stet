@@ -14,8 +14,10 @@ pub data Card { role: Role, guest: Person, twin: Person? = none }
 pub data Spot { anchor: Id, marriage: Size = 0 }
 pub Spot is Json
 
-// One pick from a pack, by the card's position. With no spot, the card is discarded.
-pub data Move { card: Size, spot: Spot? = none }
+// One pick from a pack, by the card's position. With no spot, the card is discarded. `leaving` has
+// those who go home first, in order. Each of their ids, and the spot's, is in the family as it
+// stands once those before have gone.
+pub data Move { card: Size, spot: Spot? = none, leaving: List<Id> = [] }
 pub Move is Json
 
 // Why a card doesn't suit the person that it was offered to, whatever their ages are.
@@ -85,11 +87,6 @@ pub spec fn fits(tree: Family, card: Card, spot: Spot) -> Bool {
       and not tree.has_married_twice(anchor)
       and tree.has_room_for_second_spouse(guest, anchor)
   }
-}
-
-// Any card of the pack may be discarded, or played where it fits.
-pub spec fn is_legal(tree: Family, pack: [Card], move: Move) -> Bool {
-  move.card < pack.size and if move.spot is some(spot) { fits(tree, pack[move.card], spot) }
 }
 
 // Whether `grown` is `tree` with the card's people in their household. Nobody else joins, leaves or

@@ -1,10 +1,11 @@
 // The draft: three players pick from their packs at once, and then pass them on.
-import ./cards { Card, Move, attach, is_attached, is_legal }
+import ./cards { Card, Move, attach, is_attached }
 import ./deck { Dealer }
 import ./edition { Edition, latest }
 import ./family { Family, Person, Sex, you }
 import ./goals { Goal }
 import ./rival
+import ./room { NoRoom, due_to_go, is_legal, make_room }
 import ./scoring { Score, score, worth }
 
 pub const player_count = 3
@@ -21,9 +22,16 @@ pub const founders_age = 27
 // The person at the screen is the first player, and the other two are rivals.
 pub const human = 0
 
-pub data Pick { card: Card, is_seated: Bool }
+pub data Pick { card: Card, is_seated: Bool, sent_home: List<Person> = [] }
 
-pub data Player { tree: Family, goals: List<Goal>, pack: List<Card> = [], last_pick: Pick? = none }
+// `sent_home` has everyone who has gone in this game, in order.
+pub data Player {
+  tree: Family,
+  goals: List<Goal>,
+  pack: List<Card> = [],
+  last_pick: Pick? = none,
+  sent_home: List<Person> = [],
+}
 
 pub fn Player.name(self) -> Str { @tree.people[you].name }
 pub fn Player.score(self) -> Score { score(@tree, @goals) }
@@ -32,7 +40,7 @@ pub type Game {
   pub readonly players: List<Player>,
   pub readonly turn: Int,
   stock: List<Card>,
-  edition: Edition,
+  pub readonly edition: Edition,
 }
   claim @players.size == 3 and 0 <= @turn <= 15
   claim every player in @players { player.goals.size == 3 }
@@ -80,13 +88,19 @@ pub fn Game.next_after(self, player: Int) -> Int {
 }
 
 // Whether `after` has the same goals as `before`, and just what the move makes of their family.
-spec fn has_made(before: Player, move: Move, after: Player) -> Bool {
-  is_legal(before.tree, before.pack, move)
+spec fn has_made(before: Player, move: Move, after: Player, edition: Edition) -> Bool {
+  is_legal(before.tree, before.pack, move, edition)
+    and make_room(before.tree, move.leaving) returns room
     and after.goals == before.goals
-    and after.last_pick == Pick { card: before.pack[move.card], is_seated: move.spot is not none }
+    and after.sent_home == before.sent_home + room.gone
+    and after.last_pick == Pick {
+      card: before.pack[move.card],
+      is_seated: move.spot is not none,
+      sent_home: room.gone,
+    }
     and match move.spot {
       none => after.tree == before.tree
-      some(spot) => is_attached(before.tree, before.pack[move.card], spot, after.tree)
+      some(spot) => is_attached(room.rest, before.pack[move.card], spot, after.tree)
     }
 }
 
@@ -122,10 +136,11 @@ pub fn Game.play(edit self, move: Move) {
 
   // A move that's refused changes nothing, so the rivals don't get a free turn.
   claim if fails { identical(self, old self) } else { @turn == old @turn + 1 }
-  claim succeeds == (old @turn < 15 and is_legal(before[0].tree, before[0].pack, move))
+  claim succeeds
+    == (old @turn < 15 and is_legal(before[0].tree, before[0].pack, move, old @edition))
   claim if succeeds {
     every at in 0..3 {
-      has_made(before[at], (old self).move_of(at, move), @players[at])
+      has_made(before[at], (old self).move_of(at, move), @players[at], old @edition)
     }
   }
 
@@ -147,11 +162,11 @@ pub fn Game.play(edit self, move: Move) {
   for at, player in @players {
     invariant picked.size == at
     invariant every done in 0..at {
-      has_made(@players[done], @move_of(done, move), picked[done])
+      has_made(@players[done], @move_of(done, move), picked[done], @edition)
         and picked[done].pack == without(@players[done].pack, @move_of(done, move).card)
     }
 
-    picked.push(after_move(player, @move_of(at, move)))
+    picked.push(after_move(player, @move_of(at, move), @edition))
   }
 
   @players = @with_packs_passed(picked)
@@ -159,17 +174,22 @@ pub fn Game.play(edit self, move: Move) {
   if @turn % picks_a_round == 0 and @turn < turns { open_packs(edit @players, edit @stock) }
 }
 
-fn after_move(player: Player, move: Move) -> Player {
-  claim succeeds == is_legal(player.tree, player.pack, move)
+fn after_move(player: Player, move: Move, edition: Edition) -> Player {
+  claim succeeds == is_legal(player.tree, player.pack, move, edition)
   claim if succeeds {
-    has_made(player, move, result) and result.pack == without(player.pack, move.card)
+    has_made(player, move, result, edition) and result.pack == without(player.pack, move.card)
   }
 
   card = player.pack.get(move.card) else fail Foul.no_such_card
+  due = if move.spot is none { 0 } else { due_to_go(player.tree, card, edition) }
+  if move.leaving.size != due { fail NoRoom.wrong_number }
+  room = make_room(player.tree, move.leaving)
+
   var next = copy player
-  if move.spot is some(spot) { next.tree = attach(player.tree, card, spot) }
+  if move.spot is some(spot) { next.tree = attach(room.rest, card, spot) }
   next.pack.remove(move.card)
-  next.last_pick = Pick { card, is_seated: move.spot is not none }
+  next.sent_home.extend(room.gone)
+  next.last_pick = Pick { card, is_seated: move.spot is not none, sent_home: room.gone }
   next
 }
 

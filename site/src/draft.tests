@@ -1,13 +1,15 @@
-import ./cards { Spot, placements }
+import ./cards { Spot }
 import ./helpers { woman }
+import ./room { seatings }
 
 fn new_game(deal: Int) -> Game { Game(deal, woman("Ada", founders_age)) }
 
 // Makes some legal move, chosen by a generated number.
 fn any_move(player: Player, choice: u8) -> Move {
   card = Int(choice) % player.pack.size
-  options = placements(player.tree, player.pack[card])
-  Move { card, spot: options.get(Int(choice) / 8 % (options.size + 1))?.spot }
+  options = seatings(player.tree, player.pack[card], latest)
+  chosen = options.get(Int(choice) / 8 % (options.size + 1)) else return Move { card }
+  Move { card, spot: chosen.spot, leaving: chosen.leaving }
 }
 
 test "everyone starts with their parents, a pack and three goals of their own" (deal: u32) {
@@ -39,6 +41,42 @@ test "a move with no such card or spot is refused" {
   expect game == new_game(7)
 }
 
+fn first_play(game: Game) -> Move {
+  player = game.players[human]
+  for card in 0..player.pack.size {
+    first = seatings(player.tree, player.pack[card], :fourth).first() else continue
+    return Move { card, spot: first.spot, leaving: first.leaving }
+  }
+
+  Move { card: 0 }
+}
+
+fn until_room_is_needed(edition: Edition) -> Game {
+  var game = Game(3, woman("Ada", founders_age), edition: edition)
+  while first_play(game).leaving.is_empty() { game.play(first_play(game)) }
+  game
+}
+
+test "a card that lacks a seat is played by sending one person home, and in no other way" {
+  var game = until_room_is_needed(:fourth)
+  (before, move) = (copy game, first_play(game))
+  expect game.play(Move { ..move, leaving: [] }) fails :wrong_number
+  expect game.play(Move { ..move, leaving: move.leaving + [14] }) fails :wrong_number
+  expect game.play(Move { ..move, spot: none }) fails :wrong_number
+  expect game.play(Move { ..move, leaving: [1] }) fails :founder
+  expect game.play(Move { ..move, leaving: [16] }) fails :no_such_person
+  expect game == before
+  game.play(move)
+  expect game.players[human].sent_home == [before.players[human].tree.people[move.leaving[0]]]
+  expect game.players[human].tree.people.size == 16
+}
+
+test "nobody goes home in a game of an earlier edition" {
+  var game = until_room_is_needed(each(Edition.first, Edition.second, Edition.third))
+  move = first_play(game)
+  expect game.play(move) fails :wrong_number
+}
+
 test "no card is picked twice, and only those that were seated join" (
   deal: u32,
   choices: [u8; 15],
@@ -54,7 +92,10 @@ test "no card is picked twice, and only those that were seated join" (
       expect before[at].pack.has(pick.card)
       picked.add(pick.card.guest.name)
       joined = if pick.is_seated { pick.card.guests() } else { [] }
-      expect player.tree.people == before[at].tree.people + joined
+      expect player.tree.people
+        == before[at].tree.people.filter(it => not pick.sent_home.has(it)) + joined
+      expect pick.sent_home.is_empty() or player.tree.people.size == 16
+      expect player.sent_home == before[at].sent_home + pick.sent_home
       expect player.goals == before[at].goals
     }
   }

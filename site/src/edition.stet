@@ -1,14 +1,16 @@
-// A saved game is replayed from its deal, so it needs the rivals that it began with. A change to
-// how they pick makes a new edition, and the old way is kept for those games alone.
+// A saved game is replayed from its deal, so it needs the rules and the rivals that it began with.
+// A change to either makes a new edition, and the old way is kept for those games alone.
 import json { Json }
 import ./family { Family, you }
 import ./goals { Goal, Progress }
 import ./kinship { Blood }
 
-pub type Edition = first | second | third
+pub type Edition = first | second | third | fourth
 pub Edition is Json
 
 pub const latest: Edition = :third
+
+pub fn Edition.can_make_room(self) -> Bool { self == :fourth }
 
 // The first edition's rivals counted some groundwork that no card could build on. Don't mend that.
 pub fn first_headway(progress: Progress, tree: Family, ties: [Blood?]) -> Int {

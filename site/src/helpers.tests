@@ -80,6 +80,10 @@ pub fn full_house() -> Family {
 
 pub const full_house_goals: List<Goal> = [:cousins, :married, :aunts]
 
+pub const ned = Card { role: :child, guest: man("Ned", 9) }
+pub const rex = Card { role: :spouse, guest: man("Rex", 44) }
+pub const twins = Card { role: :child, guest: man("Tim", 14), twin: woman("Tia", 14) }
+
 // The family once these people have gone home, in this order.
 pub fn sent_home(tree: Family, names: [Str]) -> Family {
   var rest = copy tree

@@ -2,19 +2,15 @@
 part of family
 
 // Why someone can't be sent home. Each Id is the person whom they have to stay for.
-pub type MustStay =
-  | founder
-  | only_link(of: Id)
-  | first_spouse(of: Id)
-  | has_child(with_partner: Id)
+pub type MustStay = founder | only_link(of: Id) | first_spouse(of: Id) | has_child(with_partner: Id)
 
 // Whether the one route from you to someone else goes through `id`. It enters each household by the
 // person who was there first.
 pub spec fn Family.is_only_link(self, id: Id) -> Bool {
   any household in @households {
-    household.has(id) and not household.took_in(id) and any other in 0..@people.size {
-      other != id and household.has(other)
-    }
+    household.has(id)
+      and not household.took_in(id)
+      and any other in 0..@people.size { other != id and household.has(other) }
   }
 }
 
@@ -60,7 +56,9 @@ pub fn Family.without(self, id: Id) -> Family {
   require id < @people.size
   claim succeeds == @may_go(id)
   claim if succeeds { result.is_without(self, id) }
-  claim if succeeds { colorings(result) == colorings(self)[..id] + colorings(self)[id + 1..] }
+  claim if succeeds {
+    colorings(result) == colorings(self)[..id] + colorings(self)[id + 1..]
+  }
 
   if @reason_to_stay(id) is some(reason) { fail reason }
   kept = @households_to_keep(id)
@@ -121,7 +119,9 @@ fn Household.without(self, gone: Id) -> Household {
 fn ids_without(ids: [Id], gone: Id) -> List<Id> {
   var staying = List<Id>()
   for id in ids {
-    if id != gone { staying.push(if id < gone { id } else { id - 1 }) }
+    if id != gone {
+      staying.push(if id < gone { id } else { id - 1 })
+    }
   }
 
   staying

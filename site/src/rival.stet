@@ -1,11 +1,12 @@
 // How a rival picks. They see only their own tree, their own goals and the pack in their hand.
-import ./cards { Card, Move, Placement, attach, is_legal, placements }
+import ./cards { Card, Move, Placement, attach, placements }
 import ./edition { Edition, first_headway, latest }
 import ./family { Family }
 import ./goals { Goal, Progress }
 import ./groundwork { has_groundwork }
 import ./kinship { Blood }
 import ./reach { is_within_reach }
+import ./room { is_legal }
 import ./scoring { score, worth }
 
 // How the family would stand after a move.
@@ -26,11 +27,11 @@ pub fn choose(
 ) -> Move {
   require not pack.is_empty() and turns_left >= 1
   spec aims = aims_of(tree, goals, turns_left, edition)
-  claim is_legal(tree, pack, result)
+  claim is_legal(tree, pack, result, edition)
 
   // No move that the rules allow would get further, or as far and with more points.
   claim every move: Move {
-    if is_legal(tree, pack, move) {
+    if is_legal(tree, pack, move, aims.edition) {
       is_as_good(rating_of(tree, pack, result, aims), rating_of(tree, pack, move, aims))
     }
   }
@@ -79,7 +80,7 @@ fn candidates(tree: Family, pack: [Card], aims: Aims) -> List<Candidate> {
   claim every it in result { is_rated(tree, pack, it, aims) }
   claim result.size >= 1 and result[0].move.spot is none
   claim every move: Move {
-    if is_legal(tree, pack, move) and move.spot is not none {
+    if is_legal(tree, pack, move, aims.edition) and move.spot is not none {
       any it in result { it.move == move }
     }
   }
@@ -90,7 +91,7 @@ fn candidates(tree: Family, pack: [Card], aims: Aims) -> List<Candidate> {
   ]
   for index in 0..pack.size {
     invariant every move: Move {
-      if move.card < index and is_legal(tree, pack, move) and move.spot is not none {
+      if move.card < index and is_legal(tree, pack, move, aims.edition) and move.spot is not none {
         any it in options { it.move == move }
       }
     }
@@ -103,7 +104,8 @@ fn candidates(tree: Family, pack: [Card], aims: Aims) -> List<Candidate> {
 
 spec fn is_rated(tree: Family, pack: [Card], option: Candidate, aims: Aims) -> Bool {
   opaque
-  is_legal(tree, pack, option.move) and option.rating == rating_of(tree, pack, option.move, aims)
+  is_legal(tree, pack, option.move, aims.edition)
+    and option.rating == rating_of(tree, pack, option.move, aims)
 }
 
 fn weigh(tree: Family, pack: [Card], card: Size, placement: Placement, aims: Aims) -> Candidate {
@@ -133,7 +135,7 @@ fn rate(tree: Family, aims: Aims) -> Rating {
 
       // These rivals went on with a goal that was out of reach.
       :second => headway_on(progress, tree, standing.ties, aims.picks_left)
-      :third => {
+      :third | :fourth => {
         made = headway_on(progress, tree, standing.ties, aims.picks_left)
         if is_within_reach(progress, tree, aims.picks_left) {
           made

@@ -1,0 +1,82 @@
+// Making room: playing a card that lacks seats, by sending people home first.
+import ./cards { Card, Move, Spot, attach, fits, placements }
+import ./edition { Edition }
+import ./family { Family, Id, Person }
+
+pub type NoRoom = wrong_number | no_such_person
+
+// How many people go home if the card is played.
+pub fn due_to_go(tree: Family, card: Card, edition: Edition) -> Int {
+  spec lacking = tree.people.size + (if card.twin is none { 1 } else { 2 }) - 16
+  claim result == if lacking <= 0 or edition is :first | :second | :third { 0 } else { lacking }
+
+  if edition.can_make_room() { max(card.guests().size - tree.free_seats(), 0) } else { 0 }
+}
+
+// A family once some people have gone. `leaving` is as in a Move, and `gone` has the same people.
+pub data Room { rest: Family, leaving: List<Id> = [], gone: List<Person> = [] }
+
+// They leave one at a time. It fails with a NoRoom or a family.MustStay.
+pub fn make_room(tree: Family, leaving: [Id]) -> Room {
+  match leaving {
+    [] => Room { rest: tree }
+    [only] => Room { rest: tree }.without(only)
+    [first, second] => Room { rest: tree }.without(first).without(second)
+    else => fail NoRoom.wrong_number
+  }
+}
+
+fn Room.without(self, id: Id) -> Room {
+  person = @rest.people.get(id) else fail NoRoom.no_such_person
+  Room { rest: @rest.without(id), leaving: @leaving + [id], gone: @gone + [person] }
+}
+
+// Exactly when the rules let a card be played, with these people going home.
+pub spec fn can_play(
+  tree: Family,
+  card: Card,
+  leaving: [Id],
+  spot: Spot,
+  edition: Edition,
+) -> Bool {
+  leaving.size == due_to_go(tree, card, edition)
+    and make_room(tree, leaving) returns room
+    and fits(room.rest, card, spot)
+}
+
+// Any card of the pack may be played where it can be, or discarded, and then nobody goes home.
+pub spec fn is_legal(tree: Family, pack: [Card], move: Move, edition: Edition) -> Bool {
+  move.card < pack.size and match move.spot {
+    none => move.leaving.size == 0
+    some(spot) => can_play(tree, pack[move.card], move.leaving, spot, edition)
+  }
+}
+
+// One way to play a card, with the family that results.
+pub data Seating { leaving: List<Id>, spot: Spot, grown: Family }
+
+// Every way in which the card can be played, whoever has to go.
+pub fn seatings(tree: Family, card: Card, edition: Edition) -> List<Seating> {
+  rooms(tree, due_to_go(tree, card, edition)).flat_map(room => room.seatings(card))
+}
+
+fn Room.seatings(self, card: Card) -> List<Seating> {
+  placements(@rest, card).map(it => Seating { leaving: @leaving, spot: it.spot, grown: it.grown })
+}
+
+// Every way in which `count` people can go.
+fn rooms(tree: Family, count: Int) -> List<Room> {
+  var found: List<Room> = [Room { rest: tree }]
+  for _ in 0..count { found = found.flat_map(room => room.with_one_fewer()) }
+  found
+}
+
+fn Room.with_one_fewer(self) -> List<Room> {
+  var found = List<Room>()
+  for id in 0..@rest.people.size {
+    room = @without(id) catch _ { continue }
+    found.push(room)
+  }
+
+  found
+}
