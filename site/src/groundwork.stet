@@ -1,15 +1,22 @@
 // Groundwork: a relative who doesn't count toward a goal, but through whom someone could, such as
 // an aunt for a goal of cousins. It's only groundwork if the deck has a card that would fit there,
-// and a seat and a pick are left for that card.
+// and a pick is left for that card. If nobody can go home, a seat has to be left too.
 import ./cards { Role }
 import ./deck { could_deal }
+import ./edition { Edition }
 import ./family { Family, Id, Person, generation_gap, most_children, peer_span, widest_gap, you }
 import ./goals { Goal, is_cousin_once_removed }
 import ./kinship { Blood }
 
 // `ties` has each person's blood tie to you, and `picks_left` is how many are still to come.
-pub fn has_groundwork(goal: Goal, tree: Family, ties: [Blood?], picks_left: Int) -> Bool {
-  cards_left = min(picks_left, tree.free_seats())
+pub fn has_groundwork(
+  goal: Goal,
+  tree: Family,
+  ties: [Blood?],
+  picks_left: Int,
+  edition: Edition,
+) -> Bool {
+  cards_left = if edition.can_make_room() { picks_left } else { min(picks_left, tree.free_seats()) }
   if cards_left < 1 { return false }
 
   for id, tie in ties {

@@ -4,8 +4,8 @@ import ./helpers { join, man, sprawl, trio, woman }
 import ./kinship { blood_ties }
 import ./scoring { score }
 
-fn is_ready(goal: Goal, tree: Family, picks_left: Int = 9) -> Bool {
-  has_groundwork(goal, tree, blood_ties(tree, you), picks_left)
+fn is_ready(goal: Goal, tree: Family, picks_left: Int = 9, edition: Edition = :fourth) -> Bool {
+  has_groundwork(goal, tree, blood_ties(tree, you), picks_left, edition)
 }
 
 fn trio_and(guest: Person, role: Role, anchor: Str) -> Family {
@@ -30,7 +30,7 @@ test "a little uncle needs a small brother or a big enough daughter, and not a s
   expect not is_ready(:young_uncle, trio_and(man("Kid", 8), :child, "Ada"))
 }
 
-test "groundwork needs a pick and a seat for each card that's still to come" {
+test "groundwork needs a pick for each card to come, and a seat if nobody can go home" {
   var tree = trio_and(woman("Aunt", 37), :sibling, "Mom")
   expect is_ready(:cousins, tree, picks_left: 1) and not is_ready(:cousins, tree, picks_left: 0)
   expect is_ready(:removed, tree, picks_left: 2) and not is_ready(:removed, tree, picks_left: 1)
@@ -38,11 +38,14 @@ test "groundwork needs a pick and a seat for each card that's still to come" {
 
   join(edit tree, man("P4", 30), :spouse, "Ada")
   for id in 5..16 {
-    expect is_ready(:cousins, tree) and is_ready(:removed, tree) == (id < 15)
+    expect is_ready(:cousins, tree, edition: :third)
+    expect is_ready(:removed, tree, edition: :third) == (id < 15)
     join(edit tree, man("P{id}", 30), :second_spouse, "P{id - 1}")
   }
 
-  expect not is_ready(:cousins, tree)
+  expect not is_ready(:cousins, tree, edition: :third)
+  expect is_ready(:cousins, tree) and is_ready(:removed, tree)
+  expect not is_ready(:removed, tree, picks_left: 1)
 }
 
 test "a half aunt is groundwork for cousins, and a sister isn't" {
@@ -106,6 +109,9 @@ test "there's groundwork just when a real card could then count" (seed: u32, siz
   }
 
   for goal in unbegun {
-    expect is_ready(goal, tree, picks_left: 1) == in_reach.has(goal)
+    expect is_ready(goal, tree, picks_left: 1, edition: :third) == in_reach.has(goal)
+    if tree.free_seats() > 0 {
+      expect is_ready(goal, tree, picks_left: 1) == in_reach.has(goal)
+    }
   }
 }

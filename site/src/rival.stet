@@ -1,21 +1,25 @@
 // How a rival picks. They see only their own tree, their own goals and the pack in their hand.
-import ./cards { Card, Move, Placement, attach, placements }
+import ./cards { Card, Move, attach }
 import ./edition { Edition, first_headway, latest }
 import ./family { Family }
 import ./goals { Goal, Progress }
 import ./groundwork { has_groundwork }
 import ./kinship { Blood }
 import ./reach { is_within_reach }
-import ./room { is_legal }
+import ./room { Seating, is_legal, make_room, seatings }
 import ./scoring { score, worth }
 
 // How the family would stand after a move.
 data Rating { headway: Int, points: Int }
 data Candidate { move: Move, rating: Rating }
 
-// What a family is rated by. `picks_left` is how many come after this one. `ceilings` has the most
-// headway that each goal can have, if a move leaves it out of reach.
-data Aims { goals: [Goal], picks_left: Int, edition: Edition, ceilings: List<Int> }
+// What a family is rated by. `picks_left` is how many come after this one, and `stakes` has an
+// entry for each goal.
+data Aims { goals: [Goal], picks_left: Int, edition: Edition, stakes: List<Stake> }
+
+// `ceiling` is the most headway that a goal can have, if a move leaves it out of reach. `can_wait`
+// says whether it would still be within reach after a discard.
+data Stake { ceiling: Int, can_wait: Bool }
 
 // `turns_left` includes this one.
 pub fn choose(
@@ -46,12 +50,19 @@ fn aims_of(tree: Family, goals: [Goal], turns_left: Int, edition: Edition) -> Ai
 
   picks_left = turns_left - 1
   standing = score(tree, goals)
-  ceilings = standing.goals.map(progress => {
-    if not is_within_reach(progress, tree, turns_left) { return 0 }
-    headway_on(progress, tree, standing.ties, picks_left)
+  stakes = standing.goals.map(progress => {
+    is_open = is_within_reach(progress, tree, turns_left, edition)
+    Stake {
+      ceiling: if is_open {
+        headway_on(progress, tree, standing.ties, picks_left, edition)
+      } else {
+        0
+      },
+      can_wait: is_within_reach(progress, tree, picks_left, edition),
+    }
   })
 
-  Aims { goals, picks_left, edition, ceilings }
+  Aims { goals, picks_left, edition, stakes }
 }
 
 // Progress toward the goals comes first, and points only break a tie.
@@ -63,7 +74,10 @@ spec fn rating_of(tree: Family, pack: [Card], move: Move, aims: Aims) -> Rating 
   require move.card < pack.size
 
   spot = move.spot else return rate_waiting(tree, aims)
-  grown = attach(tree, pack[move.card], spot) catch _ { return rate_waiting(tree, aims) }
+  grown = attach(make_room(tree, move.leaving).rest, pack[move.card], spot) catch _ {
+    return rate_waiting(tree, aims)
+  }
+
   rate(grown, aims)
 }
 
@@ -96,7 +110,9 @@ fn candidates(tree: Family, pack: [Card], aims: Aims) -> List<Candidate> {
       }
     }
 
-    options.append(placements(tree, pack[index]).map(it => weigh(tree, pack, index, it, aims)))
+    options.append(
+      seatings(tree, pack[index], aims.edition).map(it => weigh(tree, pack, index, it, aims))
+    )
   }
 
   options
@@ -108,19 +124,20 @@ spec fn is_rated(tree: Family, pack: [Card], option: Candidate, aims: Aims) -> B
     and option.rating == rating_of(tree, pack, option.move, aims)
 }
 
-fn weigh(tree: Family, pack: [Card], card: Size, placement: Placement, aims: Aims) -> Candidate {
-  proved require card < pack.size
-    and attach(tree, pack[card], placement.spot) returns grown
-    and grown == placement.grown
-  claim result.move == Move { card, spot: placement.spot } and is_rated(tree, pack, result, aims)
+fn weigh(tree: Family, pack: [Card], card: Size, seating: Seating, aims: Aims) -> Candidate {
+  proved require card < pack.size and seating.is_true_of(tree, pack[card], aims.edition)
+  claim result.move == Move { card, spot: seating.spot, leaving: seating.leaving }
+  claim is_rated(tree, pack, result, aims)
 
-  Candidate { move: Move { card, spot: placement.spot }, rating: rate(placement.grown, aims) }
+  move = Move { card, spot: seating.spot, leaving: seating.leaving }
+  Candidate { move, rating: rate(seating.grown, aims) }
 }
 
-// With a later pick for every seat, a rival would rather wait than seat someone for one point.
+// With a later pick for every seat, a rival would rather wait than seat someone for one point. In a
+// full portrait, waiting keeps no seat.
 fn rate_waiting(tree: Family, aims: Aims) -> Rating {
   var rating = rate(tree, aims)
-  if aims.picks_left >= tree.free_seats() { rating.points += 1 }
+  if 0 < tree.free_seats() <= aims.picks_left { rating.points += 1 }
   rating
 }
 
@@ -134,19 +151,27 @@ fn rate(tree: Family, aims: Aims) -> Rating {
       :first => first_headway(progress, tree, standing.ties)
 
       // These rivals went on with a goal that was out of reach.
-      :second => headway_on(progress, tree, standing.ties, aims.picks_left)
-      :third | :fourth => {
-        made = headway_on(progress, tree, standing.ties, aims.picks_left)
-        if is_within_reach(progress, tree, aims.picks_left) {
-          made
-        } else {
-          min(made, aims.ceilings[at])
-        }
-      }
+      :second => headway_on(progress, tree, standing.ties, aims.picks_left, :second)
+      :third | :fourth => headway_in_reach(progress, tree, standing.ties, aims, aims.stakes[at])
     }
   }
 
   Rating { headway, points: standing.total() }
+}
+
+fn headway_in_reach(
+  progress: Progress,
+  tree: Family,
+  ties: [Blood?],
+  aims: Aims,
+  stake: Stake,
+) -> Int {
+  made = headway_on(progress, tree, ties, aims.picks_left, aims.edition)
+  if is_within_reach(progress, tree, aims.picks_left, aims.edition) { return made }
+
+  // A goal that a discard would put out of reach too is no reason to keep anyone from going home.
+  if aims.edition.can_make_room() and not stake.can_wait { return stake.ceiling }
+  min(made, stake.ceiling)
 }
 
 // Headway is counted in fractions of a point, which are so small that no half step is rounded.
@@ -157,9 +182,15 @@ claim every goal: Goal { parts_of_a_point % (2 * goal.need) == 0 }
 // A step is worth its share of the goal's reward, and beginning a goal, by groundwork or by a first
 // step, is worth half a step more. The reward counts again once it's won, so that a rival leans
 // toward finishing one goal before edging toward another.
-fn headway_on(progress: Progress, tree: Family, ties: [Blood?], picks_left: Int) -> Int {
+fn headway_on(
+  progress: Progress,
+  tree: Family,
+  ties: [Blood?],
+  picks_left: Int,
+  edition: Edition,
+) -> Int {
   goal = progress.goal
-  is_begun = progress.steps() > 0 or has_groundwork(goal, tree, ties, picks_left)
+  is_begun = progress.steps() > 0 or has_groundwork(goal, tree, ties, picks_left, edition)
   half_steps = 2 * progress.steps() + (if is_begun { 1 } else { 0 })
   parts_of_a_point / (2 * goal.need) * goal.reward * half_steps
     + parts_of_a_point * progress.points()

@@ -1,7 +1,10 @@
-import ./cards { Spot }
+import ./cards { Spot, placements }
 import ./deck { Dealer }
 import ./family { you }
-import ./helpers { Growth, clan, grow, join, man, sprawl, trio, woman }
+import ./helpers {
+  Growth, clan, full_house, full_house_goals, grow, join, man, ned, rex, sent_home, sprawl, trio,
+  woman,
+}
 import ./kinship { blood_ties }
 import ./labels { labels }
 
@@ -10,6 +13,11 @@ const pack: List<Card> = [
   Card { role: :sibling, guest: man("Unc", 50) },
   Card { role: :child, guest: man("Tot", 3) },
 ]
+
+fn played(tree: Family, dealt: [Card], move: Move) -> Family {
+  spot = move.spot else return tree
+  attach(make_room(tree, move.leaving).rest, dealt[move.card], spot)
+}
 
 test "rivals with different goals take different cards from one pack" {
   expect choose(trio(), [:grandparents], pack, 15).card == 0
@@ -35,7 +43,7 @@ test "a rival saves a seat early on, and fills it at the end" {
   expect choose(trio(), [:twins], pack[..1], 13).spot is not none
 }
 
-expect choose(clan(), [:children], pack, 5) == Move { card: 0 }
+expect choose(clan(), [:children], pack, 5, edition: :third) == Move { card: 0 }
 
 test "a rival gets as far toward a goal that can be met as the pack allows" (
   steps: List<Growth>,
@@ -46,11 +54,11 @@ test "a rival gets as far toward a goal that can be met as the pack allows" (
   var dealer = Dealer(deal, "")
   dealt = dealer.deck()[..6]
   move = choose(tree, [goal], dealt, 10)
-  chosen = if move.spot is some(spot) { cards.attach(tree, dealt[move.card], spot) } else { tree }
+  chosen = played(tree, dealt, move)
   for card in dealt {
     for other in placements(tree, card) {
       progress = score(other.grown, [goal]).goals[0]
-      if is_within_reach(progress, other.grown, 9) {
+      if is_within_reach(progress, other.grown, 9, latest) {
         expect score(chosen, [goal]).goals[0].steps() >= progress.steps()
       }
     }
@@ -86,13 +94,13 @@ test "a rival finishes one goal before edging toward a richer one" {
 }
 
 // How far along a family is, in points, as README.md puts it.
-fn model_headway(tree: Family, goals: [Goal], picks_left: Int) -> F64 {
+fn model_headway(tree: Family, goals: [Goal], picks_left: Int, edition: Edition) -> F64 {
   var total = 0.0
   for it in score(tree, goals).goals {
     step = F64(it.goal.reward) / F64(it.goal.need)
     count = it.counted.size
     total += step * F64(min(count, it.goal.need))
-    if count > 0 or has_groundwork(it.goal, tree, blood_ties(tree, you), picks_left) {
+    if count > 0 or has_groundwork(it.goal, tree, blood_ties(tree, you), picks_left, edition) {
       total += step / 2.0
     }
 
@@ -103,14 +111,44 @@ fn model_headway(tree: Family, goals: [Goal], picks_left: Int) -> F64 {
 }
 
 // What a move from `before` to `after` gains. Only a goal that's still within reach can gain, and
-// one that was already out of reach has nothing to lose.
-fn model_gain(before: Family, after: Family, goals: [Goal], picks_left: Int) -> F64 {
+// one that was already out of reach has nothing to lose. Where people can go home, nor has one that
+// a discard would put out of reach.
+fn model_gain(
+  before: Family,
+  after: Family,
+  goals: [Goal],
+  picks_left: Int,
+  edition: Edition,
+) -> F64 {
   goals.sum(goal => {
-    gain = model_headway(after, [goal], picks_left) - model_headway(before, [goal], picks_left)
-    was_open = is_within_reach(score(before, [goal]).goals[0], before, picks_left + 1)
-    is_open = is_within_reach(score(after, [goal]).goals[0], after, picks_left)
+    gain = model_headway(after, [goal], picks_left, edition)
+      - model_headway(before, [goal], picks_left, edition)
+    picks = if edition == :fourth { picks_left } else { picks_left + 1 }
+    was_open = is_within_reach(score(before, [goal]).goals[0], before, picks, edition)
+    is_open = is_within_reach(score(after, [goal]).goals[0], after, picks_left, edition)
     if is_open or (was_open and gain < 0.0) { gain } else { 0.0 }
   })
+}
+
+fn expect_furthest(tree: Family, seed: u32, picks_left: Int, edition: Edition, pack_size: Int = 6) {
+  var dealer = Dealer(seed, "")
+  goals = dealer.shuffled(Goal.all.map(goal => goal))[..3]
+  dealt = dealer.deck()[..pack_size]
+  move = choose(tree, goals, dealt, picks_left + 1, edition: edition)
+  chosen = played(tree, dealt, move)
+  gain = model_gain(tree, chosen, goals, picks_left, edition)
+
+  // An empty seat is worth a point, while there's a later pick for each one.
+  saving = if picks_left >= tree.free_seats() and tree.people.size < 16 { 1 } else { 0 }
+  points = score(chosen, goals).total() + (if move.spot is none { saving } else { 0 })
+  for other in dealt.flat_map(card => seatings(tree, card, edition)).map(it => it.grown) + [tree] {
+    lead = gain - model_gain(tree, other, goals, picks_left, edition)
+    expect lead > -0.001
+    expect lead > 0.001 or points >= score(other, goals).total()
+  }
+
+  // They discard whenever that's as good.
+  expect move.spot is none or gain > 0.001 or points > score(tree, goals).total() + saving
 }
 
 test "with three goals, a rival gets furthest, and goes by points only in a tie" (
@@ -118,22 +156,14 @@ test "with three goals, a rival gets furthest, and goes by points only in a tie"
   size: u8,
   turn: u8,
 ) {
-  tree = sprawl(seed, size: 3 + size % 14)
-  picks_left = Int(turn) % 15
-  var dealer = Dealer(seed, "")
-  goals = dealer.shuffled(Goal.all.map(goal => goal))[..3]
-  dealt = dealer.deck()[..6]
-  move = choose(tree, goals, dealt, picks_left + 1)
-  chosen = if move.spot is some(spot) { cards.attach(tree, dealt[move.card], spot) } else { tree }
-
-  // An empty seat is worth a point, while there's a later pick for each one.
-  saving = if picks_left >= tree.free_seats() { 1 } else { 0 }
-  points = score(chosen, goals).total() + (if move.spot is none { saving } else { 0 })
-  for other in dealt.flat_map(card => placements(tree, card)).map(it => it.grown) + [tree] {
-    lead = model_gain(tree, chosen, goals, picks_left) - model_gain(tree, other, goals, picks_left)
-    expect lead > -0.001
-    expect lead > 0.001 or points >= score(other, goals).total()
+  for rules in [Edition.third, Edition.fourth] {
+    expect_furthest(sprawl(seed, size: 3 + size % 14), seed, Int(turn) % 15, rules)
   }
+}
+
+test "and so does a rival who has to make room" (seed: u32, turn: u8) {
+  set_time_limit(120s)
+  expect_furthest(sprawl(seed), seed, Int(turn) % 5, :fourth, pack_size: 3)
 }
 
 fn steps_taken(tree: Family, goals: [Goal]) -> Int {
@@ -149,7 +179,7 @@ test "on the last pick, a rival of the second edition takes a real step if there
   goals = dealer.shuffled(Goal.all.map(goal => goal))[..3]
   dealt = dealer.deck()[..2]
   move = choose(tree, goals, dealt, 1, edition: :second)
-  chosen = if move.spot is some(spot) { cards.attach(tree, dealt[move.card], spot) } else { tree }
+  chosen = played(tree, dealt, move)
   before = steps_taken(tree, goals)
   expect (steps_taken(chosen, goals) > before)
     == dealt.any(card => placements(tree, card).any(it => steps_taken(it.grown, goals) > before))
@@ -171,10 +201,11 @@ fn crowded(free_seats: Int) -> Family {
   tree
 }
 
-// What a rival with five picks left makes of somebody's son, or none if they discard him.
+// What a rival who has five picks left, and can't make room, makes of somebody's son. It's none if
+// they discard him.
 fn use_of_son(age: family.Age, tree: Family, goals: [Goal]) -> Text? {
   son = Card { role: :child, guest: man("Bo", age) }
-  spot = try choose(tree, goals, [son], 5).spot
+  spot = try choose(tree, goals, [son], 5, edition: :third).spot
   labels(attach(tree, son, spot) catch _ { panic("a rival's move is legal") }).last()
 }
 
@@ -200,7 +231,7 @@ fn lacks_seats(progress: Progress, tree: Family) -> Bool {
   progress.goal.need - progress.counted.size > most * tree.free_seats()
 }
 
-test "a goal that there are too few seats for makes no difference to a rival" (
+test "a goal that there are too few seats for makes no difference to a rival who can't make room" (
   seed: u32,
   size: u8,
   turn: u8,
@@ -211,23 +242,64 @@ test "a goal that there are too few seats for makes no difference to a rival" (
   turns_left = 1 + Int(turn) % 6
   standing = score(tree, dealer.shuffled(Goal.all.map(goal => goal))[..5]).goals
   open = standing.filter(it => not lacks_seats(it, tree))
-  expect choose(tree, standing.map(it => it.goal), dealt, turns_left)
-    == choose(tree, open.map(it => it.goal), dealt, turns_left)
+  expect choose(tree, standing.map(it => it.goal), dealt, turns_left, edition: :third)
+    == choose(tree, open.map(it => it.goal), dealt, turns_left, edition: :third)
 }
 
 test "a rival's last pick meets a goal if it can, and otherwise scores the most" (
   seed: u32,
   size: u8,
 ) {
-  tree = sprawl(seed, size: 3 + size % 13)
   var dealer = Dealer(seed, "")
   goals = dealer.shuffled(Goal.all.map(goal => goal))[..3]
   dealt = dealer.deck()[..2]
-  move = choose(tree, goals, dealt, 1)
-  chosen = if move.spot is some(spot) { attach(tree, dealt[move.card], spot) } else { tree }
-  (before, after) = (score(tree, goals), score(chosen, goals))
-  if after.goal_points() > before.goal_points() { return }
-  for other in dealt.flat_map(card => placements(tree, card)).map(it => score(it.grown, goals)) {
-    expect other.goal_points() == before.goal_points() and other.total() <= after.total()
+  roomy = sprawl(seed, size: 3 + size % 13)
+  for (tree, rules) in [
+    (roomy, Edition.third),
+    (roomy, Edition.fourth),
+    (sprawl(seed), Edition.fourth),
+  ] {
+    before = score(tree, goals)
+    after = score(played(tree, dealt, choose(tree, goals, dealt, 1, edition: rules)), goals)
+    if meets_a_goal(before, after) { continue }
+    for other in dealt
+        .flat_map(card => seatings(tree, card, rules))
+        .map(it => score(it.grown, goals)) {
+      expect not meets_a_goal(before, other) and other.total() <= after.total()
+    }
   }
+}
+
+fn meets_a_goal(before: scoring.Score, after: scoring.Score) -> Bool {
+  any at, it in after.goals { it.is_met() and not before.goals[at].is_met() }
+}
+
+// Whom a rival sends home, and their total afterward.
+fn verdict(tree: Family, goals: [Goal], dealt: [Card], turns_left: Int) -> Text {
+  move = choose(tree, goals, dealt, turns_left, edition: :fourth)
+  gone = make_room(tree, move.leaving).gone.map(it => it.name).join(" ")
+  "{if move.spot is none { "discard" } else { gone }} {score(played(tree, dealt, move), goals).total()}"
+}
+
+test "a rival makes room to meet a goal, and discards when that's as good" {
+  expect verdict(full_house(), full_house_goals, [ned, mother(97)], 1) == "Gran 43"
+  expect verdict(full_house(), full_house_goals, [rex, mother(97)], 1) == "discard 34"
+}
+
+test "a rival makes room for one point, since a discard would keep no seat" {
+  expect verdict(full_house(), [], [sister(45)], each(1, 5)) == "Gran 26"
+}
+
+test "a rival in a full portrait gives up points to begin a goal, while there are picks for it" {
+  expect choose(full_house(), [:elders], [mother(97), ned], 4, edition: :fourth).card == 0
+  expect choose(full_house(), [:elders], [mother(97), ned], 2, edition: :fourth).card == 1
+}
+
+test "a rival doesn't keep someone for a goal that their last pick can't meet" {
+  var tree = sent_home(full_house(), ["Gran"])
+  join(edit tree, woman("Aunt", 50), :sibling, "Dad")
+
+  // Four of five in-laws are here, and anyone else's going costs more than one point.
+  expect verdict(tree, [:in_laws], [ned], 1) == "Carl 29"
+  expect verdict(tree, [:in_laws], [ned], 2) == "Gus 28"
 }

@@ -55,6 +55,13 @@ pub spec fn is_legal(tree: Family, pack: [Card], move: Move, edition: Edition) -
 // One way to play a card, with the family that results.
 pub data Seating { leaving: List<Id>, spot: Spot, grown: Family }
 
+pub spec fn Seating.is_true_of(self, tree: Family, card: Card, edition: Edition) -> Bool {
+  @leaving.size == due_to_go(tree, card, edition)
+    and make_room(tree, @leaving) returns room
+    and attach(room.rest, card, @spot) returns grown
+    and grown == @grown
+}
+
 // Every way in which the card can be played, whoever has to go.
 pub fn seatings(tree: Family, card: Card, edition: Edition) -> List<Seating> {
   rooms(tree, due_to_go(tree, card, edition)).flat_map(room => room.seatings(card))
