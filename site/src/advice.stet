@@ -1,84 +1,126 @@
 // What the page tells a player about a card: what each spot is worth, and why the others won't do.
-import ./cards { Card, Mismatch, Placement, Spot, attach, fits, placements }
+import ./cards { Card, Mismatch, Spot, attach }
 import ./draft { Player }
+import ./edition { Edition }
 import ./family {
   Family, Id, Person, Refusal, generation_gap, marrying_age, most_children, peer_span, widest_gap,
   you,
 }
-import ./goals { Goal, Progress, steps_taken }
+import ./goals { Goal, Progress, is_achieved, steps_taken }
 import ./kinship { Blood, blood_ties }
 import ./labels { labels, plural }
+import ./room { Seating, can_play, make_room, seatings }
 import ./scoring { score, worth }
 
-// `gain` includes the reward for any goal that this completes, and `advances` has the goals that it
-// brings closer, as they would then stand.
-pub data Offer { spot: Spot, relation: Text, gain: Int, advances: List<Progress> }
+// `gain` is the net change in the total. `advances` has the goals that this brings closer, as they
+// would then stand, and `losses` has those that would no longer be met.
+pub data Offer {
+  leaving: List<Id>,
+  spot: Spot,
+  relation: Text,
+  gain: Int,
+  advances: List<Progress>,
+  losses: List<Goal>,
+}
 
-// Whether the offer names just those of the player's goals that have a higher count in `grown`.
-spec fn Offer.has_goals_for(self, player: Player, grown: Family) -> Bool {
-  every goal: Goal {
+// Whether the offer says just what would change if the player's family became `grown`.
+spec fn Offer.describes(self, player: Player, grown: Family) -> Bool {
+  @gain == worth(grown, player.goals) - worth(player.tree, player.goals) and every goal: Goal {
     (any it in @advances { it.goal == goal })
-      == (player.goals.has(goal) and steps_taken(goal, grown) > steps_taken(goal, player.tree))
+        == (player.goals.has(goal) and steps_taken(goal, grown) > steps_taken(goal, player.tree))
+      and @losses.has(goal)
+        == (player.goals.has(goal)
+          and is_achieved(goal, player.tree)
+          and not is_achieved(goal, grown))
   }
 }
 
-pub fn offers(player: Player, card: Card) -> List<Offer> {
-  // Just the spots that fit are offered, and each for the points that the card would really add.
-  claim every spot: Spot {
-    fits(player.tree, card, spot) == any it in result { it.spot == spot }
+fn begins_with(leaving: [Id], chosen: [Id]) -> Bool {
+  chosen.size <= leaving.size and leaving[..chosen.size] == chosen
+}
+
+// The ways to play the card that are still open, once those in `chosen` have been picked to go.
+pub fn offers(player: Player, card: Card, edition: Edition, chosen: [Id] = []) -> List<Offer> {
+  // Just what the rules allow is offered, and each for what it would really do.
+  claim every leaving: List<Id> {
+    every spot: Spot {
+      (begins_with(leaving, chosen) and can_play(player.tree, card, leaving, spot, edition))
+        == any it in result { it.leaving == leaving and it.spot == spot }
+    }
   }
 
   claim every it in result {
-    attach(player.tree, card, it.spot) returns grown
-      and it.gain == worth(grown, player.goals) - worth(player.tree, player.goals)
-      and it.has_goals_for(player, grown)
+    make_room(player.tree, it.leaving) returns room
+      and attach(room.rest, card, it.spot) returns grown
+      and it.describes(player, grown)
   }
 
-  placements(player.tree, card).map(placement => offer(player, placement))
+  seatings(player.tree, card, edition)
+    .filter(it => begins_with(it.leaving, chosen))
+    .map(seating => offer(player, card, seating))
 }
 
-fn offer(player: Player, placement: Placement) -> Offer {
-  claim result.spot == placement.spot
-  claim result.gain == worth(placement.grown, player.goals) - worth(player.tree, player.goals)
-  claim result.has_goals_for(player, placement.grown)
+fn offer(player: Player, card: Card, seating: Seating) -> Offer {
+  claim result.leaving == seating.leaving and result.spot == seating.spot
+  claim result.describes(player, seating.grown)
 
-  (before, after) = (player.score(), score(placement.grown, player.goals))
-  var advances = List<Progress>()
+  (before, after) = (player.score(), score(seating.grown, player.goals))
+  var advances = List<Progress>(), losses = List<Goal>()
   for at, progress in after.goals {
     if progress.steps() > before.goals[at].steps() { advances.push(progress) }
+    if before.goals[at].is_met() and not progress.is_met() { losses.push(progress.goal) }
   }
 
   Offer {
-    spot: placement.spot,
-    relation: relation(labels(placement.grown)[player.tree.people.size..]),
+    leaving: seating.leaving,
+    spot: seating.spot,
+    relation: relation(seating.grown, card),
     gain: after.total() - before.total(),
     advances,
+    losses,
   }
 }
 
-// The player's goals whose count the card would raise, in one place or another.
-pub fn goals_to_advance(player: Player, card: Card) -> List<Goal> {
+// The player's goals whose count the card could still raise, in one way or another.
+pub fn goals_to_advance(
+  player: Player,
+  card: Card,
+  edition: Edition,
+  chosen: [Id] = [],
+) -> List<Goal> {
   claim every goal: Goal {
     result.has(goal)
-      == (player.goals.has(goal) and any spot: Spot {
-        attach(player.tree, card, spot) returns grown
-          and steps_taken(goal, grown) > steps_taken(goal, player.tree)
+      == (player.goals.has(goal) and any leaving: List<Id> {
+        any spot: Spot {
+          begins_with(leaving, chosen)
+            and can_play(player.tree, card, leaving, spot, edition)
+            and make_room(player.tree, leaving) returns room
+            and attach(room.rest, card, spot) returns grown
+            and steps_taken(goal, grown) > steps_taken(goal, player.tree)
+        }
       })
   }
 
-  options = offers(player, card)
+  options = offers(player, card, edition, chosen: chosen)
   player.goals.filter(goal => options.any(it => it.advances.any(progress => progress.goal == goal)))
 }
 
 // As in "half sister (+4, Better Halves 2 of 3)".
 pub fn Offer.summary(self) -> Text {
   goals = @advances.map(it => ", {it.goal.title} {it.steps()} of {it.goal.need}")
-  "{@relation} (+{@gain}{goals.join("")})"
+  lost = @losses.map(goal => ", {goal.title} lost")
+  "{@relation} ({signed(@gain)}{goals.join("")}{lost.join("")})"
+}
+
+pub fn signed(points: Int) -> Text {
+  if points > 0 { "+{points}" } else if points < 0 { "−{-points}" } else { "0" }
 }
 
 pub fn names_on(card: Card) -> Text { card.guests().map(guest => guest.name).join(" and ") }
 
-fn relation(guest_labels: [Text]) -> Text {
+// What the card's people are to you, in a family that they've just joined.
+fn relation(grown: Family, card: Card) -> Text {
+  guest_labels = labels(grown)[grown.people.size - card.guests().size..]
   if guest_labels is [a, b] and a == b { plural(a) } else { guest_labels.join(" and ") }
 }
 
@@ -86,14 +128,14 @@ fn relation(guest_labels: [Text]) -> Text {
 pub fn last_pick_news(player: Player) -> Text? {
   pick = try player.last_pick
   if not pick.is_seated { return "{names_on(pick.card)} stayed home." }
-  first_guest = player.tree.people.size - pick.card.guests().size
-  "{names_on(pick.card)} joined as {relation(labels(player.tree)[first_guest..])}."
+  "{names_on(pick.card)} joined as {relation(player.tree, pick.card)}."
 }
 
-// What would happen if the card were attached to `anchor`, or why it can't be.
-pub fn outlook(player: Player, card: Card, anchor: Id) -> Text {
-  here = offers(player, card).filter(it => it.spot.anchor == anchor)
-  if here.is_empty() { return obstacles(player.tree, card, anchor) }
+// What would happen if the card were attached to `anchor`, or why it can't be. `tree` is the family
+// once any room has been made, and `options` are the card's places in it.
+pub fn outlook(tree: Family, card: Card, options: [Offer], anchor: Id) -> Text {
+  here = options.filter(it => it.spot.anchor == anchor)
+  if here.is_empty() { return obstacles(tree, card, anchor) }
   "{names_on(card)} would be your {here.map(it => it.summary()).join(" or your ")}."
 }
 

@@ -1,7 +1,9 @@
 import ./cards { Role }
 import ./deck { Dealer }
 import ./draft { Pick }
-import ./helpers { Growth, grow, id_of, join, man, sprawl, trio, woman }
+import ./helpers {
+  Growth, full_house, full_house_goals, grow, id_of, join, man, ned, rex, sprawl, trio, woman,
+}
 
 fn blended() -> Player {
   var tree = trio()
@@ -11,7 +13,12 @@ fn blended() -> Player {
 }
 
 fn told(role: Role, guest: Person, anchor: Str) -> Text {
-  outlook(blended(), Card { role, guest }, id_of(blended().tree, anchor))
+  outlook_for(blended(), Card { role, guest }, [], anchor)
+}
+
+fn outlook_for(player: Player, card: Card, leaving: [Id], anchor: Str) -> Text {
+  rest = make_room(player.tree, leaving).rest
+  outlook(rest, card, offers(player, card, :fourth, chosen: leaving), id_of(rest, anchor))
 }
 
 test "an offer gives the relation, the points and any goal that it advances" {
@@ -24,7 +31,7 @@ test "an offer gives the relation, the points and any goal that it advances" {
 test "a goal that's already met isn't offered again" {
   var player = blended()
   join(edit player.tree, man("Elder", 95), :parent, "Gran")
-  expect outlook(player, Card { role: :parent, guest: woman("Bea", 95) }, 4)
+  expect outlook_for(player, Card { role: :parent, guest: woman("Bea", 95) }, [], "Gran")
     == "Bea would be your great-grandmother (+1)."
 }
 
@@ -44,6 +51,29 @@ test "a refusal names the people and the rule" {
     == "Ada and Bo would be siblings, but are over 20 years apart. Step is more than 50 years older than Bo."
 }
 
+fn told_without(going: Str, card: Card, anchor: Str) -> Text {
+  player = Player { tree: full_house(), goals: full_house_goals }
+  outlook_for(player, card, [id_of(player.tree, going)], anchor)
+}
+
+test "an offer that makes room gives the net change, and any goal that it loses" {
+  expect told_without("Gran", ned, "Gus")
+    == "Ned would be your first cousin (+9, Cousin Club 4 of 4)."
+  expect told_without("Dot", ned, "Gus") == "Ned would be your first cousin (0)."
+  expect told_without("Carl", ned, "Bea")
+    == "Ned would be your first cousin (0, Cousin Club 4 of 4, Plus-Ones lost)."
+  expect told_without("Carl", ned, "Ada") == "Ned would be your son (−9, Plus-Ones lost)."
+  expect told_without("Carl", rex, "Bea") == "Rex would be your aunt's husband (0)."
+}
+
+test "a goal can only advance if its count would end higher than it is before the pick" {
+  player = Player { tree: full_house(), goals: full_house_goals }
+  expect goals_to_advance(player, ned, :fourth) == [:cousins]
+  expect goals_to_advance(player, ned, :fourth, chosen: [id_of(player.tree, "Gran")]) == [:cousins]
+  expect goals_to_advance(player, ned, :fourth, chosen: [id_of(player.tree, "Dot")]) == []
+  expect goals_to_advance(player, rex, :fourth) == []
+}
+
 test "twins are announced together" {
   card = Card { role: :child, guest: man("Bo", 20), twin: man("Cy", 20) }
   var player = blended()
@@ -55,7 +85,7 @@ test "twins are announced together" {
   expect last_pick_news(player) == "Bo and Cy joined as half brothers."
 }
 
-test "an offer stars just the unmet goals that gain someone, and never costs points" (
+test "if nobody goes, an offer stars just the unmet goals that gain someone, and costs no points" (
   seed: u32,
   size: u8,
 ) {
@@ -63,7 +93,7 @@ test "an offer stars just the unmet goals that gain someone, and never costs poi
   player = Player { tree: sprawl(seed, size: 3 + size % 13), goals: Goal.all.map(goal => goal) }
   before = player.score().goals
   for card in dealer.deck()[..3] {
-    for it in offers(player, card) {
+    for it in offers(player, card, :third) {
       after = score(attach(player.tree, card, it.spot), player.goals).goals
       expect it.gain >= card.guests().size
       expect it.advances == after.filter(now => {
@@ -77,16 +107,19 @@ test "an offer stars just the unmet goals that gain someone, and never costs poi
 test "a held card shows the goals of all its places, and not those of the best alone" {
   var player = blended()
   player.goals = [:cousins, :siblings, :halves]
-  expect goals_to_advance(player, Card { role: :child, guest: man("Bo", 20) })
+  expect goals_to_advance(player, Card { role: :child, guest: man("Bo", 20) }, :fourth)
     == [:siblings, :halves]
-  expect goals_to_advance(player, Card { role: :child, guest: man("Bo", 110) }) == []
+  expect goals_to_advance(player, Card { role: :child, guest: man("Bo", 110) }, :fourth) == []
 }
 
 test "a card that's refused always gets a reason" (seed: u32, size: u8) {
   var dealer = Dealer(seed, "")
   player = Player { tree: sprawl(seed, size: 3 + size % 14), goals: [] }
   card = dealer.deck()[0]
-  for id in 0..player.tree.people.size { expect outlook(player, card, id).ends_with(".") }
+  options = offers(player, card, :third)
+  for id in 0..player.tree.people.size {
+    expect outlook(player.tree, card, options, id).ends_with(".")
+  }
 }
 
 test "a hint moves on once its first step is taken, and names those who can take the next" {

@@ -26,9 +26,9 @@ pub view Board(game: Game) {
 
   live player = game.players[human]
   live held = if @picked_in == session.record { @picked } else { none }
-  live options = @held.map(card => offers(@player, card)) else List<Offer>()
+  live options = @held.map(card => offers(@player, card, game.edition)) else List<Offer>()
   live marks = if @held is none { List<Mark>() } else { marks_for(@player.tree, @options) }
-  live starred = @held.map(card => goals_to_advance(@player, card)) else List<Goal>()
+  live starred = @held.map(card => goals_to_advance(@player, card, game.edition)) else List<Goal>()
 
   fn hold(card: Card?) {
     @picked = if card == @held { none } else { card }
@@ -66,7 +66,9 @@ pub view Board(game: Game) {
   }
 
   <div class="board" on.keydown.escape={hold(none)}>
-    <div class="pack"><Hand player={@player} held={@held} on.hold={hold(value)}/></div>
+    <div class="pack">
+      <Hand player={@player} edition={game.edition} held={@held} on.hold={hold(value)}/>
+    </div>
     <div class="album paper">
       <tabs.Tabs
         id="trees"
@@ -90,7 +92,7 @@ pub view Board(game: Game) {
         </Lens>
       </tabs.Panel>
       <div class="prompt">
-        <p role="status">{prompt(game, @held, @pointed)}</p>
+        <p role="status">{prompt(game, @held, @options, @pointed)}</p>
         if @player.tree.free_seats() == 0 {
           <button class="small primary" on.click={session.sit_out()}>"Take the photo"</button>
         }
@@ -128,7 +130,7 @@ fn marks_for(tree: Family, options: [Offer]) -> List<Mark> {
   })
 }
 
-fn prompt(game: Game, held: Card?, pointed: Id?) -> Text {
+fn prompt(game: Game, held: Card?, options: [Offer], pointed: Id?) -> Text {
   player = game.players[human]
   card = held else {
     news = last_pick_news(player) else return "Pick one card to keep. The rest are passed on."
@@ -136,8 +138,11 @@ fn prompt(game: Game, held: Card?, pointed: Id?) -> Text {
     return "{news} Pick a card from this pack."
   }
 
-  if pointed is some(id) and id < player.tree.people.size { return outlook(player, card, id) }
-  if offers(player, card).is_empty() {
+  if pointed is some(id) and id < player.tree.people.size {
+    return outlook(player.tree, card, options, id)
+  }
+
+  if options.is_empty() {
     return "There's no place for {names_on(card)}. Choose anyone to see why, or discard."
   }
 

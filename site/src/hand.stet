@@ -1,17 +1,18 @@
 // The pack that the player is picking from.
-import ./advice { Offer, names_on, offers }
+import ./advice { Offer, names_on, offers, signed }
 import ./bust { Cameo }
 import ./cards { Card }
 import ./draft { Player }
+import ./edition { Edition }
 import ./looks { card_look }
 
-pub view Hand(player: Player, held: Card?, on.hold: Card) {
+pub view Hand(player: Player, edition: Edition, held: Card?, on.hold: Card) {
   <ul id="hand" class="hand" aria-label="Your pack" tabindex="-1">
     for at, card in player.pack key card.guest.name {
       <li style.animation-delay="{at * 50}ms">
         <CardFace
           card={card}
-          options={offers(player, card)}
+          options={offers(player, card, edition)}
           is_held={held == card}
           on.press={on.hold(card)}
         />
@@ -44,5 +45,9 @@ view CardFace(card: Card, options: [Offer], is_held: Bool, on.press) {
 fn worth(options: [Offer]) -> Text {
   most = options.map(it => it.gain).max() else return "No place"
   star = if options.any(it => not it.advances.is_empty()) { "★ " } else { "" }
-  if options.all(it => it.gain == most) { "{star}+{most}" } else { "{star}up to +{most}" }
+  if options.all(it => it.gain == most) {
+    "{star}{signed(most)}"
+  } else {
+    "{star}up to {signed(most)}"
+  }
 }
