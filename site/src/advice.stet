@@ -216,7 +216,7 @@ fn has_child_of_second_marriage(tree: Family) -> Bool {
 }
 
 // As in "Bo, Cy or Di".
-fn one_of(names: [Text]) -> Text {
+pub fn one_of(names: [Text]) -> Text {
   last = names.size - 1
   if last == 0 { names[0] } else { "{names[..last].join(", ")} or {names[last]}" }
 }

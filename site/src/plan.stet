@@ -1,0 +1,150 @@
+// A pick that's under way: the card is in hand, and some people may have been chosen to go. The
+// page goes on showing them, so a `shown` id is one in the family as it was before the pick.
+import ./advice { Offer, names_on, offers, one_of, outlook, signed }
+import ./cards { Card }
+import ./draft { Player }
+import ./edition { Edition }
+import ./family { Id, MustStay, Person }
+import ./goals { Goal }
+import ./room { Room, due_to_go, make_room }
+
+// `due` is how many have to go in all, and `options` are the ways that are left to finish the pick.
+pub data Plan { card: Card, goals: List<Goal>, room: Room, due: Int, options: List<Offer> }
+
+pub fn Plan.new(player: Player, card: Card, edition: Edition, chosen: [Id]) -> Plan {
+  Plan {
+    card,
+    goals: player.goals,
+    room: make_room(player.tree, chosen) catch _ { panic("only those who can go are chosen") },
+    due: due_to_go(player.tree, card, edition),
+    options: offers(player, card, edition, chosen: chosen),
+  }
+}
+
+// Whether the next choice is who goes, and not where the card is attached.
+pub fn Plan.needs_room(self) -> Bool { @room.leaving.size < @due }
+
+// Someone's id among those who stay. It's none if they've been chosen to go.
+pub fn Plan.id_of(self, shown: Id) -> Id? {
+  var id = shown
+  for gone in @room.leaving {
+    if id == gone { return none }
+    if id > gone { id -= 1 }
+  }
+
+  id
+}
+
+// The options that are left if `id` is chosen next.
+pub fn Plan.through(self, id: Id) -> List<Offer> { @options.filter(it => @next_choice(it) == id) }
+
+fn Plan.next_choice(self, option: Offer) -> Id {
+  option.leaving.get(@room.leaving.size) else option.spot.anchor
+}
+
+// What a choice can still lead to. `losses` has the met goals that it loses, whatever comes next.
+pub data Prospect { best: Int, is_exact: Bool, is_starred: Bool, losses: List<Goal> }
+
+pub fn prospect(options: [Offer]) -> Prospect? {
+  claim (result is none) == options.is_empty()
+  claim if result is some(found) {
+    (any it in options { it.gain == found.best })
+      and (every it in options { it.gain <= found.best })
+      and found.is_exact == (every it in options { it.gain == found.best })
+      and found.is_starred == (any it in options { it.advances.size > 0 })
+      and every goal: Goal {
+        found.losses.has(goal) == every it in options { it.losses.has(goal) }
+      }
+  }
+
+  best = try options.map(it => it.gain).max()
+  Prospect {
+    best,
+    is_exact: options.all(it => it.gain == best),
+    is_starred: options.any(it => not it.advances.is_empty()),
+    losses: options[0].losses.filter(goal => options.all(it => it.losses.has(goal))),
+  }
+}
+
+// As in "★ up to +9".
+pub fn Prospect.figure(self) -> Text {
+  "{if @is_starred { "★ " } else { "" }}{if @is_exact { "" } else { "up to " }}{signed(@best)}"
+}
+
+// Whether someone can be chosen next, either to go or to have the card attached.
+pub type Mark = open(Prospect) | closed | going
+
+// Everyone's mark, by their shown id.
+pub fn Plan.marks(self) -> List<Mark> {
+  List.filled_by(@room.rest.people.size + @room.gone.size, shown => {
+    id = @id_of(shown) else return Mark.going
+    Mark.open(prospect(@through(id)) else return Mark.closed)
+  })
+}
+
+// Which choice this is. A card that has its seats takes only one.
+pub fn Plan.step(self) -> Text? {
+  if @due == 0 or @options.is_empty() { return none }
+  if not @needs_room() { return "Now attach the card" }
+  if @due == 1 { "Who goes home?" } else { "Who goes home? {@room.gone.size + 1} of {@due}" }
+}
+
+pub fn Plan.question(self) -> Text {
+  guests = names_on(@card)
+  if @options.is_empty() {
+    return "There's no place for {guests}. Choose anyone to see why, or discard."
+  }
+
+  if @needs_room() {
+    return "Make room for {guests}. Choose someone in an orange square."
+  }
+
+  verb = if @card.twin is none { "is" } else { "are" }
+  "Whose {@card.title()} {verb} {guests}? Choose someone with a green ring."
+}
+
+// What would come of choosing someone, or why they can't be chosen.
+pub fn Plan.outlook(self, shown: Id) -> Text {
+  id = @id_of(shown) else return "They're going home. Choose someone who stays."
+  if not @needs_room() { return outlook(@room.rest, @card, @options, id) }
+
+  name = @room.rest.people[id].name
+  if @room.rest.reason_to_stay(id) is some(reason) {
+    return explain(reason, name, @room.rest.people)
+  }
+
+  found = prospect(@through(id))
+    else return "If {name} went home, there'd be no place for {names_on(@card)}."
+
+  lost = found.losses.map(goal => ", {goal.title} lost")
+  "{name} would go home to make room ({found.figure()}{lost.join("")})."
+}
+
+fn explain(reason: MustStay, name: Str, people: [Person]) -> Text {
+  match reason {
+    :founder => "You and your parents can't go home."
+    :only_link(id) => "{name} can't go, as {people[id].name}'s only link to you."
+    :first_spouse(id) =>
+      "{name} can't go, as the first spouse of {people[id].name}, who has remarried."
+    :has_child(id) => "{name} can't go, as a second spouse who has a child with {people[id].name}."
+  }
+}
+
+// Which of the next choices would lose which met goal. It names them, since a phone can't point.
+pub fn Plan.warnings(self) -> List<Text> { @goals.filter_map(goal => @warning(goal)) }
+
+fn Plan.warning(self, goal: Goal) -> Text? {
+  var losing = List<Text>(), keeping = List<Text>()
+  for id, person in @room.rest.people {
+    found = prospect(@through(id)) else continue
+    if found.losses.has(goal) { losing.push(person.name) } else { keeping.push(person.name) }
+  }
+
+  if losing.is_empty() { return none }
+  if keeping.is_empty() { return "{goal.title} would be lost." }
+  if keeping.size < losing.size {
+    "{goal.title} would be lost unless you choose {one_of(keeping)}."
+  } else {
+    "{goal.title} would be lost if you choose {one_of(losing)}."
+  }
+}
