@@ -12,6 +12,8 @@
   --gold: #c8962e;
   --wine: #9c3b2e;
   --leaf: #2b7350;
+  --rust: #c2540a;
+  --caution: #ffd84d;
   --lifted: 0 2px 3px rgb(0 0 0 / 0.25), 0 8px 20px rgb(0 0 0 / 0.22);
   --font-heading: "Iowan Old Style", "Palatino Linotype", Palatino, Georgia, "Liberation Serif", serif;
 }

@@ -168,7 +168,7 @@ test "the results rank the players, and add up each family's points" {
   tab = finished()
   expect tab.texts(css("#verdict")) == ["You win with 53 points!"]
   expect tab.texts(css("tbody td"))
-    == ["You", "30", "23", "53", "Hana", "30", "9", "39", "Theo", "21", "15", "36"]
+    == ["You", "30", "23", "53", "Hana", "30", "18", "48", "Theo", "25", "15", "40"]
   expect tab.texts(css(".relatives li"))
     == ["Half sibling × 4 +16", "Cousin × 2 +6", "Aunt or uncle × 1 +2", "Anyone else × 6 +6"]
   expect tab.texts(css(".goals .reward")) == ["✓ +9", "✓ +5", "✓ +9"]

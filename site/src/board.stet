@@ -2,14 +2,15 @@
 import widgets/dialog
 import widgets/tabs
 import ./session
-import ./advice { Offer, goals_to_advance, last_pick_news, names_on, offers, outlook }
+import ./advice { Offer, goals_to_advance, last_pick_news }
 import ./cards { Card, Move, Spot }
-import ./chart { Chart, Mark }
+import ./chart { Chart }
 import ./draft { Game, human, turns }
 import ./family { Family, Id }
 import ./goals { Goal }
 import ./hand { Hand }
 import ./lens { Lens }
+import ./plan { Mark, Plan }
 import ./record { Record }
 import ./standing { GoalStrip, Standing }
 
@@ -21,21 +22,36 @@ pub view Board(game: Game) {
   var picked_in: Record? = none
   var pointed: Id? = none
 
+  // Those who will go home if the card is played, as in a Move.
+  var leaving: List<Id> = []
+
   // This is set while the player is asked which of this person's marriages a child comes from.
   var twice_married: Id? = none
 
   live player = game.players[human]
   live held = if @picked_in == session.record { @picked } else { none }
-  live options = @held.map(card => offers(@player, card, game.edition)) else List<Offer>()
-  live marks = if @held is none { List<Mark>() } else { marks_for(@player.tree, @options) }
-  live starred = @held.map(card => goals_to_advance(@player, card, game.edition)) else List<Goal>()
+  live pick = @held.map(card => Plan(@player, card, game.edition, @leaving))
+  live starred = @held.map(card => goals_to_advance(@player, card, game.edition, chosen: @leaving))
+    else List<Goal>()
+  live asks_who_goes = @pick?.needs_room() else false
+  live warnings = @pick?.warnings() else List<Text>()
 
   fn hold(card: Card?) {
     @picked = if card == @held { none } else { card }
     @picked_in = session.record
     @shown = human
+    let_go([])
+  }
+
+  fn let_go(ids: [Id]) {
+    @leaving = ids
     @pointed = none
     @twice_married = none
+  }
+
+  fn keep_last() {
+    let_go(@leaving[..@leaving.size - 1])
+    Window.focus("album")
   }
 
   // A card can't be played on a rival's tree, so looking at one puts the card down.
@@ -46,8 +62,9 @@ pub view Board(game: Game) {
 
   fn play(spot: Spot?) {
     card = @player.pack.find(@held else return) else return
+    move = if spot is none { Move { card } } else { Move { card, spot, leaving: @leaving } }
     hold(none)
-    session.make_move(Move { card, spot })
+    session.make_move(move)
     if game.turn + 1 < turns { Window.focus("hand") }
   }
 
@@ -57,9 +74,13 @@ pub view Board(game: Game) {
     Window.focus("hand")
   }
 
-  fn choose(id: Id) {
-    match @options.filter(it => it.spot.anchor == id) {
-      [] => @pointed = id
+  fn choose(person: Id) {
+    current = @pick else return
+    @pointed = person
+    id = current.id_of(person) else return
+    match current.through(id) {
+      [] => {}
+      _ if current.needs_room() => let_go(@leaving + [id])
       [only] => play(only.spot)
       else => @twice_married = id
     }
@@ -69,7 +90,7 @@ pub view Board(game: Game) {
     <div class="pack">
       <Hand player={@player} edition={game.edition} held={@held} on.hold={hold(value)}/>
     </div>
-    <div class="album paper">
+    <div id="album" class="album paper" tabindex="-1">
       <tabs.Tabs
         id="trees"
         aria-label="Family trees"
@@ -85,14 +106,26 @@ pub view Board(game: Game) {
             tree={game.players[@shown].tree}
             title={family_title(game, @shown)}
             own_label={own_label(@shown)}
-            marks={@marks}
+            marks={@pick?.marks() else List<Mark>()}
+            asks_who_goes={@asks_who_goes}
             on.choose={choose(value)}
             on.point={@pointed = value}
           />
         </Lens>
       </tabs.Panel>
+      <div aria-live="polite">
+        if @pick?.step() is some(step) {
+          <div class="notice" class.warns={not @warnings.is_empty()}>
+            <strong class="step" class.who-goes={@asks_who_goes}>{step}</strong>
+            if not @warnings.is_empty() { <p class="at-stake">{@warnings.join(" ")}</p> }
+          </div>
+        }
+      </div>
       <div class="prompt">
-        <p role="status">{prompt(game, @held, @options, @pointed)}</p>
+        <p role="status">{prompt(game, @pick, @pointed)}</p>
+        if @pick?.room.gone.last() is some(last) {
+          <button class="small keep" on.click={keep_last()}>"Keep {last.name}"</button>
+        }
         if @player.tree.free_seats() == 0 {
           <button class="small primary" on.click={session.sit_out()}>"Take the photo"</button>
         }
@@ -103,10 +136,10 @@ pub view Board(game: Game) {
       </div>
     </div>
     <div class="aims"><GoalStrip goals={@player.score().goals} starred={@starred}/></div>
-    if @held is not none and @twice_married is some(id) {
+    if @pick is some(current) and @twice_married is some(id) {
       <WhichMarriage
-        tree={@player.tree}
-        options={@options.filter(it => it.spot.anchor == id)}
+        tree={current.room.rest}
+        options={current.through(id)}
         on.answer={if value is none { @twice_married = none } else { play(value) }}
       />
     }
@@ -122,32 +155,20 @@ pub fn own_label(at: Int) -> Str {
   if at == human { "you" } else { "your rival" }
 }
 
-fn marks_for(tree: Family, options: [Offer]) -> List<Mark> {
-  List.filled_by(tree.people.size, id => {
-    here = options.filter(it => it.spot.anchor == id)
-    gain = here.map(it => it.gain).max() else return Mark.closed
-    Mark.open(gain, here.any(it => not it.advances.is_empty()))
-  })
-}
-
-fn prompt(game: Game, held: Card?, options: [Offer], pointed: Id?) -> Text {
+fn prompt(game: Game, pick: Plan?, pointed: Id?) -> Text {
   player = game.players[human]
-  card = held else {
+  current = pick else {
     news = last_pick_news(player) else return "Pick one card to keep. The rest are passed on."
-    if player.tree.free_seats() == 0 { return "{news} Every seat is taken." }
-    return "{news} Pick a card from this pack."
+    if player.tree.free_seats() > 0 { return "{news} Pick a card from this pack." }
+    if game.edition.can_make_room() { return "{news} Pick a card, and make room or discard." }
+    return "{news} Every seat is taken."
   }
 
   if pointed is some(id) and id < player.tree.people.size {
-    return outlook(player.tree, card, options, id)
+    current.outlook(id)
+  } else {
+    current.question()
   }
-
-  if options.is_empty() {
-    return "There's no place for {names_on(card)}. Choose anyone to see why, or discard."
-  }
-
-  verb = if card.twin is none { "is" } else { "are" }
-  "Whose {card.title()} {verb} {names_on(card)}? Choose someone with a green ring."
 }
 
 view WhichMarriage(tree: Family, options: [Offer], on.answer: Spot?) {

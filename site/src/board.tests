@@ -1,7 +1,7 @@
 // These need a real browser, since they're about the pointer and the size of the screen.
 import test_tabs { BoundingBox, BrowserTab, css, open_blank_tab, open_tab, wait }
 import ./record { Record }
-import ./sitting { card, discard, drafted, is_inside, pack, person, play, resume, start }
+import ./sitting { card, discard, drafted, filled, is_inside, pack, person, play, resume, start }
 import ./tracing { Area, strokes }
 
 with test_tabs
@@ -161,7 +161,7 @@ fn badges_on_lines(tab: BrowserTab) -> List<Area> {
     tab.attribute(css(".chart > path:nth-of-type({at + 1})"), "d") else panic("a path has a shape")
   })
 
-  badges = tab.bounding_boxes(css(".gain rect")).map(box => Area {
+  badges = tab.bounding_boxes(css(".gain rect, .loss rect")).map(box => Area {
     left: whole((box.x - middle_x) / scale),
     top: whole((box.y - middle_y) / scale),
     right: whole((box.x + box.width - middle_x) / scale),
@@ -245,4 +245,46 @@ test "on a phone, a tapped card stars its goals in the strip, and moves nothing"
   tab.tap(css("#hand [aria-label$=\", 66, somebody's sister\"]"))
   expect tab.texts(css(".strip li:has(.star) strong")).sorted() == ["Aunt Hill", "The Old Guard"]
   expect is_all_in_sight(tab) and tab.bounding_boxes(css(".strip li")) == before
+}
+
+fn is_step_clear(tab: BrowserTab) -> Bool {
+  (album, step) = (tab.bounding_box(css(".album")), tab.bounding_box(css(".step")))
+  tab.bounding_boxes(css(".step, .at-stake, .prompt p, .prompt button"))
+      .all(it => is_inside(it, album))
+    and tab.bounding_boxes(css(".zoomable-frame, .zoomable-buttons, [role=tab]"))
+      .all(it => not it.overlaps(step))
+}
+
+test "a phone can make room by touch, with everything in sight and a warning of a lost goal" {
+  set_time_limit(120s)
+  tab = open_blank_tab()
+  tab.add_touch_screen()
+  tab.set_reduced_motion(true)
+  tab.resize(390, 800)
+  tab.visit("/")
+  resume(tab, filled(130))
+  tab.tap(card("Vik and Omar"))
+  tab.tap(person("Tariq"))
+  expect sitting.prompt(tab) == "Tariq can't go, as Lucia's only link to you."
+  for name in ["Olga", "Thea", "Tariq"] {
+    expect pack(tab).size == 6 and is_all_in_sight(tab) and is_step_clear(tab)
+    expect tab.has_text(css(".at-stake"), "Cousin Club would be lost")
+    tab.tap(person(name))
+  }
+
+  expect tab.texts(css(".strip li"))[0] == "Cousin Club 2 of 4" and is_all_in_sight(tab)
+}
+
+test "a mouse can make room, and a double click sends only one person home" {
+  set_time_limit(120s)
+  tab = open_tab("/")
+  tab.set_reduced_motion(true)
+  tab.resize(each(390, 1280), 800)
+  resume(tab, filled(130))
+  tab.click(card("Vik and Omar"))
+  expect is_step_clear(tab) and badges_on_lines(tab) == []
+  tab.double_click(person("Mina"))
+  expect tab.texts(css(".going .name")) == ["Mina, 6"]
+  for name in ["Nell", "Tariq"] { tab.click(person(name)) }
+  expect tab.texts(css("#total")) == ["43 points"]
 }

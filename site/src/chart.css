@@ -1,4 +1,5 @@
 .chart {
+  --offered: var(--leaf);
   display: block;
   width: 100%;
   height: 100%;
@@ -31,11 +32,17 @@
 .closed .portrait { filter: grayscale(0.8) contrast(0.55) brightness(1.2) sepia(0.4); }
 .closed:focus-visible .frame { stroke: black; stroke-width: 5; }
 
-.halo { fill: none; stroke: var(--leaf); stroke-width: 2.5; stroke-dasharray: 6 4.47; }
+.asks-who-goes { --offered: var(--rust); }
+.halo { fill: none; stroke: var(--offered); stroke-width: 2.5; stroke-dasharray: 6 4.47; }
+rect.halo { stroke-width: 3; stroke-dasharray: none; }
 .open:is(:hover, :focus-visible) .halo { stroke-width: 5; stroke-dasharray: none; }
-.gain rect { fill: var(--leaf); stroke: var(--paper); stroke-width: 2; }
+.gain rect { fill: var(--offered); stroke: var(--paper); stroke-width: 2; }
 .gain text { fill: white; font-size: 16px; font-weight: 700; }
 .starred rect { fill: var(--wine); }
+.loss rect { fill: var(--caution); stroke: var(--ink); stroke-width: 2; }
+.loss text { fill: var(--ink); font-size: 20px; font-weight: 700; }
+.ribbon rect { fill: var(--rust); }
+.ribbon text { fill: white; font-size: 20px; font-weight: 700; }
 
 @media (prefers-reduced-motion: no-preference) {
   .person, .rings { transition: transform 0.4s; }

@@ -1,10 +1,12 @@
 // Draws a family tree.
+import ./advice { signed }
 import ./bust { Bust }
 import ./family { Family, Household, Id, Person, you }
 import ./labels { labels }
 import ./layout { Branch, Layout, lay_out }
 import ./lettering { in_two_lines, size_to_fit }
 import ./looks { Look, family_looks }
+import ./plan { Mark, Prospect }
 
 const column_width = 60
 const row_height = 146
@@ -22,16 +24,14 @@ const hop_radius = 11
 // The room above a row's top lane for a hop, for a stem to step aside, or as the picture's margin.
 const headroom = 14
 
-// Whether the card in hand can be attached to a person, and the most that it would gain there.
-pub type Mark = open(gain: Int, advances_a_goal: Bool) | closed
-
-// While a card is in hand, `marks` has an entry for each person, and they can be chosen.
-// `on.point` hears who is under the pointer or has the focus.
+// While a card is in hand, `marks` has an entry for each person, and they can be chosen. That's to
+// go home if `asks_who_goes`. `on.point` hears who is under the pointer or has the focus.
 pub view Chart(
   tree: Family,
   title: Str,
   own_label: Str,
   marks: [Mark] = [],
+  asks_who_goes: Bool = false,
   on.choose: Id,
   on.point: Id?,
 ) {
@@ -43,6 +43,7 @@ pub view Chart(
 
   <svg
     class="chart"
+    class.asks-who-goes={asks_who_goes}
     viewBox="{-width / 2} {-height / 2} {width} {height}"
     role="group"
     aria-label={title}
@@ -52,18 +53,21 @@ pub view Chart(
     for at, household in tree.households key at {
       if household.parents.size == 2 { <Marriage household={household} grid={@grid}/> }
     }
-    for id, person in tree.people key id {
+    // A name is the key, since ids change when someone goes home.
+    for id, person in tree.people key person.name {
       (x, y) = center(id, @grid)
-      mark = marks.get(id)
+      mark: read Mark? = marks.get(id)
       <g
         class="person"
         class.founder={id == you}
-        class.open={mark is some(:open(_, _))}
-        class.closed={mark is some(:closed)}
+        class.open={mark is some(:open(_))}
+        class.closed={mark is some(:closed | :going)}
+        class.going={mark is some(:going)}
         style.transform="translate({x}px, {y}px)"
         role={if mark is none { "img" } else { "button" }}
         tabindex={if mark is none { none } else { some(0) }}
         aria-label="{person.name}, {person.age}, {@names[id]}"
+        aria-description={if mark is some(:going) { some("Going home") } else { none }}
         on.click={on.choose(id)}
         on.keydown.enter.prevent={on.choose(id)}
         on.keydown.space.prevent={on.choose(id)}
@@ -74,8 +78,13 @@ pub view Chart(
       >
         <rect class="target" x="-52" y="-44" width="104" height="124"/>
         <Portrait person={person} look={@looks[id]} label={@names[id]}/>
-        if mark is some(:open(gain, advances_a_goal)) {
-          <Gain points={gain} is_starred={advances_a_goal}/>
+        match mark {
+          some(:open(prospect)) => {
+            <Halo is_square={asks_who_goes}/>
+            <Badges prospect={prospect}/>
+          }
+          some(:going) => <Ribbon/>
+          else => {}
         }
       </g>
     }
@@ -99,14 +108,36 @@ view Portrait(person: Person, look: Look, label: Str) {
   </g>
 }
 
-// The badge stays below the lowest lane, so that it hides no line.
-view Gain(points: Int, is_starred: Bool) {
-  <circle class="halo" r={radius + 6}/>
-  <g class="gain" class.starred={is_starred} transform="translate(34 -25)">
+view Halo(is_square: Bool) {
+  reach = radius + 6
+
+  if is_square {
+    <rect class="halo" x={-reach} y={-reach} width={2 * reach} height={2 * reach} rx="5"/>
+  } else {
+    <circle class="halo" r={reach}/>
+  }
+}
+
+// The badges stay below the lowest lane, so that they hide no line.
+view Badges(prospect: Prospect) {
+  <g class="gain" class.starred={prospect.is_starred} transform="translate(34 -25)">
     <rect x="-24" y="-13" width="48" height="26" rx="13"/>
     <text y="6">
-      if is_starred { "★" } "+{points}"
+      if prospect.is_starred { "★" } {signed(prospect.best)}
     </text>
+  </g>
+  if not prospect.losses.is_empty() {
+    <g class="loss" transform="translate(-34 -25)">
+      <rect x="-13" y="-13" width="26" height="26" rx="13"/>
+      <text y="7">"!"</text>
+    </g>
+  }
+}
+
+view Ribbon() {
+  <g class="ribbon" transform="rotate(-10)">
+    <rect x="-42" y="-14" width="84" height="28" rx="4"/>
+    <text y="6">"Going"</text>
   </g>
 }
 

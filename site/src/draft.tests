@@ -104,7 +104,7 @@ test "no card is picked twice, and only those that were seated join" (
 }
 
 fn discarding_all(deal: Int) -> Game {
-  var game = new_game(deal)
+  var game = Game(deal, woman("Ada", founders_age), edition: :third)
   while not game.is_over() { game.play(Move { card: 0 }) }
   game
 }

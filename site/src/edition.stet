@@ -8,7 +8,7 @@ import ./kinship { Blood }
 pub type Edition = first | second | third | fourth
 pub Edition is Json
 
-pub const latest: Edition = :third
+pub const latest: Edition = :fourth
 
 pub fn Edition.can_make_room(self) -> Bool { self == :fourth }
 

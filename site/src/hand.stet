@@ -1,10 +1,11 @@
 // The pack that the player is picking from.
-import ./advice { Offer, names_on, offers, signed }
+import ./advice { names_on, offers }
 import ./bust { Cameo }
 import ./cards { Card }
 import ./draft { Player }
 import ./edition { Edition }
 import ./looks { card_look }
+import ./plan { Prospect, prospect }
 
 pub view Hand(player: Player, edition: Edition, held: Card?, on.hold: Card) {
   <ul id="hand" class="hand" aria-label="Your pack" tabindex="-1">
@@ -12,7 +13,7 @@ pub view Hand(player: Player, edition: Edition, held: Card?, on.hold: Card) {
       <li style.animation-delay="{at * 50}ms">
         <CardFace
           card={card}
-          options={offers(player, card, edition)}
+          worth={prospect(offers(player, card, edition))}
           is_held={held == card}
           on.press={on.hold(card)}
         />
@@ -21,13 +22,15 @@ pub view Hand(player: Player, edition: Edition, held: Card?, on.hold: Card) {
   </ul>
 }
 
-view CardFace(card: Card, options: [Offer], is_held: Bool, on.press) {
+view CardFace(card: Card, worth: Prospect?, is_held: Bool, on.press) {
+  live figure: Text = worth?.figure() else "No place"
+
   <button
     class="plain relative role-{card.role.name}"
-    class.misfit={options.is_empty()}
+    class.misfit={worth is none}
     aria-pressed={is_held}
     aria-label="{names_on(card)}, {card.guest.age}, somebody's {card.title()}"
-    aria-description={worth(options)}
+    aria-description={@figure}
     on.click={on.press()}
   >
     <span class="role"><small>"Somebody's "</small>{card.title()}</span>
@@ -36,18 +39,6 @@ view CardFace(card: Card, options: [Offer], is_held: Bool, on.press) {
     </span>
     <span class="age">{card.guest.age}</span>
     <span class="names">{card.guests().map(guest => guest.name).join(" & ")}</span>
-    <span class="worth" class.starred={options.any(it => not it.advances.is_empty())}>
-      {worth(options)}
-    </span>
+    <span class="worth" class.starred={worth?.is_starred else false}>{@figure}</span>
   </button>
-}
-
-fn worth(options: [Offer]) -> Text {
-  most = options.map(it => it.gain).max() else return "No place"
-  star = if options.any(it => not it.advances.is_empty()) { "★ " } else { "" }
-  if options.all(it => it.gain == most) {
-    "{star}{signed(most)}"
-  } else {
-    "{star}up to {signed(most)}"
-  }
 }

@@ -1,8 +1,8 @@
 import codec
 import sha256
-import ./cards { placements }
 import ./draft { human }
 import ./labels { labels }
+import ./room { seatings }
 
 // A record keeps none of the cards and none of the rivals' moves. So a change to the deck, the
 // points or the rivals would turn a saved game into another one, or lose it. If a fingerprint here
@@ -14,7 +14,10 @@ fn ending(start: Record) -> Text {
   while not game.is_over() {
     player = game.players[human]
     card = game.turn % player.pack.size
-    game.play(Move { card, spot: placements(player.tree, player.pack[card]).last()?.spot })
+    game.play(match seatings(player.tree, player.pack[card], game.edition).last() {
+      some(it) => Move { card, spot: it.spot, leaving: it.leaving }
+      none => Move { card }
+    })
   }
 
   var text = ""
@@ -47,6 +50,8 @@ test "saved games play out as they always have" {
     == "77e40a29cf782e40"
   expect fingerprint(`"name":"Ada","sex":"female","style":0,"edition":"third"`)
     == "b6e416609c3a79d2"
+  expect fingerprint(`"name":"Ada","sex":"female","style":0,"edition":"fourth"`)
+    == "48d049b34ddbeed4"
 }
 
 test "only the latest move can be taken back, and a new move can be taken back again" {

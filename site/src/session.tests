@@ -112,10 +112,24 @@ test "a full family can go straight to the photograph" {
   play(tab, 12)
   expect not tab.is_visible("Take the photo")
   play(tab, 13, from: 12)
-  expect sitting.prompt(tab) == "Noor joined as first cousin. Every seat is taken."
-  expect tab.texts(css("#hand .worth")) == ["No place", "No place", "No place"]
+  expect sitting.prompt(tab)
+    == "Noor joined as first cousin. Pick a card, and make room or discard."
   tab.click("Take the photo")
   expect tab.texts(css("#verdict")) == ["You win with 53 points!"]
+}
+
+test "a game begun before room could be made finishes under its old rules" {
+  tab = open_tab("/")
+  sitting.resume(tab, sitting.drafted(3))
+  play(tab, 13)
+  expect sitting.prompt(tab) == "Noor joined as first cousin. Every seat is taken."
+  expect tab.texts(css("#hand .worth")) == ["No place", "No place", "No place"]
+  tab.click(css("#hand li:last-child button"))
+  tab.press_in(person("Noor"), "enter")
+  expect sitting.prompt(tab) == "There aren't enough seats left."
+  tab.click("Take the photo")
+  expect tab.texts(css("tbody td"))
+    == ["You", "30", "23", "53", "Hana", "30", "9", "39", "Theo", "21", "15", "36"]
 }
 
 test "a double click on Discard neither discards twice nor takes the discard back" {
@@ -133,7 +147,7 @@ test "a new game has the latest rivals, and one that was saved earlier keeps its
   expect tab.texts(css(".rival .news"))[1] == "Noor joined as grandmother."
   tab.reload()
   expect tab.texts(css(".rival .news"))[1] == "Noor joined as grandmother."
-  expect (tab.stored(:local, "game") else "").contains(`"edition":"third"`)
+  expect (tab.stored(:local, "game") else "").contains(`"edition":"fourth"`)
 
   tab.store(:local, "game", `{"deal":4,"name":"Ada","sex":"female","style":0,"moves":[{"card":0}]}`)
   expect tab.texts(css(".rival .news"))[1] == "Elena joined as sister."

@@ -51,6 +51,10 @@ pub fn play(tab: BrowserTab, to: Size, from: Size = 0) {
   }
 }
 
+pub fn choose(tab: BrowserTab, names: [Str]) {
+  for name in names { tab.press_in(person(name), "enter") }
+}
+
 pub fn discard(tab: BrowserTab, times: Int) {
   for _ in 0..times {
     tab.click(css("#hand li:first-child button"))
@@ -80,6 +84,25 @@ pub fn drafted(deal: Deal, wanted: [(Str, Id)] = []) -> Record {
       record.add(Move { card: card else 0, spot: card.map(_ => spot) })
       if card is not none { break }
     }
+  }
+
+  record
+}
+
+// A game in which Ada fills her portrait as soon as she can, by taking twins whenever they fit.
+pub fn filled(deal: Deal) -> Record {
+  var record = Record { deal, name: "Ada", sex: :female, style: 0, edition: :fourth }
+  var game = record.replay() else panic("no move has been made")
+  while not game.is_over() and game.players[0].tree.free_seats() > 0 {
+    player = game.players[0]
+    var move = Move { card: 0 }
+    for card, it in player.pack {
+      place = placements(player.tree, it).last() else continue
+      if move.spot is none or it.twin is not none { move = Move { card, spot: place.spot } }
+    }
+
+    record.add(move)
+    game.play(move)
   }
 
   record

@@ -14,11 +14,11 @@ data Face { sex: Sex, style: u32 }
 
 const face_count = 6
 
-// A rival's finished family, to show what the game leads to.
+// A rival's finished family, to show what the game leads to. A new edition doesn't change it.
 const sample: Family = sample_family(12)
 
 fn sample_family(deal: Int) -> Family {
-  var game = Game(deal, Person { name: "", sex: :female, age: founders_age })
+  var game = Game(deal, Person { name: "", sex: :female, age: founders_age }, edition: :third)
   while not game.is_over() {
     game.play(Move { card: 0 }) catch _ { panic("a discard is legal") }
   }

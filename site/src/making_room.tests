@@ -1,0 +1,129 @@
+// Making room on the page. In deal 3, Ada ends up with a full portrait, every goal met and 53
+// points.
+import test_tabs { BrowserTab, css, open_tab }
+import ./sitting { card, choose, filled, pack, person, play, prompt, resume, start }
+
+with test_tabs
+
+fn full() -> BrowserTab {
+  tab = start()
+  play(tab, 13)
+  tab
+}
+
+fn offered(tab: BrowserTab) -> Text {
+  (names, gains) = (tab.texts(css(".open .name")), tab.texts(css(".gain")))
+  List.filled_by(names.size, at => "{names[at].cut(',').0} {gains[at]}").join(", ")
+}
+
+test "a card that lacks a seat asks who goes, then where it's attached, and only then is played" {
+  set_time_limit(120s)
+  tab = full()
+  saved = tab.stored(:local, "game")
+  expect tab.texts(css("#hand .worth")) == ["up to 0", "up to −2", "up to +2"]
+  tab.click(card("Yusuf"))
+  expect tab.texts(css(".step")) == ["Who goes home?"] and tab.count(css("circle.halo")) == 0
+  expect prompt(tab) == "Make room for Yusuf. Choose someone in an orange square."
+  expect offered(tab)
+    == "Rufus −7, Rex +2, Anika +2, June −7, Tomas −7, Vik 0, Elena 0, Hazel 0, Mina 0, Nadia 0, Noor 0"
+  choose(tab, ["Maeve"])
+  expect prompt(tab) == "Maeve can't go, as Hazel's only link to you."
+
+  choose(tab, ["Rex"])
+  expect tab.texts(css(".step")) == ["Now attach the card"] and tab.count(css("circle.halo")) == 3
+  expect offered(tab) == "Flo 0, Leo 0, Maeve +2" and tab.texts(css(".going .name")) == ["Rex, 14"]
+  expect tab.stored(:local, "game") == saved and tab.texts(css("#total")) == ["53 points"]
+
+  choose(tab, ["Maeve"])
+  expect tab.texts(css("#total, #seats")) == ["55 points", "0 seats left"]
+  expect tab.count(person("Rex")) == 0 and tab.count(css(".person")) == 16
+  expect tab.texts(css(".person .label")).last() == "first cousin" and tab.is_focused(css("#hand"))
+}
+
+test "a reload changes nothing, and Take back restores whoever went" {
+  set_time_limit(120s)
+  tab = full()
+  shown = css(".person, #hand, .standing")
+  before = tab.texts(shown)
+  tab.click(card("Yusuf"))
+  choose(tab, ["Rex", "Maeve"])
+  after = tab.texts(shown)
+  tab.reload()
+  expect tab.texts(shown) == after and after != before
+  tab.click("Take back")
+  expect tab.texts(shown) == before
+}
+
+test "the page says beforehand that a goal would be lost, and then it is" {
+  set_time_limit(120s)
+  tab = full()
+  tab.click(card("Yusuf"))
+  expect tab.texts(css(".at-stake"))
+    == ["Spoiled Rotten would be lost if you choose Rufus, June or Tomas."]
+  expect tab.texts(css(".person:has(.loss) .name")) == ["Rufus, 79", "June, 76", "Tomas, 77"]
+  choose(tab, ["June"])
+  expect tab.texts(css(".at-stake")) == ["Spoiled Rotten would be lost."]
+  tab.focus(person("Maeve"))
+  expect prompt(tab) == "Yusuf would be your first cousin (−7, Spoiled Rotten lost)."
+  tab.press("enter")
+  expect tab.texts(css("#total")) == ["46 points"]
+  expect tab.texts(css(".goals .reward")) == ["✓ +9", "✓ +5", "+9"]
+}
+
+test "there are several ways to back out, and a discard sends nobody home" {
+  set_time_limit(120s)
+  tab = full()
+  before = tab.screen()
+  tab.click(card("Yusuf"))
+  choose(tab, ["Rex"])
+  tab.click("Keep Rex")
+  expect tab.texts(css(".step")) == ["Who goes home?"] and tab.count(css(".going")) == 0
+  tab.press("escape")
+  expect tab.screen() == before
+
+  tab.click(card("Yusuf"))
+  choose(tab, ["Rex"])
+  tab.click(card("Boris"))
+  expect tab.texts(css(".step")) == ["Who goes home?"] and tab.count(css(".going")) == 0
+  choose(tab, ["Tomas"])
+  tab.click("Discard")
+  expect pack(tab).size == 2 and tab.count(person("Tomas")) == 1
+}
+
+test "someone who was chosen to go stays, if another tab plays first" {
+  set_time_limit(120s)
+  first = full()
+  second = open_tab("/")
+  second.click(card("Yusuf"))
+  choose(second, ["Noor"])
+  first.click(card("Yusuf"))
+  choose(first, ["Rex", "Maeve"])
+  expect second.screen() == first.screen() and second.count(css(".going")) == 0
+}
+
+test "twins need two to go, and the second can be kept without starting over" {
+  set_time_limit(120s)
+  tab = open_tab("/")
+  resume(tab, filled(130))
+  tab.click(card("Vik and Omar"))
+  choose(tab, ["Mina", "Lucia"])
+  tab.click("Keep Lucia")
+  expect tab.texts(css(".step, .going .name")) == ["Mina, 6", "Who goes home? 2 of 2"]
+  choose(tab, ["Nell", "Tariq"])
+
+  // Two in-laws of seven give way to two cousins.
+  expect tab.texts(css("#total, #seats")) == ["43 points", "0 seats left"]
+  expect tab.count(person("Lucia")) == 1 and tab.count(person("Nell")) == 0
+}
+
+test "the question about marriages names those who stay, with each net change" {
+  set_time_limit(120s)
+  tab = full()
+  tab.click(card("Yusuf"))
+  choose(tab, ["Elena", "Flo"])
+  expect tab.texts(css(".couple span")) == ["Your brother (−3)", "Your half brother (0)"]
+  tab.click("Cancel")
+  choose(tab, ["Flo"])
+  tab.click("Flo and Leo")
+  expect tab.texts(css("#total")) == ["50 points"] and tab.count(person("Elena")) == 0
+}
