@@ -128,7 +128,10 @@ fn relation(grown: Family, card: Card) -> Text {
 pub fn last_pick_news(player: Player) -> Text? {
   pick = try player.last_pick
   if not pick.is_seated { return "{names_on(pick.card)} stayed home." }
-  "{names_on(pick.card)} joined as {relation(player.tree, pick.card)}."
+  arrival = "{names_on(pick.card)} joined as {relation(player.tree, pick.card)}."
+  if pick.sent_home.is_empty() { return arrival }
+  gone = pick.sent_home.map(person => person.name).join(" and ")
+  "{arrival} {gone} {if pick.sent_home.size == 1 { "was" } else { "were" }} sent home to make room."
 }
 
 // What would happen if the card were attached to `anchor`, or why it can't be. `tree` is the family

@@ -83,6 +83,9 @@ test "twins are announced together" {
   player.tree = attach(player.tree, card, Spot { anchor: 3 })
   player.last_pick = Pick { card, is_seated: true }
   expect last_pick_news(player) == "Bo and Cy joined as half brothers."
+  player.last_pick = Pick { card, is_seated: true, sent_home: [woman("Di", 5), man("Ed", 7)] }
+  expect last_pick_news(player)
+    == "Bo and Cy joined as half brothers. Di and Ed were sent home to make room."
 }
 
 test "if nobody goes, an offer stars just the unmet goals that gain someone, and costs no points" (

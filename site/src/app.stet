@@ -44,7 +44,12 @@ view Masthead() {
       <button class="small" on.click={@shows_help = true}>"How to play"</button>
     </div>
   </header>
-  if @shows_help { <Help on.close={@shows_help = false}/> }
+  if @shows_help {
+    <Help
+      can_make_room={@shown_game?.edition.can_make_room() else true}
+      on.close={@shows_help = false}
+    />
+  }
 }
 
 fn turn_in_words(game: Game) -> Text {

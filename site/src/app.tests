@@ -188,7 +188,7 @@ test "each rival poses too, and their goals are revealed" {
 test "a player who seats nobody poses among empty chairs, and loses" {
   tab = start()
   discard(tab, 15)
-  expect tab.count(css(".seat")) == 16
+  expect tab.count(css(".seat")) == 16 and tab.count(css(".sent-home")) == 0
   expect tab.texts(css(".placard .label")) == ["mother", "you", "father"]
   expect tab.texts(css("tbody td"))[8..] == ["You", "0", "0", "0"]
   winner = tab.texts(css("tbody td"))

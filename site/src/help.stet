@@ -4,7 +4,7 @@ import ./draft { goals_each, pack_size, picks_a_round, rounds }
 import ./family { generation_gap, marrying_age, most_children, peer_span, seats, widest_gap }
 import ./standing { PointsKey }
 
-pub view Help(on.close) {
+pub view Help(can_make_room: Bool, on.close) {
   <dialog.Dialog class="help" aria-label="How to play" on.close={on.close()}>
     <h2 tabindex="-1" autofocus>"How to play"</h2>
     <div class="topics">
@@ -31,6 +31,34 @@ pub view Help(on.close) {
           </li>
           <li>
             "Anyone can marry, up to twice. Whoever marries a single parent becomes the other parent."
+          </li>
+        </ul>
+      </section>
+      <section>
+        <h3>"Making room"</h3>
+        if not can_make_room {
+          <p>
+            <strong>
+              "Your game began before this rule, so it only applies from your next one."
+            </strong>
+          </p>
+        }
+        <p>
+          "If a card lacks a seat, send someone home for it, or two if it lacks two. Choose the card, "
+          "then who goes, then where it's attached. Nothing happens until that last choice."
+        </p>
+        <p>
+          "They leave for good, with their points and their marriage, so a met goal can be lost. "
+          "Every figure is the net change in your total, and a yellow ! warns of a lost goal."
+        </p>
+      </section>
+      <section>
+        <h3>"Who can't go home"</h3>
+        <ul>
+          <li>"You and your parents."</li>
+          <li>"Anyone who is someone else's only link to you."</li>
+          <li>
+            "The first spouse of someone who has remarried, or the second while they have a child together."
           </li>
         </ul>
       </section>

@@ -127,3 +127,29 @@ test "the question about marriages names those who stay, with each net change" {
   tab.click("Flo and Leo")
   expect tab.texts(css("#total")) == ["50 points"] and tab.count(person("Elena")) == 0
 }
+
+test "the news and the results name whoever was sent home, apart from those in the photograph" {
+  set_time_limit(120s)
+  tab = full()
+  tab.click(card("Yusuf"))
+  choose(tab, ["Rex", "Maeve"])
+  expect prompt(tab).starts_with("Yusuf joined as first cousin. Rex was sent home to make room.")
+  expect tab.texts(css(".rival .news"))
+    == ["Gus joined as half brother. Zeke was sent home to make room.", "Dev stayed home."]
+  tab.click("Take the photo")
+  expect tab.texts(css(".sent-home li")) == ["Rex, 14"]
+  expect tab.count(css(".placard")) == 16 and tab.count(css(".roll li")) == 16
+  expect tab.has_text(css(".gallery"), "Yusuf") and not tab.has_text(css(".gallery"), "Rex")
+  tab.click("Theo's family")
+  expect tab.texts(css(".sent-home li")) == ["Tariq, 5", "Pia, 5"]
+}
+
+test "How to play explains making room, and says so if this game has the old rules" {
+  tab = start()
+  tab.click("How to play")
+  expect tab.is_visible("Making room")
+    and tab.is_visible("Anyone who is someone else's only link to you.")
+  expect not tab.has_text(css("dialog"), "Your game began before this rule")
+  resume(tab, sitting.drafted(3))
+  expect tab.has_text(css("dialog"), "Your game began before this rule")
+}

@@ -27,6 +27,11 @@ section { padding: 0.9rem 1rem; }
 .relatives li { display: flex; justify-content: space-between; margin: 0; }
 .relatives b { color: var(--leaf); }
 
+.sent-home { margin-top: 0.7rem; padding-top: 0.5rem; border-top: 1px solid #e2d4b4; }
+.sent-home h4 { margin: 0; color: var(--faded-ink); font: 700 0.72rem var(--font-sans); letter-spacing: 0.1em; text-transform: uppercase; }
+.sent-home ul { display: flex; flex-wrap: wrap; gap: 0 1.2rem; margin: 0.2rem 0 0; padding: 0; list-style: none; }
+.sent-home li { margin: 0; font: 1rem/1.25 var(--font-heading); }
+
 @media (prefers-reduced-motion: no-preference) {
   .print :global(#photo) { animation: develop 1.3s ease-out; }
 }

@@ -8,6 +8,7 @@ import widgets/toasts
 import ./board { family_title, own_label }
 import ./chart { Chart }
 import ./draft { Game, Player, human }
+import ./family { Person }
 import ./photo { Photo }
 import ./print { save_photo }
 import ./roll { Roll }
@@ -83,6 +84,7 @@ pub view Results(game: Game, on.again) {
       <h3>{family_title(game, @shown)}</h3>
       <Relatives player={@player}/>
       <Goals goals={@player.score().goals} tree={@player.tree}/>
+      if not @player.sent_home.is_empty() { <SentHome people={@player.sent_home}/> }
     </section>
     <toasts.ToastList/>
   </main>
@@ -144,4 +146,13 @@ view Relatives(player: Player) {
       }
     }
   </ul>
+}
+
+view SentHome(people: [Person]) {
+  <div class="sent-home">
+    <h4>"Sent home to make room"</h4>
+    <ul>
+      for person in people key person.name { <li>"{person.name}, {person.age}"</li> }
+    </ul>
+  </div>
 }
