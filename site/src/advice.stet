@@ -10,14 +10,13 @@ import ./goals { Goal, Progress, is_achieved, steps_taken }
 import ./kinship { Blood, blood_ties }
 import ./labels { labels, plural }
 import ./room { Seating, can_play, make_room, seatings }
-import ./scoring { score, worth }
+import ./scoring { Score, score, worth }
 
 // `gain` is the net change in the total. `advances` has the goals that this brings closer, as they
 // would then stand, and `losses` has those that would no longer be met.
 pub data Offer {
   leaving: List<Id>,
   spot: Spot,
-  relation: Text,
   gain: Int,
   advances: List<Progress>,
   losses: List<Goal>,
@@ -35,7 +34,7 @@ spec fn Offer.describes(self, player: Player, grown: Family) -> Bool {
   }
 }
 
-fn begins_with(leaving: [Id], chosen: [Id]) -> Bool {
+pub fn begins_with(leaving: [Id], chosen: [Id]) -> Bool {
   chosen.size <= leaving.size and leaving[..chosen.size] == chosen
 }
 
@@ -55,16 +54,18 @@ pub fn offers(player: Player, card: Card, edition: Edition, chosen: [Id] = []) -
       and it.describes(player, grown)
   }
 
+  before = player.score()
   seatings(player.tree, card, edition)
     .filter(it => begins_with(it.leaving, chosen))
-    .map(seating => offer(player, card, seating))
+    .map(seating => offer(player, before, seating))
 }
 
-fn offer(player: Player, card: Card, seating: Seating) -> Offer {
+fn offer(player: Player, before: Score, seating: Seating) -> Offer {
+  proved require before == player.score()
   claim result.leaving == seating.leaving and result.spot == seating.spot
   claim result.describes(player, seating.grown)
 
-  (before, after) = (player.score(), score(seating.grown, player.goals))
+  after = score(seating.grown, player.goals)
   var advances = List<Progress>(), losses = List<Goal>()
   for at, progress in after.goals {
     if progress.steps() > before.goals[at].steps() { advances.push(progress) }
@@ -74,42 +75,18 @@ fn offer(player: Player, card: Card, seating: Seating) -> Offer {
   Offer {
     leaving: seating.leaving,
     spot: seating.spot,
-    relation: relation(seating.grown, card),
     gain: after.total() - before.total(),
     advances,
     losses,
   }
 }
 
-// The player's goals whose count the card could still raise, in one way or another.
-pub fn goals_to_advance(
-  player: Player,
-  card: Card,
-  edition: Edition,
-  chosen: [Id] = [],
-) -> List<Goal> {
-  claim every goal: Goal {
-    result.has(goal)
-      == (player.goals.has(goal) and any leaving: List<Id> {
-        any spot: Spot {
-          begins_with(leaving, chosen)
-            and can_play(player.tree, card, leaving, spot, edition)
-            and make_room(player.tree, leaving) returns room
-            and attach(room.rest, card, spot) returns grown
-            and steps_taken(goal, grown) > steps_taken(goal, player.tree)
-        }
-      })
-  }
-
-  options = offers(player, card, edition, chosen: chosen)
-  player.goals.filter(goal => options.any(it => it.advances.any(progress => progress.goal == goal)))
-}
-
-// As in "half sister (+4, Better Halves 2 of 3)".
-pub fn Offer.summary(self) -> Text {
+// As in "half sister (+4, Better Halves 2 of 3)". `tree` is the family once any room is made.
+pub fn Offer.summary(self, tree: Family, card: Card) -> Text {
+  grown = attach(tree, card, @spot) catch _ { panic("a card fits where it's offered") }
   goals = @advances.map(it => ", {it.goal.title} {it.steps()} of {it.goal.need}")
   lost = @losses.map(goal => ", {goal.title} lost")
-  "{@relation} ({signed(@gain)}{goals.join("")}{lost.join("")})"
+  "{relation(grown, card)} ({signed(@gain)}{goals.join("")}{lost.join("")})"
 }
 
 pub fn signed(points: Int) -> Text {
@@ -139,7 +116,7 @@ pub fn last_pick_news(player: Player) -> Text? {
 pub fn outlook(tree: Family, card: Card, options: [Offer], anchor: Id) -> Text {
   here = options.filter(it => it.spot.anchor == anchor)
   if here.is_empty() { return obstacles(tree, card, anchor) }
-  "{names_on(card)} would be your {here.map(it => it.summary()).join(" or your ")}."
+  "{names_on(card)} would be your {here.map(it => it.summary(tree, card)).join(" or your ")}."
 }
 
 // A child can be refused by each of two marriages for a different reason.

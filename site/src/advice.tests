@@ -4,6 +4,11 @@ import ./draft { Pick }
 import ./helpers {
   Growth, full_house, full_house_goals, grow, id_of, join, man, ned, rex, sprawl, trio, woman,
 }
+import ./plan { Plan }
+
+fn goals_to_advance(player: Player, card: Card, edition: Edition, chosen: [Id] = []) -> List<Goal> {
+  Plan(player, card, edition, chosen).starred
+}
 
 fn blended() -> Player {
   var tree = trio()

@@ -2,7 +2,7 @@
 import widgets/dialog
 import widgets/tabs
 import ./session
-import ./advice { Offer, goals_to_advance, last_pick_news }
+import ./advice { Offer, last_pick_news }
 import ./cards { Card, Move, Spot }
 import ./chart { Chart }
 import ./draft { Game, human, turns }
@@ -31,8 +31,7 @@ pub view Board(game: Game) {
   live player = game.players[human]
   live held = if @picked_in == session.record { @picked } else { none }
   live pick = @held.map(card => Plan(@player, card, game.edition, @leaving))
-  live starred = @held.map(card => goals_to_advance(@player, card, game.edition, chosen: @leaving))
-    else List<Goal>()
+  live starred = @pick?.starred else List<Goal>()
   live asks_who_goes = @pick?.needs_room() else false
   live warnings = @pick?.warnings() else List<Text>()
 
@@ -139,6 +138,7 @@ pub view Board(game: Game) {
     if @pick is some(current) and @twice_married is some(id) {
       <WhichMarriage
         tree={current.room.rest}
+        card={current.card}
         options={current.through(id)}
         on.answer={if value is none { @twice_married = none } else { play(value) }}
       />
@@ -171,7 +171,7 @@ fn prompt(game: Game, pick: Plan?, pointed: Id?) -> Text {
   }
 }
 
-view WhichMarriage(tree: Family, options: [Offer], on.answer: Spot?) {
+view WhichMarriage(tree: Family, card: Card, options: [Offer], on.answer: Spot?) {
   <dialog.Dialog
     class="stack marriages"
     aria-label="From which marriage?"
@@ -184,7 +184,7 @@ view WhichMarriage(tree: Family, options: [Offer], on.answer: Spot?) {
       couple = "{tree.people[anchor].name} and {tree.people[partner].name}"
       <button class="couple" aria-label={couple} on.click={on.answer(option.spot)}>
         <strong>{couple}</strong>
-        <span>"Your {option.summary()}"</span>
+        <span>"Your {option.summary(tree, card)}"</span>
       </button>
     }
     <button class="ghost" on.click={on.answer(none)}>"Cancel"</button>

@@ -1,23 +1,49 @@
 // A pick that's under way: the card is in hand, and some people may have been chosen to go. The
 // page goes on showing them, so a `shown` id is one in the family as it was before the pick.
-import ./advice { Offer, names_on, offers, one_of, outlook, signed }
-import ./cards { Card }
+import ./advice { Offer, begins_with, names_on, offers, one_of, outlook, signed }
+import ./cards { Card, Spot, attach }
 import ./draft { Player }
 import ./edition { Edition }
 import ./family { Id, MustStay, Person }
-import ./goals { Goal }
-import ./room { Room, due_to_go, make_room }
+import ./goals { Goal, steps_taken }
+import ./room { Room, can_play, due_to_go, make_room }
 
 // `due` is how many have to go in all, and `options` are the ways that are left to finish the pick.
-pub data Plan { card: Card, goals: List<Goal>, room: Room, due: Int, options: List<Offer> }
+// `starred` has those of the player's goals whose count one of them would raise.
+pub data Plan {
+  card: Card,
+  goals: List<Goal>,
+  room: Room,
+  due: Int,
+  options: List<Offer>,
+  starred: List<Goal>,
+}
 
 pub fn Plan.new(player: Player, card: Card, edition: Edition, chosen: [Id]) -> Plan {
+  claim result.options == offers(player, card, edition, chosen: chosen)
+  claim every goal: Goal {
+    result.starred.has(goal)
+      == (player.goals.has(goal) and any leaving: List<Id> {
+        any spot: Spot {
+          begins_with(leaving, chosen)
+            and can_play(player.tree, card, leaving, spot, edition)
+            and make_room(player.tree, leaving) returns made
+            and attach(made.rest, card, spot) returns grown
+            and steps_taken(goal, grown) > steps_taken(goal, player.tree)
+        }
+      })
+  }
+
+  options = offers(player, card, edition, chosen: chosen)
   Plan {
     card,
     goals: player.goals,
     room: make_room(player.tree, chosen) catch _ { panic("only those who can go are chosen") },
     due: due_to_go(player.tree, card, edition),
-    options: offers(player, card, edition, chosen: chosen),
+    starred: player.goals.filter(
+      goal => options.any(it => it.advances.any(step => step.goal == goal))
+    ),
+    options,
   }
 }
 
