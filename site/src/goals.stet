@@ -93,7 +93,7 @@ pub fn qualifies(goal: Goal, tree: Family, id: Id, tie: Blood?) -> Bool {
   person = tree.people[id]
   match goal {
     :cousins => tie is some(Blood { up: 2, down: 2, .. })
-    :young_uncle => is_younger_than_a_niece(tree, id) and person.sex == :male
+    :young_uncle => person.sex == :male and is_younger_than_a_niece(tree, id)
     :aunts => tie is some(Blood { up: 2, down: 1, .. }) and person.sex == :female
     :halves => tie is some(Blood { up: 1, down: 1, is_half: true })
     :grandparents => tie is some(Blood { up: 2, down: 0, .. })

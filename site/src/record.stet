@@ -27,8 +27,26 @@ pub Record is Json
 // Returns none if the record has a move that the rules refuse.
 pub fn Record.replay(self) -> Game? {
   founder = Person { name: @name, sex: @sex, age: founders_age, style: @style }
-  var game = Game(@deal, founder, edition: @edition)
-  for move in @moves {
+  after_moves(Game(@deal, founder, edition: @edition), @moves)
+}
+
+// A record, and the game that it replays to.
+pub data Checkpoint { record: Record, game: Game }
+
+// The same as `replay`. Rivals weigh hundreds of ways to make room, so if this record goes on from
+// the checkpoint's, only the later turns are played.
+pub fn Record.replay_from(self, checkpoint: Checkpoint?) -> Game? {
+  known = checkpoint else return @replay()
+  done = known.record.moves.size
+  is_continued = done <= @moves.size
+    and known.record
+      == Record { ..self, moves: @moves[..done], can_take_back: known.record.can_take_back }
+  if is_continued { after_moves(known.game, @moves[done..]) } else { @replay() }
+}
+
+fn after_moves(take start: Game, moves: [Move]) -> Game? {
+  var game = start
+  for move in moves {
     game.play(move) catch _ { return none }
   }
 

@@ -66,3 +66,24 @@ test "only the latest move can be taken back, and a new move can be taken back a
   record.take_back()
   expect record.moves == [Move { card: 1 }]
 }
+
+test "a checkpoint never changes the game, whichever record it's from" {
+  start = Record { deal: 3, name: "Ada", sex: :female, style: 0, edition: :fourth }
+  one = Record { ..start, moves: [Move { card: 1 }] }
+  records = [
+    start,
+    one,
+    Record { ..one, deal: 4 },
+    Record { ..one, name: "Bo" },
+    Record { ..one, style: 1 },
+    Record { ..one, edition: :third },
+    Record { ..start, moves: [Move { card: 1 }, Move { card: 2 }], can_take_back: true },
+    Record { ..start, moves: [Move { card: 2 }, Move { card: 2 }] },
+    Record { ..start, moves: [Move { card: 1 }, Move { card: 5 }] },
+  ]
+
+  for earlier in records {
+    known = Checkpoint { record: earlier, game: earlier.replay() else continue }
+    for record in records { expect record.replay_from(known) == record.replay() }
+  }
+}

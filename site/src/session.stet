@@ -1,12 +1,15 @@
 // The game in progress, which outlasts a reload and is the same in every tab.
 import storage
 import ./cards { Move }
-import ./record { Record }
+import ./record { Checkpoint, Record }
 
 live saved = storage.slot<Record?>("game", none)
 
+// The game as it stood before this tab last changed it.
+var checkpoint: Checkpoint? = none
+
 pub live record = @saved.value
-pub live game = @record?.replay()
+pub live game = @record?.replay_from(@checkpoint)
 pub live can_take_back = @record?.can_take_back else false
 
 pub fn begin(take record: Record) { @saved.set(record) }
@@ -19,6 +22,7 @@ pub fn sit_out() { change(record => record.sit_out()) }
 // played in the meantime.
 fn change(make_change: fn(edit Record)) {
   seen = @record else return
+  @checkpoint = @game.map(it => Checkpoint { record: seen, game: it })
   var changed = copy seen
   make_change(edit changed)
   @saved.change(it => if it == seen { it = copy changed })
