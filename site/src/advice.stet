@@ -24,13 +24,24 @@ pub data Offer {
 
 // Whether the offer says just what would change if the player's family became `grown`.
 spec fn Offer.describes(self, player: Player, grown: Family) -> Bool {
-  @gain == worth(grown, player.goals) - worth(player.tree, player.goals) and every goal: Goal {
+  @gain == worth(grown, player.goals) - worth(player.tree, player.goals)
+    and @has_advances_for(player, grown)
+    and @has_losses_for(player, grown)
+}
+
+spec fn Offer.has_advances_for(self, player: Player, grown: Family) -> Bool {
+  every goal: Goal {
     (any it in @advances { it.goal == goal })
-        == (player.goals.has(goal) and steps_taken(goal, grown) > steps_taken(goal, player.tree))
-      and @losses.has(goal)
-        == (player.goals.has(goal)
-          and is_achieved(goal, player.tree)
-          and not is_achieved(goal, grown))
+      == (player.goals.has(goal) and steps_taken(goal, grown) > steps_taken(goal, player.tree))
+  }
+}
+
+spec fn Offer.has_losses_for(self, player: Player, grown: Family) -> Bool {
+  every goal: Goal {
+    @losses.has(goal)
+      == (player.goals.has(goal)
+        and is_achieved(goal, player.tree)
+        and not is_achieved(goal, grown))
   }
 }
 
@@ -61,24 +72,56 @@ pub fn offers(player: Player, card: Card, edition: Edition, chosen: [Id] = []) -
 }
 
 fn offer(player: Player, before: Score, seating: Seating) -> Offer {
-  proved require before == player.score()
-  claim result.leaving == seating.leaving and result.spot == seating.spot
-  claim result.describes(player, seating.grown)
-
-  after = score(seating.grown, player.goals)
-  var advances = List<Progress>(), losses = List<Goal>()
-  for at, progress in after.goals {
-    if progress.steps() > before.goals[at].steps() { advances.push(progress) }
-    if before.goals[at].is_met() and not progress.is_met() { losses.push(progress.goal) }
+  proved require before.total() == worth(player.tree, player.goals)
+  proved require before.goals.size == player.goals.size and every at, it in before.goals {
+    it.goal == player.goals[at]
+      and it.steps() == steps_taken(it.goal, player.tree)
+      and it.is_met() == is_achieved(it.goal, player.tree)
   }
 
+  claim result.leaving == seating.leaving and result.spot == seating.spot
+  claim result.gain == worth(seating.grown, player.goals) - worth(player.tree, player.goals)
+  claim result.has_advances_for(player, seating.grown)
+  claim result.has_losses_for(player, seating.grown)
+
+  after = score(seating.grown, player.goals)
   Offer {
     leaving: seating.leaving,
     spot: seating.spot,
     gain: after.total() - before.total(),
-    advances,
-    losses,
+    advances: advances_between(before.goals, after.goals),
+    losses: losses_between(before.goals, after.goals),
   }
+}
+
+fn advances_between(before: [Progress], after: [Progress]) -> List<Progress> {
+  require before.size == after.size
+  claim every goal: Goal {
+    (any it in result { it.goal == goal })
+      == any at, it in after { it.goal == goal and it.steps() > before[at].steps() }
+  }
+
+  var found = List<Progress>()
+  for at, progress in after {
+    if progress.steps() > before[at].steps() { found.push(progress) }
+  }
+
+  found
+}
+
+fn losses_between(before: [Progress], after: [Progress]) -> List<Goal> {
+  require before.size == after.size
+  claim every goal: Goal {
+    result.has(goal)
+      == any at, it in after { it.goal == goal and before[at].is_met() and not it.is_met() }
+  }
+
+  var found = List<Goal>()
+  for at, progress in after {
+    if before[at].is_met() and not progress.is_met() { found.push(progress.goal) }
+  }
+
+  found
 }
 
 // As in "half sister (+4, Better Halves 2 of 3)". `tree` is the family once any room is made.

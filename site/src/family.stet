@@ -2,6 +2,7 @@
 import ./looks { Coloring, colorings }
 
 part leaving
+part proofs/remaining
 
 pub const seats = 16
 
@@ -54,6 +55,7 @@ pub type Family {
   pub readonly settled: List<Coloring> = [],
 }
   claim 1 <= @people.size <= 16 and @households.size <= 2 * @people.size
+  claim @settled.size <= @people.size
   claim every household in @households {
     every id in household.parents { id < @people.size }
       and every id in household.children { id < @people.size }

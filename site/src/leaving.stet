@@ -34,6 +34,8 @@ pub spec fn Family.may_go(self, id: Id) -> Bool {
 
 // Those who joined after `gone` move up a place when that person leaves. This undoes that.
 pub fn id_before(id: Id, gone: Id) -> Id {
+  require id < seats
+
   if id < gone { id } else { id + 1 }
 }
 
@@ -42,18 +44,24 @@ pub spec fn Family.is_without(self, earlier: Family, gone: Id) -> Bool {
   gone < earlier.people.size
     and @people == earlier.people[..gone] + earlier.people[gone + 1..]
     and every a in 0..@people.size {
-      every b in 0..@people.size {
-        (old_a, old_b) = (id_before(a, gone), id_before(b, gone))
-        @is_parent(a, b) == earlier.is_parent(old_a, old_b)
-          and @are_full_siblings(a, b) == earlier.are_full_siblings(old_a, old_b)
-          and @are_partners(a, b) == earlier.are_partners(old_a, old_b)
-      }
+      every b in 0..@people.size { @keeps_ties(earlier, gone, a, b) }
     }
+}
+
+pub spec fn Family.keeps_ties(self, earlier: Family, gone: Id, a: Id, b: Id) -> Bool {
+  require a < seats and b < seats
+
+  (old_a, old_b) = (id_before(a, gone), id_before(b, gone))
+  @is_parent(a, b) == earlier.is_parent(old_a, old_b)
+    and @are_full_siblings(a, b) == earlier.are_full_siblings(old_a, old_b)
+    and @are_partners(a, b) == earlier.are_partners(old_a, old_b)
 }
 
 // Returns the family once `id` has gone home. It fails with a MustStay.
 pub fn Family.without(self, id: Id) -> Family {
   require id < @people.size
+  claim never panics
+  claim terminates
   claim succeeds == @may_go(id)
   claim if succeeds { result.is_without(self, id) }
   claim if succeeds {
@@ -63,11 +71,27 @@ pub fn Family.without(self, id: Id) -> Family {
   if @reason_to_stay(id) is some(reason) { fail reason }
   kept = @households_to_keep(id)
   shades = colorings(self)
-  Family {
-    people: @people[..id] + @people[id + 1..],
-    households: kept.map(at => @households[at].without(id)),
-    settled: shades[..id] + shades[id + 1..],
+  households = kept.map(at => @households[at].without(id))
+  people = @people[..id] + @people[id + 1..]
+  proof {
+    remaining_are_well_formed(self, id, kept, households)
+    remaining_have_one_home(self, id, kept, households)
+    remaining_head_a_household(self, id, kept, households)
+    remaining_marry_twice_at_most(self, id, kept, households)
+    remaining_are_linked_once(self, id, kept, households)
+    remaining_are_linked(self, id, kept, households)
+    remaining_are_few(self, id, kept, households)
+    remaining_keep_their_ages(self, id, kept, households, people)
   }
+
+  rest = Family { people, households, settled: shades[..id] + shades[id + 1..] }
+  prove every a in 0..rest.people.size {
+    every b in 0..rest.people.size { rest.keeps_ties(self, id, a, b) }
+  } by {
+    remaining_keep_their_ties(self, id, kept, rest.households, a, b)
+  }
+
+  rest
 }
 
 pub fn Family.reason_to_stay(self, id: Id) -> MustStay? {
@@ -80,7 +104,9 @@ pub fn Family.reason_to_stay(self, id: Id) -> MustStay? {
   }
 
   own = @headed_by(id)[0]
+  proof is_held_through_own(self, id, own)
   partner = try @households[own].other_parent(id)
+  prove every other in @households[own].parents { other == id or other == partner }
   [first, _] = @headed_by(partner) else return none
   if own == first { return :first_spouse(partner) }
   if @households[own].children.is_empty() { none } else { :has_child(partner) }
@@ -96,8 +122,13 @@ fn Household.brought_in_by(self, id: Id) -> Id? {
 // The positions of the households that outlast `id`. One that's left empty doesn't, and nor does a
 // second marriage, since the partner still has the household of their first.
 fn Family.households_to_keep(self, id: Id) -> List<Size> {
+  claim @are_kept(result, id)
+
   var kept = List<Size>()
   for at in 0..@households.size {
+    invariant is_ascending(kept) and every it in kept { it < at and not @lapses(it, id) }
+    invariant every it in 0..at { @lapses(it, id) or kept.has(it) }
+
     if not @ends_with(at, id) { kept.push(at) }
   }
 
@@ -106,6 +137,7 @@ fn Family.households_to_keep(self, id: Id) -> List<Size> {
 
 fn Family.ends_with(self, at: Size, id: Id) -> Bool {
   require at < @households.size
+  claim result == @lapses(at, id)
 
   Household { parents, children } = @households[at]
   if parents.size + children.size == 1 { return parents.has(id) or children.has(id) }
@@ -113,12 +145,21 @@ fn Family.ends_with(self, at: Size, id: Id) -> Bool {
 }
 
 fn Household.without(self, gone: Id) -> Household {
+  proved require is_ascending(@parents) and every id in @parents { id < 16 }
+  proved require is_ascending(@children) and every id in @children { id < 16 }
+  claim result.remains_of(self, gone)
+
   Household { parents: ids_without(@parents, gone), children: ids_without(@children, gone) }
 }
 
 fn ids_without(ids: [Id], gone: Id) -> List<Id> {
+  proved require is_ascending(ids) and every id in ids { id < 16 }
+  claim are_remaining(result, ids, gone)
+
   var staying = List<Id>()
-  for id in ids {
+  for at, id in ids {
+    invariant are_remaining(staying, ids[..at], gone)
+
     if id != gone {
       staying.push(if id < gone { id } else { id - 1 })
     }

@@ -33,7 +33,8 @@ const clothes: List<Literal> = [
 const trousers: List<Literal> = ["#2f3a52", "#44444c", "#4c6484", "#8793a1"]
 
 // Positions in `skins` and `hairs`, from the fairest skin and from the darkest hair.
-pub data Coloring { skin: Int, hair: Int }
+pub type Shade = Int where 0 <= it < 6
+pub data Coloring { skin: Shade, hair: Shade }
 
 pub data Look {
   age: Int,
@@ -59,8 +60,14 @@ pub fn family_looks(tree: Family) -> List<Look> {
 // Each person takes after the blood relatives who were there before them, so nobody's look changes
 // when someone else joins.
 pub fn colorings(tree: Family) -> List<Coloring> {
+  claim never panics
+  claim terminates
+  claim result.size == tree.people.size and result[..tree.settled.size] == tree.settled
+
   var found = copy tree.settled
   for id in tree.settled.size..tree.people.size {
+    invariant found.size == id and found[..tree.settled.size] == tree.settled
+
     found.push(inherited(tree.people[id], takes_after(tree, id).map(other => found[other])))
   }
 
@@ -68,6 +75,9 @@ pub fn colorings(tree: Family) -> List<Coloring> {
 }
 
 fn takes_after(tree: Family, id: Id) -> List<Id> {
+  require id < tree.people.size
+  claim result.size <= 16 and every other in result { other < id }
+
   parents = tree.parents_of(id).filter(parent => parent < id)
   if not parents.is_empty() { return parents }
   List
@@ -82,6 +92,10 @@ fn own_coloring(person: Person) -> Coloring {
 }
 
 fn inherited(person: Person, relatives: [Coloring]) -> Coloring {
+  require relatives.size <= 16
+  claim never panics
+  claim terminates
+
   if relatives.is_empty() { return own_coloring(person) }
   var rng = random.stream(person.style, 1)
   skin = (relatives.sum(it => it.skin) + rng.below(relatives.size)) / relatives.size

@@ -104,18 +104,29 @@ fn candidates(tree: Family, pack: [Card], aims: Aims) -> List<Candidate> {
     Candidate { move: Move { card: 0 }, rating: rate_waiting(tree, aims) },
   ]
   for index in 0..pack.size {
+    invariant every it in options { is_rated(tree, pack, it, aims) }
     invariant every move: Move {
       if move.card < index and is_legal(tree, pack, move, aims.edition) and move.spot is not none {
         any it in options { it.move == move }
       }
     }
 
-    options.append(
-      seatings(tree, pack[index], aims.edition).map(it => weigh(tree, pack, index, it, aims))
-    )
+    options.append(candidates_with(tree, pack, index, aims))
   }
 
   options
+}
+
+fn candidates_with(tree: Family, pack: [Card], card: Size, aims: Aims) -> List<Candidate> {
+  require card < pack.size
+  claim every it in result { is_rated(tree, pack, it, aims) }
+  claim every move: Move {
+    if move.card == card and is_legal(tree, pack, move, aims.edition) and move.spot is not none {
+      any it in result { it.move == move }
+    }
+  }
+
+  seatings(tree, pack[card], aims.edition).map(it => weigh(tree, pack, card, it, aims))
 }
 
 spec fn is_rated(tree: Family, pack: [Card], option: Candidate, aims: Aims) -> Bool {

@@ -1,6 +1,6 @@
 // What a family is worth: points for each relative, and a reward for each goal that's met.
 import ./family { Family, Id, you }
-import ./goals { Goal, Progress, progress, reward_won, steps_taken }
+import ./goals { Goal, Progress, is_achieved, progress, reward_won, steps_taken }
 import ./kinship { Blood, are_half_siblings, blood_ties, is_kin, is_tie, nearest_kin }
 
 pub table Kin  | title: Str             | points: Int {
@@ -65,6 +65,7 @@ pub fn score(tree: Family, goals: [Goal]) -> Score {
   }
 
   claim every it in result.goals { it.steps() == steps_taken(it.goal, tree) }
+  claim every it in result.goals { it.is_met() == is_achieved(it.goal, tree) }
   claim result.total() == worth(tree, goals)
 
   ties = blood_ties(tree, you)
