@@ -42,7 +42,7 @@ rect.halo { stroke-width: 3; stroke-dasharray: none; }
 .loss rect { fill: var(--caution); stroke: var(--ink); stroke-width: 2; }
 .loss text { fill: var(--ink); font-size: 20px; font-weight: 700; }
 .ribbon rect { fill: var(--rust); }
-.ribbon text { fill: white; font-size: 20px; font-weight: 700; }
+.ribbon text { fill: white; font-size: 18px; font-weight: 700; }
 
 @media (prefers-reduced-motion: no-preference) {
   .person, .rings { transition: transform 0.4s; }

@@ -136,7 +136,7 @@ view Badges(prospect: Prospect) {
 
 view Ribbon() {
   <g class="ribbon" transform="rotate(-10)">
-    <rect x="-42" y="-14" width="84" height="28" rx="4"/>
+    <rect x="-33" y="-14" width="66" height="28" rx="4"/>
     <text y="6">"Going"</text>
   </g>
 }

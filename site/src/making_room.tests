@@ -101,6 +101,22 @@ test "someone who was chosen to go stays, if another tab plays first" {
   expect second.screen() == first.screen() and second.count(css(".going")) == 0
 }
 
+test "a pick that's under way survives another tab's playing and taking back" {
+  set_time_limit(120s)
+  first = open_tab("/")
+  second = open_tab("/")
+  var record = filled(130)
+  record.can_take_back = false
+  resume(first, record)
+  second.click(card("Vik and Omar"))
+  choose(second, ["Lucia", "Tariq"])
+  first.click(card("Vik and Omar"))
+  choose(first, ["Olga", "Thea", "Tariq"])
+  first.click("Take back")
+  expect second.texts(css(".going .name")) == ["Tariq, 25", "Lucia, 3"]
+  expect second.texts(css("#total")) == ["39 points"]
+}
+
 test "twins need two to go, and the second can be kept without starting over" {
   set_time_limit(120s)
   tab = open_tab("/")
