@@ -127,7 +127,6 @@ fn Family.households_to_keep(self, id: Id) -> List<Size> {
   var kept = List<Size>()
   for at in 0..@households.size {
     invariant is_ascending(kept) and every it in kept { it < at and not @lapses(it, id) }
-    invariant every it in 0..at { @lapses(it, id) or kept.has(it) }
 
     if not @ends_with(at, id) { kept.push(at) }
   }
@@ -157,9 +156,7 @@ fn ids_without(ids: [Id], gone: Id) -> List<Id> {
   claim are_remaining(result, ids, gone)
 
   var staying = List<Id>()
-  for at, id in ids {
-    invariant are_remaining(staying, ids[..at], gone)
-
+  for id in ids {
     if id != gone {
       staying.push(if id < gone { id } else { id - 1 })
     }

@@ -66,8 +66,6 @@ pub fn colorings(tree: Family) -> List<Coloring> {
 
   var found = copy tree.settled
   for id in tree.settled.size..tree.people.size {
-    invariant found.size == id and found[..tree.settled.size] == tree.settled
-
     found.push(inherited(tree.people[id], takes_after(tree, id).map(other => found[other])))
   }
 

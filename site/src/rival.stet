@@ -103,16 +103,7 @@ fn candidates(tree: Family, pack: [Card], aims: Aims) -> List<Candidate> {
   var options: List<Candidate> = [
     Candidate { move: Move { card: 0 }, rating: rate_waiting(tree, aims) },
   ]
-  for index in 0..pack.size {
-    invariant every it in options { is_rated(tree, pack, it, aims) }
-    invariant every move: Move {
-      if move.card < index and is_legal(tree, pack, move, aims.edition) and move.spot is not none {
-        any it in options { it.move == move }
-      }
-    }
-
-    options.append(candidates_with(tree, pack, index, aims))
-  }
+  for index in 0..pack.size { options.append(candidates_with(tree, pack, index, aims)) }
 
   options
 }

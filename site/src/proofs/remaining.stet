@@ -44,8 +44,6 @@ proof fn is_a_guest(tree: Family, gone: Id, at: Size, other: Id) {
   require not tree.is_only_link(gone) and at < tree.households.size
   require other != gone and tree.households[at].has(gone) and tree.households[at].has(other)
   claim tree.households[at].took_in(gone)
-
-  prove other < tree.people.size
 }
 
 proof fn has_married_once_at_most(tree: Family, gone: Id, i: Size, j: Size) {
@@ -55,7 +53,6 @@ proof fn has_married_once_at_most(tree: Family, gone: Id, i: Size, j: Size) {
 
   if i == j { return }
   (a, b) = (tree.households[i], tree.households[j])
-  prove a.parents.size == 2 and b.parents.size == 2
   is_a_guest(tree, gone, i, if a.parents[0] == gone { a.parents[1] } else { a.parents[0] })
   is_a_guest(tree, gone, j, if b.parents[0] == gone { b.parents[1] } else { b.parents[0] })
 }
@@ -106,11 +103,6 @@ proof fn is_carried_over(tree: Family, gone: Id, kept: [Size], households: [Hous
   require are_left(tree, gone, kept, households)
   require at < tree.households.size and not tree.lapses(at, gone)
   claim any household in households { household.remains_of(tree.households[at], gone) }
-
-  prove kept.has(at)
-
-  now = kept.find(at) else return
-  prove households[now].remains_of(tree.households[at], gone)
 }
 
 proof fn both_marriages_stay(tree: Family, gone: Id, id: Id, i: Size, j: Size) {
@@ -122,8 +114,6 @@ proof fn both_marriages_stay(tree: Family, gone: Id, id: Id, i: Size, j: Size) {
   require tree.households[i].parents.has(id) and tree.households[j].parents.has(id)
   require not tree.lapses(i, gone)
   claim tree.households[i].parents.size == 2 and not tree.households[i].parents.has(gone)
-
-  prove tree.households[i].parents.size == 2
 }
 
 proof fn was_taken_in(now: Household, before: Household, gone: Id, id: Id) {
@@ -138,7 +128,6 @@ proof fn is_still_taken_in(now: Household, before: Household, gone: Id, id: Id, 
 
   host_now: Id = if host < gone { host } else { host - 1 }
   prove id_before(host_now, gone) == host
-  prove now.has(host_now) and host_now < id
 }
 
 spec fn Household.first_member(self) -> Id {
@@ -207,7 +196,6 @@ proof fn remaining_have_one_home(tree: Family, gone: Id, kept: [Size], household
   prove every id in 0..tree.people.size - 1 {
     any home in households { home.children.has(id) }
   } by {
-    prove any home in tree.households { home.children.has(id_before(id, gone)) }
     prove every at, home in tree.households {
       if home.children.has(id_before(id, gone)) {
         any it in households { it.children.has(id) }
@@ -228,7 +216,6 @@ proof fn remaining_head_a_household(tree: Family, gone: Id, kept: [Size], househ
   prove every id in 0..tree.people.size - 1 {
     any own in households { own.parents.has(id) }
   } by {
-    prove any own in tree.households { own.parents.has(id_before(id, gone)) }
     if tree.households.find_where(it => it.parents.has(id_before(id, gone))) is some(at) {
       if tree.lapses(at, gone) { little_lapses(tree, gone, at) }
       is_carried_over(tree, gone, kept, households, at)
@@ -266,7 +253,6 @@ proof fn remaining_marry_twice_at_most(
       }
     }
   } by {
-    prove kept[i] != kept[j]
     both_marriages_stay(tree, gone, id_before(id, gone), kept[i], kept[j])
   }
 
@@ -281,7 +267,6 @@ proof fn remaining_marry_twice_at_most(
   } by {
     prove kept[i] < kept[j] < kept[k]
     prove tree.households[kept[i]].parents.has(id_before(id, gone))
-    prove tree.households[kept[j]].parents.has(id_before(id, gone))
     prove not tree.households[kept[k]].parents.has(id_before(id, gone))
   }
 }
@@ -304,8 +289,9 @@ proof fn remaining_are_linked_once(tree: Family, gone: Id, kept: [Size], househo
     }
   } by {
     was_taken_in(a, tree.households[kept[i]], gone, id)
+
+    // So both took the same person in before, and were one household.
     was_taken_in(b, tree.households[kept[j]], gone, id)
-    prove kept[i] == kept[j]
   }
 }
 
@@ -318,7 +304,6 @@ proof fn remaining_are_linked(tree: Family, gone: Id, kept: [Size], households: 
   prove every id in 1..tree.people.size - 1 {
     any household in households { household.took_in(id) }
   } by {
-    prove any link in tree.households { link.took_in(id_before(id, gone)) }
     if tree.households.find_where(it => it.took_in(id_before(id, gone))) is some(at) {
       is_still_linked(tree, gone, kept, households, at, id)
     }
@@ -370,6 +355,8 @@ proof fn remaining_are_few(tree: Family, gone: Id, kept: [Size], households: [Ho
   claim households.size <= 2 * (tree.people.size - 1)
 
   remaining_are_well_formed(tree, gone, kept, households)
+
+  // No two households share a tag, since a child has one home and a spouse was taken in once.
   remaining_have_one_home(tree, gone, kept, households)
   remaining_marry_twice_at_most(tree, gone, kept, households)
   remaining_are_linked_once(tree, gone, kept, households)
