@@ -5,9 +5,14 @@ A card draft for you and two computer rivals. Keep a card such as *somebody's da
     stet test
     stet prove
 
-Choose a card, and then someone in your tree who has a green ring. Choosing anyone else tells you why the card doesn't fit there. A ★ marks whatever advances one of your secret goals, and holding a card shows which. It can be played by mouse, touch or keyboard, and the game is kept across a reload.
+Choose a card, and then someone in your tree who has a green ring. Choosing anyone else tells you why the card doesn't fit there. If the card lacks a seat, you first choose someone in an orange square to send home. A ★ marks whatever advances one of your secret goals, and holding a card shows which. It can be played by mouse, touch or keyboard, and the game is kept across a reload.
 
 It's written in Stet, whose pages are experimental. This one has only been tried in Chromium.
+
+## Open questions
+Apart from seats, the rivals' rating was to stay as it is. Sending people home raises two cases that it never met, and both are settled so that on the last pick a rival still meets a goal or goes by points.
+- Should a discard count as one point in a full portrait? It doesn't, since it keeps no seat. So a rival makes room for a net gain of one point.
+- Should a rival keep someone for the sake of a goal that a discard would put out of reach too? They don't.
 
 ## The rules
 - There are three rounds, each of five picks from packs of six. Packs go left, right and left, and a pack's last card is thrown away. You can discard the card that you pick, and take back your latest pick until the game ends, even though you've seen the next pack by then.
@@ -30,19 +35,22 @@ It's written in Stet, whose pages are experimental. This one has only been tried
 - Every line is seen whole while the tree isn't zoomed in, and no badge of points covers one.
 - Each photograph has a list of the people in it, each once, with their name, their age and the relationship on their placard. It goes from the back row to the front, and from left to right. "Take another" moves nobody, so the list is true of every take. It isn't part of the saved picture. On a narrow screen, the scores come before the photograph and its list.
 - On a phone of 390 by 800, each goal's name and count are in sight together with the tree and all six cards.
-- To make room, you choose the card, then who goes, then where it's attached, and the page says which of those you're choosing. It offers only those whose going can leave the card a place, and says why when anyone else is chosen. Nothing happens until the last choice, and you can back out before it.
+- To make room, you choose the card, then who goes, then where it's attached, and the page says which of those you're choosing. It offers only those whose going can leave the card a place, and says why when anyone else is chosen. Nothing happens until the last choice, and you can back out before it: "Keep" undoes the latest choice of who goes, and putting the card down undoes them all.
 - Every figure is the net change in the total, which may be zero or negative. A card, and each person offered, shows the best that's still possible.
 - A ★ on a card, a person or a goal means that a goal's count could end higher than it is before the pick, given the choices so far. Groundwork gets no ★, and nor does a goal that's met.
-- The page says beforehand when a choice would lose a met goal, with no need to point at anyone.
+- The page says beforehand when a choice would lose a met goal, with no need to point at anyone. It names and marks each person whose choice loses the goal whatever comes next, and a loss that depends on a later choice is told then.
 - The news of a pick names whoever was sent home, and the results list them apart from the people in the photograph. "Take back" brings them back.
 - A goal that nobody counts toward yet has a hint, which never asks for someone who's already in the tree.
 
 ## What's proved
-These hold for every family and every card. Most are about a call that returns, so they don't rule out a panic. Attaching a card is also proved never to panic or hang. They take on trust the three one-line definitions of a parent, a full sibling and a partner in family.stet, which the code shares.
-- Nobody is their own ancestor, every parent is 18 to 50 years older than their children, and no family has more than 16 people. The limits on partners, siblings and the number of children hold too.
+These hold for every family and every card. Most are about a call that returns, so they don't rule out a panic. Attaching a card and sending people home are also proved never to panic or hang. They take on trust the three one-line definitions of a parent, a full sibling and a partner in family.stet, which the code shares.
+- Nobody is their own ancestor, every parent is 18 to 50 years older than their children, and no family has more than 16 people. The limits on partners, siblings and the number of children hold too, whoever has gone home.
 - Everyone has one home, at most two parents and at most two marriages, and there's exactly one route from you to each person.
-- A card is accepted exactly where the rules allow it, and the page is offered just those places, each with the points that it would really add. Which reason a refusal gives is only tested.
-- The goals that are found for a held card are exactly those of yours whose count it would raise somewhere, and the same goes for each place. That the page puts its ★ on them is only tested.
+- A card is accepted exactly where the rules allow it, with as many going home as it lacks seats, and with nobody going in the first three editions. The page is offered just those ways to play it, each with the net change that it would really make to the total, and just the met goals that it would lose. Which reason a refusal gives is only tested.
+- Someone can go exactly when the rule allows it, as leaving.stet writes it out in terms of households. That this is what its English says is only tested, against a search of the tree.
+- Just that person goes. The rest are each other's parents, full siblings and partners exactly as they were, and keep their coloring. That their whole look and the order of their marriages stay the same is only tested.
+- The goals that are found for a held card are exactly those of yours whose count it could still raise, given who has been chosen to go, and the same goes for each way to play it. That the page puts its ★ on them is only tested.
+- The figure for several ways to play a card is the best of them. Which of those ways belong to each person on the page is only tested.
 - A card that's played adds its own people and nobody else, and each is what the card says to the person or the marriage that was chosen. Every old tie stays, and the only new ones are within the household that they join.
 - Each person's blood tie to you, or their lack of one, is the one that's found by going from parent to child, and they have no other. The words for it are only tested.
 - The score gives each relative the points above. Each goal counts exactly the people whom it asks for, each of them once, and pays just when there are enough. What each goal asks for is written out a second time in goals.stet, for the proof. That this is what its English says is only tested, and so is the size of its reward.
@@ -57,20 +65,20 @@ These hold for every family and every card. Most are about a call that returns, 
 - The tree's lines are followed by what touches what, on generated families and 600 full portraits. They lead to each household's own people, each hop passes one line, and all are inside the picture. In Chromium, a few trees are measured against their frame and their badges.
 - The list with each of one game's three photographs is compared with the placards, as they sit on the screen.
 - Hints are read against generated families, by a separate dictionary of whom each one asks for.
-- Taking a pick back, and the saved game, with two tabs playing at once. For each edition, 40 deals are pinned, which catches most changes to the deck or the rivals that would rewrite saved games. One that alters only a rare pick can get past them.
-- What the page shows. The page tests play a whole game, and read back its cards, tree, scores and photographs. They also check that a zoomed tree follows the keyboard's focus, that the zoom buttons cover nobody, and that the goals are in sight at 390 by 800.
+- Taking a pick back, and the saved game, with two tabs playing at once. After a pick only the new turn is played, which is compared with replaying the whole game. For each edition, 40 deals are pinned, which catches most changes to the deck or the rivals that would rewrite saved games. One that alters only a rare pick can get past them.
+- What the page shows. The page tests play a whole game, make room by mouse, touch and keyboard, and read back its cards, tree, scores and photographs. They also check that a zoomed tree follows the keyboard's focus, that the zoom buttons cover nobody, and that the goals are in sight at 390 by 800.
 
 ## What's checked as it runs
 - A card's twins are children of the same age.
 - A saved game is replayed through the rules, and isn't shown if one of its moves is refused.
 
 ## The code
-It's all in site/src, and the longer proofs about kinship are in site/src/proofs.
+It's all in site/src, and the longer proofs about kinship and going home are in site/src/proofs.
 
 | Part | Files |
 |-|-|
-| The tree and its rules | family, cards, kinship, labels |
-| The game | deck, draft, goals, scoring, rival, groundwork, reach, edition, advice, record |
+| The tree and its rules | family, leaving, cards, room, kinship, labels |
+| The game | deck, draft, goals, scoring, rival, groundwork, reach, edition, advice, plan, record |
 | Where people go, and how they look | ordering, layout, pose, looks, lettering |
 | The drawings | bust, chart, scenery, photo |
 | The page | app, session, welcome, board, lens, hand, standing, results, roll, help, print |
