@@ -10,13 +10,13 @@ Choose a card, and then someone in your tree who has a green ring. Choosing anyo
 It's written in Stet, whose pages are experimental. This one has only been tried in Chromium.
 
 ## Open questions
-Apart from seats, the rivals' rating was to stay as it is. Sending people home raises two cases that it never met, and both are settled so that on the last pick a rival still meets a goal or goes by points.
-- Should a discard count as one point in a full portrait? It doesn't, since it keeps no seat. So a rival makes room for a net gain of one point.
-- Should a rival keep someone for the sake of a goal that a discard would put out of reach too? They don't.
+- How old should your parents be once you're over 31? They've always been 49 and 51, but a parent has to be at least 18 years older than their child. For now they stay 49 and 51 wherever that's allowed, and otherwise both age by as little as will do: 50 and 52 when you're 32, and 78 and 80 when you're 60. So from 31 on you can't have an older full sibling, and from 47 on both parents count toward The Old Guard.
 
 ## The rules
 - There are three rounds, each of five picks from packs of six. Packs go left, right and left, and a pack's last card is thrown away. You can discard the card that you pick, and take back your latest pick until the game ends, even though you've seen the next pack by then.
 - A portrait has 16 seats, and starts with you and your parents.
+- You're the age that you gave, from 8 to 60, and the rivals are 27. Your age counts like anyone else's, for who fits where and toward goals, though you score nothing yourself. It may make a goal easier, harder or impossible. A deal number gives the same cards and goals at every age.
+- Everyone's mother starts at 49, or 18 years older than them if that's more. Their father is two years older than she is.
 - A card that needs more seats than are free can be played by sending home exactly as many people as it lacks seats. Nobody goes home otherwise. They leave first, one at a time, and the card is then attached to someone who stays.
 - These can't go: you and your parents; anyone who is someone else's only link to you; and the first spouse of someone who has remarried, or the second while they have a child together.
 - Whoever goes leaves for good, and their marriage no longer counts, so a "first wife" is a "wife" once the second has gone. Those who stay look as they did, and are related as they were. Points and goals are judged from them alone, so a met goal can be lost, and met again.
@@ -24,13 +24,16 @@ Apart from seats, the rivals' rating was to stay as it is. Sending people home r
 - Anyone can marry anyone, up to twice. Whoever marries a single parent becomes the children's other parent. A mother card can't go to someone who has a mother, and likewise a father card.
 - A half sibling scores 4, a cousin 3, an aunt, uncle, niece or nephew 2, and any other newcomer 1. Only blood ties count for the higher scores, and half, great and removed ones count in full.
 - Each player has three of the sixteen secret goals. A goal pays once, counts each person once, and counts half relatives unless it says "full". Full siblings of the same age are twins.
-- A rival makes the pick that takes them furthest toward their own goals, and goes by points only in a tie. Each person toward a goal is worth their share of its reward, beginning a goal is worth half a share more, and meeting it is worth the reward again. While there's a later pick for every empty seat, keeping a seat counts as one point in a tie. So a rival may pass up meeting a goal for more progress on the others. They make room by the same rules as you, rate that like any other pick, and discard when that's as good.
+- A rival makes the pick that takes them furthest toward their own goals, and goes by points only in a tie. Each person toward a goal is worth their share of its reward, beginning a goal is worth half a share more, and meeting it is worth the reward again. While there's a later pick for every empty seat, keeping a seat counts as one point in a tie. So a rival may pass up meeting a goal for more progress on the others.
+- A rival makes room by the same rules as you, rates that like any other pick, and discards when that's as good. In a full portrait a discard keeps no seat and counts as no point, so they make room for a net gain of one. They don't keep anyone for the sake of a goal that a discard would put out of reach too.
 - Groundwork begins a goal too, so it counts as progress. It's a relative through whom one more card could count, such as an aunt for a goal of cousins, and for cousins once removed, also an aunt or uncle who needs two. A deck has to be able to hold such cards, and a pick has to be left for each. Only six goals have groundwork: Cousin Club, Little Uncle, Better Halves, The Fun One, Who Is That? and Living History.
 - Progress counts only if enough picks are then left to meet the goal, given the best of cards. So a rival ignores a goal that's out of reach, and on the last pick they either meet a goal or go by points. Reach doesn't count the relatives who only link a goal's people to the tree, such as the cousin above a cousin once removed, so a rival can still go on with a goal that can't be met.
-- A game in progress has to outlast an update, but needn't outlast a rollback. A saved game keeps the rules and the rivals that it began with. In the first three editions nobody goes home, and seats limit reach and groundwork as picks do. Rivals of the first two go on with a goal that's out of reach, and those of the first also count groundwork that no card could build on.
+- A game in progress has to outlast an update, but needn't outlast a rollback. A saved game keeps the rules and the rivals that it began with, and you're 27 in one that was saved without an age. In the first three editions nobody goes home, and seats limit reach and groundwork as picks do. Rivals of the first two go on with a goal that's out of reach, and those of the first also count groundwork that no card could build on.
 - The highest total wins, and a tie is shared. In a rival's photograph, the labels give everyone's relationship to that rival.
 
 ## What the page shows
+- "Your age" on the first screen takes a whole number from 8 to 60, with any spaces around it, and blank means 27. For anything else the screen says what's allowed, and no game begins. The next game's form starts with the last game's age, as it does with the name.
+- The faces to choose from are that age, or 27 while it's blank or wrong. The screen says that the deck suits 27 best, and all of it fits a phone of 390 by 800.
 - A tree's lines lead only to real parents, children, siblings and partners. They may cross, and where two households' lines do, one hops over the other. Only the lines of one household are joined.
 - Every line is seen whole while the tree isn't zoomed in, and no badge of points covers one.
 - Each photograph has a list of the people in it, each once, with their name, their age and the relationship on their placard. It goes from the back row to the front, and from left to right. "Take another" moves nobody, so the list is true of every take. It isn't part of the saved picture. On a narrow screen, the scores come before the photograph and its list.
