@@ -2,7 +2,7 @@
 import ./cards { Card, Move, attach, is_attached }
 import ./deck { Dealer }
 import ./edition { Edition, latest }
-import ./family { Family, Person, Sex, you }
+import ./family { Family, Person, Sex, generation_gap, you }
 import ./goals { Goal }
 import ./rival
 import ./room { NoRoom, due_to_go, is_legal, make_room }
@@ -17,7 +17,13 @@ pub const picks_a_round = pack_size - 1
 pub const turns = rounds * picks_a_round
 
 pub const goals_each = 3
-pub const founders_age = 27
+
+// The rivals are this old, and so is a player who gives no age. The deck was made to suit it.
+pub const usual_age = 27
+
+pub const youngest_player = 8
+pub const oldest_player = 60
+pub type PlayerAge = Int where youngest_player <= it <= oldest_player
 
 // The person at the screen is the first player, and the other two are rivals.
 pub const human = 0
@@ -52,10 +58,12 @@ pub type Game {
 pub type Foul = game_over | no_such_card
 
 pub fn Game.new(deal: Int, take founder: Person, edition: Edition = latest) -> Game {
+  require youngest_player <= founder.age <= oldest_player
+
   var dealer = Dealer(deal, founder.name)
   var stock = dealer.deck()
   goals = dealer.shuffled(Goal.all.map(goal => goal))
-  founders = [founder, dealer.person(:female, founders_age), dealer.person(:male, founders_age)]
+  founders = [founder, dealer.person(:female, usual_age), dealer.person(:male, usual_age)]
 
   var players = List<Player>()
   for at, person in founders {
@@ -67,9 +75,11 @@ pub fn Game.new(deal: Int, take founder: Person, edition: Edition = latest) -> G
   Game { players, turn: 0, stock, edition }
 }
 
+// The parents are 49 and 51, unless they have to be older to be a generation above the founder.
 fn with_parents(take founder: Family, edit dealer: Dealer) -> Family {
   var tree = founder
-  for parent in [dealer.person(:female, 49), dealer.person(:male, 51)] {
+  mothers_age = max(49, tree.people[you].age + generation_gap)
+  for parent in [dealer.person(:female, mothers_age), dealer.person(:male, mothers_age + 2)] {
     tree.add_parent(parent, tree.home_of(you)) catch _ { panic("these parents suit any founder") }
   }
 

@@ -2,7 +2,7 @@ import ./cards { Spot }
 import ./helpers { woman }
 import ./room { seatings }
 
-fn new_game(deal: Int) -> Game { Game(deal, woman("Ada", founders_age)) }
+fn new_game(deal: Int, age: PlayerAge = usual_age) -> Game { Game(deal, woman("Ada", age)) }
 
 // Makes some legal move, chosen by a generated number.
 fn any_move(player: Player, choice: u8) -> Move {
@@ -20,6 +20,40 @@ test "everyone starts with their parents, a pack and three goals of their own" (
 
   expect game.players.all(player => player.pack.size == 6)
   expect Set.of(game.players.flat_map(player => player.goals)).size == 9
+}
+
+fn ages_of(player: Player) -> List<Int> { player.tree.people.map(it => Int(it.age)) }
+
+test "your parents are 49 and 51 until you're too old for that, and then age with you" {
+  expect [8, 31, 32, 60].map(age => ages_of(new_game(7, age: age).players[human]))
+    == [[8, 49, 51], [31, 49, 51], [32, 50, 52], [60, 78, 80]]
+}
+
+test "at every age you start with both parents and no points, and the rivals are 27" {
+  age = each(8..=60)
+  game = new_game(age, age: age)
+  player = game.players[human]
+  expect ages_of(player)[you] == age and player.tree.parents_of(you) == [1, 2]
+  expect score(player.tree, Goal.all).total() == 0
+  expect game.players[1..].map(ages_of) == [[27, 49, 51], [27, 49, 51]]
+}
+
+test "you keep your age all game, and it changes no pack, no goal and no rival" (
+  deal: u32,
+  age: PlayerAge,
+  choices: [u8; 15],
+) {
+  set_time_limit(120s)
+  var game = new_game(deal, age: age), usual = new_game(deal)
+  for choice in choices {
+    (player, usual_player) = (game.players[human], usual.players[human])
+    expect player.pack == usual_player.pack and player.goals == usual_player.goals
+    move = any_move(player, choice)
+    game.play(move)
+    usual.play(Move { card: move.card })
+    expect game.players[human].tree.people[you] == woman("Ada", age)
+    expect game.players[1..] == usual.players[1..]
+  }
 }
 
 test "packs go left in the first and third rounds, and right in the second" {
@@ -52,7 +86,7 @@ fn first_play(game: Game) -> Move {
 }
 
 fn until_room_is_needed(edition: Edition) -> Game {
-  var game = Game(3, woman("Ada", founders_age), edition: edition)
+  var game = Game(3, woman("Ada", usual_age), edition: edition)
   while first_play(game).leaving.is_empty() { game.play(first_play(game)) }
   game
 }
@@ -104,7 +138,7 @@ test "no card is picked twice, and only those that were seated join" (
 }
 
 fn discarding_all(deal: Int) -> Game {
-  var game = Game(deal, woman("Ada", founders_age), edition: :third)
+  var game = Game(deal, woman("Ada", usual_age), edition: :third)
   while not game.is_over() { game.play(Move { card: 0 }) }
   game
 }

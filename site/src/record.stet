@@ -2,7 +2,7 @@
 // replaying those, so a damaged record can't produce a tree that breaks the rules.
 import json { Json }
 import ./cards { Move }
-import ./draft { Game, founders_age, turns }
+import ./draft { Game, PlayerAge, turns }
 import ./edition { Edition }
 import ./family { Person, Sex }
 
@@ -20,13 +20,16 @@ pub data Record {
 
   // A game that was saved without this is from the first edition.
   edition: Edition = :first,
+
+  // Everyone was 27 until they could give an age.
+  age: PlayerAge = 27,
 }
 
 pub Record is Json
 
 // Returns none if the record has a move that the rules refuse.
 pub fn Record.replay(self) -> Game? {
-  founder = Person { name: @name, sex: @sex, age: founders_age, style: @style }
+  founder = Person { name: @name, sex: @sex, age: @age, style: @style }
   after_moves(Game(@deal, founder, edition: @edition), @moves)
 }
 

@@ -54,6 +54,16 @@ test "saved games play out as they always have" {
     == "48d049b34ddbeed4"
 }
 
+test "a saved age is from 8 to 60, and is 27 if there's none" {
+  saved = `{"deal":3,"name":"Ada","sex":"female","style":0`
+  ages = ["", `,"age":8`, `,"age":60`, `,"age":7`, `,"age":61`].map(age => {
+    game = json.try_decode<Record>(saved + age + "}")?.replay()
+    game.map(it => Int(it.players[human].tree.people[0].age))
+  })
+
+  expect ages == [some(27), some(8), some(60), none, none]
+}
+
 test "only the latest move can be taken back, and a new move can be taken back again" {
   start = Record { deal: 3, name: "Ada", sex: :female, style: 0 }
   var record = copy start
@@ -76,6 +86,7 @@ test "a checkpoint never changes the game, whichever record it's from" {
     Record { ..one, deal: 4 },
     Record { ..one, name: "Bo" },
     Record { ..one, style: 1 },
+    Record { ..one, age: 9 },
     Record { ..one, edition: :third },
     Record { ..start, moves: [Move { card: 1 }, Move { card: 2 }], can_take_back: true },
     Record { ..start, moves: [Move { card: 2 }, Move { card: 2 }] },

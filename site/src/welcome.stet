@@ -2,7 +2,7 @@
 import icons { Icon }
 import ./bust { Cameo }
 import ./cards { Move }
-import ./draft { Game, founders_age }
+import ./draft { Game, usual_age }
 import ./edition
 import ./family { Family, Person, Sex, you }
 import ./looks { family_looks }
@@ -18,7 +18,7 @@ const face_count = 6
 const sample: Family = sample_family(12)
 
 fn sample_family(deal: Int) -> Family {
-  var game = Game(deal, Person { name: "", sex: :female, age: founders_age }, edition: :third)
+  var game = Game(deal, Person { name: "", sex: :female, age: usual_age }, edition: :third)
   while not game.is_over() {
     game.play(Move { card: 0 }) catch _ { panic("a discard is legal") }
   }
@@ -134,10 +134,5 @@ pub view Welcome(last: Record?, on.begin: Record) {
 fn parse_deal(text: Str) -> Deal? { Deal.of(try text.trim().to_int()) }
 
 fn look_of(face: Face) -> looks.Look {
-  family_looks(Family(Person {
-    name: "",
-    sex: face.sex,
-    age: founders_age,
-    style: face.style,
-  }))[you]
+  family_looks(Family(Person { name: "", sex: face.sex, age: usual_age, style: face.style }))[you]
 }
