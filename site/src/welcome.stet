@@ -1,15 +1,16 @@
-// The first screen, where the player chooses a name and a face.
+// The first screen, where the player chooses a name, an age and a face.
 import icons { Icon }
+import unicode
 import ./bust { Cameo }
 import ./cards { Move }
-import ./draft { Game, usual_age }
+import ./draft { Game, PlayerAge, oldest_player, usual_age, youngest_player }
 import ./edition
 import ./family { Family, Person, Sex, you }
 import ./looks { family_looks }
 import ./photo { Photo }
 import ./record { Deal, Record, longest_name }
 
-// Who the player is, apart from their name.
+// Who the player is, apart from their name and age.
 data Face { sex: Sex, style: u32 }
 
 const face_count = 6
@@ -49,14 +50,18 @@ fn first_faces(last: Record?) -> List<Face> {
 
 pub view Welcome(last: Record?, on.begin: Record) {
   var name: Text = last?.name else ""
+  var age_text: Text = last.map(it => "{it.age}") else ""
   var faces = first_faces(last)
   var chosen = 0
   var deal_text = ""
 
+  live typed_age = parse_age(@age_text)
+  live shown_age: PlayerAge = @typed_age else usual_age
   live typed_deal = parse_deal(@deal_text)
   live is_bad_deal = not @deal_text.is_blank() and @typed_deal is none
 
   fn begin() {
+    age = @typed_age else return
     if @is_bad_deal { return }
     face = @faces[@chosen]
     on.begin(Record {
@@ -65,6 +70,7 @@ pub view Welcome(last: Record?, on.begin: Record) {
       sex: face.sex,
       style: face.style,
       edition: edition.latest,
+      age,
     })
   }
 
@@ -82,11 +88,11 @@ pub view Welcome(last: Record?, on.begin: Record) {
           <button
             type="button"
             class="plain face"
-            aria-label="Face {at + 1}, {if face.sex == :female { "a woman" } else { "a man" }}"
+            aria-label="Face {at + 1}, {in_words(face.sex, @shown_age)}"
             aria-pressed={at == @chosen}
             on.click={@chosen = at}
           >
-            <Cameo look={look_of(face)}/>
+            <Cameo look={look_of(face, @shown_age)}/>
           </button>
         }
         <button
@@ -110,6 +116,15 @@ pub view Welcome(last: Record?, on.begin: Record) {
           />
         </label>
         <label>
+          "Your age"
+          <input
+            inputmode="numeric"
+            placeholder="{usual_age}"
+            aria-invalid={@typed_age is none}
+            value={edit @age_text}
+          />
+        </label>
+        <label>
           "Deal number"
           <input
             inputmode="numeric"
@@ -119,13 +134,23 @@ pub view Welcome(last: Record?, on.begin: Record) {
           />
         </label>
       </div>
-      <small class.danger={@is_bad_deal} role="status">
-        if @is_bad_deal {
-          "A deal is a number from 1 to 999999. Leave it blank for any deal."
-        } else {
-          "The same deal number always deals the same cards."
-        }
-      </small>
+      <div class="notes">
+        <small class.danger={@typed_age is none} role="status">
+          if @typed_age is none {
+            "An age is a whole number from {youngest_player} to {oldest_player}. "
+            "Leave it blank for {usual_age}, which the deck suits best."
+          } else {
+            "The deck suits age {usual_age} best."
+          }
+        </small>
+        <small class.danger={@is_bad_deal} role="status">
+          if @is_bad_deal {
+            "A deal is a number from 1 to 999999. Leave it blank for any deal."
+          } else {
+            "The same deal number always deals the same cards."
+          }
+        </small>
+      </div>
       <button class="primary">"Deal the cards"</button>
     </form>
   </main>
@@ -133,6 +158,18 @@ pub view Welcome(last: Record?, on.begin: Record) {
 
 fn parse_deal(text: Str) -> Deal? { Deal.of(try text.trim().to_int()) }
 
-fn look_of(face: Face) -> looks.Look {
-  family_looks(Family(Person { name: "", sex: face.sex, age: usual_age, style: face.style }))[you]
+fn parse_age(text: Str) -> PlayerAge? {
+  number = unicode.trim(text)
+  if number.is_empty() { usual_age } else { PlayerAge.of(try number.to_int()) }
+}
+
+fn look_of(face: Face, age: PlayerAge) -> looks.Look {
+  family_looks(Family(Person { name: "", sex: face.sex, age, style: face.style }))[you]
+}
+
+table in_words(sex: Sex, age: PlayerAge) -> Str {
+  :female | 8..=17 => "a girl"
+  :female | _      => "a woman"
+  :male   | 8..=17 => "a boy"
+  :male   | _      => "a man"
 }

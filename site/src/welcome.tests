@@ -1,0 +1,201 @@
+import test_tabs { BoundingBox, BrowserTab, css, open_blank_tab, open_tab }
+import ./sitting { card, discard, is_inside, pack, person, prompt }
+
+with test_tabs
+
+const age_note = "The deck suits age 27 best."
+
+const age_refusal =
+  "An age is a whole number from 8 to 60. Leave it blank for 27, which the deck suits best."
+
+fn begin_at(tab: BrowserTab, age: Str, deal: Int) {
+  tab.type("Your name", "Ada")
+  tab.type("Your age", age)
+  tab.type("Deal number", "{deal}")
+  tab.click("Deal the cards")
+}
+
+fn start_at(age: Str, deal: Int) -> BrowserTab {
+  tab = open_tab("/")
+  begin_at(tab, age, deal)
+  tab
+}
+
+fn in_tree(tab: BrowserTab) -> List<Text> { tab.texts(css(".person .name")) }
+
+fn goal_counts(tab: BrowserTab) -> List<Text> {
+  tab.texts(css(".goals .title, .goals .steps")).chunks(2).map(goal => goal.join(" "))
+}
+
+fn attach(tab: BrowserTab, guest: Str, anchor: Str) {
+  tab.click(card(guest))
+  sitting.choose(tab, [anchor])
+}
+
+const first_pack_of_deal_2: List<Text> = ["Maeve", "Tariq & Eli", "Sami", "Yuki", "Otto", "Malik"]
+
+test "a blank age means 27" {
+  tab = start_at(each("", "  "), 2)
+  expect in_tree(tab) == ["Ada, 27", "Iris, 49", "Walt, 51"] and pack(tab) == first_pack_of_deal_2
+  expect goal_counts(tab)
+    == ["Who Is That? 0 of 2", "Not Smiling 0 of 4", "Second Time Lucky 0 of 3"]
+}
+
+test "at 16 you count as a teenager and score nothing, and the deal and the rivals are the same" {
+  tab = start_at("16", 2)
+  expect in_tree(tab) == ["Ada, 16", "Iris, 49", "Walt, 51"] and pack(tab) == first_pack_of_deal_2
+  expect goal_counts(tab)
+    == ["Who Is That? 0 of 2", "Not Smiling 1 of 4", "Second Time Lucky 0 of 3"]
+  expect tab.texts(css("#total, .counted")) == ["0 points", "Ada"]
+  for rival in ["Greta", "Finn"] {
+    tab.click("{rival}'s family")
+    expect in_tree(tab)[0] == "{rival}, 27"
+  }
+}
+
+test "at 9 you count as a child, and a sister of 9 is your twin" {
+  tab = start_at("9", 1)
+  before: List<Text> = ["Seeing Double 0 of 4", "Spoiled Rotten 0 of 3", "The Kids' Table 1 of 5"]
+  expect goal_counts(tab) == before
+  tab.click(card("Opal"))
+  tab.press_in(css(".person[aria-label$=', mother']"), "enter")
+  expect goal_counts(tab)
+    == ["Seeing Double 2 of 4", "Spoiled Rotten 0 of 3", "The Kids' Table 2 of 5"]
+  expect tab.texts(css("#total, .counted")) == ["1 point", "Ada, Opal", "Ada, Opal"]
+  tab.click("Take back")
+  expect in_tree(tab)[0] == "Ada, 9" and goal_counts(tab) == before
+}
+
+test "you're too young to marry at 20" {
+  tab = start_at("20", 4)
+  attach(tab, "Thea", "Ada")
+  expect prompt(tab) == "Ada is under 21, and too young to marry." and in_tree(tab).size == 3
+}
+
+test "you can marry at 21" {
+  tab = start_at("21", 4)
+  tab.click(card("Thea"))
+  tab.focus(person("Ada"))
+  expect prompt(tab) == "Thea would be your wife (+1, The Outlaws 1 of 5)."
+  sitting.choose(tab, ["Ada"])
+  expect goal_counts(tab)[2] == "The Outlaws 1 of 5" and tab.texts(css("#total")) == ["1 point"]
+}
+
+test "at 60 you have parents who are old enough" {
+  expect in_tree(start_at("60", 2)) == ["Ada, 60", "Iris, 78", "Walt, 80"]
+}
+
+test "an age that isn't a whole number from 8 to 60 is refused" {
+  tab = open_tab("/")
+  expect tab.is_visible(age_note) and not tab.is_visible(age_refusal)
+  for text in ["7", "61", "12.5", "-9", "ten", "1 2", "99999999999999999999"] {
+    begin_at(tab, text, 2)
+    expect tab.is_visible(age_refusal) and tab.attribute("Your age", "aria-invalid") == "true"
+    expect tab.stored(:local, "game") is none
+  }
+
+  tab.type("Your age", "8")
+  expect tab.is_visible(age_note) and not tab.is_visible(age_refusal)
+}
+
+test "the youngest age begins a game, and spaces around an age don't matter" {
+  (text, age) = each(("8", 8), (" 30 ", 30), ("\u{a0}45\u{3000}", 45))
+  expect in_tree(start_at(text, 2))[0] == "Ada, {age}"
+}
+
+// The shapes of someone's hair, body, clothes and face, apart from how they smile.
+fn drawing(tab: BrowserTab, within: Str) -> List<Text?> {
+  [
+    tab.attribute(css("{within} > g > path:first-child"), "d"),
+    tab.attribute(css("{within} > g > g:first-of-type"), "transform"),
+    tab.attribute(css("{within} > g > g:first-of-type > path:first-child"), "fill"),
+    tab.attribute(css("{within} > g > path:last-of-type"), "d"),
+  ]
+}
+
+fn faces_shown(tab: BrowserTab) -> List<List<Text?>> {
+  List.filled_by(face_count, at => drawing(tab, ".face:nth-child({at + 1}) svg"))
+}
+
+test "the faces are the age that's typed, or 27 while it's blank or wrong" {
+  tab = open_tab("/")
+  when_blank = faces_shown(tab)
+  age = each("9", "60")
+  for text in ["27", "7", "ten", ""] {
+    tab.type("Your age", age)
+    expect faces_shown(tab) != when_blank
+    tab.type("Your age", text)
+    expect faces_shown(tab) == when_blank
+  }
+}
+
+test "a face is called a girl's or a boy's until 18" {
+  tab = open_tab("/")
+  for (age, woman, man) in [("17", "a girl", "a boy"), ("18", "a woman", "a man")] {
+    tab.type("Your age", age)
+    expect [woman, man].map(it => tab.count(css(".face[aria-label$=', {it}']"))) == [3, 3]
+  }
+}
+
+test "a child is a child in the photograph, after a reload, and in the next game's form" {
+  set_time_limit(120s)
+  tab = open_tab("/")
+  tab.type("Your age", "12")
+  chosen = faces_shown(tab)[0]
+  begin_at(tab, "12", 5)
+  attach(tab, "Arlo", "Ada")
+  discard(tab, 6)
+  tab.reload()
+  expect in_tree(tab)[0] == "Ada, 12"
+  discard(tab, 8)
+  expect tab.texts(css(".placard .name")).has("Ada, 12")
+  expect tab.texts(css(".roll li")).has("Ada, 12, you")
+
+  // You're in the middle of the front row, with the face that you chose and a child's shoulders.
+  in_photo = drawing(tab, "#photo > .seat:nth-last-of-type(3) [filter] > g")
+  expect in_photo == chosen and (in_photo[1] else "").starts_with("scale(0.918")
+  tab.click("Play again")
+  expect tab.value("Your age") == "12" and faces_shown(tab)[0] == chosen
+}
+
+// The saved text and the answers are from the last build that had no ages.
+test "a game that was saved without an age goes on as it was, with you at 27" {
+  tab = open_tab("/")
+  moves = [(3, 1, 0), (3, 1, 0), (0, 0, 0), (0, 1, 0), (0, 1, 0), (5, 2, 0), (4, 1, 1)].map(it => {
+    "\{\"card\":{it.0},\"spot\":\{\"anchor\":{it.1},\"marriage\":{it.2}},\"leaving\":[]}"
+  })
+
+  start = `{"deal":3,"name":"Ada","sex":"female","style":3836808,"moves":[`
+  tab.store(:local, "game", start + moves.join(",") + `],"can_take_back":true,"edition":"fourth"}`)
+  tab.reload()
+  expect in_tree(tab) == [
+    "Ada, 27", "Flo, 49", "Leo, 51", "Rufus, 79", "Rex, 14", "Anika, 17", "Kenji, 40", "June, 76",
+    "Tomas, 77", "Vik, 13",
+  ]
+  expect pack(tab) == ["Elena", "Gita", "Nico", "Abe"]
+  expect tab.texts(css("#total, .tally"))
+    == ["19 points", "Hana 17 points showing, 5 seats left", "Theo 12 points showing, 5 seats left"]
+  tab.click("New game")
+  expect tab.value("Your age") == "27"
+}
+
+fn fits_phone(tab: BrowserTab) -> Bool {
+  screen = BoundingBox { x: 0.0, y: 0.0, width: 390.0, height: 800.0 }
+  parts = tab.bounding_boxes(css(".masthead, .sample, form, input, small, .primary"))
+  parts.size == 9
+    and parts.all(it => is_inside(it, screen))
+    and not tab.overflows_horizontally(css("html"))
+}
+
+test "the first screen fits 390 by 800, even with a game to go back to and both numbers wrong" {
+  set_time_limit(120s)
+  tab = open_blank_tab()
+  if each(true, false) { tab.add_touch_screen() }
+  tab.resize(390, 800)
+  tab.visit("/")
+  expect fits_phone(tab)
+  begin_at(tab, "9", 1)
+  tab.click("New game")
+  begin_at(tab, "ten", 0)
+  expect tab.count(css(".danger")) == 2 and fits_phone(tab)
+}
