@@ -59,6 +59,8 @@ pub type Foul = game_over | no_such_card
 
 pub fn Game.new(deal: Int, take founder: Person, edition: Edition = latest) -> Game {
   require youngest_player <= founder.age <= oldest_player
+  claim result.players[0].tree.people[you] == founder
+  claim every at in 1..3 { result.players[at].tree.people[you].age == 27 }
 
   var dealer = Dealer(deal, founder.name)
   var stock = dealer.deck()
@@ -77,6 +79,8 @@ pub fn Game.new(deal: Int, take founder: Person, edition: Edition = latest) -> G
 
 // The parents are 49 and 51, unless they have to be older to be a generation above the founder.
 fn with_parents(take founder: Family, edit dealer: Dealer) -> Family {
+  claim result.people[you] == founder.people[you]
+
   var tree = founder
   mothers_age = max(49, tree.people[you].age + generation_gap)
   for parent in [dealer.person(:female, mothers_age), dealer.person(:male, mothers_age + 2)] {
@@ -84,6 +88,18 @@ fn with_parents(take founder: Family, edit dealer: Dealer) -> Family {
   }
 
   tree
+}
+
+// A deal number gives the same cards and goals, whatever your age.
+pub proof fn age_changes_no_deal(deal: Int, founder: Person, age: PlayerAge, edition: Edition) {
+  require 8 <= founder.age <= 60
+  claim if Game(deal, founder, edition: edition) returns one
+      and Game(deal, Person { ..founder, age }, edition: edition) returns other {
+    one.stock == other.stock and every at in 0..3 {
+      one.players[at].pack == other.players[at].pack
+        and one.players[at].goals == other.players[at].goals
+    }
+  }
 }
 
 pub fn Game.is_over(self) -> Bool { @turn >= turns }
@@ -102,6 +118,7 @@ spec fn has_made(before: Player, move: Move, after: Player, edition: Edition) ->
   is_legal(before.tree, before.pack, move, edition)
     and make_room(before.tree, move.leaving) returns room
     and after.goals == before.goals
+    and after.tree.people[you] == before.tree.people[you]
     and after.sent_home == before.sent_home + room.gone
     and after.last_pick == Pick {
       card: before.pack[move.card],
@@ -153,6 +170,9 @@ pub fn Game.play(edit self, move: Move) {
       has_made(before[at], (old self).move_of(at, move), @players[at], old @edition)
     }
   }
+
+  // Each player stays who they were, so their age never changes.
+  claim every at in 0..3 { @players[at].tree.people[you] == before[at].tree.people[you] }
 
   // The rest of each pack goes left, right in the second round, and left again in the third.
   claim if succeeds and @turn != 5 and @turn != 10 {

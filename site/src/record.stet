@@ -29,6 +29,8 @@ pub Record is Json
 
 // Returns none if the record has a move that the rules refuse.
 pub fn Record.replay(self) -> Game? {
+  claim if result is some(game) { game.players[0].tree.people[0].age == @age }
+
   founder = Person { name: @name, sex: @sex, age: @age, style: @style }
   after_moves(Game(@deal, founder, edition: @edition), @moves)
 }
@@ -48,6 +50,10 @@ pub fn Record.replay_from(self, checkpoint: Checkpoint?) -> Game? {
 }
 
 fn after_moves(take start: Game, moves: [Move]) -> Game? {
+  claim if result is some(game) {
+    game.players[0].tree.people[0] == start.players[0].tree.people[0]
+  }
+
   var game = start
   for move in moves {
     game.play(move) catch _ { return none }

@@ -1,7 +1,7 @@
 // Making room: playing a card that lacks seats, by sending people home first.
 import ./cards { Card, Move, Spot, attach, fits, placements }
 import ./edition { Edition }
-import ./family { Family, Id, Person }
+import ./family { Family, Id, Person, you }
 
 pub type NoRoom = wrong_number | no_such_person
 
@@ -25,6 +25,7 @@ pub fn make_room(tree: Family, leaving: [Id]) -> Room {
   }
 
   claim if succeeds { result.rest.people.size == tree.people.size - leaving.size }
+  claim if succeeds { result.rest.people[you] == tree.people[you] }
 
   // Just these people go, and each has to be free to when their turn comes.
   claim if leaving.size == 0 { succeeds and result.rest == tree }
