@@ -1,6 +1,7 @@
+import random
 import ./cards { Role }
 import ./deck { Dealer }
-import ./draft { Pick }
+import ./draft { Game, Pick, PlayerAge }
 import ./helpers {
   Growth, full_house, full_house_goals, grow, id_of, join, man, ned, rex, sprawl, trio, woman,
 }
@@ -194,20 +195,35 @@ fn asks_for(words: Str, tree: Family, id: Id, label: Str) -> Bool {
   }
 }
 
+fn needless_hints(tree: Family) -> List<Text> {
+  var needless = List<Text>()
+  for progress in score(tree, Goal.all).goals.filter(it => it.counted.is_empty()) {
+    words = hint(progress.goal, tree)
+    for id, label in labels(tree) {
+      if asks_for(words, tree, id, label) { needless.push("{label}: {words}") }
+    }
+  }
+
+  needless
+}
+
 test "no hint asks for someone who's already in the tree" (
   steps: List<Growth>,
   seed: u32,
   size: u8,
 ) {
-  var needless = List<Text>()
-  for tree in [grow(steps), sprawl(seed, size: 3 + size % 14)] {
-    for progress in score(tree, Goal.all).goals.filter(it => it.counted.is_empty()) {
-      words = hint(progress.goal, tree)
-      for id, label in labels(tree) {
-        if asks_for(words, tree, id, label) { needless.push("{label}: {words}") }
-      }
-    }
-  }
+  expect needless_hints(grow(steps)) == []
+  expect needless_hints(sprawl(seed, size: 3 + size % 14)) == []
+}
 
-  expect needless == []
+test "nor does one at any other age, as a family grows" (seed: u32, age: PlayerAge) {
+  var tree = Game(seed, woman("Ada", age)).players[0].tree
+  var dealer = Dealer(seed, "Ada"), rng = random.new(seed)
+  expect needless_hints(tree) == []
+  for card in dealer.deck() {
+    options = cards.placements(tree, card)
+    if options.is_empty() { continue }
+    tree = options[rng.below(options.size)].grown
+    expect needless_hints(tree) == []
+  }
 }
