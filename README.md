@@ -5,7 +5,7 @@ A card draft for you and two computer rivals. Keep a card such as *somebody's da
     stet test
     stet prove
 
-Choose a card, and then someone in your tree who has a green ring. Choosing anyone else tells you why the card doesn't fit there. If the card lacks a seat, you first choose someone in an orange square to send home. A ★ marks whatever advances one of your secret goals, and holding a card shows which. It can be played by mouse, touch or keyboard, and the game is kept across a reload.
+Give your name and age, and choose a face. Then choose a card, and someone in your tree who has a green ring. Choosing anyone else tells you why the card doesn't fit there. If the card lacks a seat, you first choose someone in an orange square to send home. A ★ marks whatever advances one of your secret goals, and holding a card shows which. It can be played by mouse, touch or keyboard, and the game is kept across a reload.
 
 It's written in Stet, whose pages are experimental. This one has only been tried in Chromium.
 
@@ -59,20 +59,23 @@ These hold for every family and every card. Most are about a call that returns, 
 - The score gives each relative the points above. Each goal counts exactly the people whom it asks for, each of them once, and pays just when there are enough. What each goal asks for is written out a second time in goals.stet, for the proof. That this is what its English says is only tested, and so is the size of its reward.
 - A rival's move is legal, and no legal move rates higher for their goals, or as high with more points. The rating itself, with what counts as groundwork and what's within reach, is only tested.
 - A move is accepted exactly when it's legal and the game isn't over, and one that's refused leaves the game as it was. In a turn, each player's family changes by their own pick alone. Packs have the right sizes, and go left, right and left. The winners are those with the highest total.
+- A game begins with you as you're given and the rivals at 27, and no move changes a player's age. A saved game that's replayed from its start has you at its age. Reading the age from the form, playing on from the last turn, and the age that's drawn are only tested.
+- A deal number gives the same first packs, the same cards to come and the same goals, whatever your age. That the rivals then make the same picks is only tested.
 
 ## What's only tested
 - How rivals rate a move is compared with a plain model of the rule above, with three goals at a time. Groundwork is compared with trying every card that turns up in 200 decks, apart from the kind that needs two cards, which is checked by hand. No card of a deck brings back a goal that was out of reach.
 - Every label in a generated family is followed back to its owner by a separate dictionary, and the usual words are also checked by hand. Each goal is compared with a separate reading of its wording.
-- How a game begins: each player has their parents, nobody in a deck shares a name, and no two players share a goal.
+- How a game begins: each player has their parents, nobody in a deck shares a name, and no two players share a goal. Each age from 8 to 60 begins a game, with no points.
 - On generated families, nobody overlaps in the tree, partners stand side by side, and everyone has one chair in the photograph. The player's name fits its place, in the fonts that the tests' browser has.
 - The tree's lines are followed by what touches what, on generated families and 600 full portraits. They lead to each household's own people, each hop passes one line, and all are inside the picture. In Chromium, a few trees are measured against their frame and their badges.
 - The list with each of one game's three photographs is compared with the placards, as they sit on the screen.
-- Hints are read against generated families, by a separate dictionary of whom each one asks for.
+- Hints are read against generated families, with you at various ages, by a separate dictionary of whom each one asks for.
 - Taking a pick back, and the saved game, with two tabs playing at once. After a pick only the new turn is played, which is compared with replaying the whole game. For each edition, 40 deals are pinned, which catches most changes to the deck or the rivals that would rewrite saved games. One that alters only a rare pick can get past them.
-- What the page shows. The page tests play a whole game, make room by mouse, touch and keyboard, and read back its cards, tree, scores and photographs. They also check that a zoomed tree follows the keyboard's focus, that the zoom buttons cover nobody, and that the goals are in sight at 390 by 800.
+- What the page shows. The page tests play a whole game, make room by mouse, touch and keyboard, and read back its cards, tree, scores and photographs. They also check that a zoomed tree follows the keyboard's focus, that the zoom buttons cover nobody, and that the first screen and the goals are in sight at 390 by 800.
 
 ## What's checked as it runs
 - A card's twins are children of the same age.
+- A saved age is from 8 to 60, or the game isn't shown.
 - A saved game is replayed through the rules, and isn't shown if one of its moves is refused.
 
 ## The code
