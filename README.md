@@ -46,21 +46,34 @@ It's written in Stet, whose pages are experimental. This one has only been tried
 - A goal that nobody counts toward yet has a hint, which never asks for someone who's already in the tree.
 
 ## What's proved
-These hold for every family and every card. Most are about a call that returns, so they don't rule out a panic. Attaching a card and sending people home are also proved never to panic or hang. They take on trust the three one-line definitions of a parent, a full sibling and a partner in family.stet, which the code shares.
+These hold for every family and every card, within three limits:
+- They're about what the rules work out, and not about the page. Reading the form, which person a click chooses, and every figure, ★, warning, label and age that's shown are only tested.
+- They don't rule out a crash or a hang, except in the two steps of attaching a card and sending people home.
+- The proofs have their own wording of each rule, and share the code's one-line definitions of a parent, a full sibling and a partner. For who can go home and what each goal asks for, it's only tested that this wording means what the English says.
+
+**The family**
 - Nobody is their own ancestor, every parent is 18 to 50 years older than their children, and no family has more than 16 people. The limits on partners, siblings and the number of children hold too, whoever has gone home.
-- Everyone has one home, at most two parents and at most two marriages, and there's exactly one route from you to each person.
-- A card is accepted exactly where the rules allow it, with as many going home as it lacks seats, and with nobody going in the first three editions. The page is offered just those ways to play it, each with the net change that it would really make to the total, and just the met goals that it would lose. Which reason a refusal gives is only tested.
-- Someone can go exactly when the rule allows it, as leaving.stet writes it out in terms of households. That this is what its English says is only tested, against a search of the tree.
-- Just that person goes. The rest are each other's parents, full siblings and partners exactly as they were, and keep their coloring. That their whole look and the order of their marriages stay the same is only tested.
-- The goals that are found for a held card are exactly those of yours whose count it could still raise, given who has been chosen to go, and the same goes for each way to play it. That the page puts its ★ on them is only tested.
-- The figure for several ways to play a card is the best of them. Which of those ways belong to each person on the page is only tested.
-- A card that's played adds its own people and nobody else, and each is what the card says to the person or the marriage that was chosen. Every old tie stays, and the only new ones are within the household that they join.
-- Each person's blood tie to you, or their lack of one, is the one that's found by going from parent to child, and they have no other. The words for it are only tested.
-- The score gives each relative the points above. Each goal counts exactly the people whom it asks for, each of them once, and pays just when there are enough. What each goal asks for is written out a second time in goals.stet, for the proof. That this is what its English says is only tested, and so is the size of its reward.
-- A rival's move is legal, and no legal move rates higher for their goals, or as high with more points. The rating itself, with what counts as groundwork and what's within reach, is only tested.
-- A move is accepted exactly when it's legal and the game isn't over, and one that's refused leaves the game as it was. In a turn, each player's family changes by their own pick alone. Packs have the right sizes, and go left, right and left. The winners are those with the highest total.
-- A game begins with you as you're given and the rivals at 27, and no move changes a player's age. A saved game that's replayed from its start has you at its age. Reading the age from the form, playing on from the last turn, and the age that's drawn are only tested.
-- A deal number gives the same first packs, the same cards to come and the same goals, whatever your age. That the rivals then make the same picks is only tested.
+- Everyone has at most two parents and at most two marriages, and is related to you in exactly one way.
+- Each person's blood tie to you, or their lack of one, is the one that the tree's parents and children give.
+
+**Playing a card**
+- A card is accepted exactly where the rules allow it, with as many going home as it lacks seats. In the first three editions nobody goes. Which reason a refusal gives is only tested, and so is that a game keeps its edition.
+- A card adds its own people and nobody else, and each is what the card says to the person or the marriage that was chosen. Every old tie stays. The only new ones are with the parents, children, siblings or partner whom they join.
+- Someone can go home exactly when the rules allow it, and just that person goes. The rest are each other's parents, full siblings and partners exactly as they were. That they still look the same after the pick, and that their marriages keep their order, is only tested.
+- The ways to play a card that are worked out for you are exactly the legal ones. Each has its true net change in your total, and just the met goals that it would lose. The figure for several ways is the best of them.
+- The goals that are picked out for a ★ are exactly those of yours whose count the held card could still raise, given who has been chosen to go. The same goes for each way to play it.
+
+**The score**
+- Each relative scores the points above.
+- Each goal counts exactly the people whom it asks for, each of them once, and pays just when there are enough. The size of its reward is only tested.
+- The winners are those with the highest total.
+
+**The game**
+- A pick is accepted exactly when it's legal and the game isn't over, and one that's refused leaves the game as it was. In a turn, each player's family changes by their own pick alone.
+- Packs have the right sizes, and go left, right and left.
+- A rival's pick is legal, and they rate no legal pick higher. That they rate picks as the rules say is only tested, including progress, groundwork, reach and the point for keeping a seat.
+- A game begins with you at the age that it's given and the rivals at 27, and no pick changes a player's age. A saved game that's replayed from its start, as after a reload, has you at its saved age. The shortcut that plays only the newest turn is only tested.
+- A deal number gives the same first packs, the same cards for later rounds and the same goals, whatever your age. That the rivals then make the same picks, and so pass you the same cards, is only tested.
 
 ## What's only tested
 - How rivals rate a move is compared with a plain model of the rule above, with three goals at a time. Groundwork is compared with trying every card that turns up in 200 decks, apart from the kind that needs two cards, which is checked by hand. No card of a deck brings back a goal that was out of reach.
