@@ -1,9 +1,11 @@
 // Steps that the page tests share. Most of them play deal 3 as Ada, whose parents are Flo and Leo,
 // and whose goals are four teenagers, three half siblings and three grandparents.
 import json
-import test_tabs { BoundingBox, BrowserTab, css, open_tab }
+import test_tabs { BoundingBox, BrowserTab, css, open_blank_tab, open_tab }
 import ./cards { Move, Spot, placements }
+import ./draft { PlayerAge }
 import ./family { Id }
+import ./helpers { id_of }
 import ./record { Deal, Record }
 
 pub fn start() -> BrowserTab {
@@ -89,6 +91,30 @@ pub fn drafted(deal: Deal, wanted: [(Str, Id)] = []) -> Record {
   record
 }
 
+// A game in which Robin has made these picks. Each is written as "Rex to Flo", or as "Vik to Flo
+// with Kenji" if the page would ask which marriage.
+pub fn robins(deal: Deal, made: [Str] = [], age: PlayerAge = 27) -> Record {
+  var record = Record { deal, name: "Robin", sex: :female, style: 0, edition: :fourth, age }
+  var game = record.replay() else panic("no move has been made")
+  for pick in made {
+    (names, player) = (pick.words().list(), game.players[0])
+    anchor = id_of(player.tree, names[2])
+    marriage = names.get(4).map(name => {
+      player.tree.partners_of(anchor).find(id_of(player.tree, name)) else panic("no such couple")
+    })
+
+    move = Move {
+      card: player.pack.find_where(it => it.guest.name == names[0]) else panic("no card: {pick}"),
+      spot: Spot { anchor, marriage: marriage else 0 },
+    }
+
+    record.add(move)
+    game.play(move)
+  }
+
+  record
+}
+
 // A game in which Ada fills her portrait as soon as she can, by taking twins whenever they fit.
 pub fn filled(deal: Deal) -> Record {
   var record = Record { deal, name: "Ada", sex: :female, style: 0, edition: :fourth }
@@ -109,6 +135,17 @@ pub fn filled(deal: Deal) -> Record {
 }
 
 pub fn resume(tab: BrowserTab, record: Record) { tab.store(:local, "game", json.encode(record)) }
+
+// A touch screen of this size, on which the game has been resumed.
+pub fn on_phone(width: Int, height: Int, record: Record) -> BrowserTab {
+  tab = open_blank_tab()
+  tab.add_touch_screen()
+  tab.set_reduced_motion(true)
+  tab.resize(width, height)
+  resume(tab, record)
+  tab.visit("/")
+  tab
+}
 
 pub fn is_inside(part: BoundingBox, whole: BoundingBox) -> Bool {
   whole.x <= part.x <= whole.x + whole.width - part.width
