@@ -1,9 +1,15 @@
+import widgets/dialog
 import ./board { Board }
 import ./draft { Game, human, picks_a_round, rounds }
 import ./help { Help }
+import ./record { Record }
 import ./results { Results }
 import ./session
 import ./welcome { Welcome }
+
+// A pick is only used up by a move of the player's, or once they've agreed to sit out the rest.
+claim before Record.sit_out { dialog.confirm returned true }
+claim never uses Record.add except [session.make_move, Record.sit_out]
 
 // The saved game is kept while a new one is being set up, so the player can still go back to it.
 var is_setting_up = false
