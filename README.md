@@ -15,6 +15,7 @@ It's written in Stet, whose pages are experimental. This one has only been tried
 ## The rules
 - There are three rounds, each of five picks from packs of six. Packs go left, right and left, and a pack's last card is thrown away. You can discard the card that you pick, and take back your latest pick until the game ends, even though you've seen the next pack by then.
 - A portrait has 16 seats, and starts with you and your parents.
+- Once your portrait is full, "Take the photo" ends the game early, with no way back. You give up the picks that you have left, and the rivals still make theirs. No pick is given up unless you discard a card or agree to that.
 - You're the age that you gave, from 8 to 60, and the rivals are 27. Your age counts like anyone else's, for who fits where and toward goals, though you score nothing yourself. It may make a goal easier, harder or impossible. A deal number gives the same cards and goals at every age.
 - Everyone's mother starts at 49, or 18 years older than them if that's more. Their father is two years older than she is.
 - A card that needs more seats than are free can be played by sending home exactly as many people as it lacks seats. Nobody goes home otherwise. They leave first, one at a time, and the card is then attached to someone who stays.
@@ -39,6 +40,7 @@ It's written in Stet, whose pages are experimental. This one has only been tried
 - Each photograph has a list of the people in it, each once, with their name, their age and the relationship on their placard. It goes from the back row to the front, and from left to right. "Take another" moves nobody, so the list is true of every take. It isn't part of the saved picture. On a narrow screen, the scores come before the photograph and its list.
 - On a phone of 390 by 800, each goal's name and count are in sight together with the tree and all six cards.
 - To make room, you choose the card, then who goes, then where it's attached, and the page says which of those you're choosing. It offers only those whose going can leave the card a place, and says why when anyone else is chosen. Nothing happens until the last choice, and you can back out before it: "Keep" undoes the latest choice of who goes, and putting the card down undoes them all.
+- "Take the photo" always asks first, and says how many picks you'd give up. Declining, or Escape, leaves everything as it was, including the card in hand and whoever is chosen to go. A second tap in the same place, or a held Enter, doesn't agree. The question goes away if another tab plays.
 - Every figure is the net change in the total, which may be zero or negative. A card, and each person offered, shows the best that's still possible.
 - A ★ on a card, a person or a goal means that a goal's count could end higher than it is before the pick, given the choices so far. Groundwork gets no ★, and nor does a goal that's met.
 - The page says beforehand when a choice would lose a met goal, with no need to point at anyone. It names and marks each person whose choice loses the goal whatever comes next, and a loss that depends on a later choice is told then.

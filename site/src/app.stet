@@ -1,6 +1,7 @@
 import widgets/dialog
 import ./board { Board }
 import ./draft { Game, human, picks_a_round, rounds }
+import ./ending { EndingQuestion }
 import ./help { Help }
 import ./record { Record }
 import ./results { Results }
@@ -31,6 +32,7 @@ view Page() {
       some(game) if game.is_over() => <Results game={game} on.again={@is_setting_up = true}/>
       some(game) => <main class="draft"><Board game={game}/></main>
     }
+    <EndingQuestion/>
   </div>
 }
 

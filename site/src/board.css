@@ -59,7 +59,7 @@
   .board { height: max(41rem, 100svh - 5rem); gap: 0.5rem; }
   .prompt { flex-wrap: wrap; justify-content: end; gap: 0 0.4rem; padding-inline: 0.7rem; }
   .prompt p { flex-basis: 100%; min-height: 2.4em; font-size: 0.98rem; }
-  .prompt:has(.primary) button { padding-inline: 0.4rem; font-size: 0.8rem; }
+  .prompt:has(:global(.primary)) :global(button) { padding-inline: 0.4rem; font-size: 0.8rem; }
   .notice { padding: 0 0.7rem; }
   .at-stake { padding-block: 0.2rem; font-size: 0.8rem; }
 

@@ -6,6 +6,7 @@ import ./advice { Offer, last_pick_news }
 import ./cards { Card, Move, Spot }
 import ./chart { Chart }
 import ./draft { Game, human, turns }
+import ./ending { TakePhoto }
 import ./family { Family, Id }
 import ./goals { Goal }
 import ./hand { Hand }
@@ -85,7 +86,8 @@ pub view Board(game: Game) {
     }
   }
 
-  <div class="board" on.keydown.escape={hold(none)}>
+  // An Escape that's held after it has closed a question doesn't put the card down too.
+  <div class="board" on.keydown.escape={if not event.repeat { hold(none) }}>
     <div class="pack">
       <Hand player={@player} edition={game.edition} held={@held} on.hold={hold(value)}/>
     </div>
@@ -126,7 +128,7 @@ pub view Board(game: Game) {
           <button class="small keep" on.click={keep_last()}>"Keep {last.name}"</button>
         }
         if @player.tree.free_seats() == 0 {
-          <button class="small primary" on.click={session.sit_out()}>"Take the photo"</button>
+          <TakePhoto picks_left={turns - game.turn}/>
         }
         <button class="small ghost" disabled={not session.can_take_back} on.click={take_back()}>
           "Take back"

@@ -1,7 +1,7 @@
 // Ending the game early. In deal 3, Robin's portrait is full on 53 points, with two picks left.
 import test_tabs { BrowserTab, css, open_tab, wait }
 import ./record { Record }
-import ./sitting { card, choose, on_phone, resume, robins }
+import ./sitting { card, choose, is_inside, on_phone, resume, robins }
 
 with test_tabs
 
@@ -64,4 +64,76 @@ test "on a phone, a second tap on the same point doesn't agree" {
   )
   tab.finger_up()
   expect tab.texts(css("#total")) == ["53 points"] and tab.count(css("#verdict")) == 0
+}
+
+test "the question is clear of the button, on any screen and however far the page is scrolled" {
+  set_time_limit(120s)
+  tab = on_phone(390, 800, full())
+  tab.click(card("Yusuf"))
+  if each(true, false) { choose(tab, ["Rex"]) }
+  for (width, height) in [
+    (320, 568), (375, 667), (390, 800), (667, 375), (768, 1024), (1366, 800),
+  ] {
+    tab.resize(width, height)
+    for distance in [-2000.0, 150.0, 150.0] {
+      tab.scroll_by(css(".prompt"), 0.0, distance)
+      tab.tap("Take the photo")
+      (button, asking) =
+        (tab.bounding_box(css(".prompt .primary")), tab.bounding_box(css("dialog")))
+      answers = tab.bounding_boxes(css("dialog button"))
+      is_clear = answers.all(it => is_inside(it, asking) and not it.overlaps(button))
+      expect (width, distance, is_clear) == (width, distance, true)
+      tab.press("escape")
+      wait(1s)
+    }
+  }
+}
+
+test "on a phone, the button shares one row with the other three" {
+  set_time_limit(120s)
+  tab = on_phone(390, 800, full())
+  tab.click(card("Yusuf"))
+  choose(tab, ["Rex"])
+  tops = tab.bounding_boxes(css(".prompt button")).map(it => it.y)
+  expect tops == List.filled(4, tops[0])
+}
+
+test "a held Enter doesn't agree, and a held Escape only declines" {
+  set_time_limit(120s)
+  tab = with_rex_going()
+  tab.focus("Take the photo")
+  for (key, questions) in [("enter", 1), ("escape", 0)] {
+    tab.key_down(key)
+    for _ in 0..4 {
+      wait(400ms)
+      tab.key_repeat(key)
+    }
+
+    tab.key_up(key)
+    expect question(tab).size == questions and tab.texts(css(".going .name")) == ["Rex, 14"]
+  }
+
+  tab.press_in("Take the photo", "enter")
+  expect tab.is_focused("Keep playing")
+}
+
+test "the question is withdrawn when another tab plays, ends the game or begins another" {
+  set_time_limit(120s)
+  first = with_rex_going()
+  second = open_tab("/")
+  second.click("Take the photo")
+  expect question(second).size == 1
+  match each(0..3) {
+    0 => choose(first, ["Maeve"])
+    1 => for label in ["Take the photo", "End the game"] { first.click(label) }
+    else => for label in ["New game", "Deal the cards"] { first.click(label) }
+  }
+
+  expect second.screen() == first.screen() and second.count(css("dialog")) == 0
+}
+
+test "How to play says what the button does" {
+  tab = open_tab("/")
+  tab.click("How to play")
+  expect tab.has_text(css("dialog"), "“Take the photo” ends the game. That gives up the picks")
 }

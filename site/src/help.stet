@@ -61,6 +61,11 @@ pub view Help(can_make_room: Bool, on.close) {
             "The first spouse of someone who has remarried, or the second while they have a child together."
           </li>
         </ul>
+        <h3>"Ending early"</h3>
+        <p>
+          "With a full portrait, “Take the photo” ends the game. That gives up the picks that you "
+          "have left, so it asks first."
+        </p>
       </section>
       <section>
         <h3>"Points"</h3>

@@ -153,6 +153,7 @@ test "the news and the results name whoever was sent home, apart from those in t
   expect tab.texts(css(".rival .news"))
     == ["Gus joined as half brother. Zeke was sent home to make room.", "Dev stayed home."]
   tab.click("Take the photo")
+  tab.click("End the game")
   expect tab.texts(css(".sent-home li")) == ["Rex, 14"]
   expect tab.count(css(".placard")) == 16 and tab.count(css(".roll li")) == 16
   expect tab.has_text(css(".gallery"), "Yusuf") and not tab.has_text(css(".gallery"), "Rex")

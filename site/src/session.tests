@@ -115,6 +115,7 @@ test "a full family can go straight to the photograph" {
   expect sitting.prompt(tab)
     == "Noor joined as first cousin. Pick a card, and make room or discard."
   tab.click("Take the photo")
+  tab.click("End the game")
   expect tab.texts(css("#verdict")) == ["You win with 53 points!"]
 }
 
@@ -128,6 +129,7 @@ test "a game begun before room could be made finishes under its old rules" {
   tab.press_in(person("Noor"), "enter")
   expect sitting.prompt(tab) == "There aren't enough seats left."
   tab.click("Take the photo")
+  tab.click("End the game")
   expect tab.texts(css("tbody td"))
     == ["You", "30", "23", "53", "Hana", "30", "9", "39", "Theo", "21", "15", "36"]
 }
