@@ -98,16 +98,14 @@ pub fn robins(deal: Deal, made: [Str] = [], age: PlayerAge = 27) -> Record {
   var game = record.replay() else panic("no move has been made")
   for pick in made {
     (names, player) = (pick.words().list(), game.players[0])
+    card = player.pack.find_where(it => it.guest.name == names[0]) else panic("no card: {pick}")
     anchor = id_of(player.tree, names[2])
-    marriage = names.get(4).map(name => {
-      player.tree.partners_of(anchor).find(id_of(player.tree, name)) else panic("no such couple")
+    partners = player.tree.partners_of(anchor).map(id => player.tree.people[id].name)
+    place = placements(player.tree, player.pack[card]).first_where(it => {
+      it.spot.anchor == anchor and (names.size == 3 or partners[it.spot.marriage] == names[4])
     })
 
-    move = Move {
-      card: player.pack.find_where(it => it.guest.name == names[0]) else panic("no card: {pick}"),
-      spot: Spot { anchor, marriage: marriage else 0 },
-    }
-
+    move = Move { card, spot: place?.spot else panic("no place: {pick}") }
     record.add(move)
     game.play(move)
   }
