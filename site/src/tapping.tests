@@ -1,7 +1,7 @@
 // Whom a tap or a click chooses. These need a real browser.
 import test_tabs { BrowserTab, css, wait }
 import ./record { Record }
-import ./sitting { card, on_phone, person, prompt, robins }
+import ./sitting { card, filled, is_inside, on_phone, pack, person, prompt, robins }
 
 with test_tabs
 
@@ -75,4 +75,65 @@ test "one tap on someone with a long offer asks which marriage" {
   tab.tap(card("Tariq and Basil"))
   tap_face(tab, "Greta")
   expect tab.is_visible("From which marriage?")
+}
+
+fn names_of(tab: BrowserTab, people: Str) -> List<Text> {
+  tab.texts(css("{people} .name")).map(it => it.cut(',').0)
+}
+
+// Whether the words below the tree are all inside the album, and clear of the tree and the buttons.
+fn are_words_clear(tab: BrowserTab) -> Bool {
+  words = tab.bounding_box(css(".prompt p"))
+  is_inside(words, tab.bounding_box(css(".album")))
+    and tab.bounding_boxes(css(".zoomable-frame, .prompt button")).all(it => not it.overlaps(words))
+}
+
+// The people whose words move the tree, or aren't clear.
+fn unsettling(tab: BrowserTab) -> List<Text> {
+  tab.focus(css("#album"))
+  frame = tab.bounding_box(css(".zoomable-frame"))
+  var found = List<Text>()
+  for name in names_of(tab, ".person") {
+    tab.focus(person(name))
+    now = tab.bounding_box(css(".zoomable-frame"))
+    if now.height != frame.height or not are_words_clear(tab) { found.push(name) }
+  }
+
+  found
+}
+
+test "whoever's words are shown, they can be read in full and the tree stays where it is" {
+  set_time_limit(120s)
+  record = each(umas_two_marriages(), gretas_two_marriages(), filled(130), filled(7))
+  (width, height) = each((320, 568), (390, 800), (740, 360), (1000, 700))
+  tab = on_phone(width, height, record)
+  for at in 1..=pack(tab).size {
+    tab.press_in(css("#hand li:nth-child({at}) button"), "enter")
+    loop {
+      expect (at, unsettling(tab)) == (at, [])
+      if tab.count(css(".who-goes")) == 0 { break }
+      tab.press_in(person(names_of(tab, ".open")[0]), "enter")
+    }
+  }
+}
+
+test "a press chooses whoever was under it, however the tree moves before it ends" {
+  set_time_limit(120s)
+  tab = on_phone(1280, 800, filled(130))
+  tab.tap(card("Vik and Omar"))
+  is_finger = each(true, false)
+  for name in names_of(tab, ".open") {
+    if is_finger {
+      touch(tab, name, 0.5)
+    } else {
+      tab.hover(person(name))
+      tab.pointer_down()
+    }
+
+    tab.press_in("Zoom in", "enter")
+    if is_finger { tab.finger_up() } else { tab.pointer_up() }
+    expect names_of(tab, ".going") == [name]
+    for label in ["Keep {name}", "Show all"] { tab.press_in(label, "enter") }
+    wait(1s)
+  }
 }
