@@ -27,11 +27,13 @@
   background: #efe3c8;
 }
 
-.prompt p { flex: 1; margin: 0; font: 1.1rem/1.2 var(--font-heading); }
+.words { flex: 1; display: grid; align-items: center; font: 1.1rem/1.2 var(--font-heading); }
+.words > * { grid-area: 1 / 1; margin: 0; text-wrap: pretty; }
+.words span { visibility: hidden; }
 
 /* With a fourth button, the words may need a row of their own. */
 .album:has(.notice) .prompt { flex-wrap: wrap; justify-content: end; row-gap: 0; }
-.album:has(.notice) .prompt p { display: flex; align-items: center; min-width: min(100%, 28rem); min-height: 2.4em; }
+.album:has(.notice) .words { min-width: min(100%, 28rem); min-height: 2.4em; }
 
 .prompt button:not(.primary, .ghost) { background: var(--paper); box-shadow: 0 0 0 1px var(--twig); }
 
@@ -58,7 +60,8 @@
   /* The zoom buttons' strip takes nothing from the tree. */
   .board { height: max(41rem, 100svh - 5rem); gap: 0.5rem; }
   .prompt { flex-wrap: wrap; justify-content: end; gap: 0 0.4rem; padding-inline: 0.7rem; }
-  .prompt p { flex-basis: 100%; min-height: 2.4em; font-size: 0.98rem; }
+  .words { flex-basis: 100%; min-height: 2.4em; font-size: 0.98rem; }
+  .album:not(:has(.notice)) .words { align-items: start; }
   .prompt:has(:global(.primary)) :global(button) { padding-inline: 0.4rem; font-size: 0.8rem; }
   .notice { padding: 0 0.7rem; }
   .at-stake { padding-block: 0.2rem; font-size: 0.8rem; }

@@ -35,6 +35,7 @@ pub view Board(game: Game) {
   live starred = @pick?.starred else List<Goal>()
   live asks_who_goes = @pick?.needs_room() else false
   live warnings = @pick?.warnings() else List<Text>()
+  live possible_prompts = @pick?.prompts() else List<Text>()
 
   fn hold(card: Card?) {
     @picked = if card == @held { none } else { card }
@@ -123,7 +124,11 @@ pub view Board(game: Game) {
         }
       </div>
       <div class="prompt">
-        <p role="status">{prompt(game, @pick, @pointed)}</p>
+        // There's room for whatever could be said, so that pointing at someone moves nobody.
+        <div class="words">
+          <p role="status">{prompt(game, @pick, @pointed)}</p>
+          for at, words in @possible_prompts key at { <span>{words}</span> }
+        </div>
         if @pick?.room.gone.last() is some(last) {
           <button class="small keep" on.click={keep_last()}>"Keep {last.name}"</button>
         }

@@ -50,6 +50,8 @@ pub fn Plan.new(player: Player, card: Card, edition: Edition, chosen: [Id]) -> P
 // Whether the next choice is who goes, and not where the card is attached.
 pub fn Plan.needs_room(self) -> Bool { @room.leaving.size < @due }
 
+fn Plan.people_shown(self) -> Int { @room.rest.people.size + @room.gone.size }
+
 // Someone's id among those who stay. It's none if they've been chosen to go.
 pub fn Plan.id_of(self, shown: Id) -> Id? {
   var id = shown
@@ -102,7 +104,7 @@ pub type Mark = open(Prospect) | closed | going
 
 // Everyone's mark, by their shown id.
 pub fn Plan.marks(self) -> List<Mark> {
-  List.filled_by(@room.rest.people.size + @room.gone.size, shown => {
+  List.filled_by(@people_shown(), shown => {
     id = @id_of(shown) else return Mark.going
     Mark.open(prospect(@through(id)) else return Mark.closed)
   })
@@ -144,6 +146,11 @@ pub fn Plan.outlook(self, shown: Id) -> Text {
 
   lost = found.losses.map(goal => ", {goal.title} lost")
   "{name} would go home to make room ({found.figure()}{lost.join("")})."
+}
+
+// The question, and what would be said of each person.
+pub fn Plan.prompts(self) -> List<Text> {
+  [@question()] + List.filled_by(@people_shown(), shown => @outlook(shown))
 }
 
 fn explain(reason: MustStay, name: Str, people: [Person]) -> Text {

@@ -81,22 +81,19 @@ fn names_of(tab: BrowserTab, people: Str) -> List<Text> {
   tab.texts(css("{people} .name")).map(it => it.cut(',').0)
 }
 
-// Whether the words below the tree are all inside the album, and clear of the tree and the buttons.
-fn are_words_clear(tab: BrowserTab) -> Bool {
-  words = tab.bounding_box(css(".prompt p"))
-  is_inside(words, tab.bounding_box(css(".album")))
-    and tab.bounding_boxes(css(".zoomable-frame, .prompt button")).all(it => not it.overlaps(words))
-}
-
-// The people whose words move the tree, or aren't clear.
+// The people whose words move the tree, spill out of the album, or touch the tree or a button.
 fn unsettling(tab: BrowserTab) -> List<Text> {
   tab.focus(css("#album"))
-  frame = tab.bounding_box(css(".zoomable-frame"))
+  height = tab.bounding_box(css(".zoomable-frame")).height
   var found = List<Text>()
   for name in names_of(tab, ".person") {
     tab.focus(person(name))
-    now = tab.bounding_box(css(".zoomable-frame"))
-    if now.height != frame.height or not are_words_clear(tab) { found.push(name) }
+    boxes = tab.bounding_boxes(css(".album, .zoomable-frame, .prompt p, .prompt button"))
+    (album, frame, words, buttons) = (boxes[0], boxes[1], boxes[2], boxes[3..])
+    is_clear = is_inside(words, album)
+      and not words.overlaps(frame)
+      and not buttons.any(it => it.overlaps(words))
+    if frame.height != height or not is_clear { found.push(name) }
   }
 
   found
