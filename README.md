@@ -39,6 +39,7 @@ It's written in Stet, whose pages are experimental. This one has only been tried
 - Every line is seen whole while the tree isn't zoomed in, and no badge of points covers one.
 - Each photograph has a list of the people in it, each once, with their name, their age and the relationship on their placard. It goes from the back row to the front, and from left to right. "Take another" moves nobody, so the list is true of every take. It isn't part of the saved picture. On a narrow screen, the scores come before the photograph and its list.
 - On a phone of 390 by 800, each goal's name and count are in sight together with the tree and all six cards.
+- A tap chooses whoever was under the finger when it came down, and a click never chooses anyone but the person under it. The tree stays still whoever is pointed at, since the line below it has room for all that could be said about the held card.
 - To make room, you choose the card, then who goes, then where it's attached, and the page says which of those you're choosing. It offers only those whose going can leave the card a place, and says why when anyone else is chosen. Nothing happens until the last choice, and you can back out before it: "Keep" undoes the latest choice of who goes, and putting the card down undoes them all.
 - "Take the photo" always asks first, and says how many picks you'd give up. Declining, or Escape, leaves everything as it was, including the card in hand and whoever is chosen to go. A second tap in the same place, or a held Enter, doesn't agree. The question goes away if another tab plays.
 - Every figure is the net change in the total, which may be zero or negative. A card, and each person offered, shows the best that's still possible.

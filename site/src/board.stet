@@ -23,6 +23,11 @@ pub view Board(game: Game) {
   var picked_in: Record? = none
   var pointed: Id? = none
 
+  // A tap chooses whoever the finger came down on, though a zoom may have moved them since. The
+  // chart hears a touch first, and then the panel round it, which also hears those on nobody.
+  var just_touched: Id? = none
+  var touched: Id? = none
+
   // Those who will go home if the card is played, as in a Move.
   var leaving: List<Id> = []
 
@@ -102,7 +107,12 @@ pub view Board(game: Game) {
       >
         view label(at) { {family_title(game, at)} }
       </tabs.Tabs>
-      <tabs.Panel id="trees" class="tree">
+      <tabs.Panel
+        id="trees"
+        class="tree"
+        on.pointerdown={@touched = @just_touched.take()}
+        on.click={if event.touch and @touched is some(id) { choose(id) }}
+      >
         <Lens key={@shown}>
           <Chart
             tree={game.players[@shown].tree}
@@ -110,6 +120,7 @@ pub view Board(game: Game) {
             own_label={own_label(@shown)}
             marks={@pick?.marks() else List<Mark>()}
             asks_who_goes={@asks_who_goes}
+            on.touch={@just_touched = value}
             on.choose={choose(value)}
             on.point={@pointed = value}
           />

@@ -26,12 +26,14 @@ const headroom = 14
 
 // While a card is in hand, `marks` has an entry for each person, and they can be chosen. That's to
 // go home if `asks_who_goes`. `on.point` hears who is under the pointer or has the focus.
+// `on.touch` hears whom a finger comes down on, and `on.choose` who is chosen in any other way.
 pub view Chart(
   tree: Family,
   title: Str,
   own_label: Str,
   marks: [Mark] = [],
   asks_who_goes: Bool = false,
+  on.touch: Id,
   on.choose: Id,
   on.point: Id?,
 ) {
@@ -68,7 +70,8 @@ pub view Chart(
         tabindex={if mark is none { none } else { some(0) }}
         aria-label="{person.name}, {person.age}, {@names[id]}"
         aria-description={if mark is some(:going) { some("Going home") } else { none }}
-        on.click={on.choose(id)}
+        on.pointerdown={if event.touch { on.touch(id) }}
+        on.click={if not event.touch { on.choose(id) }}
         on.keydown.enter.prevent={on.choose(id)}
         on.keydown.space.prevent={on.choose(id)}
         on.pointerenter={on.point(id)}

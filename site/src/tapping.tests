@@ -114,23 +114,52 @@ test "whoever's words are shown, they can be read in full and the tree stays whe
   }
 }
 
-test "a press chooses whoever was under it, however the tree moves before it ends" {
-  set_time_limit(120s)
+fn choosing_who_goes() -> BrowserTab {
   tab = on_phone(1280, 800, filled(130))
   tab.tap(card("Vik and Omar"))
-  is_finger = each(true, false)
-  for name in names_of(tab, ".open") {
-    if is_finger {
-      touch(tab, name, 0.5)
-    } else {
-      tab.hover(person(name))
-      tab.pointer_down()
-    }
+  tab
+}
 
+test "a tap chooses whoever was under the finger, however the tree moves before it lifts" {
+  set_time_limit(120s)
+  tab = choosing_who_goes()
+  for name in names_of(tab, ".open") {
+    touch(tab, name, 0.5)
     tab.press_in("Zoom in", "enter")
-    if is_finger { tab.finger_up() } else { tab.pointer_up() }
+    tab.finger_up()
     expect names_of(tab, ".going") == [name]
     for label in ["Keep {name}", "Show all"] { tab.press_in(label, "enter") }
     wait(1s)
   }
+}
+
+test "a click never chooses someone who moved under the mouse while its button was down" {
+  set_time_limit(120s)
+  tab = choosing_who_goes()
+  for name in names_of(tab, ".open") {
+    tab.hover(person(name))
+    tab.pointer_down()
+    tab.press_in("Zoom in", "enter")
+    tab.pointer_up()
+    going = names_of(tab, ".going")
+    expect going == [] or going == [name]
+    if going == [name] { tab.press_in("Keep {name}", "enter") }
+    tab.press_in("Show all", "enter")
+    wait(1s)
+  }
+}
+
+test "a finger that drags chooses nobody, and nor does a tap on nobody after it" {
+  set_time_limit(120s)
+  tab = choosing_who_goes()
+  touch(tab, "Olga", 0.5)
+  tab.finger_move(css(".chart"), 0.0, -200.0)
+  tab.finger_up()
+  wait(1s)
+  tab.finger_down(css(".zoomable-frame"), 5.0, 50.0)
+  tab.finger_up()
+  wait(1s)
+  expect names_of(tab, ".going") == []
+  tap_face(tab, "Thea")
+  expect names_of(tab, ".going") == ["Thea"]
 }
