@@ -46,6 +46,7 @@ It's written in Stet, whose pages are experimental. This one has only been tried
 - A ★ on a card, a person or a goal means that a goal's count could end higher than it is before the pick, given the choices so far. Groundwork gets no ★, and nor does a goal that's met.
 - The page says beforehand when a choice would lose a met goal, with no need to point at anyone. It names and marks each person whose choice loses the goal whatever comes next, and a loss that depends on a later choice is told then.
 - The news of a pick names whoever was sent home, and the results list them apart from the people in the photograph. "Take back" brings them back.
+- In a high-contrast theme or an automatic dark mode, the tree keeps its light paper, so its words are as easy to read as ever, and faces keep their colors. The rest of the page stays light where the browser allows that.
 - A goal that nobody counts toward yet has a hint, which never asks for someone who's already in the tree.
 
 ## What's proved

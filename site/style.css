@@ -18,6 +18,9 @@
   --font-heading: "Iowan Old Style", "Palatino Linotype", Palatino, Georgia, "Liberation Serif", serif;
 }
 
+/* `only` declines a browser's automatic dark mode, where that's allowed. */
+:root, .light { color-scheme: only light; }
+
 .studio {
   min-height: 100dvh;
   background: radial-gradient(ellipse at 40% 30%, #2c554a, var(--baize) 75%);
@@ -32,6 +35,9 @@
 
 .paper [role="tablist"] { flex: none; padding-inline: 1rem; }
 .paper .zoomable-frame { background: none; }
+
+/* The tree's own paper would cover the frame's focus ring, so that's drawn again on top. */
+.paper .zoomable-frame::after { content: ""; position: absolute; inset: 0; outline: inherit; outline-offset: inherit; pointer-events: none; }
 
 /* So that they cover nobody, the zoom buttons go beside the tabs, or else in a strip below them. */
 .paper .zoomable-buttons { inset: -2.2rem 0.5rem auto auto; }

@@ -9,6 +9,7 @@ LOOKS = {
     "dark high contrast": {"scheme": "dark", "forced": "active"},
     "light high contrast": {"forced": "active"},
     "automatic dark mode": {"scheme": "dark", "is_automatic": True},
+    "automatic dark mode on a light device": {"is_automatic": True},
 }
 
 # A word's contrast is between its darkest and lightest pixels. A face's color is the average down

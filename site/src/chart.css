@@ -7,6 +7,8 @@
   user-select: none;
 }
 
+.backing { fill: var(--paper); }
+
 .descent, .marriage {
   fill: none;
   stroke: var(--twig);

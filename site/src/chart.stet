@@ -50,6 +50,8 @@ pub view Chart(
     role="group"
     aria-label={title}
   >
+    // A browser that darkens the album leaves a drawing's ink alone, so the tree has its own paper.
+    <rect class="backing" x={-width / 2} y={-height / 2} width={width} height={height} rx="10"/>
     <clipPath id="oval"><circle r={radius}/></clipPath>
     for branch in @grid.branches { <path class="descent" d={descent(branch, @grid)}/> }
     for at, household in tree.households key at {

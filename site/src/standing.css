@@ -67,6 +67,6 @@ h2 {
 
 .rival { display: grid; grid-template-columns: 2.6rem 1fr; gap: 0 0.6rem; font-size: 0.8rem; line-height: 1.25; }
 .rival + .rival { margin-top: 0.5rem; }
-.rival :global(svg) { grid-row: span 2; width: 2.6rem; height: 2.6rem; border-radius: 50%; background: #e9dcc0; }
+.rival :global(svg) { grid-row: span 2; width: 2.6rem; height: 2.6rem; clip-path: circle() content-box; background: #e9dcc0; }
 .rival strong { font: 700 1rem var(--font-heading); }
 .news { color: var(--faded-ink); font: italic 0.92rem/1.15 var(--font-heading); }
