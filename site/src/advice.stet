@@ -3,11 +3,9 @@ import ./cards { Card, Mismatch, Spot, attach }
 import ./draft { Player }
 import ./edition { Edition }
 import ./family {
-  Family, Id, Person, Refusal, generation_gap, marrying_age, most_children, peer_span, widest_gap,
-  you,
+  Family, Id, Refusal, generation_gap, marrying_age, most_children, peer_span, widest_gap,
 }
 import ./goals { Goal, Progress, is_achieved, steps_taken }
-import ./kinship { Blood, blood_ties }
 import ./labels { labels, plural }
 import ./room { Seating, can_play, make_room, seatings }
 import ./scoring { Score, score, worth }
@@ -205,60 +203,8 @@ fn explain_mismatch(mismatch: Mismatch, card: Card, name: Str) -> Text {
   }
 }
 
-// No card has a child under 1.
-const youngest_parent = generation_gap + 1
-
-// What to do next for a goal that nobody counts toward yet. It never asks for someone who's already
-// in the tree.
-pub fn hint(goal: Goal, tree: Family) -> Text {
-  var grandparents = List<Text>(), grown_siblings = List<Text>()
-  for id, tie in blood_ties(tree, you) {
-    Person { name, age, .. } = tree.people[id]
-    match tie {
-      some(Blood { up: 2, down: 0, .. }) => grandparents.push(name)
-      some(Blood { up: 1, down: 1, .. }) if age >= youngest_parent => grown_siblings.push(name)
-      else => {}
-    }
-  }
-
-  match goal {
-    :forebear if not grandparents.is_empty() => "Give {one_of(grandparents)} a parent."
-    :nieces if not grown_siblings.is_empty() => "Give {one_of(grown_siblings)} children."
-    :halves if tree.parents_of(you).any(parent => tree.partners_of(parent).size == 2) =>
-      "Add children to a parent's second marriage."
-    :young_uncle if has_child_of_second_marriage(tree) =>
-      "Give a boy an older niece, or a girl a younger uncle."
-    else => first_hint(goal)
-  }
-}
-
-fn has_child_of_second_marriage(tree: Family) -> Bool {
-  any id in 0..tree.people.size {
-    tree.headed_by(id) is [_, second] and not tree.households[second].children.is_empty()
-  }
-}
-
 // As in "Bo, Cy or Di".
 pub fn one_of(names: [Text]) -> Text {
   last = names.size - 1
   if last == 0 { names[0] } else { "{names[..last].join(", ")} or {names[last]}" }
-}
-
-table first_hint(goal: Goal) -> Text {
-  :cousins      => "Give your aunts and uncles children."
-  :young_uncle  => "A late baby for a parent's second marriage helps."
-  :aunts        => "Give your parents sisters."
-  :halves       => "Let a parent remarry, and then add children."
-  :grandparents => "Give your parents parents."
-  :children     => "Anyone's children will do."
-  :married      => "Anyone of 21 or over can marry."
-  :remarried    => "A second spouse can remarry too."
-  :elders       => "Add grandparents, and then their siblings."
-  :nieces       => "You'll need a grown-up brother or sister, of {youngest_parent} or over."
-  :removed      => "That's a cousin's child, or a parent's cousin."
-  :siblings     => "Give your parents more children."
-  :twins        => "Any full siblings of the same age count."
-  :teenagers    => "Anyone from 13 to 19 will do."
-  :in_laws      => "Spouses count, and so do their families."
-  :forebear     => "A grandparent has to come first."
 }

@@ -1,10 +1,8 @@
-import random
 import ./cards { Role }
 import ./deck { Dealer }
-import ./draft { Game, Pick, PlayerAge }
-import ./helpers {
-  Growth, full_house, full_house_goals, grow, id_of, join, man, ned, rex, sprawl, trio, woman,
-}
+import ./draft { Pick }
+import ./family { Person }
+import ./helpers { full_house, full_house_goals, id_of, join, man, ned, rex, sprawl, trio, woman }
 import ./plan { Plan }
 
 fn goals_to_advance(player: Player, card: Card, edition: Edition, chosen: [Id] = []) -> List<Goal> {
@@ -128,102 +126,5 @@ test "a card that's refused always gets a reason" (seed: u32, size: u8) {
   options = offers(player, card, :third)
   for id in 0..player.tree.people.size {
     expect outlook(player.tree, card, options, id).ends_with(".")
-  }
-}
-
-test "a hint moves on once its first step is taken, and names those who can take the next" {
-  var tree = trio()
-  expect hint(:halves, tree) == "Let a parent remarry, and then add children."
-  join(edit tree, man("Step", 50), :second_spouse, "Mom")
-  expect hint(:halves, tree) == "Add children to a parent's second marriage."
-
-  // No card could be the child of someone who is 18.
-  join(edit tree, man("Kid", 18), :sibling, "Ada")
-  expect hint(:nieces, tree) == "You'll need a grown-up brother or sister, of 19 or over."
-  expect hint(:young_uncle, tree) == "A late baby for a parent's second marriage helps."
-  join(edit tree, man("Half", 19), :child, "Step")
-  expect hint(:young_uncle, tree) == "Give a boy an older niece, or a girl a younger uncle."
-  join(edit tree, woman("Sis", 30), :sibling, "Ada")
-  expect hint(:nieces, tree) == "Give Half or Sis children."
-
-  join(edit tree, woman("Gran", 75), :parent, "Mom")
-  join(edit tree, man("Gramps", 75), :spouse, "Gran")
-  join(edit tree, man("Beau", 60), :second_spouse, "Gran")
-  join(edit tree, man("Pop", 77), :parent, "Dad")
-  expect hint(:forebear, tree) == "Give Gran, Gramps or Pop a parent."
-}
-
-// Whether the hint's words ask for someone like this. A new hint has to be read here too.
-fn asks_for(words: Str, tree: Family, id: Id, label: Str) -> Bool {
-  age = tree.people[id].age
-  kin = label.strip_prefix("half ") else label
-  is_grandparent = label is "grandmother" | "grandfather"
-  named = words.replace(",", "")
-    .words()
-    .list()
-    .filter_map(word => tree.people.find_where(person => person.name == word))
-  match words {
-    "Give your aunts and uncles children." => kin == "first cousin"
-    "A late baby for a parent's second marriage helps." => tree.parents_of(id) is [a, b]
-      and (tree.partners_of(a).get(1) == b or tree.partners_of(b).get(1) == a)
-    "Give a boy an older niece, or a girl a younger uncle." =>
-      goals.qualifies(:young_uncle, tree, id, none)
-    "Give your parents sisters." => kin == "aunt"
-    "Let a parent remarry, and then add children." =>
-      label is "stepmother" | "stepfather" | "half sister" | "half brother"
-    "Add children to a parent's second marriage." => label is "half sister" | "half brother"
-    "Give your parents parents." | "Add grandparents, and then their siblings." => is_grandparent
-    "A grandparent has to come first." => is_grandparent
-    "Anyone's children will do." => age < 13
-    "A second spouse can remarry too." => tree.partners_of(id).size == 2
-    "You'll need a grown-up brother or sister, of 19 or over." =>
-      kin is "sister" | "brother" and age >= 19
-    "That's a cousin's child, or a parent's cousin." =>
-      kin.ends_with("cousin once removed") and not kin.has('\'')
-    "Give your parents more children." => label is "sister" | "brother"
-    "Any full siblings of the same age count." => any other, person in tree.people {
-      tree.are_full_siblings(id, other) and person.age == age
-    }
-    "Anyone from 13 to 19 will do." => 13 <= age <= 19
-    "Spouses count, and so do their families." =>
-      ["wife", "husband", "step", "-in-law"].any(word => label.contains(word))
-    _ if named.size > 0 and words.ends_with(" a parent.") =>
-      named.any(child => tree.is_parent(id, child))
-    _ if named.size > 0 and words.ends_with(" children.") =>
-      named.any(parent => tree.is_parent(parent, id))
-    else => panic("who does this ask for? {words}")
-  }
-}
-
-fn needless_hints(tree: Family) -> List<Text> {
-  var needless = List<Text>()
-  for progress in score(tree, Goal.all).goals.filter(it => it.counted.is_empty()) {
-    words = hint(progress.goal, tree)
-    for id, label in labels(tree) {
-      if asks_for(words, tree, id, label) { needless.push("{label}: {words}") }
-    }
-  }
-
-  needless
-}
-
-test "no hint asks for someone who's already in the tree" (
-  steps: List<Growth>,
-  seed: u32,
-  size: u8,
-) {
-  expect needless_hints(grow(steps)) == []
-  expect needless_hints(sprawl(seed, size: 3 + size % 14)) == []
-}
-
-test "nor does one at any other age, as a family grows" (seed: u32, age: PlayerAge) {
-  var tree = Game(seed, woman("Ada", age)).players[0].tree
-  var dealer = Dealer(seed, "Ada"), rng = random.new(seed)
-  expect needless_hints(tree) == []
-  for card in dealer.deck() {
-    options = cards.placements(tree, card)
-    if options.is_empty() { continue }
-    tree = options[rng.below(options.size)].grown
-    expect needless_hints(tree) == []
   }
 }

@@ -1,9 +1,10 @@
 // The column beside the board: the player's score, seats and goals, and how the rivals are doing.
-import ./advice { hint, last_pick_news }
+import ./advice { last_pick_news }
 import ./bust { Cameo }
 import ./draft { Game, Player, human }
 import ./family { Family, seats, you }
 import ./goals { Goal, Progress }
+import ./hints { hint }
 import ./looks { family_looks }
 import ./scoring { Kin }
 
