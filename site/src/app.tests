@@ -1,5 +1,7 @@
 import test_tabs { BrowserTab, css, open_tab }
-import ./sitting { card, discard, drafted, finished, pack, person, play, prompt, resume, start }
+import ./sitting {
+  card, discard, drafted, finished, pack, person, play, prompt, resume, robins, start,
+}
 
 with test_tabs
 
@@ -273,6 +275,34 @@ test "Living History's hint doesn't ask for a grandparent once there is one" {
   resume(tab, drafted(18, [("mother", 1)]))
   expect tab.texts(css(".person .name")).last() == "Amara, 75"
   expect hint_for(tab, "Living History") == "Give Amara a parent."
+}
+
+test "Living History's hint asks for a younger grandparent, if no card could be a parent for yours" {
+  tab = open_tab("/")
+  resume(tab, robins(6, ["Jude to Hazel"]))
+  expect hint_for(tab, "Living History") == "Give Jude a parent."
+  resume(tab, robins(6, ["Amir to Hazel"]))
+  expect tab.texts(css(".person .name")).last() == "Amir, 97"
+  expect hint_for(tab, "Living History") == "A younger grandparent has to come first."
+}
+
+test "at 44, no hint asks for a grandparent's parent or sibling" {
+  tab = open_tab("/")
+  resume(tab, robins(6, age: 43))
+  expect hint_for(tab, "Living History") == "A grandparent has to come first."
+  expect hint_for(tab, "The Old Guard") == "Add grandparents, and then their siblings."
+  resume(tab, robins(6, age: 44))
+  expect hint_for(tab, "Living History") == "This goal can't be met at your age."
+  expect hint_for(tab, "The Old Guard") == "Give your parents parents."
+}
+
+test "Little Uncle's hint doesn't suggest a baby for a mother of 63" {
+  tab = open_tab("/")
+  resume(tab, robins(20))
+  expect hint_for(tab, "Little Uncle") == "A late baby for a parent's second marriage helps."
+  resume(tab, robins(20, age: 45))
+  expect hint_for(tab, "Little Uncle")
+    == "Give Robin a brother of 26 or under, and then a daughter who's older than he is."
 }
 
 test "The Fun One's hint doesn't ask for a grown-up sister once there is one" {
