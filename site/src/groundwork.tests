@@ -1,6 +1,5 @@
-import ./cards { Card, placements }
-import ./deck { Dealer }
-import ./helpers { join, man, sprawl, trio, woman }
+import ./cards { placements }
+import ./helpers { dealt, join, man, sprawl, trio, woman }
 import ./kinship { blood_ties }
 import ./scoring { score }
 
@@ -68,19 +67,6 @@ test "a grandmother's first cousin is groundwork, since her child is once remove
   expect not is_ready(:removed, tree)
   join(edit tree, woman("Far", 70), :child, "Olga")
   expect is_ready(:removed, tree)
-}
-
-// The model tries every kind of card that turns up in real decks, at every spot.
-const dealt: List<Card> = kinds_dealt()
-
-fn kinds_dealt() -> List<Card> {
-  var kinds = Set<(Role, family.Sex, family.Age)>()
-  for deal in 1..=200 {
-    var dealer = Dealer(deal, "")
-    for card in dealer.deck() { kinds.add((card.role, card.guest.sex, card.guest.age)) }
-  }
-
-  kinds.keys().map(((role, sex, age)) => Card { role, guest: Person { name: "", sex, age } })
 }
 
 test "`could_deal` knows just the cards that turn up" {

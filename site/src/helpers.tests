@@ -1,5 +1,6 @@
 import random
 import ./cards { Card, Role, Spot, attach, placements }
+import ./deck { Dealer }
 import ./family { Age, Family, Id, Person, Sex }
 import ./goals { Goal }
 
@@ -21,6 +22,19 @@ pub fn trio() -> Family {
   join(edit tree, woman("Mom", 49), :parent, "Ada")
   join(edit tree, man("Dad", 51), :parent, "Ada")
   tree
+}
+
+// Every kind of card that turns up in real decks.
+pub const dealt: List<Card> = kinds_dealt()
+
+fn kinds_dealt() -> List<Card> {
+  var kinds = Set<(Role, Sex, Age)>()
+  for deal in 1..=200 {
+    var dealer = Dealer(deal, "")
+    for card in dealer.deck() { kinds.add((card.role, card.guest.sex, card.guest.age)) }
+  }
+
+  kinds.keys().map(((role, sex, age)) => Card { role, guest: Person { name: "", sex, age } })
 }
 
 // A card to try, and which of its legal spots to use.
