@@ -47,7 +47,9 @@ It's written in Stet, whose pages are experimental. This one has only been tried
 - The page says beforehand when a choice would lose a met goal, with no need to point at anyone. It names and marks each person whose choice loses the goal whatever comes next, and a loss that depends on a later choice is told then.
 - The news of a pick names whoever was sent home, and the results list them apart from the people in the photograph. "Take back" brings them back.
 - In a high-contrast theme or an automatic dark mode, the tree keeps its light paper, so its words are as easy to read as ever, and faces keep their colors. The rest of the page stays light where the browser allows that.
-- A goal that nobody counts toward yet has a hint, which never asks for someone who's already in the tree.
+- A goal that nobody counts toward yet has a hint, which never asks for someone who's already in the tree. It asks only for steps that are open, at the ages in your tree, to cards that some deck could hold. If there's none to suggest, it says whom no card could be.
+- Living History's hint names only grandparents who could be given a parent, or else asks for a younger one. From 44 on, no deck has a great-grandparent for you, and it says that the goal can't be met at your age.
+- Hints don't consider which cards, how many picks or how many seats are left. Apart from Living History's, they don't tell whether the whole goal can be met.
 
 ## What's proved
 These hold for every family and every card, within three limits:

@@ -1,4 +1,5 @@
 import test_tabs { BrowserTab, css, open_tab }
+import ./record { Record }
 import ./sitting {
   card, discard, drafted, finished, pack, person, play, prompt, resume, robins, start,
 }
@@ -301,6 +302,8 @@ test "Little Uncle's hint doesn't suggest a baby for a mother of 63" {
   resume(tab, robins(20))
   expect hint_for(tab, "Little Uncle") == "A late baby for a parent's second marriage helps."
   resume(tab, robins(20, age: 45))
+  expect hint_for(tab, "Little Uncle") == "Give a girl a younger uncle."
+  resume(tab, Record { ..robins(20, age: 45), sex: :male })
   expect hint_for(tab, "Little Uncle")
     == "Give Robin a brother of 26 or under, and then a daughter who's older than he is."
 }

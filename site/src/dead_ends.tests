@@ -4,7 +4,7 @@ import ./cards { Card, Role, Spot, attach, placements }
 import ./draft { Game, PlayerAge, oldest_player, youngest_player }
 import ./family { Family, Id, Sex, you }
 import ./goals { Goal }
-import ./helpers { dealt, woman }
+import ./helpers { dealt, full_house, man, woman }
 import ./hints { hint }
 import ./scoring { score }
 
@@ -75,6 +75,13 @@ fn could_count(goal: Goal, tree: Family) -> Bool {
   )
 }
 
+// Some of a deck's children from 2 to 19 come as twins.
+fn twins_fit(tree: Family) -> Bool {
+  dealt
+    .filter(it => it.role == :child and 2 <= it.guest.age <= 19)
+    .any(card => placements(tree, Card { ..card, twin: card.guest }).size > 0)
+}
+
 fn older_niece_fits(tree: Family) -> Bool {
   anyone(tree, id => {
     niece = Link { role: :child, youngest: tree.people[id].age + 1, sex: :female }
@@ -138,7 +145,7 @@ fn holds(words: Str, goal: Goal, tree: Family) -> Bool {
       ["That's a cousin's child.", "That's a parent's cousin."].all(it => holds(it, goal, tree))
     "That's a cousin's child." => leads(tree, you, [parent, sibling, child, child])
     "That's a parent's cousin." => leads(tree, you, [parent, parent, sibling, child])
-    "Any full siblings of the same age count." => could_count(goal, tree)
+    "Any full siblings of the same age count." => could_count(goal, tree) or twins_fit(tree)
     "Spouses count, and so do their families." => leads(tree, you, [parent, second_spouse, sibling])
     "A grandparent has to come first." | "A younger grandparent has to come first." =>
       younger_grandparent_fits(tree)
@@ -201,3 +208,33 @@ test "every hint can be followed in a family of real cards" (seed: u32, age: Pla
   set_time_limit(120s)
   expect dead_ends(crowded(seed, age)) == []
 }
+
+// Gives your mother, who is 1, or your father, who is 2, brothers of these ages.
+fn with_uncles(age: PlayerAge, uncles: [(Id, family.Age)]) -> Family {
+  var tree = first_tree(age)
+  for (anchor, years) in uncles {
+    guest = man("P{tree.people.size}", years)
+    tree = attach(tree, Card { role: :sibling, guest }, Spot { anchor })
+  }
+
+  tree
+}
+
+test "the ways that are seldom closed are noticed too" {
+  crowd = with_uncles(27, [(1, 29), (1, 30), (1, 31), (2, 31), (2, 33), (2, 34)])
+  expect dead_ends(crowd) == [] and hint(:removed, crowd) == "That's a parent's cousin."
+  expect hint(:aunts, crowd) == "As your family stands, no card could be your aunt."
+
+  // Their parents would have to be from 80 to 94.
+  gap = with_uncles(44, [(1, 44), (2, 44)])
+  expect dead_ends(gap) == []
+  expect hint(:grandparents, gap) == "As your family stands, no card could be a grandparent."
+
+  older = with_uncles(43, [(1, 62)])
+  expect dead_ends(older) == []
+  expect hint(:forebear, older)
+    == "As your family stands, no card could be a young enough grandparent."
+}
+
+// A full portrait closes nothing, since room can be made.
+expect hint(:forebear, full_house()) == "Give Gran a parent."

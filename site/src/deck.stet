@@ -24,6 +24,10 @@ pub fn could_deal(role: Role, youngest: Int, oldest: Int) -> Bool {
   runs.any(run => run.role == role and max(run.youngest, youngest) <= min(run.oldest, oldest))
 }
 
+pub fn oldest_dealt(role: Role) -> Int {
+  runs.filter(run => run.role == role).map(run => run.oldest).max() else panic("each role has a run")
+}
+
 const womens_names = """
   Ada Alma Amara Anika Bea Carmen Cleo Dalia Dot Edith Elena Esme Farah Flo Gita Greta Hana Hazel
   Ida Imani Ines Iris Jade June Keiko Lena Lucia Mabel Maeve Mei Mina Nadia Nell Noor Olga Opal

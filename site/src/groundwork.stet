@@ -4,7 +4,9 @@
 import ./cards { Role }
 import ./deck { could_deal }
 import ./edition { Edition }
-import ./family { Family, Id, Person, generation_gap, most_children, peer_span, widest_gap, you }
+import ./family {
+  Family, Id, Person, generation_gap, marrying_age, most_children, peer_span, widest_gap, you,
+}
 import ./goals { Goal, is_cousin_once_removed }
 import ./kinship { Blood }
 
@@ -30,7 +32,7 @@ pub fn has_groundwork(
       (:removed, some(Blood { up: 2, down: 1, .. })) =>
         cards_left >= 2 and could_have_child(tree, id, any_age.from(generation_gap + 1))
       (:forebear, some(Blood { up: 2, down: 0, .. })) =>
-        is_dealt(:parent, ages_for_parent(tree, tree.home_of(id)))
+        tree.parents_of(id).is_empty() and could_have_parent(tree, id, any_age)
       (:halves, some(Blood { up: 1, down: 0, .. })) =>
         tree.headed_by(id).any(at => at != tree.home_of(you) and could_grow(tree, at, any_age))
       (:young_uncle, _) => could_be_little_uncle(tree, id) or could_have_little_uncle(tree, id)
@@ -44,7 +46,7 @@ pub fn has_groundwork(
 }
 
 // Whether `id` is a man or a boy whose sister or brother could have a daughter older than he is.
-fn could_be_little_uncle(tree: Family, id: Id) -> Bool {
+pub fn could_be_little_uncle(tree: Family, id: Id) -> Bool {
   person = tree.people[id]
   person.sex == :male and homes_of_siblings(tree, id).any(at => {
     tree.households[at].children.any(
@@ -54,24 +56,35 @@ fn could_be_little_uncle(tree: Family, id: Id) -> Bool {
 }
 
 // Whether `id` is a woman or a girl whose parent could have a brother younger than she is.
-fn could_have_little_uncle(tree: Family, id: Id) -> Bool {
+pub fn could_have_little_uncle(tree: Family, id: Id) -> Bool {
   person = tree.people[id]
-  person.sex == :female and tree.parents_of(id).any(parent => {
-    homes_of_siblings(tree, parent).any(at => could_grow(tree, at, any_age.up_to(person.age - 1)))
-  })
+  person.sex == :female
+    and tree.parents_of(id)
+      .any(parent => could_have_sibling(tree, parent, any_age.up_to(person.age - 1)))
 }
 
 // The households whose children are `id`'s full or half siblings.
-fn homes_of_siblings(tree: Family, id: Id) -> List<Size> {
+pub fn homes_of_siblings(tree: Family, id: Id) -> List<Size> {
   [tree.home_of(id)] + tree.parents_of(id).flat_map(parent => tree.headed_by(parent))
 }
 
-fn could_have_child(tree: Family, id: Id, wanted: Ages) -> Bool {
+pub fn could_have_child(tree: Family, id: Id, wanted: Ages) -> Bool {
   tree.headed_by(id).any(at => could_grow(tree, at, wanted))
 }
 
+pub fn could_have_sibling(tree: Family, id: Id, wanted: Ages) -> Bool {
+  homes_of_siblings(tree, id).any(at => could_grow(tree, at, wanted))
+}
+
+pub fn could_have_parent(tree: Family, id: Id, wanted: Ages) -> Bool {
+  is_dealt(
+    :parent,
+    ages_for_parent(tree, tree.home_of(id)).from(wanted.youngest).up_to(wanted.oldest),
+  )
+}
+
 // A child card needs a parent to attach to, and a sibling card needs another child.
-fn could_grow(tree: Family, at: Size, wanted: Ages) -> Bool {
+pub fn could_grow(tree: Family, at: Size, wanted: Ages) -> Bool {
   household = tree.households[at]
   ages = ages_for_child(tree, at).from(wanted.youngest).up_to(wanted.oldest)
   (not household.parents.is_empty() and is_dealt(:child, ages))
@@ -81,13 +94,13 @@ fn could_grow(tree: Family, at: Size, wanted: Ages) -> Bool {
 fn is_dealt(role: Role, ages: Ages) -> Bool { could_deal(role, ages.youngest, ages.oldest) }
 
 // Both ends are included, so there are none if `youngest` is the greater.
-data Ages { youngest: Int, oldest: Int }
+pub data Ages { youngest: Int, oldest: Int }
 
-const any_age = Ages { youngest: 0, oldest: 120 }
+pub const any_age = Ages { youngest: 0, oldest: 120 }
 const no_age = Ages { youngest: 1, oldest: 0 }
 
-fn Ages.from(self, age: Int) -> Ages { Ages { ..self, youngest: max(@youngest, age) } }
-fn Ages.up_to(self, age: Int) -> Ages { Ages { ..self, oldest: min(@oldest, age) } }
+pub fn Ages.from(self, age: Int) -> Ages { Ages { ..self, youngest: max(@youngest, age) } }
+pub fn Ages.up_to(self, age: Int) -> Ages { Ages { ..self, oldest: min(@oldest, age) } }
 
 // The ages at which the household would take in a child, if there's a seat.
 fn ages_for_child(tree: Family, at: Size) -> Ages {
@@ -111,17 +124,23 @@ fn ages_for_child(tree: Family, at: Size) -> Ages {
   ages
 }
 
-// The ages at which the household would take in its first parent, if there's a seat.
+// The ages at which the household would take in a parent, if there's a seat.
 fn ages_for_parent(tree: Family, at: Size) -> Ages {
   require at < tree.households.size
   claim every parent: Person {
-    (tree.households[at].parents.is_empty() and tree.has_room_for_parent(parent, at))
+    tree.has_room_for_parent(parent, at)
       == (tree.free_seats() > 0 and result.youngest <= parent.age <= result.oldest)
   }
 
   household = tree.households[at]
-  if not household.parents.is_empty() { return no_age }
+  if household.parents.size == 2 { return no_age }
   var ages = any_age
+  for id in household.parents {
+    age = tree.people[id].age
+    if age < marrying_age { return no_age }
+    ages = ages.from(max(marrying_age, age - peer_span)).up_to(age + peer_span)
+  }
+
   for id in household.children {
     ages = ages.from(tree.people[id].age + generation_gap).up_to(tree.people[id].age + widest_gap)
   }

@@ -18,14 +18,19 @@ test "a hint moves on once its first step is taken, and names those who can take
   expect hint(:nieces, tree) == "You'll need a grown-up brother or sister, of 19 or over."
   expect hint(:young_uncle, tree) == "A late baby for a parent's second marriage helps."
   join(edit tree, man("Half", 19), :child, "Step")
-  expect hint(:young_uncle, tree) == "Give a boy an older niece, or a girl a younger uncle."
+  expect hint(:young_uncle, tree)
+    == "Give Ada a brother of 8 or under, and then a daughter who's older than he is."
+  join(edit tree, man("Tot", 8), :child, "Step")
+  expect hint(:young_uncle, tree) == "Give a boy an older niece."
   join(edit tree, woman("Sis", 30), :sibling, "Ada")
   expect hint(:nieces, tree) == "Give Half or Sis children."
+  expect hint(:young_uncle, tree) == "Give a boy an older niece, or a girl a younger uncle."
 
   join(edit tree, woman("Gran", 75), :parent, "Mom")
   join(edit tree, man("Gramps", 75), :spouse, "Gran")
   join(edit tree, man("Beau", 60), :second_spouse, "Gran")
   join(edit tree, man("Pop", 77), :parent, "Dad")
+  join(edit tree, woman("Nan", 95), :parent, "Dad")
   expect hint(:forebear, tree) == "Give Gran, Gramps or Pop a parent."
 }
 
@@ -42,20 +47,22 @@ fn asks_for(words: Str, tree: Family, id: Id, label: Str) -> Bool {
     "Give your aunts and uncles children." => kin == "first cousin"
     "A late baby for a parent's second marriage helps." => tree.parents_of(id) is [a, b]
       and (tree.partners_of(a).get(1) == b or tree.partners_of(b).get(1) == a)
-    "Give a boy an older niece, or a girl a younger uncle." =>
-      goals.qualifies(:young_uncle, tree, id, none)
+    "Give a boy an older niece, or a girl a younger uncle." | "Give a boy an older niece."
+      | "Give a girl a younger uncle." => goals.qualifies(:young_uncle, tree, id, none)
     "Give your parents sisters." => kin == "aunt"
     "Let a parent remarry, and then add children." =>
       label is "stepmother" | "stepfather" | "half sister" | "half brother"
     "Add children to a parent's second marriage." => label is "half sister" | "half brother"
     "Give your parents parents." | "Add grandparents, and then their siblings." => is_grandparent
     "A grandparent has to come first." => is_grandparent
+    "A younger grandparent has to come first." => is_grandparent
+      and tree.households[tree.home_of(id)].children.all(it => tree.people[it].age <= 81)
     "Anyone's children will do." => age < 13
     "A second spouse can remarry too." => tree.partners_of(id).size == 2
     "You'll need a grown-up brother or sister, of 19 or over." =>
       kin is "sister" | "brother" and age >= 19
-    "That's a cousin's child, or a parent's cousin." =>
-      kin.ends_with("cousin once removed") and not kin.has('\'')
+    "That's a cousin's child, or a parent's cousin." | "That's a cousin's child."
+      | "That's a parent's cousin." => kin.ends_with("cousin once removed") and not kin.has('\'')
     "Give your parents more children." => label is "sister" | "brother"
     "Any full siblings of the same age count." => any other, person in tree.people {
       tree.are_full_siblings(id, other) and person.age == age
@@ -67,6 +74,13 @@ fn asks_for(words: Str, tree: Family, id: Id, label: Str) -> Bool {
       named.any(child => tree.is_parent(id, child))
     _ if named.size > 0 and words.ends_with(" children.") =>
       named.any(parent => tree.is_parent(parent, id))
+    _ if words.words().list() is ["Give", _, "a", "brother", "of", oldest, ..] =>
+      tree.people[id].sex == :male
+        and age <= (oldest.to_int() else panic("that's an age"))
+        and id != named[0]
+        and (tree.are_full_siblings(id, named[0])
+          or tree.parents_of(id).any(parent => tree.is_parent(parent, named[0])))
+    _ if words.contains("no card could be") or words.contains("can't be met") => false
     else => panic("who does this ask for? {words}")
   }
 }
