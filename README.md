@@ -42,7 +42,7 @@ It's written in Stet, whose pages are experimental. This one has only been tried
 - A tap chooses whoever was under the finger when it came down, and a click never chooses anyone but the person under it. The tree stays still whoever is pointed at, since the line below it has room for all that could be said about the held card.
 - To make room, you choose the card, then who goes, then where it's attached, and the page says which of those you're choosing. It offers only those whose going can leave the card a place, and says why when anyone else is chosen. Nothing happens until the last choice, and you can back out before it: "Keep" undoes the latest choice of who goes, and putting the card down undoes them all.
 - "Take the photo" always asks first, and says how many picks you'd give up. Declining, or Escape, leaves everything as it was, including the card in hand and whoever is chosen to go. A second tap in the same place, or a held Enter, doesn't agree. The question goes away if another tab plays.
-- Every figure is the net change in the total, which may be zero or negative. A card, and each person offered, shows the best that's still possible.
+- Every figure is the net change in the total, which may be zero or negative. A card, and each person offered, shows the best that's still possible. Only a figure above zero is green.
 - A ★ on a card, a person or a goal means that a goal's count could end higher than it is before the pick, given the choices so far. Groundwork gets no ★, and nor does a goal that's met.
 - The page says beforehand when a choice would lose a met goal, with no need to point at anyone. It names and marks each person whose choice loses the goal whatever comes next, and a loss that depends on a later choice is told then.
 - The news of a pick names whoever was sent home, and the results list them apart from the people in the photograph. "Take back" brings them back.

@@ -38,9 +38,10 @@
 .halo { fill: none; stroke: var(--offered); stroke-width: 2.5; stroke-dasharray: 6 4.47; }
 rect.halo { stroke-width: 3; stroke-dasharray: none; }
 .open:is(:hover, :focus-visible) .halo { stroke-width: 5; stroke-dasharray: none; }
-.gain rect { fill: var(--offered); stroke: var(--paper); stroke-width: 2; }
+.gain rect { fill: var(--faded-ink); stroke: var(--paper); stroke-width: 2; }
 .gain text { fill: white; font-size: 16px; font-weight: 700; }
-.starred rect { fill: var(--wine); }
+.ahead rect, .asks-who-goes .gain rect { fill: var(--offered); }
+.chart .gain.starred rect { fill: var(--wine); }
 .loss rect { fill: var(--caution); stroke: var(--ink); stroke-width: 2; }
 .loss text { fill: var(--ink); font-size: 20px; font-weight: 700; }
 .ribbon rect { fill: var(--rust); }

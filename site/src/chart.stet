@@ -125,7 +125,12 @@ view Halo(is_square: Bool) {
 
 // The badges stay below the lowest lane, so that they hide no line.
 view Badges(prospect: Prospect) {
-  <g class="gain" class.starred={prospect.is_starred} transform="translate(34 -25)">
+  <g
+    class="gain"
+    class.ahead={prospect.is_gain()}
+    class.starred={prospect.is_starred}
+    transform="translate(34 -25)"
+  >
     <rect x="-24" y="-13" width="48" height="26" rx="13"/>
     <text y="6">
       if prospect.is_starred { "★" } {signed(prospect.best)}

@@ -25,7 +25,8 @@ pub fn could_deal(role: Role, youngest: Int, oldest: Int) -> Bool {
 }
 
 pub fn oldest_dealt(role: Role) -> Int {
-  runs.filter(run => run.role == role).map(run => run.oldest).max() else panic("each role has a run")
+  runs.filter(run => run.role == role).map(run => run.oldest).max()
+    else panic("each role has a run")
 }
 
 const womens_names = """

@@ -78,7 +78,8 @@
 }
 
 .names { margin-top: 0.15rem; font-size: 1rem; font-weight: 700; line-height: 1.25; }
-.worth { color: var(--leaf); font: 700 0.78rem/1.25 var(--font-sans); }
+.worth { color: var(--faded-ink); font: 700 0.78rem/1.25 var(--font-sans); }
+.ahead { color: var(--leaf); }
 .starred { color: var(--wine); }
 
 .misfit { --suit: #6c665e; background: #d9d3c5; }

@@ -39,6 +39,12 @@ view CardFace(card: Card, worth: Prospect?, is_held: Bool, on.press) {
     </span>
     <span class="age">{card.guest.age}</span>
     <span class="names">{card.guests().map(guest => guest.name).join(" & ")}</span>
-    <span class="worth" class.starred={worth?.is_starred else false}>{@figure}</span>
+    <span
+      class="worth"
+      class.ahead={worth?.is_gain() else false}
+      class.starred={worth?.is_starred else false}
+    >
+      {@figure}
+    </span>
   </button>
 }

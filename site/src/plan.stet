@@ -94,6 +94,9 @@ pub fn prospect(options: [Offer]) -> Prospect? {
   }
 }
 
+// Only a gain is shown in green.
+pub fn Prospect.is_gain(self) -> Bool { @best > 0 }
+
 // As in "★ up to +9".
 pub fn Prospect.figure(self) -> Text {
   "{if @is_starred { "★ " } else { "" }}{if @is_exact { "" } else { "up to " }}{signed(@best)}"

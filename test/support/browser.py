@@ -63,12 +63,8 @@ class Tab:
                 return message
 
     def run(self, function, *arguments):
-        """Calls a JavaScript function in the page, and waits until its changes are drawn."""
-        expression = f"""(async () => {{
-          const result = await ({function})(...{json.dumps(arguments)})
-          await new Promise(requestAnimationFrame)
-          return result
-        }})()"""
+        """Calls a JavaScript function in the page, and waits for its result."""
+        expression = f"({function})(...{json.dumps(arguments)})"
         reply = self.call(
             "Runtime.evaluate", expression=expression, awaitPromise=True, returnByValue=True
         )
@@ -112,6 +108,7 @@ class Tab:
     def click(self, selector):
         self.run("""selector => {
           document.querySelector(selector).dispatchEvent(new MouseEvent("click", { bubbles: true }))
+          return new Promise(requestAnimationFrame)
         }""", selector)
 
     def hold(self, name):
