@@ -2,22 +2,19 @@
 A card draft for you and two computer rivals. Keep a card such as *somebody's daughter* or *somebody's second husband*, decide who the somebody is, and score for the cousins, aunts and half siblings that result. At the end each family poses for a photograph, which you can save as a picture.
 
     stet run --watch    # serves it at http://127.0.0.1:8080
-    stet test
+    stet test --scripts # the scripts need Python 3 and Chromium
     stet prove
 
 Give your name and age, and choose a face. Then choose a card, and someone in your tree who has a green ring. Choosing anyone else tells you why the card doesn't fit there. If the card lacks a seat, you first choose someone in an orange square to send home. A ★ marks whatever advances one of your secret goals, and holding a card shows which. It can be played by mouse, touch or keyboard, and the game is kept across a reload.
 
 It's written in Stet, whose pages are experimental. This one has only been tried in Chromium.
 
-## Open questions
-- How old should your parents be once you're over 31? They've always been 49 and 51, but a parent has to be at least 18 years older than their child. For now they stay 49 and 51 wherever that's allowed, and otherwise both age by as little as will do: 50 and 52 when you're 32, and 78 and 80 when you're 60. So from 31 on you can't have an older full sibling, and from 47 on both parents count toward The Old Guard.
-
 ## The rules
 - There are three rounds, each of five picks from packs of six. Packs go left, right and left, and a pack's last card is thrown away. You can discard the card that you pick, and take back your latest pick until the game ends, even though you've seen the next pack by then.
 - A portrait has 16 seats, and starts with you and your parents.
 - Once your portrait is full, "Take the photo" ends the game early, with no way back. You give up the picks that you have left, and the rivals still make theirs. No pick is given up unless you discard a card or agree to that.
 - You're the age that you gave, from 8 to 60, and the rivals are 27. Your age counts like anyone else's, for who fits where and toward goals, though you score nothing yourself. It may make a goal easier, harder or impossible. A deal number gives the same cards and goals at every age.
-- Everyone's mother starts at 49, or 18 years older than them if that's more. Their father is two years older than she is.
+- Everyone's mother starts at 49, or 18 years older than them if that's more. Their father is two years older than she is. So from 31 on you can't have an older full sibling, and from 47 on both parents count toward The Old Guard.
 - A card that needs more seats than are free can be played by sending home exactly as many people as it lacks seats. Nobody goes home otherwise. They leave first, one at a time, and the card is then attached to someone who stays.
 - These can't go: you and your parents; anyone who is someone else's only link to you; and the first spouse of someone who has remarried, or the second while they have a child together.
 - Whoever goes leaves for good, and their marriage no longer counts, so a "first wife" is a "wife" once the second has gone. Those who stay look as they did, and are related as they were. Points and goals are judged from them alone, so a met goal can be lost, and met again.
@@ -39,7 +36,7 @@ It's written in Stet, whose pages are experimental. This one has only been tried
 - Every line is seen whole while the tree isn't zoomed in, and no badge of points covers one.
 - Each photograph has a list of the people in it, each once, with their name, their age and the relationship on their placard. It goes from the back row to the front, and from left to right. "Take another" moves nobody, so the list is true of every take. It isn't part of the saved picture. On a narrow screen, the scores come before the photograph and its list.
 - On a phone of 390 by 800, each goal's name and count are in sight together with the tree and all six cards.
-- A tap chooses whoever was under the finger when it came down, and a click never chooses anyone but the person under it. The tree stays still whoever is pointed at, since the line below it has room for all that could be said about the held card.
+- A tap chooses whoever was under the finger when it came down, which a phone may take to include a near miss. A click never chooses anyone but the person under it. The tree stays still whoever is pointed at, since the line below it has room for all that could be said about the held card.
 - To make room, you choose the card, then who goes, then where it's attached, and the page says which of those you're choosing. It offers only those whose going can leave the card a place, and says why when anyone else is chosen. Nothing happens until the last choice, and you can back out before it: "Keep" undoes the latest choice of who goes, and putting the card down undoes them all.
 - "Take the photo" always asks first, and says how many picks you'd give up. Declining, or Escape, leaves everything as it was, including the card in hand and whoever is chosen to go. A second tap in the same place, or a held Enter, doesn't agree. The question goes away if another tab plays.
 - Every figure is the net change in the total, which may be zero or negative. A card, and each person offered, shows the best that's still possible. Only a figure above zero is green.
@@ -53,7 +50,7 @@ It's written in Stet, whose pages are experimental. This one has only been tried
 
 ## What's proved
 These hold for every family and every card, within three limits:
-- They're about what the rules work out, and not about the page. Reading the form, which person a click chooses, and every figure, ★, warning, label and age that's shown are only tested.
+- Apart from the question that "Take the photo" asks, they're about what the rules work out, and not about the page. Reading the form, which person a click chooses, and every figure, ★, warning, label and age that's shown are only tested.
 - They don't rule out a crash or a hang, except in the two steps of attaching a card and sending people home.
 - The proofs have their own wording of each rule, and share the code's one-line definitions of a parent, a full sibling and a partner. For who can go home and what each goal asks for, it's only tested that this wording means what the English says.
 
@@ -76,6 +73,7 @@ These hold for every family and every card, within three limits:
 
 **The game**
 - A pick is accepted exactly when it's legal and the game isn't over, and one that's refused leaves the game as it was. In a turn, each player's family changes by their own pick alone.
+- The page only gives up your remaining picks after you've answered yes to a question. What the question says, which presses count as a yes, and that any other move uses just one pick, are only tested.
 - Packs have the right sizes, and go left, right and left.
 - A rival's pick is legal, and they rate no legal pick higher. That they rate picks as the rules say is only tested, including progress, groundwork, reach and the point for keeping a seat.
 - A game begins with you at the age that it's given and the rivals at 27, and no pick changes a player's age. A saved game that's replayed from its start, as after a reload, has you at its saved age. The shortcut that plays only the newest turn is only tested.
@@ -88,9 +86,11 @@ These hold for every family and every card, within three limits:
 - On generated families, nobody overlaps in the tree, partners stand side by side, and everyone has one chair in the photograph. The player's name fits its place, in the fonts that the tests' browser has.
 - The tree's lines are followed by what touches what, on generated families and 600 full portraits. They lead to each household's own people, each hop passes one line, and all are inside the picture. In Chromium, a few trees are measured against their frame and their badges.
 - The list with each of one game's three photographs is compared with the placards, as they sit on the screen.
-- Hints are read against generated families, with you at various ages, by a separate dictionary of whom each one asks for.
+- Hints are read against generated families, with you at various ages, by a separate dictionary of whom each one asks for. Another follows their steps with real cards, from every starting age and in families of up to 13.
 - Taking a pick back, and the saved game, with two tabs playing at once. After a pick only the new turn is played, which is compared with replaying the whole game. For each edition, 40 deals are pinned, which catches most changes to the deck or the rivals that would rewrite saved games. One that alters only a rare pick can get past them.
 - What the page shows. The page tests play a whole game, make room by mouse, touch and keyboard, and read back its cards, tree, scores and photographs. They also check that a zoomed tree follows the keyboard's focus, that the zoom buttons cover nobody, and that the first screen and the goals are in sight at 390 by 800.
+- Taps, with an emulated touch screen. In four games on four screens, nobody's words move the tree or are cut off, and a tap keeps its person through a zoom. The question about taking the photo is clear of its button on six screens.
+- Colors, by the scripts in test/. One measures each drawn word and each face in Chromium's emulated high contrast and automatic dark mode, and the other reads every figure's color in three games.
 
 ## What's checked as it runs
 - A card's twins are children of the same age.
@@ -103,9 +103,9 @@ It's all in site/src, and the longer proofs about kinship and going home are in 
 | Part | Files |
 |-|-|
 | The tree and its rules | family, leaving, cards, room, kinship, labels |
-| The game | deck, draft, goals, scoring, rival, groundwork, reach, edition, advice, plan, record |
+| The game | deck, draft, goals, scoring, rival, groundwork, reach, edition, advice, hints, plan, record |
 | Where people go, and how they look | ordering, layout, pose, looks, lettering |
 | The drawings | bust, chart, scenery, photo |
-| The page | app, session, welcome, board, lens, hand, standing, results, roll, help, print |
+| The page | app, session, welcome, board, lens, hand, standing, ending, results, roll, help, print |
 
 The page uses Stet's look, tabs, dialog, toasts, icons, data_table and zoomable. It leaves out tree_view, which draws an outline in which each item has one parent, and a family needs two. The photograph's list isn't a data_table, since it has one order and has to wrap like a caption to leave the picture its room. "Take back" is a button and not a toast, which would cover the cards on every turn. To save the photograph, print.stet uses one opt-out, `URL.any_create_object_url`, on the page's own drawing.
