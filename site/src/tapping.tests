@@ -163,3 +163,20 @@ test "a finger that drags chooses nobody, and nor does a tap on nobody after it"
   tap_face(tab, "Thea")
   expect names_of(tab, ".going") == ["Thea"]
 }
+
+test "a tap on a zoom button chooses nobody, and one in the zoomed tree chooses its person" {
+  set_time_limit(120s)
+  tab = on_phone(390, 800, robins(3))
+  tap_face(tab, "Leo")
+  tab.tap(card("Eli"))
+  tab.tap("Zoom in")
+  wait(1s)
+  expect pack(tab).size == 6
+  tab.finger_down(css(".zoomable-frame"), 180.0, 100.0)
+  tab.finger_move(css(".zoomable-frame"), 180.0, 200.0)
+  tab.finger_up()
+  wait(1s)
+  expect pack(tab).size == 6
+  tap_face(tab, "Leo")
+  expect prompt(tab).starts_with("Eli joined as uncle.")
+}
