@@ -21,9 +21,10 @@ class Tab:
         threading.Thread(target=self.server.serve_forever, daemon=True).start()
         self.profile = tempfile.mkdtemp()
         program = os.environ.get("CHROME_PATH") or os.environ.get("CHROME") or "chromium"
-        flags = ["--headless", "--remote-debugging-pipe", f"--user-data-dir={self.profile}"]
-        if os.geteuid() == 0:
-            flags.append("--no-sandbox")  # Chromium won't start as root without it.
+
+        # Chromium's sandbox doesn't start in most containers, and it only loads this site.
+        flags = ["--headless", "--no-sandbox", "--remote-debugging-pipe"]
+        flags.append(f"--user-data-dir={self.profile}")
 
         # Chromium reads commands from descriptor 3, and answers on 4.
         self.chromium = subprocess.Popen(
