@@ -1,14 +1,13 @@
 import test_tabs { BrowserTab, css, open_tab }
+import ./game_helpers { saved_game, thirteen_picks }
+import ./page_helpers { card, discard, finished, pack, person, play, prompt, resume, start }
 import ./record { Record }
-import ./sitting {
-  card, discard, drafted, finished, pack, person, play, prompt, resume, robins, start,
-}
 
 with test_tabs
 
 test "a family starts as you and your parents, with a pack to pick from" {
   tab = start()
-  expect tab.texts(css(".person .name")) == ["Ada, 27", "Flo, 49", "Leo, 51"]
+  expect tab.texts(css(".person .name")) == ["Robin, 27", "Flo, 49", "Leo, 51"]
   expect tab.texts(css(".person .label")) == ["you", "mother", "father"]
   expect pack(tab) == ["Thea", "Kenji", "Jonas", "Rufus", "Eli", "Pablo"]
   expect tab.texts(css("#hand .age")) == ["41", "40", "52", "79", "37", "22"]
@@ -33,7 +32,7 @@ test "a card shows where it fits and for how much, and then joins the tree" {
 test "choosing someone whom the card doesn't fit says why, and keeps the card" {
   tab = start()
   tab.click(card("Pablo"))
-  expect tab.texts(css(".open .name")) == ["Ada, 27"]
+  expect tab.texts(css(".open .name")) == ["Robin, 27"]
   tab.click(person("Flo"))
   expect prompt(tab) == "Flo and Pablo would be siblings, but are over 20 years apart."
   expect pack(tab).size == 6 and tab.attribute(card("Pablo"), "aria-pressed") == "true"
@@ -76,8 +75,7 @@ test "a card can be played from the keyboard" {
 }
 
 test "a child of someone who married twice needs a marriage, and the question can be canceled" {
-  tab = start()
-  play(tab, 6)
+  tab = start(thirteen_picks[..6])
   expect tab.texts(css("#hand .worth")).last() == "★ up to +4"
   tab.click(card("Vik"))
   tab.click(person("Flo"))
@@ -97,7 +95,7 @@ test "the score, the seats and the goals follow the tree" {
   expect tab.texts(css("#total, #seats")) == ["0 points", "13 seats left"]
   expect tab.texts(css(".goals .steps")) == ["0 of 4", "0 of 3", "0 of 3"]
   expect tab.texts(css(".goals .hint"))[2] == "Give your parents parents."
-  play(tab, 10)
+  play(tab, thirteen_picks[..10])
 
   // Three grandparents, two siblings and a stepfather score 6, two half siblings 8, an aunt 2 and a
   // cousin 3. The grandparents' goal adds 9.
@@ -113,17 +111,16 @@ test "the score, the seats and the goals follow the tree" {
 test "the pack goes to the rival that the page names" {
   tab = start()
   expect tab.texts(css("#turn")) == ["Round 1 of 3 · Pick 1 of 5 · Passing to Hana"]
-  play(tab, 2)
+  play(tab, thirteen_picks[..2])
   expect tab.texts(css(".rival .news"))[0] == "Thea joined as stepmother."
-  play(tab, 4, from: 2)
+  play(tab, thirteen_picks[2..4])
   expect tab.texts(css("#turn")) == ["Round 1 of 3 · Pick 5 of 5 · The other card is thrown away"]
-  play(tab, 5, from: 4)
+  play(tab, thirteen_picks[4..5])
   expect tab.texts(css("#turn")) == ["Round 2 of 3 · Pick 1 of 5 · Passing to Theo"]
 }
 
 test "the rivals' goals, and the points for them, stay secret" {
-  tab = start()
-  play(tab, 10)
+  tab = start(thirteen_picks[..10])
 
   // Theo has met The Outlaws by now, which is worth 8 more.
   expect tab.texts(css(".rival .tally"))
@@ -132,15 +129,14 @@ test "the rivals' goals, and the points for them, stay secret" {
 }
 
 test "a rival's tree can be looked at, but not played on" {
-  tab = start()
-  play(tab, 1)
+  tab = start(thirteen_picks[..1])
   tab.click(card("Finn"))
   tab.click("Hana's family")
   expect tab.texts(css(".person .label")) == ["your rival", "mother", "father", "sister", "brother"]
   tab.click(person("Tess"))
   expect pack(tab).size == 5
   tab.click(card("Finn"))
-  expect tab.texts(css(".person .name"))[0] == "Ada, 27"
+  expect tab.texts(css(".person .name"))[0] == "Robin, 27"
 }
 
 test "the photograph labels everyone with their relationship to you" {
@@ -148,7 +144,6 @@ test "the photograph labels everyone with their relationship to you" {
   names = tab.texts(css(".placard .name"))
   labels = tab.texts(css(".placard .label"))
   expect List.filled_by(16, at => "{names[at]}: {labels[at]}").sorted() == [
-    "Ada, 27: you",
     "Anika, 17: sister",
     "Elena, 11: half sister",
     "Flo, 49: mother",
@@ -161,6 +156,7 @@ test "the photograph labels everyone with their relationship to you" {
     "Nadia, 12: half sister",
     "Noor, 27: first cousin",
     "Rex, 14: brother",
+    "Robin, 27: you",
     "Rufus, 79: grandfather",
     "Tomas, 77: grandfather",
     "Vik, 13: half brother",
@@ -218,11 +214,11 @@ test "the rules state the age gap and the points, and leave the game as it was" 
 }
 
 test "the tree's lines join the people that they should" {
-  tab = start()
-  play(tab, 1)
+  tab = start(thirteen_picks[..1])
 
-  // Rufus is right above his daughter Flo, and Ada hangs from between Flo and Leo.
-  places = ["Rufus", "Flo", "Leo", "Ada"].map(name => tab.attribute(person(name), "style") else "")
+  // Rufus is right above his daughter Flo, and Robin hangs from between Flo and Leo.
+  places =
+    ["Rufus", "Flo", "Leo", "Robin"].map(name => tab.attribute(person(name), "style") else "")
   expect places == [
     "transform: translate(-60px, -173px);",
     "transform: translate(-60px, -27px);",
@@ -236,17 +232,15 @@ test "the tree's lines join the people that they should" {
 
 test "random clicking and reloading breaks nothing" {
   set_time_limit(120s)
-  tab = start()
-  play(tab, 6)
+  tab = start(thirteen_picks[..6])
   tab.run_random_steps(60)
 }
 
 test "someone who married twice is marked with the better of their two marriages" {
-  tab = start()
-  play(tab, 10)
+  tab = start(thirteen_picks[..10])
   tab.click(card("Luca"))
   expect tab.texts(css(".open .name"))
-    == ["Ada, 27", "Flo, 49", "Leo, 51", "Kenji, 40", "Maeve, 51", "Hazel, 29"]
+    == ["Robin, 27", "Flo, 49", "Leo, 51", "Kenji, 40", "Maeve, 51", "Hazel, 29"]
   expect tab.texts(css(".gain")) == ["+1", "★+9", "+1", "★+9", "+3", "+3"]
 }
 
@@ -271,48 +265,48 @@ fn hint_for(tab: BrowserTab, title: Str) -> Text {
 
 test "Living History's hint doesn't ask for a grandparent once there is one" {
   tab = open_tab("/")
-  resume(tab, drafted(18))
+  resume(tab, saved_game(18))
   expect hint_for(tab, "Living History") == "A grandparent has to come first."
-  resume(tab, drafted(18, [("mother", 1)]))
+  resume(tab, saved_game(18, ["Amara to Zora"]))
   expect tab.texts(css(".person .name")).last() == "Amara, 75"
   expect hint_for(tab, "Living History") == "Give Amara a parent."
 }
 
 test "Living History's hint asks for a younger grandparent, if no card could be a parent for yours" {
   tab = open_tab("/")
-  resume(tab, robins(6, ["Jude to Hazel"]))
+  resume(tab, saved_game(6, ["Jude to Hazel"]))
   expect hint_for(tab, "Living History") == "Give Jude a parent."
-  resume(tab, robins(6, ["Amir to Hazel"]))
+  resume(tab, saved_game(6, ["Amir to Hazel"]))
   expect tab.texts(css(".person .name")).last() == "Amir, 97"
   expect hint_for(tab, "Living History") == "A younger grandparent has to come first."
 }
 
 test "at 44, no hint asks for a grandparent's parent or sibling" {
   tab = open_tab("/")
-  resume(tab, robins(6, age: 43))
+  resume(tab, saved_game(6, age: 43))
   expect hint_for(tab, "Living History") == "A grandparent has to come first."
   expect hint_for(tab, "The Old Guard") == "Add grandparents, and then their siblings."
-  resume(tab, robins(6, age: 44))
+  resume(tab, saved_game(6, age: 44))
   expect hint_for(tab, "Living History") == "This goal can't be met at your age."
   expect hint_for(tab, "The Old Guard") == "Give your parents parents."
 }
 
 test "Little Uncle's hint doesn't suggest a baby for a mother of 63" {
   tab = open_tab("/")
-  resume(tab, robins(20))
+  resume(tab, saved_game(20))
   expect hint_for(tab, "Little Uncle") == "A late baby for a parent's second marriage helps."
-  resume(tab, robins(20, age: 45))
+  resume(tab, saved_game(20, age: 45))
   expect hint_for(tab, "Little Uncle") == "Give a girl a younger uncle."
-  resume(tab, Record { ..robins(20, age: 45), sex: :male })
+  resume(tab, Record { ..saved_game(20, age: 45), sex: :male })
   expect hint_for(tab, "Little Uncle")
     == "Give Robin a brother of 26 or under, and then a daughter who's older than he is."
 }
 
 test "The Fun One's hint doesn't ask for a grown-up sister once there is one" {
   tab = open_tab("/")
-  resume(tab, drafted(642))
+  resume(tab, saved_game(642))
   expect hint_for(tab, "The Fun One").starts_with("You'll need a grown-up brother or sister")
-  resume(tab, drafted(642, [("sister", 0)]))
+  resume(tab, saved_game(642, ["June to Robin"]))
   expect tab.texts(css(".person .name")).last() == "June, 30"
   expect hint_for(tab, "The Fun One") == "Give June children."
 }
@@ -321,15 +315,15 @@ fn starred(tab: BrowserTab) -> List<Text> { tab.texts(css(".standing li:has(.sta
 
 test "a held card stars each goal that it could advance, until it's put down or played" {
   tab = open_tab("/")
-  resume(tab, drafted(46335))
+  resume(tab, saved_game(46335))
   expect tab.texts(css(".goals .title")).sorted() == ["Aunt Hill", "Cousin Club", "The Old Guard"]
   expect starred(tab) == []
   sister = css("#hand [aria-label$=\", 66, somebody's sister\"]")
   tab.click(sister)
   expect starred(tab).sorted() == ["Aunt Hill", "The Old Guard"]
 
-  // She can't be Ada's sister, and asking why leaves the stars as they are.
-  tab.press_in(person("Ada"), "enter")
+  // She can't be Robin's sister, and asking why leaves the stars as they are.
+  tab.press_in(person("Robin"), "enter")
   expect starred(tab).size == 2
   tab.press("escape")
   expect starred(tab) == []

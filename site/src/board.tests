@@ -1,7 +1,11 @@
 // These need a real browser, since they're about the pointer and the size of the screen.
-import test_tabs { BoundingBox, BrowserTab, css, open_blank_tab, open_tab, wait }
+import test_tabs { BoundingBox, BrowserTab, css, open_tab, wait }
+import ./edition { Edition, latest }
+import ./game_helpers { filled, saved_game, thirteen_picks }
+import ./page_helpers {
+  card, deal_game, discard, is_inside, on_phone, pack, person, play, resume, start,
+}
 import ./record { Record }
-import ./sitting { card, discard, drafted, filled, is_inside, pack, person, play, resume, start }
 import ./tracing { Area, strokes }
 
 with test_tabs
@@ -22,18 +26,15 @@ test "dragging a zoomed tree doesn't play the card, and a click there still does
 
 test "a phone can play by touch, and no screen is wider than it" {
   set_time_limit(120s)
-  tab = open_blank_tab()
-  tab.add_touch_screen()
-  tab.resize(360, 740)
-  tab.visit("/")
+  tab = on_phone(360, 740, has_motion: true)
   expect not tab.overflows_horizontally(css("html"))
-  sitting.deal(tab)
+  deal_game(tab)
   expect not tab.overflows_horizontally(css("html"))
 
   tab.tap(card("Pablo"))
   tab.tap(person("Flo"))
-  expect sitting.prompt(tab) == "Flo and Pablo would be siblings, but are over 20 years apart."
-  tab.tap(person("Ada"))
+  expect page_helpers.prompt(tab) == "Flo and Pablo would be siblings, but are over 20 years apart."
+  tab.tap(person("Robin"))
   expect tab.texts(css(".person .label")).last() == "brother"
 
   discard(tab, 14)
@@ -51,7 +52,7 @@ test "Tab brings someone into view in a zoomed tree, before Enter plays the card
   tab.press_in(card("Eli"), "enter")
   tab.press_in("Zoom in", "enter")
   wait(1s)
-  tab.focus(person("Ada"))
+  tab.focus(person("Robin"))
   tab.press("tab")
   wait(1s)
   expect tab.is_focused(person("Flo")) and shows_focus(tab)
@@ -61,10 +62,10 @@ test "everyone in a large tree is in view while they have the focus, on any scre
   set_time_limit(120s)
   tab = start()
   tab.resize(each(390, 1280), 800)
-  play(tab, 10)
+  play(tab, thirteen_picks[..10])
   tab.press_in(card("Luca"), "enter")
   for _ in 0..2 { tab.press_in("Zoom in", "enter") }
-  tab.focus(person("Ada"))
+  tab.focus(person("Robin"))
   for _ in 0..12 {
     tab.press("tab")
     expect shows_focus(tab)
@@ -85,12 +86,9 @@ test "pressing on someone in a zoomed tree doesn't move them" {
 
 test "on a phone, the zoom buttons don't cover a grandmother" {
   set_time_limit(120s)
-  tab = open_blank_tab()
-  tab.add_touch_screen()
-  tab.resize(360, 740)
-  tab.visit("/")
-  sitting.deal(tab)
-  play(tab, 10)
+  tab = on_phone(360, 740, has_motion: true)
+  deal_game(tab)
+  play(tab, thirteen_picks[..10])
   buttons = tab.bounding_box(css(".zoomable-buttons"))
   expect not buttons.overlaps(tab.bounding_box(css(".person[aria-label^='June,'] .frame")))
 }
@@ -102,10 +100,8 @@ fn has_buttons_clear(tab: BrowserTab) -> Bool {
 
 test "the zoom buttons cover no part of a tree, a photograph or a tab, at any width" {
   set_time_limit(120s)
-  tab = open_blank_tab()
-  if each(true, false) { tab.add_touch_screen() }
-  tab.visit("/")
-  sitting.deal(tab)
+  tab = on_phone(1280, 740, has_touch: each(true, false), has_motion: true)
+  deal_game(tab)
   for picks in [0, 15] {
     discard(tab, picks)
     for width in [320, 390, 703, 704, 705, 960, 961, 1280] {
@@ -122,8 +118,12 @@ fn has_whole_lines(tab: BrowserTab) -> Bool {
 }
 
 // A stepmother, an uncle, the stepmother's sister, an aunt and a son.
-fn three_pairs_of_siblings() -> Record {
-  drafted(3, [("second wife", 2), ("brother", 2), ("sister", 3), ("sister", 1), ("son", 0)])
+fn three_pairs_of_siblings(edition: Edition = latest) -> Record {
+  picks = [
+    "Thea to Leo", "Finn to Leo", "discard Anika", "discard Jonas", "discard June", "Iris to Thea",
+    "discard Rosa", "Gita to Flo", "discard Ivan", "discard Kofi", "Luca to Robin",
+  ]
+  saved_game(3, picks, edition: edition)
 }
 
 test "the lines of three pairs of siblings in the top row aren't cut off" {
@@ -134,11 +134,12 @@ test "the lines of three pairs of siblings in the top row aren't cut off" {
   expect tab.count(css(".person")) == 8 and has_whole_lines(tab)
 }
 
+// The rivals end up with other trees in the third edition.
 test "every tree's lines are seen whole, in the draft and the results, on a laptop and a phone" {
   set_time_limit(120s)
   tab = open_tab("/")
   tab.set_reduced_motion(true)
-  var record = three_pairs_of_siblings()
+  var record = three_pairs_of_siblings(edition: each(Edition.third, latest))
   is_over = each(false, true)
   if is_over { record.sit_out() }
   resume(tab, record)
@@ -177,7 +178,7 @@ test "a stepfather's badge doesn't join him to the line between a mother and her
   set_time_limit(120s)
   tab = start()
   tab.set_reduced_motion(true)
-  play(tab, 10)
+  play(tab, thirteen_picks[..10])
   tab.click(card("Luca"))
   expect badges_on_lines(tab) == []
 }
@@ -186,7 +187,9 @@ test "no badge touches a line or a hop, whichever card is held" {
   set_time_limit(120s)
   tab = open_tab("/")
   tab.set_reduced_motion(true)
-  crossed = drafted(3, [("second wife", 2), ("brother", 2), ("father", 3), ("father", 1)])
+  crossed = saved_game(3, [
+    "Thea to Leo", "Finn to Leo", "discard Anika", "Rufus to Thea", "discard June", "Tomas to Flo",
+  ])
   resume(tab, each(crossed, three_pairs_of_siblings()))
   for at in 1..=pack(tab).size {
     tab.click(css("#hand li:nth-child({at}) button"))
@@ -202,17 +205,13 @@ fn is_all_in_sight(tab: BrowserTab) -> Bool {
 
 test "at 390 by 800, the tree, the cards and each goal's name and count are in sight all game" {
   set_time_limit(120s)
-  tab = open_blank_tab()
-  if each(true, false) { tab.add_touch_screen() }
-  tab.set_reduced_motion(true)
-  tab.resize(390, 800)
-  tab.visit("/")
-  sitting.deal(tab)
+  tab = on_phone(390, 800, has_touch: each(true, false))
+  deal_game(tab)
   expect pack(tab).size == 6 and is_all_in_sight(tab)
   expect tab.texts(css(".strip li"))
     == ["Not Smiling 0 of 4", "Better Halves 0 of 3", "Spoiled Rotten 0 of 3"]
-  for pick in 0..10 {
-    play(tab, pick + 1, from: pick)
+  for pick in thirteen_picks[..10] {
+    play(tab, [pick])
     expect (pick, is_all_in_sight(tab)) == (pick, true)
   }
 
@@ -222,12 +221,7 @@ test "at 390 by 800, the tree, the cards and each goal's name and count are in s
 
 test "the three longest names of goals fit on a phone too" {
   set_time_limit(120s)
-  tab = open_blank_tab()
-  tab.add_touch_screen()
-  tab.set_reduced_motion(true)
-  tab.resize(390, 800)
-  tab.visit("/")
-  resume(tab, drafted(990158))
+  tab = on_phone(390, 800, saved_game(990158))
   expect tab.texts(css(".strip strong")).sorted()
     == ["Second Time Lucky", "Spoiled Rotten", "The Kids' Table"]
   expect is_all_in_sight(tab)
@@ -235,12 +229,7 @@ test "the three longest names of goals fit on a phone too" {
 
 test "on a phone, a tapped card stars its goals in the strip, and moves nothing" {
   set_time_limit(120s)
-  tab = open_blank_tab()
-  tab.add_touch_screen()
-  tab.set_reduced_motion(true)
-  tab.resize(390, 800)
-  tab.visit("/")
-  resume(tab, drafted(46335))
+  tab = on_phone(390, 800, saved_game(46335))
   before = tab.bounding_boxes(css(".strip li"))
   tab.tap(css("#hand [aria-label$=\", 66, somebody's sister\"]"))
   expect tab.texts(css(".strip li:has(.star) strong")).sorted() == ["Aunt Hill", "The Old Guard"]
@@ -257,15 +246,10 @@ fn is_step_clear(tab: BrowserTab) -> Bool {
 
 test "a phone can make room by touch, with everything in sight and a warning of a lost goal" {
   set_time_limit(120s)
-  tab = open_blank_tab()
-  tab.add_touch_screen()
-  tab.set_reduced_motion(true)
-  tab.resize(390, 800)
-  tab.visit("/")
-  resume(tab, filled(130))
+  tab = on_phone(390, 800, filled(130))
   tab.tap(card("Vik and Omar"))
   tab.tap(person("Tariq"))
-  expect sitting.prompt(tab) == "Tariq can't go, as Lucia's only link to you."
+  expect page_helpers.prompt(tab) == "Tariq can't go, as Lucia's only link to you."
   for name in ["Olga", "Thea", "Tariq"] {
     expect pack(tab).size == 6 and is_all_in_sight(tab) and is_step_clear(tab)
     expect tab.has_text(css(".at-stake"), "Cousin Club would be lost")

@@ -1,21 +1,13 @@
 // Ending the game early. In deal 3, Robin's portrait is full on 53 points, with two picks left.
 import test_tabs { BrowserTab, css, open_tab, wait }
-import ./record { Record }
-import ./sitting { card, choose, is_inside, on_phone, resume, robins }
+import ./game_helpers { saved_game, thirteen_picks }
+import ./page_helpers { card, choose, is_inside, on_phone, resume }
 
 with test_tabs
 
-fn full() -> Record {
-  robins(3, [
-    "Rufus to Flo", "Rex to Flo", "Anika to Robin", "Kenji to Flo", "June to Flo", "Tomas to Leo",
-    "Vik to Flo with Kenji", "Elena to Kenji", "Maeve to Flo", "Hazel to Maeve", "Mina to Kenji",
-    "Nadia to Kenji", "Noor to Hazel",
-  ])
-}
-
 fn with_rex_going() -> BrowserTab {
   tab = open_tab("/")
-  resume(tab, full())
+  resume(tab, saved_game(3, thirteen_picks))
   tab.click(card("Yusuf"))
   choose(tab, ["Rex"])
   tab
@@ -52,7 +44,7 @@ test "agreeing ends the game, and whoever was chosen to go is in the photograph"
 
 test "on a phone, a second tap on the same point doesn't agree" {
   set_time_limit(120s)
-  tab = on_phone(390, 800, full())
+  tab = on_phone(390, 800, saved_game(3, thirteen_picks))
   button = tab.bounding_box("Take the photo")
   tab.tap("Take the photo")
   wait(each(500ms, 1s))
@@ -68,7 +60,7 @@ test "on a phone, a second tap on the same point doesn't agree" {
 
 test "the question is clear of the button, on any screen and however far the page is scrolled" {
   set_time_limit(120s)
-  tab = on_phone(390, 800, full())
+  tab = on_phone(390, 800, saved_game(3, thirteen_picks))
   tab.click(card("Yusuf"))
   if each(true, false) { choose(tab, ["Rex"]) }
   for (width, height) in [
@@ -91,7 +83,7 @@ test "the question is clear of the button, on any screen and however far the pag
 
 test "on a phone, the button shares one row with the other three" {
   set_time_limit(120s)
-  tab = on_phone(390, 800, full())
+  tab = on_phone(390, 800, saved_game(3, thirteen_picks))
   tab.click(card("Yusuf"))
   choose(tab, ["Rex"])
   tops = tab.bounding_boxes(css(".prompt button")).map(it => it.y)

@@ -1,15 +1,10 @@
-// Making room on the page. In deal 3, Ada ends up with a full portrait, every goal met and 53
+// Making room on the page. In deal 3, Robin ends up with a full portrait, every goal met and 53
 // points.
 import test_tabs { BrowserTab, css, open_tab }
-import ./sitting { card, choose, filled, pack, person, play, prompt, resume, start }
+import ./game_helpers { filled, saved_game, thirteen_picks }
+import ./page_helpers { card, choose, pack, person, prompt, resume, start }
 
 with test_tabs
-
-fn full() -> BrowserTab {
-  tab = start()
-  play(tab, 13)
-  tab
-}
 
 fn offered(tab: BrowserTab) -> Text {
   (names, gains) = (tab.texts(css(".open .name")), tab.texts(css(".gain")))
@@ -18,7 +13,7 @@ fn offered(tab: BrowserTab) -> Text {
 
 test "a card that lacks a seat asks who goes, then where it's attached, and only then is played" {
   set_time_limit(120s)
-  tab = full()
+  tab = start(thirteen_picks)
   saved = tab.stored(:local, "game")
   expect tab.texts(css("#hand .worth")) == ["up to 0", "up to −2", "up to +2"]
   tab.click(card("Yusuf"))
@@ -42,7 +37,7 @@ test "a card that lacks a seat asks who goes, then where it's attached, and only
 
 test "a reload changes nothing, and Take back restores whoever went" {
   set_time_limit(120s)
-  tab = full()
+  tab = start(thirteen_picks)
   shown = css(".person, #hand, .standing")
   before = tab.texts(shown)
   tab.click(card("Yusuf"))
@@ -56,7 +51,7 @@ test "a reload changes nothing, and Take back restores whoever went" {
 
 test "the page says beforehand that a goal would be lost, and then it is" {
   set_time_limit(120s)
-  tab = full()
+  tab = start(thirteen_picks)
   tab.click(card("Yusuf"))
   expect tab.texts(css(".at-stake"))
     == ["Spoiled Rotten would be lost if you choose Rufus, June or Tomas."]
@@ -72,7 +67,7 @@ test "the page says beforehand that a goal would be lost, and then it is" {
 
 test "there are several ways to back out, and a discard sends nobody home" {
   set_time_limit(120s)
-  tab = full()
+  tab = start(thirteen_picks)
   before = tab.screen()
   tab.click(card("Yusuf"))
   choose(tab, ["Rex"])
@@ -92,7 +87,7 @@ test "there are several ways to back out, and a discard sends nobody home" {
 
 test "someone who was chosen to go stays, if another tab plays first" {
   set_time_limit(120s)
-  first = full()
+  first = start(thirteen_picks)
   second = open_tab("/")
   second.click(card("Yusuf"))
   choose(second, ["Noor"])
@@ -134,7 +129,7 @@ test "twins need two to go, and the second can be kept without starting over" {
 
 test "the question about marriages names those who stay, with each net change" {
   set_time_limit(120s)
-  tab = full()
+  tab = start(thirteen_picks)
   tab.click(card("Yusuf"))
   choose(tab, ["Elena", "Flo"])
   expect tab.texts(css(".couple span")) == ["Your brother (−3)", "Your half brother (0)"]
@@ -146,7 +141,7 @@ test "the question about marriages names those who stay, with each net change" {
 
 test "the news and the results name whoever was sent home, apart from those in the photograph" {
   set_time_limit(120s)
-  tab = full()
+  tab = start(thirteen_picks)
   tab.click(card("Yusuf"))
   choose(tab, ["Rex", "Maeve"])
   expect prompt(tab).starts_with("Yusuf joined as first cousin. Rex was sent home to make room.")
@@ -167,6 +162,6 @@ test "How to play explains making room, and says so if this game has the old rul
   expect tab.is_visible("Making room")
     and tab.is_visible("Anyone who is someone else's only link to you.")
   expect not tab.has_text(css("dialog"), "Your game began before this rule")
-  resume(tab, sitting.drafted(3))
+  resume(tab, saved_game(3, edition: :third))
   expect tab.has_text(css("dialog"), "Your game began before this rule")
 }

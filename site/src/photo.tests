@@ -1,15 +1,16 @@
 // These need a real browser, since they measure text.
-import json
 import test_tabs { BrowserTab, css, open_tab }
+import ./game_helpers { saved_game }
+import ./page_helpers { resume }
 import ./record { Record, longest_name }
 
 with test_tabs
 
-// Shows the end of a game that someone of this name sat out.
+// Shows the end of a game that someone of this name sat out. The first edition is quick to replay.
 fn pose_as(tab: BrowserTab, name: Str) {
-  var record = Record { deal: 3, name, sex: :female, style: 0 }
+  var record = Record { ..saved_game(3, edition: :first), name }
   record.sit_out()
-  tab.store(:local, "game", json.encode(record))
+  resume(tab, record)
 }
 
 // You sit between your parents, and each placard has a shadow and a face.

@@ -1,10 +1,10 @@
 import test_tabs { becomes_true }
-import ./sitting { start }
+import ./page_helpers { discard, start }
 
 test "the photograph is saved as a large PNG, named for the family that's shown" with test_tabs {
   set_time_limit(120s)
   tab = start()
-  sitting.discard(tab, 15)
+  discard(tab, 15)
   tab.click("Hana's family")
   tab.click("Save")
   expect becomes_true(20s, () => tab.downloads().size == 1)

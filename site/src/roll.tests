@@ -1,6 +1,7 @@
 import test_tabs { BoundingBox, BrowserTab, css, open_tab }
+import ./game_helpers { saved_game }
+import ./page_helpers { is_inside, resume }
 import ./record { Record }
-import ./sitting { drafted, is_inside, resume }
 
 with test_tabs
 
@@ -8,9 +9,10 @@ fn listed(tab: BrowserTab) -> List<Text> { tab.texts(css(".roll li")) }
 
 // A sister, her husband, his second wife, that wife's second wife, her brother and his wife.
 fn far_in_laws() -> Record {
-  var record = drafted(686587, [
-    ("sister", 0), ("husband", 3), ("second wife", 4), ("second wife", 5), ("brother", 6),
-    ("wife", 7),
+  var record = saved_game(686587, [
+    "discard Idris", "discard Malik", "discard Flo", "discard Saul", "discard Keiko",
+    "Amara to Robin", "discard Lars", "Cyrus to Amara", "discard Nico", "Priya to Cyrus",
+    "Ida to Priya", "Arlo to Ida", "Lena to Arlo",
   ])
   record.sit_out()
   record
@@ -27,7 +29,7 @@ test "the list gives each row that has anyone in it, from left to right" {
     "Arlo, 57, brother-in-law's second wife's brother-in-law",
     "Uma, 49, mother",
     "Amara, 29, sister",
-    "Ada, 27, you",
+    "Robin, 27, you",
     "Cyrus, 49, brother-in-law",
     "Lena, 46, brother-in-law's second wife's brother-in-law's wife",
   ]

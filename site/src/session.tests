@@ -1,11 +1,11 @@
 import test_tabs { css, open_tab }
-import ./sitting { card, finished, pack, person, play, start }
+import ./game_helpers { saved_game, thirteen_picks }
+import ./page_helpers { card, deal_game, discard, pack, person, play, prompt, resume, start }
 
 with test_tabs
 
 test "a reload goes on with the same game" {
-  tab = start()
-  play(tab, 7)
+  tab = start(thirteen_picks[..7])
   before = tab.screen()
   tab.reload()
   expect tab.screen() == before and tab.texts(css("#total")) == ["19 points"]
@@ -15,9 +15,9 @@ test "a second tab follows the first, and drops a card that has been passed on" 
   first = start()
   second = open_tab("/")
   second.click(card("Eli"))
-  play(first, 1)
+  play(first, thirteen_picks[..1])
   expect pack(second) == pack(first) and second.is_disabled("Discard")
-  play(second, 2, from: 1)
+  play(second, thirteen_picks[1..2])
   expect first.texts(css(".person .label")) == ["you", "mother", "father", "grandfather", "brother"]
 }
 
@@ -39,15 +39,13 @@ test "a saved game that breaks the rules isn't shown" {
 test "the game can be played when nothing can be saved" {
   tab = open_tab("/")
   tab.set_storage_full(true)
-  tab.type("Deal number", "3")
-  tab.click("Deal the cards")
-  play(tab, 2)
+  deal_game(tab)
+  play(tab, thirteen_picks[..2])
   expect tab.count(css(".person")) == 5
 }
 
 test "a new game doesn't replace the old one until it's dealt" {
-  tab = start()
-  play(tab, 2)
+  tab = start(thirteen_picks[..2])
   tab.click("New game")
   tab.click("Back to my game")
   expect tab.count(css(".person")) == 5
@@ -57,7 +55,8 @@ test "a new game doesn't replace the old one until it's dealt" {
 }
 
 test "playing again remembers the name, and the same deal brings the same cards" {
-  tab = finished()
+  tab = start(name: "Ada")
+  discard(tab, 15)
   tab.click("Play again")
   expect tab.value("Your name") == "Ada"
   tab.type("Deal number", " 3 ")
@@ -91,29 +90,26 @@ test "the face that's chosen is the one that's played" {
 test "the latest pick can be taken back, and no more than that" {
   tab = start()
   expect tab.is_disabled("Take back")
-  play(tab, 1)
+  play(tab, thirteen_picks[..1])
   before = tab.texts(css(".person, #hand, .standing"))
-  play(tab, 2, from: 1)
+  play(tab, thirteen_picks[1..2])
   tab.click("Take back")
   expect tab.texts(css(".person, #hand, .standing")) == before
   expect tab.is_disabled("Take back")
 }
 
 test "a second tab doesn't give a second take-back" {
-  first = start()
-  play(first, 2)
+  first = start(thirteen_picks[..2])
   second = open_tab("/")
   second.click("Take back")
   expect first.count(css(".person")) == 4 and first.is_disabled("Take back")
 }
 
 test "a full family can go straight to the photograph" {
-  tab = start()
-  play(tab, 12)
+  tab = start(thirteen_picks[..12])
   expect not tab.is_visible("Take the photo")
-  play(tab, 13, from: 12)
-  expect sitting.prompt(tab)
-    == "Noor joined as first cousin. Pick a card, and make room or discard."
+  play(tab, thirteen_picks[12..13])
+  expect prompt(tab) == "Noor joined as first cousin. Pick a card, and make room or discard."
   tab.click("Take the photo")
   tab.click("End the game")
   expect tab.texts(css("#verdict")) == ["You win with 53 points!"]
@@ -121,13 +117,13 @@ test "a full family can go straight to the photograph" {
 
 test "a game begun before room could be made finishes under its old rules" {
   tab = open_tab("/")
-  sitting.resume(tab, sitting.drafted(3))
-  play(tab, 13)
-  expect sitting.prompt(tab) == "Noor joined as first cousin. Every seat is taken."
+  resume(tab, saved_game(3, edition: :third))
+  play(tab, thirteen_picks)
+  expect prompt(tab) == "Noor joined as first cousin. Every seat is taken."
   expect tab.texts(css("#hand .worth")) == ["No place", "No place", "No place"]
   tab.click(css("#hand li:last-child button"))
   tab.press_in(person("Noor"), "enter")
-  expect sitting.prompt(tab) == "There aren't enough seats left."
+  expect prompt(tab) == "There aren't enough seats left."
   tab.click("Take the photo")
   tab.click("End the game")
   expect tab.texts(css("tbody td"))
@@ -142,10 +138,8 @@ test "a double click on Discard neither discards twice nor takes the discard bac
 }
 
 test "a new game has the latest rivals, and one that was saved earlier keeps its own" {
-  tab = open_tab("/")
-  tab.type("Deal number", "4")
-  tab.click("Deal the cards")
-  sitting.discard(tab, 1)
+  tab = start(deal: 4)
+  discard(tab, 1)
   expect tab.texts(css(".rival .news"))[1] == "Noor joined as grandmother."
   tab.reload()
   expect tab.texts(css(".rival .news"))[1] == "Noor joined as grandmother."
@@ -170,8 +164,7 @@ test "when two tabs play at once, the later move doesn't overwrite the earlier" 
 }
 
 test "a question about marriages doesn't come back in another game" {
-  first = start()
-  play(first, 6)
+  first = start(thirteen_picks[..6])
   second = open_tab("/")
   second.click(card("Vik"))
   second.press_in(person("Flo"), "enter")
@@ -179,12 +172,11 @@ test "a question about marriages doesn't come back in another game" {
 
   // The same pack comes round, but this time Flo has married only once.
   first.click("New game")
-  sitting.deal(first)
-  for name in ["Rufus", "Rex", "Anika", "Kenji", "June", "Tomas"] {
-    first.click(card(name))
-    first.click("Discard")
-  }
-
+  deal_game(first)
+  play(first, [
+    "discard Rufus", "discard Rex", "discard Anika", "discard Kenji", "discard June",
+    "discard Tomas",
+  ])
   expect pack(second).has("Vik") and second.count(css("dialog")) == 0
 }
 
@@ -192,16 +184,16 @@ test "a card that's held in one tab is put down once another has changed the fam
   set_time_limit(120s)
   first = start()
   second = open_tab("/")
-  for turn in 1..=7 {
-    play(first, turn, from: turn - 1)
+  for pick in thirteen_picks[..7] {
+    play(first, [pick])
     second.click(css("#hand li:last-child button"))
 
     // Taking a pick back and discarding brings the same pack to another family.
     first.click("Take back")
-    sitting.discard(first, 1)
+    discard(first, 1)
     expect second.screen() == first.screen()
     first.click("Take back")
-    play(first, turn, from: turn - 1)
+    play(first, [pick])
     second.reload()
   }
 }

@@ -1,7 +1,8 @@
 // Whom a tap or a click chooses. These need a real browser.
 import test_tabs { BrowserTab, css, wait }
+import ./game_helpers { filled, saved_game }
+import ./page_helpers { card, is_inside, on_phone, pack, person, prompt }
 import ./record { Record }
-import ./sitting { card, filled, is_inside, on_phone, pack, person, prompt, robins }
 
 with test_tabs
 
@@ -24,7 +25,7 @@ fn tap_face(tab: BrowserTab, name: Str, depth: F64 = 0.5) {
 }
 
 fn umas_two_marriages() -> Record {
-  robins(231, [
+  saved_game(231, [
     "Ruth to Uma", "Elena to Uma", "Emeka to Uma with Ruth", "Cleo to Uma with Ruth",
     "Rosa to Emeka", "Lars to Boris", "Dev to Ruth", "Dot to Uma with Ruth",
     "Saul to Boris with Lars", "Ezra to Robin", "Esme to Elena", "Anika to Boris",
@@ -44,7 +45,7 @@ test "after a long refusal, a tap on you doesn't play the card on your father" {
 
 test "after a long refusal, a tap on you isn't lost" {
   set_time_limit(120s)
-  record = robins(72, [
+  record = saved_game(72, [
     "Theo to Nadia", "Hugo to Nadia with Theo", "Tess to Nadia with Theo", "Ada to Cyrus",
     "Hana to Robin", "Mei to Robin",
   ])
@@ -58,7 +59,7 @@ test "after a long refusal, a tap on you isn't lost" {
 }
 
 fn gretas_two_marriages() -> Record {
-  robins(
+  saved_game(
     73,
     [
       "Luca to Sana", "Cleo to Luca", "Otto to Luca", "Greta to Saul", "Leo to Greta",
@@ -166,7 +167,7 @@ test "a finger that drags chooses nobody, and nor does a tap on nobody after it"
 
 test "a tap on a zoom button chooses nobody, and one in the zoomed tree chooses its person" {
   set_time_limit(120s)
-  tab = on_phone(390, 800, robins(3))
+  tab = on_phone(390, 800, saved_game(3))
   tap_face(tab, "Leo")
   tab.tap(card("Eli"))
   tab.tap("Zoom in")

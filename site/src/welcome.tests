@@ -1,5 +1,7 @@
-import test_tabs { BoundingBox, BrowserTab, css, open_blank_tab, open_tab }
-import ./sitting { card, discard, is_inside, pack, person, prompt }
+import test_tabs { BoundingBox, BrowserTab, css, open_tab }
+import ./page_helpers {
+  card, choose, deal_game, discard, is_inside, on_phone, pack, person, play, prompt, start,
+}
 
 with test_tabs
 
@@ -8,45 +10,27 @@ const age_note = "The deck suits age 27 best."
 const age_refusal =
   "An age is a whole number from 8 to 60. Leave it blank for 27, which the deck suits best."
 
-fn begin_at(tab: BrowserTab, age: Str, deal: Int) {
-  tab.type("Your name", "Ada")
-  tab.type("Your age", age)
-  tab.type("Deal number", "{deal}")
-  tab.click("Deal the cards")
-}
-
-fn start_at(age: Str, deal: Int) -> BrowserTab {
-  tab = open_tab("/")
-  begin_at(tab, age, deal)
-  tab
-}
-
 fn in_tree(tab: BrowserTab) -> List<Text> { tab.texts(css(".person .name")) }
 
 fn goal_counts(tab: BrowserTab) -> List<Text> {
   tab.texts(css(".goals .title, .goals .steps")).chunks(2).map(goal => goal.join(" "))
 }
 
-fn attach(tab: BrowserTab, guest: Str, anchor: Str) {
-  tab.click(card(guest))
-  sitting.choose(tab, [anchor])
-}
-
 const first_pack_of_deal_2: List<Text> = ["Maeve", "Tariq & Eli", "Sami", "Yuki", "Otto", "Malik"]
 
 test "a blank age means 27" {
-  tab = start_at(each("", "  "), 2)
-  expect in_tree(tab) == ["Ada, 27", "Iris, 49", "Walt, 51"] and pack(tab) == first_pack_of_deal_2
+  tab = start(deal: 2, age: each("", "  "))
+  expect in_tree(tab) == ["Robin, 27", "Iris, 49", "Walt, 51"] and pack(tab) == first_pack_of_deal_2
   expect goal_counts(tab)
     == ["Who Is That? 0 of 2", "Not Smiling 0 of 4", "Second Time Lucky 0 of 3"]
 }
 
 test "at 16 you count as a teenager and score nothing, and the deal and the rivals are the same" {
-  tab = start_at("16", 2)
-  expect in_tree(tab) == ["Ada, 16", "Iris, 49", "Walt, 51"] and pack(tab) == first_pack_of_deal_2
+  tab = start(deal: 2, age: "16")
+  expect in_tree(tab) == ["Robin, 16", "Iris, 49", "Walt, 51"] and pack(tab) == first_pack_of_deal_2
   expect goal_counts(tab)
     == ["Who Is That? 0 of 2", "Not Smiling 1 of 4", "Second Time Lucky 0 of 3"]
-  expect tab.texts(css("#total, .counted")) == ["0 points", "Ada"]
+  expect tab.texts(css("#total, .counted")) == ["0 points", "Robin"]
   for rival in ["Greta", "Finn"] {
     tab.click("{rival}'s family")
     expect in_tree(tab)[0] == "{rival}, 27"
@@ -54,42 +38,42 @@ test "at 16 you count as a teenager and score nothing, and the deal and the riva
 }
 
 test "at 9 you count as a child, and a sister of 9 is your twin" {
-  tab = start_at("9", 1)
+  tab = start(deal: 1, age: "9")
   before: List<Text> = ["Seeing Double 0 of 4", "Spoiled Rotten 0 of 3", "The Kids' Table 1 of 5"]
   expect goal_counts(tab) == before
   tab.click(card("Opal"))
   tab.press_in(css(".person[aria-label$=', mother']"), "enter")
   expect goal_counts(tab)
     == ["Seeing Double 2 of 4", "Spoiled Rotten 0 of 3", "The Kids' Table 2 of 5"]
-  expect tab.texts(css("#total, .counted")) == ["1 point", "Ada, Opal", "Ada, Opal"]
+  expect tab.texts(css("#total, .counted")) == ["1 point", "Robin, Opal", "Robin, Opal"]
   tab.click("Take back")
-  expect in_tree(tab)[0] == "Ada, 9" and goal_counts(tab) == before
+  expect in_tree(tab)[0] == "Robin, 9" and goal_counts(tab) == before
 }
 
 test "you're too young to marry at 20" {
-  tab = start_at("20", 4)
-  attach(tab, "Thea", "Ada")
-  expect prompt(tab) == "Ada is under 21, and too young to marry." and in_tree(tab).size == 3
+  tab = start(deal: 4, age: "20")
+  play(tab, ["Thea to Robin"])
+  expect prompt(tab) == "Robin is under 21, and too young to marry." and in_tree(tab).size == 3
 }
 
 test "you can marry at 21" {
-  tab = start_at("21", 4)
+  tab = start(deal: 4, age: "21")
   tab.click(card("Thea"))
-  tab.focus(person("Ada"))
+  tab.focus(person("Robin"))
   expect prompt(tab) == "Thea would be your wife (+1, The Outlaws 1 of 5)."
-  sitting.choose(tab, ["Ada"])
+  choose(tab, ["Robin"])
   expect goal_counts(tab)[2] == "The Outlaws 1 of 5" and tab.texts(css("#total")) == ["1 point"]
 }
 
 test "at 60 you have parents who are old enough" {
-  expect in_tree(start_at("60", 2)) == ["Ada, 60", "Iris, 78", "Walt, 80"]
+  expect in_tree(start(deal: 2, age: "60")) == ["Robin, 60", "Iris, 78", "Walt, 80"]
 }
 
 test "an age that isn't a whole number from 8 to 60 is refused" {
   tab = open_tab("/")
   expect tab.is_visible(age_note) and not tab.is_visible(age_refusal)
   for text in ["7", "61", "12.5", "-9", "ten", "1 2", "99999999999999999999"] {
-    begin_at(tab, text, 2)
+    deal_game(tab, deal: 2, age: text)
     expect tab.is_visible(age_refusal) and tab.attribute("Your age", "aria-invalid") == "true"
     expect tab.stored(:local, "game") is none
   }
@@ -100,7 +84,7 @@ test "an age that isn't a whole number from 8 to 60 is refused" {
 
 test "the youngest age begins a game, and spaces around an age don't matter" {
   (text, age) = each(("8", 8), (" 30 ", 30), ("\u{a0}45\u{3000}", 45))
-  expect in_tree(start_at(text, 2))[0] == "Ada, {age}"
+  expect in_tree(start(deal: 2, age: text))[0] == "Robin, {age}"
 }
 
 // The shapes of someone's hair, body, clothes and face, apart from how they smile.
@@ -142,14 +126,14 @@ test "a child is a child in the photograph, after a reload, and in the next game
   tab = open_tab("/")
   tab.type("Your age", "12")
   chosen = faces_shown(tab)[0]
-  begin_at(tab, "12", 5)
-  attach(tab, "Arlo", "Ada")
+  deal_game(tab, deal: 5, age: "12")
+  play(tab, ["Arlo to Robin"])
   discard(tab, 6)
   tab.reload()
-  expect in_tree(tab)[0] == "Ada, 12"
+  expect in_tree(tab)[0] == "Robin, 12"
   discard(tab, 8)
-  expect tab.texts(css(".placard .name")).has("Ada, 12")
-  expect tab.texts(css(".roll li")).has("Ada, 12, you")
+  expect tab.texts(css(".placard .name")).has("Robin, 12")
+  expect tab.texts(css(".roll li")).has("Robin, 12, you")
 
   // You're in the middle of the front row, with the face that you chose and a child's shoulders.
   in_photo = drawing(tab, "#photo > .seat:nth-last-of-type(3) [filter] > g")
@@ -165,8 +149,12 @@ test "a game that was saved without an age goes on as it was, with you at 27" {
     "\{\"card\":{it.0},\"spot\":\{\"anchor\":{it.1},\"marriage\":{it.2}},\"leaving\":[]}"
   })
 
-  start = `{"deal":3,"name":"Ada","sex":"female","style":3836808,"moves":[`
-  tab.store(:local, "game", start + moves.join(",") + `],"can_take_back":true,"edition":"fourth"}`)
+  opening = `{"deal":3,"name":"Ada","sex":"female","style":3836808,"moves":[`
+  tab.store(
+    :local,
+    "game",
+    opening + moves.join(",") + `],"can_take_back":true,"edition":"fourth"}`,
+  )
   tab.reload()
   expect in_tree(tab) == [
     "Ada, 27", "Flo, 49", "Leo, 51", "Rufus, 79", "Rex, 14", "Anika, 17", "Kenji, 40", "June, 76",
@@ -189,13 +177,10 @@ fn fits_phone(tab: BrowserTab) -> Bool {
 
 test "the first screen fits 390 by 800, even with a game to go back to and both numbers wrong" {
   set_time_limit(120s)
-  tab = open_blank_tab()
-  if each(true, false) { tab.add_touch_screen() }
-  tab.resize(390, 800)
-  tab.visit("/")
+  tab = on_phone(390, 800, has_touch: each(true, false), has_motion: true)
   expect fits_phone(tab)
-  begin_at(tab, "9", 1)
+  deal_game(tab, deal: 1, age: "9")
   tab.click("New game")
-  begin_at(tab, "ten", 0)
+  deal_game(tab, deal: 0, age: "ten")
   expect tab.count(css(".danger")) == 2 and fits_phone(tab)
 }
