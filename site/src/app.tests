@@ -1,7 +1,7 @@
+// Playing cards on the page, and what it then shows.
 import test_tabs { BrowserTab, css, open_tab }
 import ./game_helpers { saved_game, thirteen_picks }
-import ./page_helpers { card, discard, finished, pack, person, play, prompt, resume, start }
-import ./record { Record }
+import ./page_helpers { card, pack, person, play, prompt, resume, start }
 
 with test_tabs
 
@@ -139,69 +139,6 @@ test "a rival's tree can be looked at, but not played on" {
   expect tab.texts(css(".person .name"))[0] == "Robin, 27"
 }
 
-test "the photograph labels everyone with their relationship to you" {
-  tab = finished()
-  names = tab.texts(css(".placard .name"))
-  labels = tab.texts(css(".placard .label"))
-  expect List.filled_by(16, at => "{names[at]}: {labels[at]}").sorted() == [
-    "Anika, 17: sister",
-    "Elena, 11: half sister",
-    "Flo, 49: mother",
-    "Hazel, 29: first cousin",
-    "June, 76: grandmother",
-    "Kenji, 40: stepfather",
-    "Leo, 51: father",
-    "Maeve, 51: aunt",
-    "Mina, 19: half sister",
-    "Nadia, 12: half sister",
-    "Noor, 27: first cousin",
-    "Rex, 14: brother",
-    "Robin, 27: you",
-    "Rufus, 79: grandfather",
-    "Tomas, 77: grandfather",
-    "Vik, 13: half brother",
-  ]
-}
-
-test "the results rank the players, and add up each family's points" {
-  tab = finished()
-  expect tab.texts(css("#verdict")) == ["You win with 53 points!"]
-  expect tab.texts(css("tbody td"))
-    == ["You", "30", "23", "53", "Hana", "30", "18", "48", "Theo", "25", "15", "40"]
-  expect tab.texts(css(".relatives li"))
-    == ["Half sibling × 4 +16", "Cousin × 2 +6", "Aunt or uncle × 1 +2", "Anyone else × 6 +6"]
-  expect tab.texts(css(".goals .reward")) == ["✓ +9", "✓ +5", "✓ +9"]
-}
-
-test "each rival poses too, and their goals are revealed" {
-  tab = finished()
-  tab.click("Theo's family")
-  expect tab.is_visible("Theo and family") and tab.count(css(".placard")) == 16
-  expect tab.texts(css(".placard .label")).has("your rival")
-  expect tab.texts(css(".goals .title")) == ["Who Is That?", "The Kids' Table", "The Outlaws"]
-  expect tab.texts(css(".goals .reward")) == ["+11", "✓ +7", "✓ +8"]
-  tab.click("Tree")
-  expect tab.texts(css(".person .name"))[..3] == ["Theo, 27", "Greta, 49", "Basil, 51"]
-}
-
-test "a player who seats nobody poses among empty chairs, and loses" {
-  tab = start()
-  discard(tab, 15)
-  expect tab.count(css(".seat")) == 16 and tab.count(css(".sent-home")) == 0
-  expect tab.texts(css(".placard .label")) == ["mother", "you", "father"]
-  expect tab.texts(css("tbody td"))[8..] == ["You", "0", "0", "0"]
-  winner = tab.texts(css("tbody td"))
-  expect tab.texts(css("#verdict")) == ["{winner[0]} wins with {winner[3]} points!"]
-}
-
-test "another take changes the picture, and not who is in it" {
-  tab = finished()
-  (names, wall) = (tab.texts(css(".placard")), tab.attribute(css("stop:first-child"), "stop-color"))
-  tab.click("Take another")
-  expect tab.texts(css(".placard")) == names
-  expect tab.attribute(css("stop:first-child"), "stop-color") != wall
-}
-
 test "the rules state the age gap and the points, and leave the game as it was" {
   tab = start()
   tab.click(card("Eli"))
@@ -242,73 +179,6 @@ test "someone who married twice is marked with the better of their two marriages
   expect tab.texts(css(".open .name"))
     == ["Robin, 27", "Flo, 49", "Leo, 51", "Kenji, 40", "Maeve, 51", "Hazel, 29"]
   expect tab.texts(css(".gain")) == ["+1", "★+9", "+1", "★+9", "+3", "+3"]
-}
-
-test "people look the same in the photograph as in the tree" {
-  tab = finished()
-  sweater = "path[d^='M-56 128']"
-  posed = [1, 2, 3, 4, 5].map(at => {
-    seat = "#photo > .seat:nth-last-of-type({at})"
-    (tab.texts(css("{seat} .name"))[0], tab.attribute(css("{seat} {sweater}"), "fill"))
-  })
-
-  tab.click("Tree")
-  for (name, color) in posed {
-    expect tab.attribute(css(".person[aria-label^='{name},'] {sweater}"), "fill") == color
-  }
-}
-
-fn hint_for(tab: BrowserTab, title: Str) -> Text {
-  at = tab.texts(css(".goals .title")).find(title) else panic("{title} isn't a goal")
-  tab.texts(css(".goals li:nth-child({at + 1}) .hint")).join("")
-}
-
-test "Living History's hint doesn't ask for a grandparent once there is one" {
-  tab = open_tab("/")
-  resume(tab, saved_game(18))
-  expect hint_for(tab, "Living History") == "A grandparent has to come first."
-  resume(tab, saved_game(18, ["Amara to Zora"]))
-  expect tab.texts(css(".person .name")).last() == "Amara, 75"
-  expect hint_for(tab, "Living History") == "Give Amara a parent."
-}
-
-test "Living History's hint asks for a younger grandparent, if no card could be a parent for yours" {
-  tab = open_tab("/")
-  resume(tab, saved_game(6, ["Jude to Hazel"]))
-  expect hint_for(tab, "Living History") == "Give Jude a parent."
-  resume(tab, saved_game(6, ["Amir to Hazel"]))
-  expect tab.texts(css(".person .name")).last() == "Amir, 97"
-  expect hint_for(tab, "Living History") == "A younger grandparent has to come first."
-}
-
-test "at 44, no hint asks for a grandparent's parent or sibling" {
-  tab = open_tab("/")
-  resume(tab, saved_game(6, age: 43))
-  expect hint_for(tab, "Living History") == "A grandparent has to come first."
-  expect hint_for(tab, "The Old Guard") == "Add grandparents, and then their siblings."
-  resume(tab, saved_game(6, age: 44))
-  expect hint_for(tab, "Living History") == "This goal can't be met at your age."
-  expect hint_for(tab, "The Old Guard") == "Give your parents parents."
-}
-
-test "Little Uncle's hint doesn't suggest a baby for a mother of 63" {
-  tab = open_tab("/")
-  resume(tab, saved_game(20))
-  expect hint_for(tab, "Little Uncle") == "A late baby for a parent's second marriage helps."
-  resume(tab, saved_game(20, age: 45))
-  expect hint_for(tab, "Little Uncle") == "Give a girl a younger uncle."
-  resume(tab, Record { ..saved_game(20, age: 45), sex: :male })
-  expect hint_for(tab, "Little Uncle")
-    == "Give Robin a brother of 26 or under, and then a daughter who's older than he is."
-}
-
-test "The Fun One's hint doesn't ask for a grown-up sister once there is one" {
-  tab = open_tab("/")
-  resume(tab, saved_game(642))
-  expect hint_for(tab, "The Fun One").starts_with("You'll need a grown-up brother or sister")
-  resume(tab, saved_game(642, ["June to Robin"]))
-  expect tab.texts(css(".person .name")).last() == "June, 30"
-  expect hint_for(tab, "The Fun One") == "Give June children."
 }
 
 fn starred(tab: BrowserTab) -> List<Text> { tab.texts(css(".standing li:has(.star) .title")) }

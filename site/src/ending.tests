@@ -1,7 +1,7 @@
 // Ending the game early. In deal 3, Robin's portrait is full on 53 points, with two picks left.
 import test_tabs { BrowserTab, css, open_tab, wait }
 import ./game_helpers { saved_game, thirteen_picks }
-import ./page_helpers { card, choose, is_inside, on_phone, resume }
+import ./page_helpers { card, choose, is_inside, on_phone, play, prompt, resume, start }
 
 with test_tabs
 
@@ -128,4 +128,14 @@ test "How to play says what the button does" {
   tab = open_tab("/")
   tab.click("How to play")
   expect tab.has_text(css("dialog"), "“Take the photo” ends the game. That gives up the picks")
+}
+
+test "a full family can go straight to the photograph" {
+  tab = start(thirteen_picks[..12])
+  expect not tab.is_visible("Take the photo")
+  play(tab, thirteen_picks[12..13])
+  expect prompt(tab) == "Noor joined as first cousin. Pick a card, and make room or discard."
+  tab.click("Take the photo")
+  tab.click("End the game")
+  expect tab.texts(css("#verdict")) == ["You win with 53 points!"]
 }

@@ -1,11 +1,15 @@
 import random
+import test_tabs { BrowserTab, css, open_tab }
+import ./cards
 import ./deck { Dealer }
 import ./draft { Game, PlayerAge }
 import ./family { Id }
+import ./game_helpers { saved_game }
 import ./helpers { Growth, grow, join, man, sprawl, trio, woman }
 import ./labels { labels }
+import ./page_helpers { resume }
+import ./record { Record }
 import ./scoring { score }
-import ./cards
 
 test "a hint moves on once its first step is taken, and names those who can take the next" {
   var tree = trio()
@@ -116,4 +120,60 @@ test "nor does one at any other age, as a family grows" (seed: u32, age: PlayerA
     tree = options[rng.below(options.size)].grown
     expect needless_hints(tree) == []
   }
+}
+
+// The rest read the hints off the page. dead_ends.tests follows their steps with real cards.
+
+fn hint_for(tab: BrowserTab, title: Str) -> Text {
+  at = tab.texts(css(".goals .title")).find(title) else panic("{title} isn't a goal")
+  tab.texts(css(".goals li:nth-child({at + 1}) .hint")).join("")
+}
+
+test "Living History's hint doesn't ask for a grandparent once there is one" with test_tabs {
+  tab = open_tab("/")
+  resume(tab, saved_game(18))
+  expect hint_for(tab, "Living History") == "A grandparent has to come first."
+  resume(tab, saved_game(18, ["Amara to Zora"]))
+  expect tab.texts(css(".person .name")).last() == "Amara, 75"
+  expect hint_for(tab, "Living History") == "Give Amara a parent."
+}
+
+test "Living History's hint asks for a younger grandparent, if no card could be a parent for yours"
+    with test_tabs {
+  tab = open_tab("/")
+  resume(tab, saved_game(6, ["Jude to Hazel"]))
+  expect hint_for(tab, "Living History") == "Give Jude a parent."
+  resume(tab, saved_game(6, ["Amir to Hazel"]))
+  expect tab.texts(css(".person .name")).last() == "Amir, 97"
+  expect hint_for(tab, "Living History") == "A younger grandparent has to come first."
+}
+
+test "at 44, no hint asks for a grandparent's parent or sibling" with test_tabs {
+  tab = open_tab("/")
+  resume(tab, saved_game(6, age: 43))
+  expect hint_for(tab, "Living History") == "A grandparent has to come first."
+  expect hint_for(tab, "The Old Guard") == "Add grandparents, and then their siblings."
+  resume(tab, saved_game(6, age: 44))
+  expect hint_for(tab, "Living History") == "This goal can't be met at your age."
+  expect hint_for(tab, "The Old Guard") == "Give your parents parents."
+}
+
+test "Little Uncle's hint doesn't suggest a baby for a mother of 63" with test_tabs {
+  tab = open_tab("/")
+  resume(tab, saved_game(20))
+  expect hint_for(tab, "Little Uncle") == "A late baby for a parent's second marriage helps."
+  resume(tab, saved_game(20, age: 45))
+  expect hint_for(tab, "Little Uncle") == "Give a girl a younger uncle."
+  resume(tab, Record { ..saved_game(20, age: 45), sex: :male })
+  expect hint_for(tab, "Little Uncle")
+    == "Give Robin a brother of 26 or under, and then a daughter who's older than he is."
+}
+
+test "The Fun One's hint doesn't ask for a grown-up sister once there is one" with test_tabs {
+  tab = open_tab("/")
+  resume(tab, saved_game(642))
+  expect hint_for(tab, "The Fun One").starts_with("You'll need a grown-up brother or sister")
+  resume(tab, saved_game(642, ["June to Robin"]))
+  expect tab.texts(css(".person .name")).last() == "June, 30"
+  expect hint_for(tab, "The Fun One") == "Give June children."
 }

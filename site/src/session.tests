@@ -1,3 +1,4 @@
+// The saved game: reloading, taking a pick back, old editions, and two tabs at once.
 import test_tabs { css, open_tab }
 import ./game_helpers { saved_game, thirteen_picks }
 import ./page_helpers { card, deal_game, discard, pack, person, play, prompt, resume, start }
@@ -44,49 +45,6 @@ test "the game can be played when nothing can be saved" {
   expect tab.count(css(".person")) == 5
 }
 
-test "a new game doesn't replace the old one until it's dealt" {
-  tab = start(thirteen_picks[..2])
-  tab.click("New game")
-  tab.click("Back to my game")
-  expect tab.count(css(".person")) == 5
-  tab.click("New game")
-  tab.click("Deal the cards")
-  expect tab.count(css(".person")) == 3 and tab.texts(css("#deal")) != ["Deal 3"]
-}
-
-test "playing again remembers the name, and the same deal brings the same cards" {
-  tab = start(name: "Ada")
-  discard(tab, 15)
-  tab.click("Play again")
-  expect tab.value("Your name") == "Ada"
-  tab.type("Deal number", " 3 ")
-  tab.click("Deal the cards")
-  expect pack(tab) == ["Thea", "Kenji", "Jonas", "Rufus", "Eli", "Pablo"]
-  expect tab.texts(css("#deal, #total")) == ["Deal 3", "0 points"]
-}
-
-test "a blank name gets a stand-in, and a deal that isn't a number is refused" {
-  tab = open_tab("/")
-  for text in ["three", "0", "1000000"] {
-    tab.type("Deal number", text)
-    tab.click("Deal the cards")
-    expect tab.is_visible("A deal is a number from 1 to 999999. Leave it blank for any deal.")
-  }
-
-  tab.type("Deal number", "")
-  tab.type("Your name", "  ")
-  tab.click("Deal the cards")
-  expect tab.texts(css(".founder .name")) == ["Robin, 27"]
-}
-
-test "the face that's chosen is the one that's played" {
-  tab = open_tab("/")
-  tab.click(css(".face:nth-child(5)"))
-  skin = tab.attribute(css(".face:nth-child(5) ellipse[cx='30']"), "fill")
-  tab.click("Deal the cards")
-  expect skin == "#9c623b" and tab.attribute(css(".founder ellipse[cx='30']"), "fill") == skin
-}
-
 test "the latest pick can be taken back, and no more than that" {
   tab = start()
   expect tab.is_disabled("Take back")
@@ -103,16 +61,6 @@ test "a second tab doesn't give a second take-back" {
   second = open_tab("/")
   second.click("Take back")
   expect first.count(css(".person")) == 4 and first.is_disabled("Take back")
-}
-
-test "a full family can go straight to the photograph" {
-  tab = start(thirteen_picks[..12])
-  expect not tab.is_visible("Take the photo")
-  play(tab, thirteen_picks[12..13])
-  expect prompt(tab) == "Noor joined as first cousin. Pick a card, and make room or discard."
-  tab.click("Take the photo")
-  tab.click("End the game")
-  expect tab.texts(css("#verdict")) == ["You win with 53 points!"]
 }
 
 test "a game begun before room could be made finishes under its old rules" {

@@ -1,4 +1,6 @@
+// The first screen, and the game that its name, age, face and deal begin.
 import test_tabs { BoundingBox, BrowserTab, css, open_tab }
+import ./game_helpers { thirteen_picks }
 import ./page_helpers {
   card, choose, deal_game, discard, is_inside, on_phone, pack, person, play, prompt, start,
 }
@@ -183,4 +185,47 @@ test "the first screen fits 390 by 800, even with a game to go back to and both 
   tab.click("New game")
   deal_game(tab, deal: 0, age: "ten")
   expect tab.count(css(".danger")) == 2 and fits_phone(tab)
+}
+
+test "a new game doesn't replace the old one until it's dealt" {
+  tab = start(thirteen_picks[..2])
+  tab.click("New game")
+  tab.click("Back to my game")
+  expect tab.count(css(".person")) == 5
+  tab.click("New game")
+  tab.click("Deal the cards")
+  expect tab.count(css(".person")) == 3 and tab.texts(css("#deal")) != ["Deal 3"]
+}
+
+test "playing again remembers the name, and the same deal brings the same cards" {
+  tab = start(name: "Ada")
+  discard(tab, 15)
+  tab.click("Play again")
+  expect tab.value("Your name") == "Ada"
+  tab.type("Deal number", " 3 ")
+  tab.click("Deal the cards")
+  expect pack(tab) == ["Thea", "Kenji", "Jonas", "Rufus", "Eli", "Pablo"]
+  expect tab.texts(css("#deal, #total")) == ["Deal 3", "0 points"]
+}
+
+test "a blank name gets a stand-in, and a deal that isn't a number is refused" {
+  tab = open_tab("/")
+  for text in ["three", "0", "1000000"] {
+    tab.type("Deal number", text)
+    tab.click("Deal the cards")
+    expect tab.is_visible("A deal is a number from 1 to 999999. Leave it blank for any deal.")
+  }
+
+  tab.type("Deal number", "")
+  tab.type("Your name", "  ")
+  tab.click("Deal the cards")
+  expect tab.texts(css(".founder .name")) == ["Robin, 27"]
+}
+
+test "the face that's chosen is the one that's played" {
+  tab = open_tab("/")
+  tab.click(css(".face:nth-child(5)"))
+  skin = tab.attribute(css(".face:nth-child(5) ellipse[cx='30']"), "fill")
+  tab.click("Deal the cards")
+  expect skin == "#9c623b" and tab.attribute(css(".founder ellipse[cx='30']"), "fill") == skin
 }

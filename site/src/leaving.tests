@@ -1,5 +1,4 @@
 // Who can be sent home, and what that leaves.
-import ./family { Family, Id, you }
 import ./helpers { Growth, full_house, id_of, join, man, sent_home, small_or_full, woman }
 import ./kinship { routes_from }
 import ./labels { labels }
@@ -95,11 +94,11 @@ test "however many go, the rest keep their routes to each other and their order 
     gone = free[Int(choice) % free.size]
     rest = tree.without(gone)
     for from in 0..rest.people.size {
-      was_from = family.id_before(from, gone)
+      was_from = id_before(from, gone)
       before = routes_from(tree, was_from)
       for to, route in routes_from(rest, from) {
         expect route.map(hop => (hop.step, rest.people[hop.to]))
-          == before[family.id_before(to, gone)].map(hop => (hop.step, tree.people[hop.to]))
+          == before[id_before(to, gone)].map(hop => (hop.step, tree.people[hop.to]))
       }
 
       expect rest.partners_of(from).map(id => rest.people[id])
