@@ -1,7 +1,7 @@
 // Ending the game early. In deal 3, Robin's portrait is full on 53 points, with two picks left.
 import test_tabs { BrowserTab, css, open_tab, wait }
 import ./game_helpers { saved_game, thirteen_picks }
-import ./page_helpers { card, choose, is_inside, on_phone, play, prompt, resume, start }
+import ./page_helpers { card, choose, is_inside, on_phone, pack, play, prompt, resume, start }
 
 with test_tabs
 
@@ -138,4 +138,24 @@ test "a full family can go straight to the photograph" {
   tab.click("Take the photo")
   tab.click("End the game")
   expect tab.texts(css("#verdict")) == ["You win with 53 points!"]
+}
+
+test "a reload drops the question and the pick that's under way, and gives up nothing" {
+  set_time_limit(120s)
+  tab = with_rex_going()
+  tab.click("Take the photo")
+  expect question(tab).size == 1
+  tab.reload()
+  expect tab.count(css("dialog, .going")) == 0 and pack(tab) == ["Boris", "Cyrus", "Yusuf"]
+  expect tab.texts(css("#turn, #total"))
+    == ["Round 3 of 3 · Pick 4 of 5 · Passing to Hana", "53 points"]
+}
+
+test "taking back the pick that filled the portrait takes the button away" {
+  set_time_limit(120s)
+  tab = start(thirteen_picks)
+  expect tab.is_visible("Take the photo")
+  tab.click("Take back")
+  expect tab.texts(css("#total, #seats")) == ["50 points", "1 seat left"]
+  expect not tab.is_visible("Take the photo") and pack(tab) == ["Gus", "Noor", "Alma", "Lars"]
 }

@@ -177,3 +177,14 @@ test "The Fun One's hint doesn't ask for a grown-up sister once there is one" wi
   expect tab.texts(css(".person .name")).last() == "June, 30"
   expect hint_for(tab, "The Fun One") == "Give June children."
 }
+
+test "Little Uncle's hint stops suggesting a late baby when you're 34" with test_tabs {
+  tab = open_tab("/")
+  resume(tab, saved_game(20, age: 33))
+  expect hint_for(tab, "Little Uncle") == "A late baby for a parent's second marriage helps."
+  resume(tab, saved_game(20, age: 34))
+  expect hint_for(tab, "Little Uncle") == "Give a girl a younger uncle."
+  resume(tab, Record { ..saved_game(20, age: 34), sex: :male })
+  expect hint_for(tab, "Little Uncle")
+    == "Give Robin a brother of 15 or under, and then a daughter who's older than he is."
+}

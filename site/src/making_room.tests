@@ -165,3 +165,31 @@ test "How to play explains making room, and says so if this game has the old rul
   resume(tab, saved_game(3, edition: :third))
   expect tab.has_text(css("dialog"), "Your game began before this rule")
 }
+
+test "looking at a rival's family puts the card down, and keeps whoever was going" {
+  set_time_limit(120s)
+  tab = start(thirteen_picks)
+  tab.click(card("Yusuf"))
+  choose(tab, ["Rex"])
+  expect tab.count(css("#hand [aria-pressed=true], .going")) == 2
+  for family in ["Hana's family", "Your family"] { tab.click(family) }
+  expect tab.count(css("#hand [aria-pressed=true], .going")) == 0
+  expect tab.texts(css("#total")) == ["53 points"]
+}
+
+test "a lost goal can be met again" {
+  set_time_limit(120s)
+  tab = start(thirteen_picks)
+  tab.click(card("Yusuf"))
+  choose(tab, ["Tomas", "Maeve"])
+  expect tab.texts(css("#total")) == ["46 points"]
+  expect tab.texts(css("#hand [aria-label^='Ravi,'] .worth")) == ["★ up to +9"]
+  tab.click(card("Ravi"))
+  choose(tab, ["Rex", "Leo"])
+  expect tab.texts(css("#verdict")) == ["You win with 55 points!"]
+  expect tab.texts(css(".goals .reward")) == ["✓ +9", "✓ +5", "✓ +9"]
+  expect tab.texts(css("tbody td:first-child, tbody td:last-child"))
+    == ["You", "55", "Hana", "48", "Theo", "40"]
+  expect tab.texts(css(".roll li")).has("Ravi, 71, grandfather")
+  expect tab.texts(css(".sent-home li")) == ["Tomas, 77", "Rex, 14"]
+}

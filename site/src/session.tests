@@ -145,3 +145,27 @@ test "a card that's held in one tab is put down once another has changed the fam
     second.reload()
   }
 }
+
+test "a round's last pick can be taken back, and the next round's pack is then the same" {
+  tab = start(thirteen_picks[..5])
+  next_pack = pack(tab)
+  expect next_pack == ["Lena", "Iris", "Nell", "Ivan", "Maeve", "Tomas"]
+  expect tab.texts(css("#turn, #total"))
+    == ["Round 2 of 3 · Pick 1 of 5 · Passing to Theo", "5 points"]
+  tab.click("Take back")
+  expect tab.texts(css("#turn, #total"))
+    == ["Round 1 of 3 · Pick 5 of 5 · The other card is thrown away", "4 points"]
+  expect pack(tab) == ["June", "Opal"]
+  play(tab, ["June to Flo"])
+  expect pack(tab) == next_pack
+}
+
+test "a card is back in hand when another tab takes back whoever was being pointed at" {
+  first = start()
+  second = open_tab("/")
+  second.click(card("Eli"))
+  play(first, ["Rufus to Flo"])
+  second.hover(person("Rufus"))
+  first.click("Take back")
+  expect prompt(second) == "Whose brother is Eli? Choose someone with a green ring."
+}

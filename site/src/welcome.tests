@@ -229,3 +229,25 @@ test "the face that's chosen is the one that's played" {
   tab.click("Deal the cards")
   expect skin == "#9c623b" and tab.attribute(css(".founder ellipse[cx='30']"), "fill") == skin
 }
+
+test "whoever would have had your name is Sasha, whether a parent, a card or a rival" {
+  tab = start(name: "Flo")
+  expect in_tree(tab) == ["Flo, 27", "Sasha, 49", "Leo, 51"]
+  tab.click("New game")
+  deal_game(tab, name: "Eli")
+  expect pack(tab) == ["Thea", "Kenji", "Jonas", "Rufus", "Sasha", "Pablo"]
+  tab.click("New game")
+  deal_game(tab, name: "Hana")
+  expect tab.texts(css("[role=tab]")) == ["Your family", "Sasha's family", "Theo's family"]
+}
+
+test "your father counts toward The Old Guard at 46, and both parents at 47, for no points" {
+  tab = start(deal: 6, age: "46")
+  expect in_tree(tab) == ["Robin, 46", "Hazel, 64", "Yusuf, 66"]
+  expect goal_counts(tab).has("The Old Guard 1 of 4")
+  expect tab.texts(css("#total, .counted")) == ["0 points", "Yusuf"]
+  tab.click("New game")
+  deal_game(tab, deal: 6, age: "47")
+  expect goal_counts(tab).has("The Old Guard 2 of 4")
+  expect tab.texts(css("#total, .counted")) == ["0 points", "Hazel, Yusuf"]
+}
