@@ -1,19 +1,19 @@
 // The draft: the tree, the pack, the line between them that says what to do, and the column beside.
 import widgets/dialog
 import widgets/tabs
-import ./session
-import ./advice { Offer, last_pick_news }
 import ./cards { Card, Move, Spot }
 import ./chart { Chart }
 import ./draft { Game, human, turns }
 import ./ending { TakePhoto }
-import ./family { Family, Id }
+import ./family { Id }
 import ./goals { Goal }
 import ./hand { Hand }
 import ./lens { Lens }
 import ./plan { Mark, Plan }
 import ./record { Record }
+import ./session
 import ./standing { GoalStrip, Standing }
+import ./wording { family_title, invitation, outlook, own_label, question, summary }
 
 pub view Board(game: Game) {
   var shown: Int = human
@@ -39,8 +39,8 @@ pub view Board(game: Game) {
   live pick = @held.map(card => Plan(@player, card, game.edition, @leaving))
   live starred = @pick?.starred else List<Goal>()
   live asks_who_goes = @pick?.needs_room() else false
-  live warnings = @pick?.warnings() else List<Text>()
-  live possible_prompts = @pick?.prompts() else List<Text>()
+  live warnings = @pick.map(wording.warnings) else List<Text>()
+  live possible_prompts = @pick.map(prompts) else List<Text>()
 
   fn hold(card: Card?) {
     @picked = if card == @held { none } else { card }
@@ -127,7 +127,7 @@ pub view Board(game: Game) {
         </Lens>
       </tabs.Panel>
       <div aria-live="polite">
-        if @pick?.step() is some(step) {
+        if @pick is some(current) and wording.step(current) is some(step) {
           <div class="notice" class.warns={not @warnings.is_empty()}>
             <strong class="step" class.who-goes={@asks_who_goes}>{step}</strong>
             if not @warnings.is_empty() { <p class="at-stake">{@warnings.join(" ")}</p> }
@@ -155,9 +155,8 @@ pub view Board(game: Game) {
     <div class="aims"><GoalStrip goals={@player.score().goals} starred={@starred}/></div>
     if @pick is some(current) and @twice_married is some(id) {
       <WhichMarriage
-        tree={current.room.rest}
-        card={current.card}
-        options={current.through(id)}
+        plan={current}
+        anchor={id}
         on.answer={if value is none { @twice_married = none } else { play(value) }}
       />
     }
@@ -165,44 +164,31 @@ pub view Board(game: Game) {
   <Standing game={game} starred={@starred}/>
 }
 
-pub fn family_title(game: Game, at: Int) -> Text {
-  if at == human { "Your family" } else { "{game.players[at].name()}'s family" }
-}
-
-pub fn own_label(at: Int) -> Str {
-  if at == human { "you" } else { "your rival" }
-}
-
 fn prompt(game: Game, pick: Plan?, pointed: Id?) -> Text {
-  player = game.players[human]
-  current = pick else {
-    news = last_pick_news(player) else return "Pick one card to keep. The rest are passed on."
-    if player.tree.free_seats() > 0 { return "{news} Pick a card from this pack." }
-    if game.edition.can_make_room() { return "{news} Pick a card, and make room or discard." }
-    return "{news} Every seat is taken."
-  }
-
-  if pointed is some(id) and id < player.tree.people.size {
-    current.outlook(id)
-  } else {
-    current.question()
-  }
+  current = pick else return invitation(game)
+  if pointed is some(id) and id < current.people_shown() { outlook(current, id) } else { question(current) }
 }
 
-view WhichMarriage(tree: Family, card: Card, options: [Offer], on.answer: Spot?) {
+// The question, and what would be said of each person.
+fn prompts(plan: Plan) -> List<Text> {
+  [question(plan)] + List.filled_by(plan.people_shown(), shown => outlook(plan, shown))
+}
+
+view WhichMarriage(plan: Plan, anchor: Id, on.answer: Spot?) {
+  tree = plan.room.rest
+
   <dialog.Dialog
     class="stack marriages"
     aria-label="From which marriage?"
     on.close={on.answer(none)}
   >
     <h2>"From which marriage?"</h2>
-    for option in options key option.spot.marriage {
-      anchor = option.spot.anchor
+    for option in plan.through(anchor) key option.spot.marriage {
       partner = tree.partners_of(anchor)[option.spot.marriage]
       couple = "{tree.people[anchor].name} and {tree.people[partner].name}"
       <button class="couple" aria-label={couple} on.click={on.answer(option.spot)}>
         <strong>{couple}</strong>
-        <span>"Your {option.summary(tree, card)}"</span>
+        <span>"Your {summary(plan, option)}"</span>
       </button>
     }
     <button class="ghost" on.click={on.answer(none)}>"Cancel"</button>

@@ -1,11 +1,11 @@
 // Draws a family tree.
-import ./advice { signed }
 import ./bust { Bust }
 import ./family { Family, Household, Id, Person, you }
 import ./labels { labels }
 import ./layout { Branch, Layout, lay_out }
 import ./lettering { in_two_lines, size_to_fit }
 import ./looks { Look, family_looks }
+import ./phrases { signed }
 import ./plan { Mark, Prospect }
 
 const column_width = 60

@@ -1,11 +1,12 @@
 // The pack that the player is picking from.
-import ./advice { names_on, offers }
+import ./advice { offers }
 import ./bust { Cameo }
 import ./cards { Card }
 import ./draft { Player }
 import ./edition { Edition }
 import ./looks { card_look }
 import ./plan { Prospect, prospect }
+import ./wording { names_on }
 
 pub view Hand(player: Player, edition: Edition, held: Card?, on.hold: Card) {
   <ul id="hand" class="hand" aria-label="Your pack" tabindex="-1">
@@ -23,7 +24,7 @@ pub view Hand(player: Player, edition: Edition, held: Card?, on.hold: Card) {
 }
 
 view CardFace(card: Card, worth: Prospect?, is_held: Bool, on.press) {
-  live figure: Text = worth?.figure() else "No place"
+  live figure: Text = worth.map(wording.figure) else "No place"
 
   <button
     class="plain relative role-{card.role.name}"

@@ -1,8 +1,10 @@
 import random
 import ./cards { Card, Role, Spot, attach, placements }
 import ./deck { Dealer }
+import ./draft { Player }
 import ./family { Age, Family, Id, Person, Sex }
 import ./goals { Goal }
+import ./plan { Plan }
 
 pub fn woman(name: Str, age: Age) -> Person { Person { name, sex: :female, age } }
 pub fn man(name: Str, age: Age) -> Person { Person { name, sex: :male, age } }
@@ -22,6 +24,14 @@ pub fn trio() -> Family {
   join(edit tree, woman("Mom", 49), :parent, "Ada")
   join(edit tree, man("Dad", 51), :parent, "Ada")
   tree
+}
+
+// Ada has a stepfather and a grandmother, and wants half siblings and a great-grandparent.
+pub fn blended() -> Player {
+  var tree = trio()
+  join(edit tree, man("Step", 66), :second_spouse, "Mom")
+  join(edit tree, woman("Gran", 70), :parent, "Mom")
+  Player { tree, goals: [:halves, :forebear] }
 }
 
 // Every kind of card that turns up in real decks.
@@ -103,6 +113,18 @@ pub fn sent_home(tree: Family, names: [Str]) -> Family {
   var rest = copy tree
   for name in names { rest = rest.without(id_of(rest, name)) }
   rest
+}
+
+// The plan once these people have been chosen to go, as they would be on the page.
+pub fn holding(card: Card, going: [Str], tree: Family) -> Plan {
+  player = Player { tree, goals: full_house_goals }
+  var plan = Plan(player, card, :fourth, [])
+  for name in going {
+    id = plan.id_of(id_of(tree, name)) else panic("{name} is already going")
+    plan = Plan(player, card, :fourth, plan.room.leaving + [id])
+  }
+
+  plan
 }
 
 // A full portrait, decided by `seed`. Most of `grow`'s families are small, and these reach the

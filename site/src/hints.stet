@@ -1,6 +1,5 @@
 // What the page suggests for a goal that nobody counts toward yet. A hint asks only for steps that
 // some deck's cards could take, at the ages in the tree, and never for someone who's already there.
-import ./advice { one_of }
 import ./deck { could_deal, oldest_dealt }
 import ./family { Family, Id, generation_gap, peer_span, widest_gap, you }
 import ./goals { Goal }
@@ -8,6 +7,7 @@ import ./groundwork {
   Ages, any_age, could_be_little_uncle, could_grow, could_have_child, could_have_little_uncle,
   could_have_parent, could_have_sibling, homes_of_siblings,
 }
+import ./phrases { one_of }
 
 // No card has a child under 1.
 const baby_age = 1

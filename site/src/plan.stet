@@ -1,10 +1,10 @@
 // A pick that's under way: the card is in hand, and some people may have been chosen to go. The
 // page goes on showing them, so a `shown` id is one in the family as it was before the pick.
-import ./advice { Offer, begins_with, names_on, offers, one_of, outlook, signed }
+import ./advice { Offer, begins_with, offers }
 import ./cards { Card, Spot, attach }
 import ./draft { Player }
 import ./edition { Edition }
-import ./family { Id, MustStay, Person }
+import ./family { Id }
 import ./goals { Goal, steps_taken }
 import ./room { Room, can_play, due_to_go, make_room }
 
@@ -50,7 +50,7 @@ pub fn Plan.new(player: Player, card: Card, edition: Edition, chosen: [Id]) -> P
 // Whether the next choice is who goes, and not where the card is attached.
 pub fn Plan.needs_room(self) -> Bool { @room.leaving.size < @due }
 
-fn Plan.people_shown(self) -> Int { @room.rest.people.size + @room.gone.size }
+pub fn Plan.people_shown(self) -> Int { @room.rest.people.size + @room.gone.size }
 
 // Someone's id among those who stay. It's none if they've been chosen to go.
 pub fn Plan.id_of(self, shown: Id) -> Id? {
@@ -97,11 +97,6 @@ pub fn prospect(options: [Offer]) -> Prospect? {
 // Only a gain is shown in green.
 pub fn Prospect.is_gain(self) -> Bool { @best > 0 }
 
-// As in "★ up to +9".
-pub fn Prospect.figure(self) -> Text {
-  "{if @is_starred { "★ " } else { "" }}{if @is_exact { "" } else { "up to " }}{signed(@best)}"
-}
-
 // Whether someone can be chosen next, either to go or to have the card attached.
 pub type Mark = open(Prospect) | closed | going
 
@@ -111,76 +106,4 @@ pub fn Plan.marks(self) -> List<Mark> {
     id = @id_of(shown) else return Mark.going
     Mark.open(prospect(@through(id)) else return Mark.closed)
   })
-}
-
-// Which choice this is. A card that has its seats takes only one.
-pub fn Plan.step(self) -> Text? {
-  if @due == 0 or @options.is_empty() { return none }
-  if not @needs_room() { return "Now attach the card" }
-  if @due == 1 { "Who goes home?" } else { "Who goes home? {@room.gone.size + 1} of {@due}" }
-}
-
-pub fn Plan.question(self) -> Text {
-  guests = names_on(@card)
-  if @options.is_empty() {
-    return "There's no place for {guests}. Choose anyone to see why, or discard."
-  }
-
-  if @needs_room() {
-    return "Make room for {guests}. Choose someone in an orange square."
-  }
-
-  verb = if @card.twin is none { "is" } else { "are" }
-  "Whose {@card.title()} {verb} {guests}? Choose someone with a green ring."
-}
-
-// What would come of choosing someone, or why they can't be chosen.
-pub fn Plan.outlook(self, shown: Id) -> Text {
-  id = @id_of(shown) else return "They're going home. Choose someone who stays."
-  if not @needs_room() { return outlook(@room.rest, @card, @options, id) }
-
-  name = @room.rest.people[id].name
-  if @room.rest.reason_to_stay(id) is some(reason) {
-    return explain(reason, name, @room.rest.people)
-  }
-
-  found = prospect(@through(id))
-    else return "If {name} went home, there'd be no place for {names_on(@card)}."
-
-  lost = found.losses.map(goal => ", {goal.title} lost")
-  "{name} would go home to make room ({found.figure()}{lost.join("")})."
-}
-
-// The question, and what would be said of each person.
-pub fn Plan.prompts(self) -> List<Text> {
-  [@question()] + List.filled_by(@people_shown(), shown => @outlook(shown))
-}
-
-fn explain(reason: MustStay, name: Str, people: [Person]) -> Text {
-  match reason {
-    :founder => "You and your parents can't go home."
-    :only_link(id) => "{name} can't go, as {people[id].name}'s only link to you."
-    :first_spouse(id) =>
-      "{name} can't go, as the first spouse of {people[id].name}, who has remarried."
-    :has_child(id) => "{name} can't go, as a second spouse who has a child with {people[id].name}."
-  }
-}
-
-// Which of the next choices would lose which met goal. It names them, since a phone can't point.
-pub fn Plan.warnings(self) -> List<Text> { @goals.filter_map(goal => @warning(goal)) }
-
-fn Plan.warning(self, goal: Goal) -> Text? {
-  var losing = List<Text>(), keeping = List<Text>()
-  for id, person in @room.rest.people {
-    found = prospect(@through(id)) else continue
-    if found.losses.has(goal) { losing.push(person.name) } else { keeping.push(person.name) }
-  }
-
-  if losing.is_empty() { return none }
-  if keeping.is_empty() { return "{goal.title} would be lost." }
-  if keeping.size < losing.size {
-    "{goal.title} would be lost unless you choose {one_of(keeping)}."
-  } else {
-    "{goal.title} would be lost if you choose {one_of(losing)}."
-  }
 }

@@ -5,7 +5,6 @@ import extra/data_table
 import extra/zoomable { Zoomable }
 import widgets/tabs
 import widgets/toasts
-import ./board { family_title, own_label }
 import ./chart { Chart }
 import ./draft { Game, Player, human }
 import ./family { Person }
@@ -14,6 +13,7 @@ import ./print { save_photo }
 import ./roll { Roll }
 import ./scoring { Kin }
 import ./standing { Goals }
+import ./wording { family_title, own_label }
 
 pub view Results(game: Game, on.again) {
   var shown: Int = human

@@ -1,5 +1,4 @@
 // The column beside the board: the player's score, seats and goals, and how the rivals are doing.
-import ./advice { last_pick_news }
 import ./bust { Cameo }
 import ./draft { Game, Player, human }
 import ./family { Family, seats, you }
@@ -7,6 +6,7 @@ import ./goals { Goal, Progress }
 import ./hints { hint }
 import ./looks { family_looks }
 import ./scoring { Kin }
+import ./wording { last_pick_news }
 
 // `starred` has the goals that the card in hand could advance.
 pub view Standing(game: Game, starred: [Goal]) {
