@@ -9,7 +9,6 @@
 .pack { grid-area: pack; }
 .aims { grid-area: aims; display: none; }
 .album { grid-area: album; position: relative; display: flex; flex-direction: column; overflow: hidden; outline: none; }
-.tree { flex: 1; min-height: 0; padding: 0; }
 
 .notice { display: flex; align-items: center; gap: 0.7rem; padding: 0.25rem 1rem; background: #efe3c8; }
 .notice.warns { background: var(--caution); }

@@ -1,19 +1,17 @@
 // The draft: the tree, the pack, the line between them that says what to do, and the column beside.
 import widgets/dialog
-import widgets/tabs
 import ./cards { Card, Move, Spot }
-import ./chart { Chart }
 import ./draft { Game, human, turns }
 import ./ending { TakePhoto }
 import ./family { Id }
 import ./goals { Goal }
 import ./hand { Hand }
-import ./lens { Lens }
 import ./plan { Mark, Plan }
 import ./record { Record }
 import ./session
 import ./standing { GoalStrip, Standing }
-import ./wording { family_title, invitation, outlook, own_label, question, summary }
+import ./trees { Trees }
+import ./wording { invitation, outlook, question, summary }
 
 pub view Board(game: Game) {
   var shown: Int = human
@@ -22,11 +20,6 @@ pub view Board(game: Game) {
   var picked: Card? = none
   var picked_in: Record? = none
   var pointed: Id? = none
-
-  // A tap chooses whoever the finger came down on, though a zoom may have moved them since. The
-  // chart hears a touch first, and then the panel round it, which also hears those on nobody.
-  var just_touched: Id? = none
-  var touched: Id? = none
 
   // Those who will go home if the card is played, as in a Move.
   var leaving: List<Id> = []
@@ -98,34 +91,15 @@ pub view Board(game: Game) {
       <Hand player={@player} edition={game.edition} held={@held} on.hold={hold(value)}/>
     </div>
     <div id="album" class="album paper" tabindex="-1">
-      <tabs.Tabs
-        id="trees"
-        aria-label="Family trees"
-        items={[0, 1, 2]}
-        selected={@shown}
-        on.select={show(value)}
-      >
-        view label(at) { {family_title(game, at)} }
-      </tabs.Tabs>
-      <tabs.Panel
-        id="trees"
-        class="tree"
-        on.pointerdown={@touched = @just_touched.take()}
-        on.click={if event.touch and @touched is some(id) { choose(id) }}
-      >
-        <Lens key={@shown}>
-          <Chart
-            tree={game.players[@shown].tree}
-            title={family_title(game, @shown)}
-            own_label={own_label(@shown)}
-            marks={@pick?.marks() else List<Mark>()}
-            asks_who_goes={@asks_who_goes}
-            on.touch={@just_touched = value}
-            on.choose={choose(value)}
-            on.point={@pointed = value}
-          />
-        </Lens>
-      </tabs.Panel>
+      <Trees
+        game={game}
+        shown={@shown}
+        marks={@pick?.marks() else List<Mark>()}
+        asks_who_goes={@asks_who_goes}
+        on.show={show(value)}
+        on.choose={choose(value)}
+        on.point={@pointed = value}
+      />
       <div aria-live="polite">
         if @pick is some(current) and wording.step(current) is some(step) {
           <div class="notice" class.warns={not @warnings.is_empty()}>
@@ -166,7 +140,11 @@ pub view Board(game: Game) {
 
 fn prompt(game: Game, pick: Plan?, pointed: Id?) -> Text {
   current = pick else return invitation(game)
-  if pointed is some(id) and id < current.people_shown() { outlook(current, id) } else { question(current) }
+  if pointed is some(id) and id < current.people_shown() {
+    outlook(current, id)
+  } else {
+    question(current)
+  }
 }
 
 // The question, and what would be said of each person.

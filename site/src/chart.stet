@@ -26,15 +26,15 @@ const headroom = 14
 
 // While a card is in hand, `marks` has an entry for each person, and they can be chosen. That's to
 // go home if `asks_who_goes`. `on.point` hears who is under the pointer or has the focus.
-// `on.touch` hears whom a finger comes down on, and `on.choose` who is chosen in any other way.
+// `on.hit` hears whom a pointer comes down on or clicks, and `on.key` who gets Enter or Space.
 pub view Chart(
   tree: Family,
   title: Str,
   own_label: Str,
   marks: [Mark] = [],
   asks_who_goes: Bool = false,
-  on.touch: Id,
-  on.choose: Id,
+  on.hit: Id,
+  on.key: Id,
   on.point: Id?,
 ) {
   live grid = lay_out(tree)
@@ -72,10 +72,10 @@ pub view Chart(
         tabindex={if mark is none { none } else { some(0) }}
         aria-label="{person.name}, {person.age}, {@names[id]}"
         aria-description={if mark is some(:going) { some("Going home") } else { none }}
-        on.pointerdown={if event.touch { on.touch(id) }}
-        on.click={if not event.touch { on.choose(id) }}
-        on.keydown.enter.prevent={on.choose(id)}
-        on.keydown.space.prevent={on.choose(id)}
+        on.pointerdown={on.hit(id)}
+        on.click={on.hit(id)}
+        on.keydown.enter.prevent={on.key(id)}
+        on.keydown.space.prevent={on.key(id)}
         on.pointerenter={on.point(id)}
         on.pointerleave={on.point(none)}
         on.focus={on.point(id)}
