@@ -63,11 +63,11 @@ view Masthead() {
 fn turn_in_words(game: Game) -> Text {
   if game.is_over() { return "Everybody say cheese." }
   next = game.players[game.next_after(human)].name()
-  passing = if game.pick() < picks_a_round {
+  passing = if game.pick_number() < picks_a_round {
     "Passing to {next}"
   } else {
     "The other card is thrown away"
   }
 
-  "Round {game.round()} of {rounds} · Pick {game.pick()} of {picks_a_round} · {passing}"
+  "Round {game.round()} of {rounds} · Pick {game.pick_number()} of {picks_a_round} · {passing}"
 }

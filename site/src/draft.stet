@@ -106,7 +106,7 @@ pub fn Game.is_over(self) -> Bool { @turn >= turns }
 
 // Rounds and picks are counted from 1.
 pub fn Game.round(self) -> Int { @turn / picks_a_round + 1 }
-pub fn Game.pick(self) -> Int { @turn % picks_a_round + 1 }
+pub fn Game.pick_number(self) -> Int { @turn % picks_a_round + 1 }
 
 // Who gets `player`'s pack next. Packs go left, then right, then left again.
 pub fn Game.next_after(self, player: Int) -> Int {

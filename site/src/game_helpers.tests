@@ -52,7 +52,8 @@ fn move_for(player: Player, pick: WrittenPick) -> Move {
   anchor = id_of(player.tree, pick.anchor else return Move { card })
   partners = player.tree.partners_of(anchor).map(id => player.tree.people[id].name)
   place = placements(player.tree, player.pack[card]).first_where(it => {
-    it.spot.anchor == anchor and (pick.partner is none or pick.partner == partners[it.spot.marriage])
+    it.spot.anchor == anchor
+      and (pick.partner is none or pick.partner == partners[it.spot.marriage])
   })
 
   Move { card, spot: place?.spot else panic("{pick.guest} doesn't fit there") }
