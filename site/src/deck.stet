@@ -1,32 +1,37 @@
 // Makes up the people on the cards. A deal's number decides all of them.
 import random { Rng }
+import ./ages { Ages }
 import ./cards { Card, Role }
 import ./family { Age, Person, Sex }
 
-// A run of similar cards. Their ages are drawn from `youngest` to `oldest`.
-data Run { role: Role, count: Int, youngest: Age, oldest: Age, are_twins: Bool = false }
+// A run of similar cards. Each one's age is drawn from `ages`.
+data Run { role: Role, count: Int, ages: Ages, are_twins: Bool = false }
 
 const runs: List<Run> = [
-  Run { role: :child, count: 9, youngest: 1, oldest: 12 },
-  Run { role: :child, count: 9, youngest: 13, oldest: 31 },
-  Run { role: :child, count: 2, youngest: 32, oldest: 48 },
-  Run { role: :child, count: 4, youngest: 2, oldest: 19, are_twins: true },
-  Run { role: :sibling, count: 5, youngest: 9, oldest: 33 },
-  Run { role: :sibling, count: 8, youngest: 34, oldest: 68 },
-  Run { role: :parent, count: 7, youngest: 69, oldest: 79 },
-  Run { role: :parent, count: 2, youngest: 95, oldest: 99 },
-  Run { role: :spouse, count: 5, youngest: 28, oldest: 60 },
-  Run { role: :second_spouse, count: 5, youngest: 38, oldest: 68 },
+  Run { role: :child, count: 9, ages: Ages { youngest: 1, oldest: 12 } },
+  Run { role: :child, count: 9, ages: Ages { youngest: 13, oldest: 31 } },
+  Run { role: :child, count: 2, ages: Ages { youngest: 32, oldest: 48 } },
+  Run { role: :child, count: 4, ages: Ages { youngest: 2, oldest: 19 }, are_twins: true },
+  Run { role: :sibling, count: 5, ages: Ages { youngest: 9, oldest: 33 } },
+  Run { role: :sibling, count: 8, ages: Ages { youngest: 34, oldest: 68 } },
+  Run { role: :parent, count: 7, ages: Ages { youngest: 69, oldest: 79 } },
+  Run { role: :parent, count: 2, ages: Ages { youngest: 95, oldest: 99 } },
+  Run { role: :spouse, count: 5, ages: Ages { youngest: 28, oldest: 60 } },
+  Run { role: :second_spouse, count: 5, ages: Ages { youngest: 38, oldest: 68 } },
 ]
 
-// Whether a deck could have such a card, for someone whose age is from `youngest` to `oldest`.
-pub fn could_deal(role: Role, youngest: Int, oldest: Int) -> Bool {
-  runs.any(run => run.role == role and max(run.youngest, youngest) <= min(run.oldest, oldest))
+// Whether a deck could have such a card, for someone of one of these ages.
+pub fn could_deal(role: Role, wanted: Ages) -> Bool {
+  runs.any(run => run.role == role and run.ages.overlaps(wanted))
 }
 
-pub fn oldest_dealt(role: Role) -> Int {
-  runs.filter(run => run.role == role).map(run => run.oldest).max()
-    else panic("each role has a run")
+// The youngest and the oldest that such a card can be. There may be gaps between them.
+pub fn ages_dealt(role: Role) -> Ages {
+  ends = runs
+    .filter(run => run.role == role)
+    .flat_map(run => [run.ages.youngest, run.ages.oldest])
+    .sorted()
+  Ages { youngest: ends[0], oldest: ends[ends.size - 1] }
 }
 
 const womens_names = """
@@ -78,7 +83,7 @@ pub fn Dealer.deck(edit self) -> List<Card> {
   for run in runs {
     for _ in 0..run.count {
       sex = Sex.all[deck.size % 2]
-      age = @rng.between(run.youngest, run.oldest)
+      age = @rng.between(run.ages.youngest, run.ages.oldest)
       guest = @person(sex, age)
       twin = if run.are_twins { some(@person(Sex.all[@rng.below(2)], age)) } else { none }
       deck.push(Card { role: run.role, guest, twin })

@@ -1,4 +1,5 @@
 // The secret goals. Each asks for some number of people of one kind.
+import ./ages { Ages }
 import ./family { Family, Id, Person, you }
 import ./kinship { Blood, are_half_siblings, is_kin, is_tie, nearest_kin }
 
@@ -20,6 +21,9 @@ pub table Goal | title: Str          | wording: Str                          | n
   in_laws      | "The Outlaws"       | "Five people who aren't blood kin"    | 5         | 8
   forebear     | "Living History"    | "A great-grandparent"                 | 1         | 9
 }
+
+pub const child_ages = Ages { youngest: 0, oldest: 12 }
+pub const teen_ages = Ages { youngest: 13, oldest: 19 }
 
 // The next four say what each goal's wording means, in terms of the tree alone.
 
@@ -97,7 +101,7 @@ pub fn qualifies(goal: Goal, tree: Family, id: Id, tie: Blood?) -> Bool {
     :aunts => tie is some(Blood { up: 2, down: 1, .. }) and person.sex == :female
     :halves => tie is some(Blood { up: 1, down: 1, is_half: true })
     :grandparents => tie is some(Blood { up: 2, down: 0, .. })
-    :children => person.age < 13
+    :children => child_ages.has(person.age)
     :married => tree.partners_of(id).size >= 1
     :remarried => tree.partners_of(id).size >= 2
     :elders => person.age >= 65
@@ -105,7 +109,7 @@ pub fn qualifies(goal: Goal, tree: Family, id: Id, tie: Blood?) -> Bool {
     :removed => tie is some(blood) and is_cousin_once_removed(blood)
     :siblings => tie is some(Blood { up: 1, down: 1, is_half: false })
     :twins => full_siblings(tree, id).any(other => tree.people[other].age == person.age)
-    :teenagers => 13 <= person.age <= 19
+    :teenagers => teen_ages.has(person.age)
     :in_laws => tie is none
     :forebear => tie is some(Blood { up: 3, down: 0, .. })
   }

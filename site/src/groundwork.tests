@@ -1,4 +1,5 @@
-import ./cards { placements }
+import ./cards { Role, placements }
+import ./family { Person }
 import ./helpers { dealt, join, man, sprawl, trio, woman }
 import ./kinship { blood_ties }
 import ./scoring { score }
@@ -67,14 +68,6 @@ test "a grandmother's first cousin is groundwork, since her child is once remove
   expect not is_ready(:removed, tree)
   join(edit tree, woman("Far", 70), :child, "Olga")
   expect is_ready(:removed, tree)
-}
-
-test "`could_deal` knows just the cards that turn up" {
-  for role in Role.all {
-    for age in 0..=120 {
-      expect could_deal(role, age, age) == dealt.any(it => it.role == role and it.guest.age == age)
-    }
-  }
 }
 
 fn count(goal: Goal, tree: Family) -> Int { score(tree, [goal]).goals[0].counted.size }

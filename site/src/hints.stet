@@ -1,21 +1,21 @@
 // What the page suggests for a goal that nobody counts toward yet. A hint asks only for steps that
 // some deck's cards could take, at the ages in the tree, and never for someone who's already there.
-import ./deck { could_deal, oldest_dealt }
+import ./ages { Ages, any_age }
+import ./deck { ages_dealt, could_deal }
 import ./family { Family, Id, generation_gap, peer_span, widest_gap, you }
-import ./goals { Goal }
-import ./groundwork {
-  Ages, any_age, could_be_little_uncle, could_grow, could_have_child, could_have_little_uncle,
-  could_have_parent, could_have_sibling, homes_of_siblings,
+import ./goals { Goal, child_ages, teen_ages }
+import ./openings {
+  could_be_little_uncle, could_grow, could_have_child, could_have_little_uncle, could_have_parent,
+  could_have_sibling, homes_of_siblings,
 }
 import ./phrases { one_of }
 
-// No card has a child under 1.
-const baby_age = 1
+const baby_age = ages_dealt(:child).youngest
 const youngest_parent = baby_age + generation_gap
 
 // Past these ages, no card could be someone's parent, or their sibling.
-const oldest_with_parent = oldest_dealt(:parent) - generation_gap
-const oldest_with_sibling = oldest_dealt(:sibling) + peer_span
+const oldest_with_parent = ages_dealt(:parent).oldest - generation_gap
+const oldest_with_sibling = ages_dealt(:sibling).oldest + peer_span
 
 pub fn hint(goal: Goal, tree: Family) -> Text {
   parents = tree.parents_of(you)
@@ -34,10 +34,9 @@ pub fn hint(goal: Goal, tree: Family) -> Text {
     :aunts if parents.any(id => could_have_sibling(tree, id, any_age)) =>
       "Give your parents sisters."
     :aunts => no_card_for("your aunt")
-    :children if could_add_child(tree, any_age.up_to(12)) => "Anyone's children will do."
+    :children if could_add_child(tree, child_ages) => "Anyone's children will do."
     :children => no_card_for("a child under 13")
-    :teenagers if could_add_child(tree, any_age.from(13).up_to(19)) =>
-      "Anyone from 13 to 19 will do."
+    :teenagers if could_add_child(tree, teen_ages) => "Anyone from 13 to 19 will do."
     :teenagers => no_card_for("a teenager")
     :elders if could_add_grandparent(tree, any_age.up_to(oldest_with_sibling)) =>
       "Add grandparents, and then their siblings."
@@ -72,13 +71,14 @@ fn any_of(tree: Family, ids: [Id]) -> Text { one_of(ids.sorted().map(id => tree.
 fn forebear_hint(tree: Family) -> Text {
   ready = grandparents(tree).filter(id => could_have_parent(tree, id, any_age))
   if not ready.is_empty() { return "Give {any_of(tree, ready)} a parent." }
-  if could_add_grandparent(tree, any_age.up_to(oldest_with_parent)) {
+  young_enough = any_age.up_to(oldest_with_parent)
+  if could_add_grandparent(tree, young_enough) {
     whom = if grandparents(tree).is_empty() { "A grandparent" } else { "A younger grandparent" }
     return "{whom} has to come first."
   }
 
   is_ever_possible = tree.parents_of(you)
-    .any(id => could_deal(:parent, tree.people[id].age + generation_gap, oldest_with_parent))
+    .any(id => could_deal(:parent, young_enough.from(tree.people[id].age + generation_gap)))
   if is_ever_possible {
     no_card_for("a young enough grandparent")
   } else {
