@@ -1,8 +1,7 @@
 // Groundwork: a relative who doesn't count toward a goal, but through whom someone could, such as
 // an aunt for a goal of cousins. It's only groundwork if the deck has a card that would fit there,
-// and a pick is left for that card. If nobody can go home, a seat has to be left too.
+// and a pick is left for that card.
 import ./ages { any_age }
-import ./edition { Edition }
 import ./family { Family, generation_gap, you }
 import ./goals { Goal, is_cousin_once_removed }
 import ./kinship { Blood }
@@ -11,15 +10,8 @@ import ./openings {
 }
 
 // `ties` has each person's blood tie to you, and `picks_left` is how many are still to come.
-pub fn has_groundwork(
-  goal: Goal,
-  tree: Family,
-  ties: [Blood?],
-  picks_left: Int,
-  edition: Edition,
-) -> Bool {
-  cards_left = if edition.can_make_room() { picks_left } else { min(picks_left, tree.free_seats()) }
-  if cards_left < 1 { return false }
+pub fn has_groundwork(goal: Goal, tree: Family, ties: [Blood?], picks_left: Int) -> Bool {
+  if picks_left < 1 { return false }
 
   for id, tie in ties {
     is_useful = match (goal, tie) {
@@ -30,7 +22,7 @@ pub fn has_groundwork(
 
       // This takes two cards: a cousin who is old enough to be a parent, and then their child.
       (:removed, some(Blood { up: 2, down: 1, .. })) =>
-        cards_left >= 2 and could_have_child(tree, id, any_age.from(generation_gap + 1))
+        picks_left >= 2 and could_have_child(tree, id, any_age.from(generation_gap + 1))
       (:forebear, some(Blood { up: 2, down: 0, .. })) =>
         tree.parents_of(id).is_empty() and could_have_parent(tree, id, any_age)
       (:halves, some(Blood { up: 1, down: 0, .. })) =>

@@ -1,11 +1,12 @@
 import ./cards { Role, placements }
+import ./edition { Edition }
 import ./family { Person }
-import ./helpers { dealt, join, man, sprawl, trio, woman }
+import ./helpers { dealt, join, man, sprawl, trio, usable_picks, woman }
 import ./kinship { blood_ties }
 import ./scoring { score }
 
 fn is_ready(goal: Goal, tree: Family, picks_left: Int = 9, edition: Edition = :fourth) -> Bool {
-  has_groundwork(goal, tree, blood_ties(tree, you), picks_left, edition)
+  has_groundwork(goal, tree, blood_ties(tree, you), usable_picks(tree, picks_left, edition))
 }
 
 fn trio_and(guest: Person, role: Role, anchor: Str) -> Family {

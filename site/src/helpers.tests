@@ -2,9 +2,12 @@ import random
 import ./cards { Card, Role, Spot, attach, placements }
 import ./deck { Dealer }
 import ./draft { Player }
+import ./edition { Edition }
 import ./family { Age, Family, Id, Person, Sex }
-import ./goals { Goal }
+import ./goals { Goal, Progress }
+import ./old_rivals { has_picks_and_seats, picks_with_seats }
 import ./plan { Plan }
+import ./reach { is_within_reach }
 
 pub fn woman(name: Str, age: Age) -> Person { Person { name, sex: :female, age } }
 pub fn man(name: Str, age: Age) -> Person { Person { name, sex: :male, age } }
@@ -155,4 +158,13 @@ pub fn sprawl(seed: u32, size: Int = 16) -> Family {
 // Every other one is a full portrait, in which there's the most to go wrong with a drawing.
 pub fn small_or_full(steps: [Growth], seed: u32) -> Family {
   if seed % 2 == 0 { grow(steps) } else { sprawl(seed) }
+}
+
+// With these two, one test can check both today's rival and an old one, for whom seats are a limit.
+pub fn is_reachable(progress: Progress, tree: Family, picks_left: Int, edition: Edition) -> Bool {
+  if edition == :fourth { is_within_reach(progress, picks_left) } else { has_picks_and_seats(progress, tree, picks_left) }
+}
+
+pub fn usable_picks(tree: Family, picks_left: Int, edition: Edition) -> Int {
+  if edition == :fourth { picks_left } else { picks_with_seats(tree, picks_left) }
 }

@@ -1,12 +1,13 @@
 import ./cards { Card, Spot, attach }
 import ./deck { Dealer }
-import ./family { Id }
-import ./helpers { join, man, sprawl, trio, woman }
+import ./edition { Edition }
+import ./family { Family, Id }
+import ./helpers { is_reachable, join, man, sprawl, trio, woman }
 import ./room { seatings }
 import ./scoring { score }
 
 fn is_open(goal: Goal, tree: Family, picks_left: Int) -> Bool {
-  is_within_reach(score(tree, [goal]).goals[0], tree, picks_left, :fourth)
+  is_reachable(score(tree, [goal]).goals[0], tree, picks_left, :fourth)
 }
 
 // The fewest picks with which the goal is within reach.
@@ -25,8 +26,8 @@ test "the last seat can add two spouses or two twins, and one of anything else, 
     for count in 0..=goal.need {
       progress = Progress { goal, counted: List.filled_by(count, id => Id(id)) }
       most = if goal is :married | :twins { 2 } else { 1 }
-      expect is_within_reach(progress, tree, 9, :third) == (count + most >= goal.need)
-      expect is_within_reach(progress, tree, 9, :fourth)
+      expect is_reachable(progress, tree, 9, :third) == (count + most >= goal.need)
+      expect is_reachable(progress, tree, 9, :fourth)
     }
   }
 }
@@ -37,8 +38,8 @@ test "a card of twins can make three twins" {
   twins = Card { role: :child, guest: man("Bo", 9), twin: woman("Bea", 9) }
   expect score(attach(tree, twins, Spot { anchor: 1 }), [:twins]).goals[0].steps() == 3
   rules = each(Edition.third, Edition.fourth)
-  expect is_within_reach(Progress { goal: :twins, counted: [0] }, tree, 1, rules)
-  expect not is_within_reach(Progress { goal: :twins, counted: [] }, tree, 1, rules)
+  expect is_reachable(Progress { goal: :twins, counted: [0] }, tree, 1, rules)
+  expect not is_reachable(Progress { goal: :twins, counted: [] }, tree, 1, rules)
 }
 
 test "with no pick left, or no seat to be had, just the goals that are met are within reach" (
@@ -47,8 +48,8 @@ test "with no pick left, or no seat to be had, just the goals that are met are w
   for (tree, picks_left) in [(sprawl(seed), 9), (sprawl(seed, size: 12), 0)] {
     if picks_left > 0 and tree.free_seats() > 0 { continue }
     for it in score(tree, Goal.all.map(goal => goal)).goals {
-      expect is_within_reach(it, tree, picks_left, :third) == it.is_met()
-      expect is_within_reach(it, tree, picks_left, :fourth) == (it.is_met() or picks_left > 0)
+      expect is_reachable(it, tree, picks_left, :third) == it.is_met()
+      expect is_reachable(it, tree, picks_left, :fourth) == (it.is_met() or picks_left > 0)
     }
   }
 }
@@ -59,8 +60,8 @@ fn expect_none_brought_back(tree: Family, dealt: [Card], edition: Edition) {
   for next in dealt.flat_map(card => seatings(tree, card, edition)) {
     for at, after in score(next.grown, goals).goals {
       for picks_left in [0, 1, 2, 9] {
-        if is_within_reach(after, next.grown, picks_left, edition) {
-          expect is_within_reach(before[at], tree, picks_left + 1, edition)
+        if is_reachable(after, next.grown, picks_left, edition) {
+          expect is_reachable(before[at], tree, picks_left + 1, edition)
         }
       }
     }

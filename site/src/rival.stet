@@ -1,11 +1,11 @@
 // How a rival picks. They see only their own tree, their own goals and the pack in their hand.
+// They rate every legal move, first by their headway toward those goals, and make the best.
 import ./cards { Card, Move, attach }
-import ./edition { Edition, first_headway, latest }
+import ./edition { Edition, latest }
 import ./family { Family }
-import ./goals { Goal, Progress }
-import ./groundwork { has_groundwork }
-import ./kinship { Blood }
-import ./reach { is_within_reach }
+import ./goals { Goal }
+import ./headway { Stake, stake_in, total_headway }
+import ./old_rivals { OldRival, old_rival }
 import ./room { Seating, is_legal, make_room, seatings }
 import ./scoring { score, worth }
 
@@ -13,13 +13,11 @@ import ./scoring { score, worth }
 data Rating { headway: Int, points: Int }
 data Candidate { move: Move, rating: Rating }
 
-// What a family is rated by. `picks_left` is how many come after this one, and `stakes` has an
-// entry for each goal.
-data Aims { goals: [Goal], picks_left: Int, edition: Edition, stakes: List<Stake> }
+// What a family is rated by. `picks_left` is how many come after this one.
+data Aims { goals: [Goal], picks_left: Int, edition: Edition, judgment: Judgment }
 
-// `ceiling` is the most headway that a goal can have, if a move leaves it out of reach. `can_wait`
-// says whether it would still be within reach after a discard.
-data Stake { ceiling: Int, can_wait: Bool }
+// How headway is measured. Today's rival has a stake in each goal.
+type Judgment = today(List<Stake>) | earlier(OldRival)
 
 // `turns_left` includes this one.
 pub fn choose(
@@ -43,26 +41,17 @@ pub fn choose(
   best(candidates(tree, pack, aims_of(tree, goals, turns_left, edition))).move
 }
 
-// A move that leaves a goal out of reach gains nothing by it. It keeps the steps that were already
-// taken, or else a rival would never fill the last seat that two goals are waiting for.
 fn aims_of(tree: Family, goals: [Goal], turns_left: Int, edition: Edition) -> Aims {
   claim result.goals == goals and result.picks_left == turns_left - 1 and result.edition == edition
 
   picks_left = turns_left - 1
   standing = score(tree, goals)
-  stakes = standing.goals.map(progress => {
-    is_open = is_within_reach(progress, tree, turns_left, edition)
-    Stake {
-      ceiling: if is_open {
-        headway_on(progress, tree, standing.ties, picks_left, edition)
-      } else {
-        0
-      },
-      can_wait: is_within_reach(progress, tree, picks_left, edition),
-    }
-  })
+  judgment: Judgment = match old_rival(edition, tree, standing, picks_left) {
+    none => :today(standing.goals.map(it => stake_in(it, tree, standing.ties, picks_left)))
+    some(rival) => :earlier(rival)
+  }
 
-  Aims { goals, picks_left, edition, stakes }
+  Aims { goals, picks_left, edition, judgment }
 }
 
 // Progress toward the goals comes first, and points only break a tie.
@@ -147,53 +136,10 @@ fn rate(tree: Family, aims: Aims) -> Rating {
   claim result.points == worth(tree, aims.goals)
 
   standing = score(tree, aims.goals)
-  var headway = 0
-  for at, progress in standing.goals {
-    headway += match aims.edition {
-      :first => first_headway(progress, tree, standing.ties)
-
-      // These rivals went on with a goal that was out of reach.
-      :second => headway_on(progress, tree, standing.ties, aims.picks_left, :second)
-      :third | :fourth => headway_in_reach(progress, tree, standing.ties, aims, aims.stakes[at])
-    }
+  headway = match aims.judgment {
+    :today(stakes) => total_headway(tree, standing, aims.picks_left, stakes)
+    :earlier(rival) => rival.headway(tree, standing, aims.picks_left)
   }
 
   Rating { headway, points: standing.total() }
-}
-
-fn headway_in_reach(
-  progress: Progress,
-  tree: Family,
-  ties: [Blood?],
-  aims: Aims,
-  stake: Stake,
-) -> Int {
-  made = headway_on(progress, tree, ties, aims.picks_left, aims.edition)
-  if is_within_reach(progress, tree, aims.picks_left, aims.edition) { return made }
-
-  // A goal that a discard would put out of reach too is no reason to keep anyone from going home.
-  if aims.edition.can_make_room() and not stake.can_wait { return stake.ceiling }
-  min(made, stake.ceiling)
-}
-
-// Headway is counted in fractions of a point, which are so small that no half step is rounded.
-const parts_of_a_point = 240
-
-claim every goal: Goal { parts_of_a_point % (2 * goal.need) == 0 }
-
-// A step is worth its share of the goal's reward, and beginning a goal, by groundwork or by a first
-// step, is worth half a step more. The reward counts again once it's won, so that a rival leans
-// toward finishing one goal before edging toward another.
-fn headway_on(
-  progress: Progress,
-  tree: Family,
-  ties: [Blood?],
-  picks_left: Int,
-  edition: Edition,
-) -> Int {
-  goal = progress.goal
-  is_begun = progress.steps() > 0 or has_groundwork(goal, tree, ties, picks_left, edition)
-  half_steps = 2 * progress.steps() + (if is_begun { 1 } else { 0 })
-  parts_of_a_point / (2 * goal.need) * goal.reward * half_steps
-    + parts_of_a_point * progress.points()
 }

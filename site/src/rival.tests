@@ -1,9 +1,11 @@
 import ./cards { Spot, placements }
 import ./deck { Dealer }
 import ./family { you }
+import ./goals { Progress }
+import ./groundwork { has_groundwork }
 import ./helpers {
-  Growth, clan, full_house, full_house_goals, grow, join, man, ned, rex, sent_home, sprawl, trio,
-  woman,
+  Growth, clan, full_house, full_house_goals, grow, is_reachable, join, man, ned, rex, sent_home,
+  sprawl, trio, usable_picks, woman,
 }
 import ./kinship { blood_ties }
 import ./labels { labels }
@@ -58,7 +60,7 @@ test "a rival gets as far toward a goal that can be met as the pack allows" (
   for card in dealt {
     for other in placements(tree, card) {
       progress = score(other.grown, [goal]).goals[0]
-      if is_within_reach(progress, other.grown, 9, latest) {
+      if is_reachable(progress, other.grown, 9, latest) {
         expect score(chosen, [goal]).goals[0].steps() >= progress.steps()
       }
     }
@@ -95,12 +97,13 @@ test "a rival finishes one goal before edging toward a richer one" {
 
 // How far along a family is, in points, as README.md puts it.
 fn model_headway(tree: Family, goals: [Goal], picks_left: Int, edition: Edition) -> F64 {
+  picks = usable_picks(tree, picks_left, edition)
   var total = 0.0
   for it in score(tree, goals).goals {
     step = F64(it.goal.reward) / F64(it.goal.need)
     count = it.counted.size
     total += step * F64(min(count, it.goal.need))
-    if count > 0 or has_groundwork(it.goal, tree, blood_ties(tree, you), picks_left, edition) {
+    if count > 0 or has_groundwork(it.goal, tree, blood_ties(tree, you), picks) {
       total += step / 2.0
     }
 
@@ -124,8 +127,8 @@ fn model_gain(
     gain = model_headway(after, [goal], picks_left, edition)
       - model_headway(before, [goal], picks_left, edition)
     picks = if edition == :fourth { picks_left } else { picks_left + 1 }
-    was_open = is_within_reach(score(before, [goal]).goals[0], before, picks, edition)
-    is_open = is_within_reach(score(after, [goal]).goals[0], after, picks_left, edition)
+    was_open = is_reachable(score(before, [goal]).goals[0], before, picks, edition)
+    is_open = is_reachable(score(after, [goal]).goals[0], after, picks_left, edition)
     if is_open or (was_open and gain < 0.0) { gain } else { 0.0 }
   })
 }
