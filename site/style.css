@@ -6,6 +6,7 @@
 :root {
   --baize: #1f3d36;
   --paper: #faf3e3;
+  --manila: #efe3c8;
   --ink: #33261d;
   --faded-ink: #6b5845;
   --twig: #a08a68;

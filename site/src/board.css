@@ -13,7 +13,7 @@
 .marriages { gap: 0.7rem; background: var(--paper); color: var(--ink); }
 .marriages h2 { color: var(--wine); font: 700 1.4rem var(--font-heading); }
 .marriages button { width: 100%; }
-.couple:not(:hover) { background: #efe3c8; }
+.couple:not(:hover) { background: var(--manila); }
 .couple { display: grid; gap: 0.1rem; height: auto; padding: 0.7rem 1rem; white-space: normal; }
 .couple strong { font: 700 1.15rem var(--font-heading); }
 .couple span { font-weight: 400; text-wrap: balance; }

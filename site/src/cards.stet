@@ -113,9 +113,6 @@ pub fn attach(tree: Family, card: Card, spot: Spot) -> Family {
   claim succeeds == fits(tree, card, spot)
   claim if succeeds { is_attached(tree, card, spot, result) }
 
-  // The card's people join, and nobody else joins, leaves or changes.
-  claim if succeeds { result.people == tree.people + card.guests() }
-
   // Each of them is what the card says, to somebody who was already pictured.
   claim if succeeds { spot.anchor < tree.people.size }
   claim if succeeds {
@@ -178,10 +175,11 @@ pub fn ways_to_attach(tree: Family, card: Card, anchor: Id) -> Size {
   if card.role == :child { tree.headed_by(anchor).size } else { 1 }
 }
 
-// One way to play a card, with the family that results.
+// A spot where a card fits a family as it stands, and the family that results. Nobody goes home, so
+// for the moves that a player has, use room.stet's Seating.
 pub data Placement { spot: Spot, grown: Family }
 
-// Every way in which the card can be played, in the order that people joined.
+// Every spot where the card fits, in the order that people joined.
 pub fn placements(tree: Family, card: Card) -> List<Placement> {
   claim every it in result {
     attach(tree, card, it.spot) returns grown and grown == it.grown

@@ -70,7 +70,7 @@ pub view Chart(
         style.transform="translate({x}px, {y}px)"
         role={if mark is none { "img" } else { "button" }}
         tabindex={if mark is none { none } else { some(0) }}
-        aria-label="{person.name}, {person.age}, {@names[id]}"
+        aria-label="{person.caption()}, {@names[id]}"
         aria-description={if mark is some(:going) { some("Going home") } else { none }}
         on.pointerdown={on.hit(id)}
         on.click={on.hit(id)}
@@ -98,7 +98,7 @@ pub view Chart(
 
 view Portrait(person: Person, look: Look, label: Str) {
   live lines = in_two_lines(label, 17)
-  live caption: Text = "{person.name}, {person.age}"
+  live caption = person.caption()
 
   <g class="portrait">
     <circle class="mat" r={radius}/>

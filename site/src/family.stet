@@ -23,6 +23,9 @@ pub type Sex = female | male
 // `style` is the seed that the person's hair and clothes are drawn from.
 pub data Person { name: Text, sex: Sex, age: Age, style: u32 = 0 }
 
+// As in "Rex, 14".
+pub fn Person.caption(self) -> Text { "{@name}, {@age}" }
+
 // A person's position in `Family.people`.
 pub type Id = Size
 

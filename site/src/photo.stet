@@ -115,7 +115,7 @@ view Sitter(look: Look, moment: Instant) {
 // Everyone holds up a card that says how they're related.
 view Placard(person: Person, label: Str, skin: Literal, is_founder: Bool) {
   live lines = in_two_lines(label, 16)
-  live caption: Text = "{person.name}, {person.age}"
+  live caption = person.caption()
   live is_tall = @lines.size > 1
 
   <g class="placard" transform="translate(0 {if @is_tall { 68 } else { 74 }})" fill="#33261d">

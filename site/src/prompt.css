@@ -1,4 +1,4 @@
-.notice { display: flex; align-items: center; gap: 0.7rem; padding: 0.25rem 1rem; background: #efe3c8; }
+.notice { display: flex; align-items: center; gap: 0.7rem; padding: 0.25rem 1rem; background: var(--manila); }
 .notice.warns { background: var(--caution); }
 .step { flex: none; padding: 0.15rem 0.7rem; border-radius: 1rem; background: var(--leaf); color: white; font-size: 0.9rem; }
 .step.who-goes { border-radius: 3px; background: var(--rust); }
@@ -11,7 +11,7 @@
   gap: 0.4rem;
   min-height: 3.3rem;
   padding: 0.3rem 1rem;
-  background: #efe3c8;
+  background: var(--manila);
 }
 
 .words { flex: 1; display: grid; align-items: center; font: 1.1rem/1.2 var(--font-heading); }

@@ -17,7 +17,7 @@ section { padding: 0.9rem 1rem; }
 .gallery { grid-area: gallery; display: flex; flex-direction: column; overflow: hidden; }
 .print { flex: 1; min-height: 0; padding: 0; }
 .print :global(#photo) { width: 100%; height: 100%; padding: 0.6rem; filter: drop-shadow(0 2px 4px rgb(60 40 10 / 0.45)); }
-.tools { display: flex; flex-wrap: wrap; gap: 0.3rem; padding: 0.35rem 1rem; background: #efe3c8; }
+.tools { display: flex; flex-wrap: wrap; gap: 0.3rem; padding: 0.35rem 1rem; background: var(--manila); }
 .segmented { margin-right: auto; }
 
 .breakdown { grid-area: breakdown; overflow-y: auto; }

@@ -152,7 +152,7 @@ view SentHome(people: [Person]) {
   <div class="sent-home">
     <h4>"Sent home to make room"</h4>
     <ul>
-      for person in people key person.name { <li>"{person.name}, {person.age}"</li> }
+      for person in people key person.name { <li>{person.caption()}</li> }
     </ul>
   </div>
 }

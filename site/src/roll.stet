@@ -16,7 +16,7 @@ pub view Roll(tree: Family, own_label: Str) {
       <ol>
         for id in sitters {
           person = tree.people[id]
-          <li><b>"{person.name}, {person.age}"</b>", {@names[id]}"</li>
+          <li><b>{person.caption()}</b>", {@names[id]}"</li>
         }
       </ol>
     }

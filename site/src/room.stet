@@ -83,7 +83,8 @@ pub spec fn is_legal(tree: Family, pack: [Card], move: Move, edition: Edition) -
   }
 }
 
-// One way to play a card, with the family that results.
+// A whole way to play a card: who goes home, if anyone has to, and then its Placement among those
+// who stay. The player's offers and the rivals' moves are made from these.
 pub data Seating { leaving: List<Id>, spot: Spot, grown: Family }
 
 pub spec fn Seating.is_true_of(self, tree: Family, card: Card, edition: Edition) -> Bool {
