@@ -1,55 +1,67 @@
 # Room in the Family Photo
-A card draft for you and two computer rivals. Keep a card such as *somebody's daughter* or *somebody's second husband*, decide who the somebody is, and score for the cousins, aunts and half siblings that result. At the end each family poses for a photograph, which you can save as a picture.
+This is a card game for you and two computer rivals, played in a browser. You keep a card such as *somebody's daughter* or *somebody's second husband*, decide who the somebody is, and score for the cousins, aunts and half siblings that result. At the end each family poses for a photograph, which you can save.
 
-    stet run --watch    # serves it at http://127.0.0.1:8080
-    stet test --scripts # the scripts need Python 3 and Chromium
-    stet prove
+## Your first game
+Run this in the project's folder, and open http://127.0.0.1:8080.
 
-Give your name and age, and choose a face. Then choose a card, and someone in your tree who has a green ring. Choosing anyone else tells you why the card doesn't fit there. If the card lacks a seat, you first choose someone in an orange square to send home. A ★ marks whatever advances one of your secret goals, and holding a card shows which. It can be played by mouse, touch or keyboard, and the game is kept across a reload.
+    stet run --watch
 
-It's written in Stet, whose pages are experimental. This one has only been tried in Chromium.
+1. Leave the name and age blank, type 3 as the deal number, and press "Deal the cards". You're Robin, 27, and your parents are Flo, 49, and Leo, 51.
+2. Choose Rufus's card. The page asks, "Whose father is Rufus? Choose someone with a green ring."
+3. Choose Flo. The page says, "Rufus joined as grandfather. Pick a card from this pack." You have 1 point, and your goal Spoiled Rotten is at 1 of 3.
+4. Choose Rex's card, and then Flo. The page says, "Rex joined as brother. Pick a card from this pack." You have 2 points.
+
+You can play by mouse, touch or keyboard, and the game is kept across a reload. It's written in Stet, whose pages are experimental, and has only been tried in Chromium.
 
 ## The rules
-- There are three rounds, each of five picks from packs of six. Packs go left, right and left, and a pack's last card is thrown away. You can discard the card that you pick, and take back your latest pick until the game ends, even though you've seen the next pack by then.
-- A portrait has 16 seats, and starts with you and your parents.
-- Once your portrait is full, "Take the photo" ends the game early, with no way back. You give up the picks that you have left, and the rivals still make theirs. No pick is given up unless you discard a card or agree to that.
-- You're the age that you gave, from 8 to 60, and the rivals are 27. Your age counts like anyone else's, for who fits where and toward goals, though you score nothing yourself. It may make a goal easier, harder or impossible. A deal number gives the same cards and goals at every age.
-- Everyone's mother starts at 49, or 18 years older than them if that's more. Their father is two years older than she is. So from 31 on you can't have an older full sibling, and from 47 on both parents count toward The Old Guard.
-- A card that needs more seats than are free can be played by sending home exactly as many people as it lacks seats. Nobody goes home otherwise. They leave first, one at a time, and the card is then attached to someone who stays.
-- These can't go: you and your parents; anyone who is someone else's only link to you; and the first spouse of someone who has remarried, or the second while they have a child together.
-- Whoever goes leaves for good, and their marriage no longer counts, so a "first wife" is a "wife" once the second has gone. Those who stay look as they did, and are related as they were. Points and goals are judged from them alone, so a met goal can be lost, and met again.
-- A parent is 18 to 50 years older than each child. Partners are 21 or over, and within 20 years of each other. A couple or a single parent has up to four children, within 20 years of each other.
-- Anyone can marry anyone, up to twice. Whoever marries a single parent becomes the children's other parent. A mother card can't go to someone who has a mother, and likewise a father card.
-- A half sibling scores 4, a cousin 3, an aunt, uncle, niece or nephew 2, and any other newcomer 1. Only blood ties count for the higher scores, and half, great and removed ones count in full.
-- Each player has three of the sixteen secret goals. A goal pays once, counts each person once, and counts half relatives unless it says "full". Full siblings of the same age are twins.
-- A rival makes the pick that takes them furthest toward their own goals, and goes by points only in a tie. Each person toward a goal is worth their share of its reward, beginning a goal is worth half a share more, and meeting it is worth the reward again. While there's a later pick for every empty seat, keeping a seat counts as one point in a tie. So a rival may pass up meeting a goal for more progress on the others.
-- A rival makes room by the same rules as you, rates that like any other pick, and discards when that's as good. In a full portrait a discard keeps no seat and counts as no point, so they make room for a net gain of one. They don't keep anyone for the sake of a goal that a discard would put out of reach too.
-- Groundwork begins a goal too, so it counts as progress. It's a relative through whom one more card could count, such as an aunt for a goal of cousins, and for cousins once removed, also an aunt or uncle who needs two. A deck has to be able to hold such cards, and a pick has to be left for each. Only six goals have groundwork: Cousin Club, Little Uncle, Better Halves, The Fun One, Who Is That? and Living History.
-- Progress counts only if enough picks are then left to meet the goal, given the best of cards. So a rival ignores a goal that's out of reach, and on the last pick they either meet a goal or go by points. Reach doesn't count the relatives who only link a goal's people to the tree, such as the cousin above a cousin once removed, so a rival can still go on with a goal that can't be met.
-- A game in progress has to outlast an update, but needn't outlast a rollback. A saved game keeps the rules and the rivals that it began with, and you're 27 in one that was saved without an age. In the first three editions nobody goes home, and seats limit reach and groundwork as picks do. Rivals of the first two go on with a goal that's out of reach, and those of the first also count groundwork that no card could build on.
-- The highest total wins, and a tie is shared. In a rival's photograph, the labels give everyone's relationship to that rival.
+**The draft.** There are three rounds, each of five picks from packs of six. Packs go left, right and left, and a pack's last card is thrown away. You attach the card that you pick, or discard it. Until the game ends you can take back your latest pick, even though you've seen the next pack, and anyone it sent home comes back.
 
-## What the page shows
-- "Your age" on the first screen takes a whole number from 8 to 60, with any spaces around it, and blank means 27. For anything else the screen says what's allowed, and no game begins. The next game's form starts with the last game's age, as it does with the name.
-- The faces to choose from are that age, or 27 while it's blank or wrong. The screen says that the deck suits 27 best, and all of it fits a phone of 390 by 800.
-- A tree's lines lead only to real parents, children, siblings and partners. They may cross, and where two households' lines do, one hops over the other. Only the lines of one household are joined.
-- Every line is seen whole while the tree isn't zoomed in, and no badge of points covers one.
-- Each photograph has a list of the people in it, each once, with their name, their age and the relationship on their placard. It goes from the back row to the front, and from left to right. "Take another" moves nobody, so the list is true of every take. It isn't part of the saved picture. On a narrow screen, the scores come before the photograph and its list.
-- On a phone of 390 by 800, each goal's name and count are in sight together with the tree and all six cards.
-- A tap chooses whoever was under the finger when it came down, which a phone may take to include a near miss. A click never chooses anyone but the person under it. The tree stays still whoever is pointed at, since the line below it has room for all that could be said about the held card.
-- To make room, you choose the card, then who goes, then where it's attached, and the page says which of those you're choosing. It offers only those whose going can leave the card a place, and says why when anyone else is chosen. Nothing happens until the last choice, and you can back out before it: "Keep" undoes the latest choice of who goes, and putting the card down undoes them all.
-- "Take the photo" always asks first, and says how many picks you'd give up. Declining, or Escape, leaves everything as it was, including the card in hand and whoever is chosen to go. A second tap in the same place, or a held Enter, doesn't agree. The question goes away if another tab plays.
-- Every figure is the net change in the total, which may be zero or negative. A card, and each person offered, shows the best that's still possible. Only a figure above zero is green.
-- A ★ on a card, a person or a goal means that a goal's count could end higher than it is before the pick, given the choices so far. Groundwork gets no ★, and nor does a goal that's met.
-- The page says beforehand when a choice would lose a met goal, with no need to point at anyone. It names and marks each person whose choice loses the goal whatever comes next, and a loss that depends on a later choice is told then.
-- The news of a pick names whoever was sent home, and the results list them apart from the people in the photograph. "Take back" brings them back.
-- In a high-contrast theme or an automatic dark mode, the tree keeps its light paper, so its words are as easy to read as ever, and faces keep their colors. The rest of the page stays light where the browser allows that.
-- A goal that nobody counts toward yet has a hint, which never asks for someone who's already in the tree. It asks only for steps that are open, at the ages in your tree, to cards that some deck could hold. If there's none to suggest, it says whom no card could be.
-- Living History's hint names only grandparents who could be given a parent, or else asks for a younger one. From 44 on, no deck has a great-grandparent for you, and it says that the goal can't be met at your age.
-- Hints don't consider which cards, how many picks or how many seats are left. Apart from Living History's, they don't tell whether the whole goal can be met.
+**Your family.** A portrait has 16 seats, and starts with you and your parents. You're the age that you give, from 8 to 60, and the rivals are 27. Your age counts like anyone else's, so it may make a goal easier, harder or impossible, but a deal number gives the same cards and goals at every age. Each player's mother is 49, or 18 years older than them if that's more, and their father is two years older than she is. So from 31 on you can't have an older full sibling, and from 47 on both parents count toward The Old Guard.
+
+**Who fits where.**
+- A parent is 18 to 50 years older than each child. A mother card can't go to someone who has a mother, and likewise a father card.
+- A couple or a single parent has up to four children, within 20 years of each other.
+- Anyone can marry anyone, up to twice, if both are 21 or over and within 20 years of each other. Whoever marries a single parent becomes the children's other parent.
+
+**Points.** A half sibling scores 4, a cousin 3, an aunt, uncle, niece or nephew 2, and any other newcomer 1. You and your parents score nothing. Only blood ties get the higher scores, and half, great and removed ones get them in full. The highest total wins, and a tie is shared.
+
+**Goals.** Each player has three of the sixteen secret goals. A goal pays once, counts each person once, and counts half relatives unless it says "full". Full siblings of the same age are twins.
+
+**Making room.** To play a card that lacks seats, you send home exactly as many people as it lacks seats. Nobody goes home otherwise. They leave one at a time, and the card is then attached to someone who stays. You and your parents can't go, and nor can anyone who is someone else's only link to you. The first spouse of someone who has remarried can't go, and nor can the second while they have a child together.
+
+Whoever goes leaves for good, and their marriage no longer counts, so a "first wife" is a "wife" once the second has gone. The rest look as they did, and are related as they were. Points and goals are judged from them alone, so a met goal can be lost, and met again.
+
+**Ending early.** Once your portrait is full, "Take the photo" ends the game, with no way back. You give up your remaining picks, and the rivals still make theirs. It always asks first, and says how many picks that is. No pick is given up unless you agree to that or discard a card.
+
+## Reading the page
+**The first screen.** An age is a whole number, with any spaces around it, and blank means 27. For a wrong age the screen says what's allowed, and no game begins. The faces to choose from are your age, or 27 while it's blank or wrong, and the screen says that the deck suits 27 best. The next game's form starts with the last game's name and age.
+
+**Choosing.** Choose a card, and then someone with a green ring. To make room, you first choose who goes, from those in orange squares, whose going can leave the card a place. The page names each of those steps, and choosing anyone else tells you why they won't do. Nothing happens until the last choice. Before it, "Keep" undoes the latest choice of who goes, and putting the card down undoes them all.
+
+A tap chooses whoever the finger came down on, which a phone may take to include a near miss, and a click chooses only the person under it. The tree stays still whoever is pointed at, since the line below it has room for all that could be said about the held card.
+
+**Figures and marks.** Every figure is the net change in your total, and is green only if it's above zero. A card, and each person offered, shows the best that's still possible. A ★ on a card, a person or a goal means that a goal's count could end higher than it is before the pick, given your choices so far. A met goal gets no ★, and nor does a relative who only prepares the way. Without your pointing at anyone, the page names and marks each person whose choice would lose a met goal whatever comes next. A loss that depends on a later choice is told then.
+
+**Hints.** A goal that nobody counts toward yet has a hint. It never asks for someone who's already in the tree, and asks only for steps that some deck's cards could take, at the ages in your tree. If there's none, it says whom no card could be. Hints don't consider which cards, or how many picks or seats, are left, and only Living History's tells whether the whole goal can be met. That one names the grandparents who could be given a parent, or else asks for a younger one. From 44 on no deck has a great-grandparent for you, so it says that the goal can't be met at your age.
+
+**The question before the photo.** Declining, or Escape, leaves the card in hand and whoever is chosen to go. A second tap in the same place, or a held Enter, doesn't agree. The question goes away if another tab plays.
+
+**The photographs.** Everyone's placard gives their relationship to that family's player. A list names each of them once, with their age and that relationship, from the back row to the front and from left to right. "Take another" moves nobody, and the saved picture leaves out the list. Those who were sent home are named in the news of that pick, and listed apart in the results.
+
+**On any screen.** A tree's lines lead only to real parents, children, siblings and partners. Only one household's lines are joined, and where two households' lines cross, one hops over the other. Every line is seen whole unless you zoom in, and no badge covers one. A phone of 390 by 800 shows all of the first screen, and then the tree, all six cards and each goal's name and count together. On a narrow screen, the scores come before the photograph and its list. In a high-contrast theme or an automatic dark mode, the tree keeps its light paper and faces keep their colors, and the rest of the page stays light where the browser allows that.
+
+## How the rivals pick
+A rival makes the pick that takes them furthest toward their own goals, and goes by points only in a tie.
+- **Progress.** Each person toward a goal is worth their share of its reward, beginning a goal is worth half a share more, and meeting it is worth the reward again. So a rival may pass up meeting one goal for more progress on the others.
+- **Groundwork** begins a goal too. It's a relative through whom one more card could count, such as an aunt for a goal of cousins. For cousins once removed, it's also an aunt or uncle who needs two. A deck has to be able to hold such cards, and a pick has to be left for each. Only Cousin Club, Little Uncle, Better Halves, The Fun One, Who Is That? and Living History have groundwork.
+- **Reach.** Progress counts only if enough picks are then left to meet the goal, given the best of cards. So on the last pick a rival either meets a goal or goes by points. Reach doesn't count relatives who only link a goal's people to the tree, such as the cousin above a cousin once removed, so a rival can still go on with a goal that can't be met.
+- **Seats.** While there's a later pick for every empty seat, keeping a seat counts as one point in a tie. A rival makes room by your rules, rates that like any other pick, and discards when that's as good. In a full portrait a discard keeps no seat, so they make room for a net gain of one. They keep nobody for the sake of a goal that a discard would put out of reach too.
+
+## Games from earlier editions
+A game in progress has to outlast an update, but needn't outlast a rollback. A saved game keeps the rules and the rivals that it began with, and you're 27 in one that was saved without an age. New games are of the fourth edition. In the first three nobody goes home, and seats limit reach and groundwork as picks do. Rivals of the first two go on with a goal that's out of reach, and those of the first also count groundwork that no card could build on.
 
 ## What's proved
-These hold for every family and every card, within three limits:
+Stet's prover shows that these hold for every family and every card, within three limits:
 - Apart from the question that "Take the photo" asks, they're about what the rules work out, and not about the page. Reading the form, which person a click chooses, and every figure, ★, warning, label and age that's shown are only tested.
 - They don't rule out a crash or a hang, except in the two steps of attaching a card and sending people home.
 - The proofs have their own wording of each rule, and share the code's one-line definitions of a parent, a full sibling and a partner. For who can go home and what each goal asks for, it's only tested that this wording means what the English says.
@@ -82,15 +94,15 @@ These hold for every family and every card, within three limits:
 ## What's only tested
 - How rivals rate a move is compared with a plain model of the rule above, with three goals at a time. Groundwork is compared with trying every card that turns up in 200 decks, apart from the kind that needs two cards, which is checked by hand. No card of a deck brings back a goal that was out of reach.
 - Every label in a generated family is followed back to its owner by a separate dictionary, and the usual words are also checked by hand. Each goal is compared with a separate reading of its wording.
-- How a game begins: each player has their parents, nobody in a deck shares a name, and no two players share a goal. Each age from 8 to 60 begins a game, with no points.
+- When a game begins, each player has their parents, nobody in a deck shares a name, and no two players share a goal. Each age from 8 to 60 begins a game, with no points.
 - On generated families, nobody overlaps in the tree, partners stand side by side, and everyone has one chair in the photograph. The player's name fits its place, in the fonts that the tests' browser has.
 - The tree's lines are followed by what touches what, on generated families and 600 full portraits. They lead to each household's own people, each hop passes one line, and all are inside the picture. In Chromium, a few trees are measured against their frame and their badges.
 - The list with each of one game's three photographs is compared with the placards, as they sit on the screen.
 - Hints are read against generated families, with you at various ages, by a separate dictionary of whom each one asks for. Another follows their steps with real cards, from every starting age and in families of up to 13.
-- Taking a pick back, and the saved game, with two tabs playing at once. After a pick only the new turn is played, which is compared with replaying the whole game. For each edition, 40 deals are pinned, which catches most changes to the deck or the rivals that would rewrite saved games. One that alters only a rare pick can get past them.
-- What the page shows. The page tests play a whole game, make room by mouse, touch and keyboard, and read back its cards, tree, scores and photographs. They also check that a zoomed tree follows the keyboard's focus, that the zoom buttons cover nobody, and that the first screen and the goals are in sight at 390 by 800.
-- Taps, with an emulated touch screen. In four games on four screens, nobody's words move the tree or are cut off, and a tap keeps its person through a zoom. The question about taking the photo is clear of its button on six screens.
-- Colors, by the scripts in test/. One measures each drawn word and each face in Chromium's emulated high contrast and automatic dark mode, and the other reads every figure's color in three games.
+- Taking a pick back and saving the game are tried with two tabs playing at once. After a pick only the new turn is played, which is compared with replaying the whole game. For each edition, 40 deals are pinned, which catches most changes to the deck or the rivals that would rewrite saved games. One that alters only a rare pick can get past them.
+- The page tests play the example above and a whole game, make room by mouse, touch and keyboard, and read back its cards, tree, scores and photographs. They also check that a zoomed tree follows the keyboard's focus, that the zoom buttons cover nobody, and that the first screen and the goals are in sight at 390 by 800.
+- Taps are tried on an emulated touch screen. In four games on four screens, nobody's words move the tree or are cut off, and a tap keeps its person through a zoom. The question about taking the photo is clear of its button on six screens.
+- The scripts in test/ check colors. One measures each drawn word and each face in Chromium's emulated high contrast and automatic dark mode, and the other reads every figure's color in three games.
 
 ## What's checked as it runs
 - A card's twins are children of the same age.
@@ -98,14 +110,20 @@ These hold for every family and every card, within three limits:
 - A saved game is replayed through the rules, and isn't shown if one of its moves is refused.
 
 ## The code
-It's all in site/src, and the longer proofs about kinship and going home are in site/src/proofs.
+`stet prove` checks the proofs, and `stet test --scripts` runs the tests, which need Chromium and, for the scripts in test/, Python 3. The program is in site/src, and the longer proofs about kinship and going home are in site/src/proofs.
 
 | Part | Files |
 |-|-|
 | The tree and its rules | family, leaving, cards, room, kinship, labels |
-| The game | deck, draft, goals, scoring, rival, groundwork, reach, edition, advice, hints, plan, record |
+| The game | deck, draft, goals, scoring, edition, record |
+| The ages at which a card could join | ages, openings |
+| The rivals | rival, headway, groundwork, reach, old_rivals |
+| The figures for your pick | advice, plan |
+| The page's sentences | wording, hints, phrases |
 | Where people go, and how they look | ordering, layout, pose, looks, lettering |
 | The drawings | bust, chart, scenery, photo |
-| The page | app, session, welcome, board, lens, hand, standing, ending, results, roll, help, print |
+| The page | app, session, welcome, board, trees, lens, prompt, hand, standing, ending, results, roll, help, print |
+
+A file's tests are beside it, under the same name, and making_room, tapping and dead_ends each test something that spans several files. The tests share families from helpers, saved games from game_helpers, steps on the page from page_helpers, and a reader of drawn lines from tracing.
 
 The page uses Stet's look, tabs, dialog, toasts, icons, data_table and zoomable. It leaves out tree_view, which draws an outline in which each item has one parent, and a family needs two. The photograph's list isn't a data_table, since it has one order and has to wrap like a caption to leave the picture its room. "Take back" is a button and not a toast, which would cover the cards on every turn. To save the photograph, print.stet uses one opt-out, `URL.any_create_object_url`, on the page's own drawing.

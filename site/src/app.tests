@@ -1,7 +1,7 @@
 // Playing cards on the page, and what it then shows.
 import test_tabs { BrowserTab, css, open_tab }
 import ./game_helpers { saved_game, thirteen_picks }
-import ./page_helpers { card, pack, person, play, prompt, resume, start }
+import ./page_helpers { card, choose, pack, person, play, prompt, resume, start }
 
 with test_tabs
 
@@ -14,6 +14,19 @@ test "a family starts as you and your parents, with a pack to pick from" {
   expect tab.texts(css("#hand .role"))[..2]
     == ["Somebody's second wife", "Somebody's second husband"]
   expect tab.texts(css("#hand .worth")) == ["+1", "+1", "No place", "★ +1", "+2", "+1"]
+}
+
+test "README.md's first game goes as it says" {
+  tab = start()
+  tab.click(card("Rufus"))
+  expect prompt(tab) == "Whose father is Rufus? Choose someone with a green ring."
+  choose(tab, ["Flo"])
+  expect prompt(tab) == "Rufus joined as grandfather. Pick a card from this pack."
+  expect tab.texts(css("#total, .goals li:last-child :is(.title, .steps)"))
+    == ["1 point", "Spoiled Rotten", "1 of 3"]
+  play(tab, ["Rex to Flo"])
+  expect prompt(tab) == "Rex joined as brother. Pick a card from this pack."
+  expect tab.texts(css("#total")) == ["2 points"]
 }
 
 test "a card shows where it fits and for how much, and then joins the tree" {
