@@ -27,7 +27,7 @@ You can play by mouse, touch or keyboard, and the game is kept across a reload. 
 
 **Goals.** Each player has three of the sixteen secret goals. A goal pays once, counts each person once, and counts half relatives unless it says "full". Full siblings of the same age are twins.
 
-**Making room.** To play a card that lacks seats, you send home exactly as many people as it lacks seats. Nobody goes home otherwise. They leave one at a time, and the card is then attached to someone who stays. You and your parents can't go, and nor can anyone who is someone else's only link to you. The first spouse of someone who has remarried can't go, and nor can the second while they have a child together.
+**Making room.** To play a card that lacks seats, you send home exactly as many people as it lacks seats. Nobody goes otherwise. They leave one at a time, and the card is then attached to someone who stays. You can't send home yourself, your parents or anyone's only link to you. Nor can you send the first spouse of someone who has remarried, or the second while they have a child together.
 
 Whoever goes leaves for good, and their marriage no longer counts, so a "first wife" is a "wife" once the second has gone. The rest look as they did, and are related as they were. Points and goals are judged from them alone, so a met goal can be lost, and met again.
 
@@ -38,7 +38,7 @@ Whoever goes leaves for good, and their marriage no longer counts, so a "first w
 
 **Choosing.** Choose a card, and then someone with a green ring. To make room, you first choose who goes, from those in orange squares, whose going can leave the card a place. The page names each of those steps, and choosing anyone else tells you why they won't do. Nothing happens until the last choice. Before it, "Keep" undoes the latest choice of who goes, and putting the card down undoes them all.
 
-A tap chooses whoever the finger came down on, which a phone may take to include a near miss, and a click chooses only the person under it. The tree stays still whoever is pointed at, since the line below it has room for all that could be said about the held card.
+A tap chooses whoever the finger came down on, which a phone may take to include a near miss, and a click chooses only the person under it. The tree stays still whoever is pointed at.
 
 **Figures and marks.** Every figure is the net change in your total, and is green only if it's above zero. A card, and each person offered, shows the best that's still possible. A ★ on a card, a person or a goal means that a goal's count could end higher than it is before the pick, given your choices so far. A met goal gets no ★, and nor does a relative who only prepares the way. Without your pointing at anyone, the page names and marks each person whose choice would lose a met goal whatever comes next. A loss that depends on a later choice is told then.
 
@@ -61,7 +61,7 @@ A rival makes the pick that takes them furthest toward their own goals, and goes
 A game in progress has to outlast an update, but needn't outlast a rollback. A saved game keeps the rules and the rivals that it began with, and you're 27 in one that was saved without an age. New games are of the fourth edition. In the first three nobody goes home, and seats limit reach and groundwork as picks do. Rivals of the first two go on with a goal that's out of reach, and those of the first also count groundwork that no card could build on.
 
 ## What's proved
-Stet's prover shows that these hold for every family and every card, within three limits:
+These hold for every family and every card, within three limits:
 - Apart from the question that "Take the photo" asks, they're about what the rules work out, and not about the page. Reading the form, which person a click chooses, and every figure, ★, warning, label and age that's shown are only tested.
 - They don't rule out a crash or a hang, except in the two steps of attaching a card and sending people home.
 - The proofs have their own wording of each rule, and share the code's one-line definitions of a parent, a full sibling and a partner. For who can go home and what each goal asks for, it's only tested that this wording means what the English says.
@@ -75,8 +75,8 @@ Stet's prover shows that these hold for every family and every card, within thre
 - A card is accepted exactly where the rules allow it, with as many going home as it lacks seats. In the first three editions nobody goes. Which reason a refusal gives is only tested, and so is that a game keeps its edition.
 - A card adds its own people and nobody else, and each is what the card says to the person or the marriage that was chosen. Every old tie stays. The only new ones are with the parents, children, siblings or partner whom they join.
 - Someone can go home exactly when the rules allow it, and just that person goes. The rest are each other's parents, full siblings and partners exactly as they were. That they still look the same after the pick, and that their marriages keep their order, is only tested.
-- The ways to play a card that are worked out for you are exactly the legal ones. Each has its true net change in your total, and just the met goals that it would lose. The figure for several ways is the best of them.
-- The goals that are picked out for a ★ are exactly those of yours whose count the held card could still raise, given who has been chosen to go. The same goes for each way to play it.
+- The ways worked out to play a card are exactly the legal ones. Each has its true net change in your total, and just the met goals that it would lose. The figure for several ways is the best of them.
+- The goals picked for a ★ are exactly those of yours whose count the held card could still raise, given who has been chosen to go. The same goes for each way to play it.
 
 **The score**
 - Each relative scores the points above.
@@ -87,36 +87,29 @@ Stet's prover shows that these hold for every family and every card, within thre
 - A pick is accepted exactly when it's legal and the game isn't over, and one that's refused leaves the game as it was. In a turn, each player's family changes by their own pick alone.
 - The page only gives up your remaining picks after you've answered yes to a question. What the question says, which presses count as a yes, and that any other move uses just one pick, are only tested.
 - Packs have the right sizes, and go left, right and left.
-- A rival's pick is legal, and they rate no legal pick higher. That they rate picks as the rules say is only tested, including progress, groundwork, reach and the point for keeping a seat.
-- A game begins with you at the age that it's given and the rivals at 27, and no pick changes a player's age. A saved game that's replayed from its start, as after a reload, has you at its saved age. The shortcut that plays only the newest turn is only tested.
-- A deal number gives the same first packs, the same cards for later rounds and the same goals, whatever your age. That the rivals then make the same picks, and so pass you the same cards, is only tested.
+- A rival's pick is legal, and they rate no legal pick higher. That they rate picks as the rules say is only tested.
+- A game begins with you at the age that it's given and the rivals at 27, and no pick changes a player's age. A game that's replayed after a reload has you at its saved age. The shortcut that plays only the newest turn is only tested.
+- A deal number gives the same first packs, later cards and goals at every age. That the rivals then make the same picks, and so pass you the same cards, is only tested.
 
 ## What's only tested
-- How rivals rate a move is compared with a plain model of the rule above, with three goals at a time. Groundwork is compared with trying every card that turns up in 200 decks, apart from the kind that needs two cards, which is checked by hand. No card of a deck brings back a goal that was out of reach.
-- Every label in a generated family is followed back to its owner by a separate dictionary, and the usual words are also checked by hand. Each goal is compared with a separate reading of its wording.
-- When a game begins, each player has their parents, nobody in a deck shares a name, and no two players share a goal. Each age from 8 to 60 begins a game, with no points.
-- On generated families, nobody overlaps in the tree, partners stand side by side, and everyone has one chair in the photograph. The player's name fits its place, in the fonts that the tests' browser has.
-- The tree's lines are followed by what touches what, on generated families and 600 full portraits. They lead to each household's own people, each hop passes one line, and all are inside the picture. In Chromium, a few trees are measured against their frame and their badges.
-- The list with each of one game's three photographs is compared with the placards, as they sit on the screen.
-- Hints are read against generated families, with you at various ages, by a separate dictionary of whom each one asks for. Another follows their steps with real cards, from every starting age and in families of up to 13.
-- Taking a pick back and saving the game are tried with two tabs playing at once. After a pick only the new turn is played, which is compared with replaying the whole game. For each edition, 40 deals are pinned, which catches most changes to the deck or the rivals that would rewrite saved games. One that alters only a rare pick can get past them.
-- The page tests play the example above and a whole game, make room by mouse, touch and keyboard, and read back its cards, tree, scores and photographs. They also check that a zoomed tree follows the keyboard's focus, that the zoom buttons cover nobody, and that the first screen and the goals are in sight at 390 by 800.
-- Taps are tried on an emulated touch screen. In four games on four screens, nobody's words move the tree or are cut off, and a tap keeps its person through a zoom. The question about taking the photo is clear of its button on six screens.
-- The scripts in test/ check colors. One measures each drawn word and each face in Chromium's emulated high contrast and automatic dark mode, and the other reads every figure's color in three games.
+- The rivals' ratings, the labels, the goals and the hints are each compared with a separate model. Groundwork is tried with the cards of 200 decks, or by hand where it needs two. No card brings back a goal that was out of reach. Hints are followed with real cards, from every starting age and in families of up to 13.
+- A game begins at every age, with parents, no points, and no shared names or goals.
+- On generated families, nobody overlaps, partners stand side by side, the lines are true and whole, and everyone has one chair. The photographs' lists are compared with their placards in one game.
+- Taking back and saving are tried with two tabs at once. For each edition, 40 deals are pinned, which catches most changes that would rewrite saved games. One that alters only a rare pick can get past them.
+- Page tests play the example above and whole games, by mouse, emulated touch and keyboard. They measure zooming, taps and what's in sight on a few sizes of screen, and that names fit in the fonts that their browser has.
+- The scripts in test/ measure words and faces in emulated high contrast and automatic dark mode, and read every figure's color in three games.
 
 ## What's checked as it runs
-- A card's twins are children of the same age.
-- A saved age is from 8 to 60, or the game isn't shown.
-- A saved game is replayed through the rules, and isn't shown if one of its moves is refused.
+A card's twins are children of the same age. A saved game isn't shown unless its age is from 8 to 60 and the rules accept each of its moves.
 
 ## The code
-`stet prove` checks the proofs, and `stet test --scripts` runs the tests, which need Chromium and, for the scripts in test/, Python 3. The program is in site/src, and the longer proofs about kinship and going home are in site/src/proofs.
+`stet prove` checks the proofs, and `stet test --scripts` runs the tests, which need Chromium and, for the scripts in test/, Python 3. The program is in site/src, with its longer proofs in site/src/proofs.
 
 | Part | Files |
 |-|-|
 | The tree and its rules | family, leaving, cards, room, kinship, labels |
 | The game | deck, draft, goals, scoring, edition, record |
-| The ages at which a card could join | ages, openings |
+| Where cards could join | ages, openings |
 | The rivals | rival, headway, groundwork, reach, old_rivals |
 | The figures for your pick | advice, plan |
 | The page's sentences | wording, hints, phrases |
@@ -124,6 +117,6 @@ Stet's prover shows that these hold for every family and every card, within thre
 | The drawings | bust, chart, scenery, photo |
 | The page | app, session, welcome, board, trees, lens, prompt, hand, standing, ending, results, roll, help, print |
 
-A file's tests are beside it, under the same name, and making_room, tapping and dead_ends each test something that spans several files. The tests share families from helpers, saved games from game_helpers, steps on the page from page_helpers, and a reader of drawn lines from tracing.
+Each file's tests are beside it, though making_room, tapping and dead_ends span several files. Their shared code is in helpers, game_helpers, page_helpers and tracing.
 
-The page uses Stet's look, tabs, dialog, toasts, icons, data_table and zoomable. It leaves out tree_view, which draws an outline in which each item has one parent, and a family needs two. The photograph's list isn't a data_table, since it has one order and has to wrap like a caption to leave the picture its room. "Take back" is a button and not a toast, which would cover the cards on every turn. To save the photograph, print.stet uses one opt-out, `URL.any_create_object_url`, on the page's own drawing.
+The page uses Stet's look, tabs, dialog, toasts, icons, data_table and zoomable. It leaves out tree_view, whose items have only one parent. The photograph's list isn't a data_table, since it has one order and wraps like a caption. "Take back" is a button and not a toast, which would cover the cards on every turn. To save the photograph, print.stet uses one opt-out, `URL.any_create_object_url`, on the page's own drawing.
