@@ -162,7 +162,11 @@ pub fn small_or_full(steps: [Growth], seed: u32) -> Family {
 
 // With these two, one test can check both today's rival and an old one, for whom seats are a limit.
 pub fn is_reachable(progress: Progress, tree: Family, picks_left: Int, edition: Edition) -> Bool {
-  if edition == :fourth { is_within_reach(progress, picks_left) } else { has_picks_and_seats(progress, tree, picks_left) }
+  if edition == :fourth {
+    is_within_reach(progress, picks_left)
+  } else {
+    has_picks_and_seats(progress, tree, picks_left)
+  }
 }
 
 pub fn usable_picks(tree: Family, picks_left: Int, edition: Edition) -> Int {

@@ -16,7 +16,8 @@ pub fn old_rival(edition: Edition, tree: Family, standing: Score, picks_left: In
   match edition {
     :first => OldRival.first
     :second => OldRival.second
-    :third => OldRival.third(standing.goals.map(it => third_ceiling(it, tree, standing.ties, picks_left)))
+    :third =>
+      OldRival.third(standing.goals.map(it => third_ceiling(it, tree, standing.ties, picks_left)))
     :fourth => none
   }
 }
@@ -73,7 +74,13 @@ pub fn picks_with_seats(tree: Family, picks_left: Int) -> Int { min(picks_left, 
 
 // The third's gained nothing by a goal that was out of reach, whether for want of picks or seats.
 // They had nobody to keep from going home, so they never asked whether a goal could wait.
-fn third_headway(progress: Progress, tree: Family, ties: [Blood?], picks_left: Int, ceiling: Int) -> Int {
+fn third_headway(
+  progress: Progress,
+  tree: Family,
+  ties: [Blood?],
+  picks_left: Int,
+  ceiling: Int,
+) -> Int {
   made = second_headway(progress, tree, ties, picks_left)
   if has_picks_and_seats(progress, tree, picks_left) { made } else { min(made, ceiling) }
 }
